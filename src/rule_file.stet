@@ -1,0 +1,141 @@
+// Reads the staff's file of rules. docs/RULES.md describes its format.
+import scan { Scanner }
+import unicode
+import ./numbers { Number }
+import ./rules { Amount, Condition, Fact, Grouping, Predicate, Rule, Term, Thing }
+
+// Reading, planning and wording all recurse, so the stack sets some limit.
+const max_nesting = 100
+
+const keywords: List<Text> = ["rule", "if", "unless", "and", "or", "not", "plural"]
+const number_bytes = ascii_set("0123456789'.")
+
+pub fn parse(text: Str) -> List<Rule> {
+  var input = scan.new(text, scan.Comments { line: "#" })
+  var parsed = List<Rule>(), names = Set<Text>()
+  loop {
+    if not eat_keyword(edit input, "rule") { fail input.error("expected `rule`") }
+    _ = input.skip_to_token()
+    name = input.eat_chars_while(c => is_name_char(c) or c is '.' | '-')
+    if name.is_empty() { fail input.error("expected the rule's name") }
+    if names.has(name) { fail input.error("there's already a rule named {name}") }
+    names.add(name)
+    parsed.push(parse_rule(edit input, name) catch TooDeep(_) {
+      fail input.error("this is nested more than {max_nesting} levels deep")
+    })
+
+    if input.skip_to_token() is none { return parsed }
+  }
+}
+
+fn parse_rule(edit input: Scanner, name: Str) -> Rule {
+  is_negated = eat_keyword(edit input, "not")
+  var rule = Rule { name, outcome: parse_fact(edit input), condition: none, exceptions: [] }
+  rule.outcome.predicate.is_negated = is_negated
+  if eat_keyword(edit input, "if") { rule.condition = parse_condition(edit input) }
+  while eat_keyword(edit input, "unless") { rule.exceptions.push(parse_condition(edit input)) }
+  if eat_keyword(edit input, "if") { fail input.error("a rule has one `if`, before any `unless`") }
+  rule
+}
+
+fn parse_condition(edit input: Scanner) -> Condition {
+  first = parse_operand(edit input)
+  grouping = eat_connective(edit input) else return first
+  var members: List<Condition> = [first, parse_operand(edit input)]
+  while eat_connective(edit input) is some(next) {
+    if next != grouping {
+      fail input.error("`and` and `or` are mixed, so add parentheses")
+    }
+
+    members.push(parse_operand(edit input))
+  }
+
+  :group(grouping, members)
+}
+
+fn eat_connective(edit input: Scanner) -> Grouping? {
+  if eat_keyword(edit input, "and") { return :all_of }
+  if eat_keyword(edit input, "or") { return :any_of }
+  none
+}
+
+fn parse_operand(edit input: Scanner) -> Condition {
+  max_depth max_nesting
+
+  if eat_keyword(edit input, "not") { return parse_operand(edit input).negated() }
+  if not input.eat_token("(") { return :fact(parse_fact(edit input)) }
+  inner = parse_condition(edit input)
+  input.expect_token(")")
+  inner
+}
+
+fn parse_fact(edit input: Scanner) -> Fact {
+  verb = parse_name(edit input, "a verb")
+  input.expect_token("(")
+  (subject, arguments) = parse_arguments(edit input)
+  Fact { subject, predicate: Predicate { verb, arguments } }
+}
+
+// Reads what follows an opening parenthesis: a subject or a phrase's head, and then the rest.
+fn parse_arguments(edit input: Scanner) -> (Thing, List<Term>) {
+  max_depth max_nesting
+
+  :thing(first) =
+    parse_term(edit input) else fail input.error("the first argument can't be an amount")
+
+  var rest = List<Term>()
+  while input.eat_token(",") { rest.push(parse_term(edit input)) }
+  input.expect_token(")")
+  (first, rest)
+}
+
+fn parse_term(edit input: Scanner) -> Term {
+  if is_at_number(edit input) {
+    number = parse_number(edit input)
+    return :amount(Amount { number, unit: parse_name(edit input, "a unit"), is_money: false })
+  }
+
+  if eat_keyword(edit input, "plural") {
+    return :thing(:noun(parse_name(edit input, "a noun"), true))
+  }
+
+  name = parse_name(edit input, "a noun or an amount")
+  if is_at_number(edit input) {
+    return :amount(Amount { number: parse_number(edit input), unit: name, is_money: true })
+  }
+
+  if not input.eat_token("(") { return :thing(:noun(name, false)) }
+  (head, arguments) = parse_arguments(edit input)
+  :thing(:phrase(name, head, arguments))
+}
+
+fn is_at_number(edit input: Scanner) -> Bool {
+  input.skip_to_token() is some(byte) and byte.is_digit()
+}
+
+fn parse_number(edit input: Scanner) -> Number {
+  start = input.offset()
+  numbers.parse(input.eat_while(number_bytes))
+    else fail input.error_at(start, "expected a number such as 5, 0.50 or 20'000")
+}
+
+fn parse_name(edit input: Scanner, expected: Str) -> Text {
+  is_number = is_at_number(edit input)
+  start = input.offset()
+  name = input.eat_chars_while(is_name_char)
+  if is_number or name.is_empty() or keywords.has(name) {
+    fail input.error_at(start, "expected {expected}")
+  }
+
+  name
+}
+
+fn eat_keyword(edit input: Scanner, keyword: Str) -> Bool {
+  _ = input.skip_to_token()
+  var ahead = copy input
+  if ahead.eat_chars_while(is_name_char) != keyword { return false }
+  input = ahead
+  true
+}
+
+pub fn is_name_char(c: Char) -> Bool { unicode.is_letter(c) or c.is_digit() or c == '_' }

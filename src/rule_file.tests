@@ -1,0 +1,62 @@
+fn fact(verb: Str, is_negated: Bool = false) -> Condition {
+  :fact(Fact { subject: :noun("x", false), predicate: Predicate { verb, is_negated } })
+}
+
+fn condition(text: Str) -> Condition? { parse("rule r pays(x) if {text}")[0].condition }
+
+fn mistake(text: Str) -> Text {
+  _ = parse(text) catch e { return "{e.line}: {e.message}" }
+  "no mistake"
+}
+
+test "a rule has an outcome, a condition and exceptions" {
+  parsed = parse("""
+    # A comment
+    rule A1.2-theft
+      not pays(x)
+      if nötig(x) and b(x) and c(x)  # Another
+      unless d(x)
+      unless not e(x)
+    rule B pays(x)
+    """)
+  expect parsed.map(rule => rule.name) == ["A1.2-theft", "B"]
+  expect parsed[0].outcome.predicate.is_negated
+  expect parsed[0].condition == :group(:all_of, [fact("nötig"), fact("b"), fact("c")])
+  expect parsed[0].exceptions == [fact("d"), fact("e", true)]
+  expect parsed[1].condition is none
+}
+
+test "arguments are nouns, phrases and amounts" {
+  outcome = parse("rule r pays(of(plural key, car), CHF 1'000.50, 5 day)")[0].outcome
+  expect outcome.subject == :phrase("of", :noun("key", true), [:thing(:noun("car", false))])
+  money = Number { whole: ['1', '0', '0', '0'], fraction: ['5', '0'] }
+  expect outcome.predicate.arguments == [
+    :amount(Amount { number: money, unit: "CHF", is_money: true }),
+    :amount(Amount { number: Number { whole: ['5'] }, unit: "day", is_money: false }),
+  ]
+}
+
+test "groups and negations are kept as they were written" {
+  expect condition("a(x) or (b(x) and not c(x))")
+    == :group(:any_of, [fact("a"), :group(:all_of, [fact("b"), fact("c", true)])])
+  expect condition("not (a(x) and b(x))") == :group(:not_all_of, [fact("a"), fact("b")])
+  expect condition("not (a(x) or b(x))") == :group(:none_of, [fact("a"), fact("b")])
+  expect condition("not a(x) or b(x)") == :group(:any_of, [fact("a", true), fact("b")])
+  expect condition("not not a(x)") == :group(:none_of, [fact("a", true)])
+  expect condition("noté(x)") == fact("noté")
+}
+
+test "a mistake is reported with its line" {
+  expect mistake("") == "1: expected `rule`"
+  expect mistake("rule r p(x)\nif a(x) and b(x) or c(x)")
+    == "2: `and` and `or` are mixed, so add parentheses"
+  expect mistake("rule r p(x) if a(x)\nb(x)") == "2: expected `rule`"
+  expect mistake("rule r p(x)\nrule r p(x)") == "2: there's already a rule named r"
+  expect mistake("rule r p(x) unless a(x) if b(x)") == "1: a rule has one `if`, before any `unless`"
+  expect mistake("rule r p(x) if and(x)") == "1: expected a verb"
+  expect mistake("rule r p(2 witness)") == "1: the first argument can't be an amount"
+  expect mistake("rule r p(x, CHF 1,500)") == "1: expected a unit"
+  expect mistake("rule r p(x, CHF 1'50)") == "1: expected a number such as 5, 0.50 or 20'000"
+  expect mistake("rule r p(x) if " + each("(", "not ", "a(").repeat(200))
+    == "1: this is nested more than 100 levels deep"
+}
