@@ -1,0 +1,205 @@
+// Decides which conditions share a clause or a sentence, and which need a list. Every language
+// words the same outline, so their drafts line up item for item.
+import ./rules { Condition, Connective, Fact, Grouping, Predicate, Thing }
+
+pub type Outline = sentence(Sentence) | list(Grouping, List<Outline>)
+
+// One connective joins both the clauses and their predicates, so "and" and "or" can't be mixed.
+pub data Sentence { connective: Connective, clauses: List<Clause> }
+
+// Facts whose subject is said just once.
+pub type Clause { pub readonly subject: Thing, pub readonly predicates: List<Predicate> }
+  claim @predicates.size > 0
+  // Nothing follows a negation, since "does not smoke or drink" could be read in two ways.
+  claim every at in 0..@predicates.size - 1 { not @predicates[at].is_negated }
+
+pub fn plan(condition: Condition) -> Outline {
+  // No fact is lost, added, changed or moved, and nor is the negation of a group.
+  claim outline_facts(result) == condition_facts(condition)
+  claim outline_negations(result) == condition_negations(condition)
+
+  // Whichever facts are true, the outline holds just when the condition does.
+  claim every truths: Set<Fact> {
+    outline_holds(result, truths) == condition_holds(condition, truths)
+  }
+
+  match condition {
+    :fact(fact) => :sentence(Sentence.of(fact))
+    :group(grouping, members) => {
+      if not grouping.is_negated and as_sentence(grouping.connective, members) is some(sentence) {
+        return :sentence(sentence)
+      }
+
+      :list(grouping, plan_items(grouping, members))
+    }
+  }
+}
+
+// Returns none if a member is itself a group, since a sentence can't show where that ends.
+fn as_sentence(connective: Connective, members: [Condition]) -> Sentence? {
+  claim if result is some(whole) {
+    whole.connective == connective
+      and are_same(whole.facts(), members)
+      and whole.facts() == members.flat_map(member => condition_facts(member))
+  }
+
+  var sentence = Sentence { connective, clauses: [] }
+  for at, member in members {
+    invariant sentence.connective == connective
+    invariant are_same(sentence.facts(), members[..at])
+    invariant sentence.facts() == members[..at].flat_map(done => condition_facts(done))
+
+    :fact(fact) = member else return none
+    if not sentence.combine(fact) { sentence.clauses.push(Clause.of(fact)) }
+  }
+
+  sentence
+}
+
+fn plan_items(grouping: Grouping, members: [Condition]) -> List<Outline> {
+  claim says_as_much(result, members)
+  claim every truths: Set<Fact> { agree(grouping.connective, result, members, truths) }
+
+  var items = List<Outline>()
+  for at, member in members {
+    invariant says_as_much(items, members[..at])
+    invariant every truths: Set<Fact> { agree(grouping.connective, items, members[..at], truths) }
+
+    // Under "none of these" or "not all of these", each fact is clearer as an item of its own.
+    if member is :fact(fact) and not grouping.is_negated {
+      follows_fact = at > 0 and members[at - 1] is :fact(_)
+      add_fact(edit items, fact, grouping.connective, follows_fact)
+    } else {
+      items.push(plan(member))
+    }
+  }
+
+  items
+}
+
+fn add_fact(edit items: List<Outline>, fact: Fact, connective: Connective, may_combine: Bool) {
+  claim items.flat_map(item => outline_facts(item))
+    == (old items).flat_map(item => outline_facts(item)) + [fact]
+  claim items.sum(item => outline_negations(item))
+    == (old items).sum(item => outline_negations(item))
+  claim every truths: Set<Fact> {
+    items_hold(connective, items, truths) == match connective {
+      :conjunction => items_hold(connective, old items, truths) and truths.has(fact)
+      :disjunction => items_hold(connective, old items, truths) or truths.has(fact)
+    }
+  }
+
+  if may_combine and items.size > 0 and edit items[items.size - 1] is :sentence(last) {
+    if last.connective == connective and last.combine(fact) { return }
+  }
+
+  items.push(:sentence(Sentence.of(fact, connective)))
+}
+
+pub fn Sentence.of(fact: Fact, connective: Connective = :conjunction) -> Sentence {
+  Sentence { connective, clauses: [Clause.of(fact)] }
+}
+
+fn Clause.of(fact: Fact) -> Clause {
+  Clause { subject: fact.subject, predicates: [fact.predicate] }
+}
+
+// Adds the fact to the last clause if it can share that one's subject, and returns whether it did.
+fn Sentence.combine(edit self, fact: Fact) -> Bool {
+  claim @connective == old @connective
+  claim @facts() == if result { (old self).facts() + [fact] } else { (old self).facts() }
+
+  if @clauses.is_empty() { return false }
+  edit last = @clauses[@clauses.size - 1]
+  if last.subject != fact.subject or last.predicates[last.predicates.size - 1].is_negated {
+    return false
+  }
+
+  last.predicates.push(fact.predicate)
+  true
+}
+
+// The rest of this file says what conditions and outlines mean, for the claims above.
+
+spec fn Clause.facts(self) -> [Fact] {
+  @predicates.map(predicate => Fact { subject: @subject, predicate })
+}
+
+spec fn Sentence.facts(self) -> [Fact] { @clauses.flat_map(clause => clause.facts()) }
+
+spec fn condition_facts(condition: Condition) -> [Fact] {
+  match condition {
+    :fact(fact) => [fact]
+    :group(_, members) => members.flat_map(member => condition_facts(member))
+  }
+}
+
+spec fn outline_facts(outline: Outline) -> [Fact] {
+  match outline {
+    :sentence(sentence) => sentence.facts()
+    :list(_, items) => items.flat_map(item => outline_facts(item))
+  }
+}
+
+spec fn condition_negations(condition: Condition) -> Int {
+  :group(grouping, members) = condition else return 0
+  (if grouping.is_negated { 1 } else { 0 }) + members.sum(member => condition_negations(member))
+}
+
+spec fn outline_negations(outline: Outline) -> Int {
+  :list(grouping, items) = outline else return 0
+  (if grouping.is_negated { 1 } else { 0 }) + items.sum(item => outline_negations(item))
+}
+
+// A negated fact counts as a fact of its own here, so `truths` covers every real situation.
+spec fn condition_holds(condition: Condition, truths: Set<Fact>) -> Bool {
+  match condition {
+    :fact(fact) => truths.has(fact)
+    :group(:all_of, members) => members.all(member => condition_holds(member, truths))
+    :group(:any_of, members) => members.any(member => condition_holds(member, truths))
+    :group(:not_all_of, members) => not members.all(member => condition_holds(member, truths))
+    :group(:none_of, members) => not members.any(member => condition_holds(member, truths))
+  }
+}
+
+spec fn outline_holds(outline: Outline, truths: Set<Fact>) -> Bool {
+  match outline {
+    :sentence(sentence) => match sentence.connective {
+      :conjunction => sentence.facts().all(fact => truths.has(fact))
+      :disjunction => sentence.facts().any(fact => truths.has(fact))
+    }
+    :list(:all_of, items) => items.all(item => outline_holds(item, truths))
+    :list(:any_of, items) => items.any(item => outline_holds(item, truths))
+    :list(:not_all_of, items) => not items.all(item => outline_holds(item, truths))
+    :list(:none_of, items) => not items.any(item => outline_holds(item, truths))
+  }
+}
+
+spec fn are_same(facts: [Fact], members: [Condition]) -> Bool {
+  facts.size == members.size and every at, member in members { member == :fact(facts[at]) }
+}
+
+spec fn says_as_much(items: [Outline], members: [Condition]) -> Bool {
+  items.flat_map(item => outline_facts(item)) == members.flat_map(member => condition_facts(member))
+    and items.sum(item => outline_negations(item))
+      == members.sum(member => condition_negations(member))
+}
+
+spec fn items_hold(connective: Connective, items: [Outline], truths: Set<Fact>) -> Bool {
+  match connective {
+    :conjunction => items.all(item => outline_holds(item, truths))
+    :disjunction => items.any(item => outline_holds(item, truths))
+  }
+}
+
+spec fn agree(
+  connective: Connective,
+  items: [Outline],
+  members: [Condition],
+  truths: Set<Fact>,
+) -> Bool {
+  items_hold(connective, items, truths) == match connective {
+    :conjunction => members.all(member => condition_holds(member, truths))
+    :disjunction => members.any(member => condition_holds(member, truths))
+  }
+}

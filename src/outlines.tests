@@ -1,0 +1,51 @@
+import ./rule_file
+
+// Writes an outline in a few words, with a list's items in brackets.
+fn sketch(outline: Outline) -> Text {
+  match outline {
+    :list(grouping, items) => "{grouping.name}[{items.map(item => sketch(item)).join("; ")}]"
+    :sentence(sentence) => {
+      joiner = " {sentence.connective.keyword} "
+      sentence.clauses.map(clause => sketch_clause(clause, joiner)).join(joiner)
+    }
+  }
+}
+
+fn sketch_clause(clause: Clause, joiner: Str) -> Text {
+  subject = match clause.subject {
+    :noun(name, _) | :phrase(name, _, _) => name
+  }
+
+  verbs = clause.predicates.map(each => "{if each.is_negated { "not " } else { "" }}{each.verb}")
+  "{subject} {verbs.join(joiner)}"
+}
+
+fn planned(condition: Str) -> Text {
+  sketch(plan(rule_file.parse("rule r pays(x) unless {condition}")[0].exceptions[0]))
+}
+
+test "neighbors share their subject" {
+  expect planned("a(X) and b(X) and c(Y) and d(Y)") == "X a and b and Y c and d"
+  expect planned("a(X) or b(Y) or c(X)") == "X a or Y b or X c"
+}
+
+test "subjects that differ in any way aren't shared" {
+  expect planned("a(X) and b(plural X)") == "X a and X b"
+  expect planned("a(P(X, 1 day)) and b(P(X, 2 day))") == "P a and P b"
+}
+
+test "the subject is said again after a negation" {
+  expect planned("not a(X) or b(X)") == "X not a or X b"
+  expect planned("a(X) and not b(X) and c(X)") == "X a and not b and X c"
+}
+
+test "mixed conditions make a list, and nothing is combined across its groups" {
+  expect planned("a(X) and b(X) and (c(X) or d(X)) and e(X)") == "all_of[X a and b; X c or d; X e]"
+  expect planned("(a(X) and b(X)) or c(X)") == "any_of[X a and b; X c]"
+  expect planned("(a(X) or b(X)) or c(X)") == "any_of[X a or b; X c]"
+}
+
+test "a negated group is a list with an item for each member" {
+  expect planned("not (a(X) or b(X))") == "none_of[X a; X b]"
+  expect planned("a(X) or not (b(X) and not c(X))") == "any_of[X a; not_all_of[X b; X not c]]"
+}
