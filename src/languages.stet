@@ -1,0 +1,133 @@
+// What a translator supplies for one language, and how a form is looked up in it.
+import unicode
+import ./numbers { Number, Style }
+
+// Grammatical features by their category, as in gender: f and case: dat.
+pub type Features = Map<Text, Text>
+
+// The program sets these categories. Translators declare any others.
+pub const number_category = "number"
+pub const polarity_category = "polarity"
+pub const sound_category = "before"
+
+pub data Language {
+  code: Text,
+  number_style: Style,
+  money_style: Style,
+  singular: SingularRule,
+  sounds: Map<Text, Text>,  // The sound of each beginning of a word, as in hô: vowel.
+  entries: Map<(Kind, Text), Entry>,
+}
+
+// Which amounts take a singular unit. French says "1,5 jour", and German "1,5 Tage".
+pub type SingularRule = one | below_two
+
+pub table Kind | has_gender: Bool {
+  noun         | true
+  word         | false
+  phrase       | false
+  verb         | false
+  unit         | true
+  currency     | true
+  pattern      | false
+}
+
+// The patterns that sentences are built from.
+pub table Frame | title: Str   | arity: Int {
+  statement     | "statement"  | 1
+  rule          | "rule"       | 2
+  exception     | "exception"  | 1
+  item          | "item"       | 1
+  clause        | "clause"     | 2
+  definite      | "definite"   | 1
+  conjunction   | "and"        | 0
+  disjunction   | "or"         | 0
+  all_of        | "all_of"     | 0
+  any_of        | "any_of"     | 0
+  not_all_of    | "not_all_of" | 0
+  none_of       | "none_of"    | 0
+  full_stop     | "full_stop"  | 0
+  colon         | "colon"      | 0
+}
+
+pub data Entry {
+  parameters: List<Text> = [],
+  singular_features: Features = Map(),  // A noun's own features, such as its gender.
+  plural_features: Features = Map(),    // These can differ, as in Italian "il dito", "le dita".
+  rows: List<Row> = [],
+}
+
+// One form or pattern. It serves for every value of a category that its tags don't name.
+pub data Row { tags: List<Tag>, pieces: List<Piece> }
+pub data Tag { category: Text, values: List<Text> }
+
+// Glue removes the space that follows it, as after "l’".
+pub type Piece = text(Text) | glue | argument(index: Size, features: Features) | word(WordSlot)
+pub data WordSlot { name: Text, features: Features, agrees_with: Size? }
+
+pub fn Entry.find_row(self, wanted: Features) -> Size? {
+  // A form is only used for features that its translator tagged it with, and is found if it's
+  // there.
+  claim if result is some(at) { at < @rows.size and is_supplied_for(@rows[at], wanted) }
+  claim if result is none {
+    every row in @rows { not is_supplied_for(row, wanted) }
+  }
+
+  @rows.find_where(row => row.tags.all(tag => tag.accepts(wanted)))
+}
+
+spec fn is_supplied_for(row: Row, wanted: Features) -> Bool {
+  every tag in row.tags {
+    any value in tag.values { wanted.get(tag.category) == value }
+  }
+}
+
+fn Tag.accepts(self, wanted: Features) -> Bool {
+  wanted.get(@category) is some(value) and @values.has(value)
+}
+
+// Returns a category that `wanted` leaves open, if some row would fit with the right value for it.
+pub fn Entry.undecided_category(self, wanted: Features) -> Text? {
+  row = try @rows.first_where(row => {
+    row.tags.all(tag => tag.accepts(wanted) or not wanted.has(tag.category))
+  })
+
+  (try row.tags.first_where(tag => not wanted.has(tag.category))).category
+}
+
+pub fn Row.values(self, category: Str) -> List<Text> {
+  @tags.first_where(tag => tag.category == category)?.values else []
+}
+
+// Whether some features would fit both rows, so that choosing one would be a guess.
+pub fn Row.overlaps(self, other: Row) -> Bool {
+  claim every wanted: Features {
+    if is_supplied_for(self, wanted) and is_supplied_for(other, wanted) { result }
+  }
+
+  @tags.all(ours => other.tags.all(theirs => {
+    ours.category != theirs.category or ours.values.any(value => theirs.values.has(value))
+  }))
+}
+
+pub fn SingularRule.is_plural(self, number: Number) -> Bool {
+  match self {
+    :one => number.whole != ['1'] or not number.fraction.is_empty()
+    :below_two => number.whole != ['0'] and number.whole != ['1']
+  }
+}
+
+// Spelling doesn't settle a sound ("l’hôpital", "le hangar"), so this goes by the longest beginning
+// that the translator listed, and returns none if there isn't one.
+pub fn first_sound(sounds: Map<Text, Text>, word: Str) -> Text? {
+  lowered = unicode.lower(word)
+  var longest = 0, found: Text? = none
+  for beginning, sound in sounds {
+    if beginning.size > longest and lowered.starts_with(beginning) {
+      longest = beginning.size
+      found = sound
+    }
+  }
+
+  found
+}
