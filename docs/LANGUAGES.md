@@ -1,0 +1,66 @@
+# Supplying a language
+A language is one file of settings and entries. `#` starts a comment. You can begin with just the
+settings: the program lists what the rules still need.
+
+## Settings
+    language fr
+    numbers 1_000,5
+    money 1'000.5
+    singular below_two
+    feature gender m f
+    before vowel a e é i o u hô
+
+- `language` is the label of this language's drafts.
+- `numbers` and `money` show how to write a thousand and a half.
+- `singular` says which amounts take a singular unit: `one`, or `below_two` as in "1,5 jour".
+- `feature` declares some tags, above the entries that use them. `sg` and `pl` are built in, and so
+  are `positive` and `negative`.
+- `before` declares a tag for the sound of the *next* word, and lists the beginnings that have that
+  sound. The longest one that matches counts. A word that matches none is reported.
+
+## Entries
+An entry has a heading, and indented rows of tags and wording. One with a single row and no tags for
+it fits on a line, as in `pattern or = oder`.
+
+    noun vehicle n
+      sg nom|acc|dat = Fahrzeug
+      sg gen = Fahrzeugs
+
+A row is used only when all its tags fit. **A row that names no tag of some feature says that the
+form is the same for all of them,** so `sg = Polizei` is for every case. Rows can't overlap, and there
+is no default row. A noun's rows have to name a number, and a verb's `positive` or `negative`.
+
+| Entry | What it words | The features that select its row |
+|-|-|-|
+| `noun vehicle n` | a noun of the rules, with its gender | its number, and those that its place asks for |
+| `phrase of(head, owner)` | an adjective or a complement | those of its head |
+| `verb reports(who, what)` | a fact, apart from its subject | the subject's gender and number, the polarity and the sentence's |
+| `unit day(count) m`, `currency CHF(sum)` | an amount | its number, and those that its place asks for |
+| `word the` | any word of your own that inflects | those of the row that uses it |
+| `pattern …` | a part of a sentence, as below | those that its place asks for |
+
+`noun luggage m pl` is plural whatever the rule says, like "les bagages". `noun finger m, plural f`
+changes its gender in the plural, like "le dita".
+
+## Wording
+- `{what acc}` places a parameter, and asks for some features. Each row has to place each parameter
+  exactly once, apart from a verb's subject, which its clause places.
+- `{versichert}` places a `word`, which agrees with the row. `{the dat}` overrides one feature, and
+  `{ouvert @what}` agrees with that parameter's gender and number in place of the row's features.
+- `~` removes the space that follows, as in `l’~`. `_` is a no-break space.
+
+## Patterns
+| Pattern | What it words |
+|-|-|
+| `statement(outcome)` | a rule with no `if` |
+| `rule(outcome, condition)` | a rule with one |
+| `exception(condition)` | each `unless` |
+| `item(condition)` | an item in a list |
+| `clause(subject, predicates)` | a subject, and all that's said of it |
+| `definite(noun)` | a noun with its article, around any phrases |
+| `and`, `or` | what goes between clauses, and between predicates |
+| `all_of`, `any_of`, `not_all_of`, `none_of` | the condition that stands for a list: "all of these apply" |
+| `full_stop`, `colon` | the end of a sentence, and of one that leads into a list |
+
+What a pattern asks for is passed down to the verbs. That's how `{condition subordinate}` moves the
+German verb to the end.

@@ -1,0 +1,258 @@
+// Reads a translator's file, and refuses one that could lose a condition, a negation or an amount.
+// docs/LANGUAGES.md describes its format.
+import unicode
+import ./languages {
+  Entry, Features, Frame, Kind, Language, Row, SingularRule, number_category, polarity_category,
+  sound_category,
+}
+import ./numbers { Style }
+import ./rule_file { is_name_char }
+import ./templates { Categories, Mistake }
+
+pub data Invalid { line: Int, message: Text }
+
+type Reader {
+  code: Text? = none,
+  number_style: Style? = none,
+  money_style: Style? = none,
+  singular: SingularRule? = none,
+  categories: Categories = built_in_categories,
+  sounds: Map<Text, Text> = Map(),
+  entries: Map<(Kind, Text), Entry> = Map(),
+  open_entry: (Kind, Text)? = none,
+}
+
+const built_in_categories: Categories = Map.of_pairs([
+  ("sg", number_category),
+  ("pl", number_category),
+  ("positive", polarity_category),
+  ("negative", polarity_category),
+])
+
+// A reader of the drafts has to be able to tell these apart.
+const logical_frames: List<Frame> = [
+  :conjunction,
+  :disjunction,
+  :all_of,
+  :any_of,
+  :not_all_of,
+  :none_of,
+]
+
+pub fn parse(text: Str) -> Language {
+  var reader = Reader {}
+  for at, line in text.lines() {
+    reader.read_line(line.cut('#').0) catch e { fail Invalid { line: at + 1, message: e.message } }
+  }
+
+  Language {
+    code: reader.code else fail missing_line("language"),
+    number_style: reader.number_style else fail missing_line("numbers"),
+    money_style: reader.money_style else fail missing_line("money"),
+    singular: reader.singular else fail missing_line("singular"),
+    sounds: reader.sounds,
+    entries: reader.entries,
+  }
+}
+
+fn missing_line(keyword: Str) -> Invalid {
+  Invalid { line: 1, message: "the file has no `{keyword}` line" }
+}
+
+fn Reader.read_line(edit self, line: Str) {
+  if line.is_blank() { return }
+  words = line.words().list()
+  if line[0].is_space() { return @add_row(words.join(" ")) }
+  @open_entry = none
+  match words {
+    ["language", code] => set_once(edit @code, "{code}")
+    ["numbers", sample] => set_once(edit @number_style, parse_style(sample))
+    ["money", sample] => set_once(edit @money_style, parse_style(sample))
+    ["singular", name] => {
+      rule = SingularRule.from_name(name)
+        else fail Mistake { message: "expected `one` or `below_two`" }
+      set_once(edit @singular, rule)
+    }
+    ["feature", category, _, ..] => {
+      if [number_category, polarity_category, sound_category].has(category) {
+        fail Mistake { message: "the feature `{category}` is built in" }
+      }
+
+      for tag in words[2..] { @declare(tag, category) }
+    }
+    ["before", sound, _, ..] => @add_sound(sound, words[2..])
+    else => @add_entry(words[0], words[1..].join(" "))
+  }
+}
+
+fn set_once<T>(edit setting: T?, take value: T) {
+  if setting is not none { fail Mistake { message: "this is already set" } }
+  setting = value
+}
+
+fn parse_style(sample: Str) -> Style {
+  Style.from_sample(sample)
+    else fail Mistake { message: "expected a sample such as 1'000.5 or 1_000,5" }
+}
+
+fn Reader.declare(edit self, tag: Str, category: Str) {
+  known = @categories.get_or_insert(checked_name(tag), category)
+  if known != category {
+    fail Mistake { message: "`{tag}` is already a tag for `{known}`" }
+  }
+}
+
+fn Reader.add_sound(edit self, sound: Str, beginnings: [Str]) {
+  @declare(sound, sound_category)
+  for beginning in beginnings {
+    if @sounds.get_or_insert(unicode.lower(beginning), sound) != sound {
+      fail Mistake { message: "`{beginning}` already has another sound" }
+    }
+  }
+}
+
+fn checked_name(name: Str) -> Text {
+  if name.is_empty() or not name.char_list().all(is_name_char) {
+    fail Mistake { message: "expected a name, and found `{name}`" }
+  }
+
+  name
+}
+
+// Reads a heading such as `unit hour(count) f`, which may have a row after it.
+fn Reader.add_entry(edit self, keyword: Str, rest: Str) {
+  kind = Kind.from_name(keyword)
+    else fail Mistake { message: "expected a setting, an entry or an indented row" }
+  (heading, wording) = rest.cut('=')
+  (name, parameters, tags) = split_heading(heading)
+  if @entries.has((kind, name)) {
+    fail Mistake { message: "there's already a {kind.name} `{name}`" }
+  }
+
+  check_parameters(kind, name, parameters)
+  if not kind.has_gender and not tags.is_blank() {
+    fail Mistake { message: "a {kind.name}'s tags go on its rows" }
+  }
+
+  (usual, in_plural) = tags.cut(',')
+  singular_features = templates.parse_features(usual.words().list(), @categories)
+  var plural_features = singular_features
+  if in_plural is some(text) {
+    words = text.words().list()
+    ["plural", _, ..] = words else fail Mistake { message: "expected `plural` and a tag after `,`" }
+    for category, value in templates.parse_features(words[1..], @categories) {
+      plural_features[category] = value
+    }
+  }
+
+  @entries[(kind, name)] = Entry { parameters, singular_features, plural_features }
+  @open_entry = (kind, name)
+  if wording is some(text) { @add_row("={text}") }
+}
+
+// Returns the name, the parameters and what follows them.
+fn split_heading(heading: Str) -> (Text, List<Text>, Str) {
+  (name, some(opened)) = heading.cut('(') else {
+    (first, others) = heading.cut(' ')
+    return (checked_name(first), [], others else "")
+  }
+
+  (inside, some(tags)) = opened.cut(')') else fail Mistake { message: "a `(` isn't closed" }
+  var parameters = List<Text>()
+  for parameter in inside.split(',') { parameters.push(checked_name(parameter.trim())) }
+  (checked_name(name.trim()), parameters, tags)
+}
+
+fn check_parameters(kind: Kind, name: Str, parameters: [Text]) {
+  if Set.of(parameters).size < parameters.size {
+    fail Mistake { message: "a parameter is repeated" }
+  }
+
+  arity = match kind {
+    :noun | :word => 0
+    :unit | :currency => 1
+    :phrase | :verb => max(parameters.size, 1)
+    :pattern => Frame.all.first_where(frame => frame.title == name)?.arity
+      else fail Mistake { message: "there's no pattern named `{name}`" }
+  }
+
+  if parameters.size != arity {
+    fail Mistake { message: "`{name}` needs {arity.with_noun("parameter", "parameters")}" }
+  }
+}
+
+fn Reader.add_row(edit self, line: Str) {
+  (kind, name) = @open_entry
+    else fail Mistake { message: "an indented row needs an entry above it" }
+  (tags, some(wording)) = line.cut('=') else fail Mistake { message: "a row needs a `=`" }
+  entry = @entries.get((kind, name)) else panic("the open entry was stored")
+  row = Row {
+    tags: templates.parse_tags(tags.words().list(), @categories),
+    pieces: templates.parse_wording(wording.trim(), entry.parameters, @categories),
+  }
+
+  check_slots(kind, entry.parameters, row)
+  check_tags(kind, entry.rows, row)
+  if kind == :pattern { @check_is_distinct(name, row) }
+  edit stored = @entries.get((kind, name)) else panic("the open entry was stored")
+  stored.rows.push(row)
+}
+
+fn check_slots(kind: Kind, parameters: [Text], row: Row) {
+  // No pattern drops or repeats what it's given. A verb's subject is placed by its clause.
+  claim if succeeds {
+    every at in 0..parameters.size {
+      row.pieces.count(piece => piece is :argument(index, _) and index == at)
+        == if kind == :verb and at == 0 { 0 } else { 1 }
+    }
+  }
+
+  // This is why wording can't go around in a circle.
+  if kind is :noun | :word and row.pieces.any(piece => piece is :word(_)) {
+    fail Mistake { message: "a {kind.name}'s forms can't have braces" }
+  }
+
+  for at, parameter in parameters {
+    places = row.pieces.count(piece => piece is :argument(index, _) and index == at)
+    if kind == :verb and at == 0 {
+      if places > 0 {
+        fail Mistake { message: "leave out `\{{parameter}}`, since the clause places the subject" }
+      }
+    } else if places != 1 {
+      fail Mistake { message: "`\{{parameter}}` has to appear exactly once" }
+    }
+  }
+}
+
+fn check_tags(kind: Kind, earlier: [Row], row: Row) {
+  if kind == :noun and row.values(number_category).is_empty() {
+    fail Mistake { message: "a noun's row needs `sg` or `pl`" }
+  }
+
+  if kind == :verb {
+    polarity = row.values(polarity_category)
+    if polarity.size != 1 {
+      fail Mistake { message: "a verb's row is either `positive` or `negative`" }
+    }
+
+    if earlier.any(
+      other => other.pieces == row.pieces and other.values(polarity_category) != polarity
+    ) {
+      fail Mistake { message: "the positive and the negative have the same wording" }
+    }
+  }
+
+  if earlier.find_where(other => other.overlaps(row)) is some(at) {
+    fail Mistake { message: "no tag tells this row from the entry's row {at + 1}" }
+  }
+}
+
+fn Reader.check_is_distinct(self, name: Str, row: Row) {
+  if not logical_frames.any(frame => frame.title == name) { return }
+  for frame in logical_frames {
+    other = @entries.get((:pattern, frame.title)) else continue
+    if frame.title != name and other.rows.any(theirs => theirs.pieces == row.pieces) {
+      fail Mistake { message: "`{name}` and `{frame.title}` have the same wording" }
+    }
+  }
+}

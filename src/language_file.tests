@@ -1,0 +1,96 @@
+import ./languages { Tag, WordSlot }
+
+const settings = """
+  language xx
+  numbers 1_000,5
+  money 1'000.5
+  singular below_two
+  feature gender m f
+  feature case nom acc
+  before vowel a É
+
+  """
+
+fn entry(text: Str, kind: Kind, name: Str) -> Entry {
+  parse(settings + text).entries.get((kind, name)) else panic("it's in the text")
+}
+
+fn mistake(text: Str) -> Text {
+  _ = parse(settings + text) catch e { return e.message }
+  "no mistake"
+}
+
+test "settings are read, and each is needed once" {
+  language = parse(settings)
+  expect language.code == "xx" and language.singular == :below_two
+  expect language.number_style.decimal == ',' and language.money_style.decimal == '.'
+  expect language.sounds.get("é") == "vowel"
+  expect parse("language xx") fails Invalid { line: 1, message: "the file has no `numbers` line" }
+  expect parse(settings + "language yy") fails Invalid { line: 8, message: "this is already set" }
+}
+
+test "a noun has its own features, and a row for each form" {
+  finger =
+    entry("noun finger m, plural f\n  sg nom|acc = dito  # A comment\n\tpl = dita", :noun, "finger")
+  expect finger.singular_features.get("gender") == "m"
+  expect finger.plural_features.get("gender") == "f"
+  expect finger.rows[0].tags[1] == Tag { category: "case", values: ["nom", "acc"] }
+  expect finger.rows[0].pieces == [:text("dito")] and finger.rows.size == 2
+}
+
+test "a pattern has text, glue, arguments and words" {
+  leaves =
+    entry("verb leaves(who, what)\n" + `  positive = l’~{what acc}{ouvert @what}`, :verb, "leaves")
+  expect leaves.rows[0].pieces == [
+    :text("l’"),
+    :glue,
+    :argument(1, Map.of_pairs([("case", "acc")])),
+    :word(WordSlot { name: "ouvert", features: Map(), agrees_with: 1 }),
+  ]
+}
+
+test "a pattern that would lose a condition or an amount is refused" {
+  expect mistake(`pattern rule(outcome, condition) = {outcome}`)
+    == "`\{condition}` has to appear exactly once"
+  expect mistake(each(`unit day(n) = a day`, `unit day(n) = {n}{n} days`))
+    == "`\{n}` has to appear exactly once"
+  expect mistake("verb pays(who, sum)\n positive = pays") == "`\{sum}` has to appear exactly once"
+  expect mistake(`pattern rule(outcome) = {outcome}`) == "`rule` needs 2 parameters"
+}
+
+test "wording that would hide a negation or a grouping is refused" {
+  expect mistake("verb pays(who)\n {each("", "positive|negative")} = pays")
+    == "a verb's row is either `positive` or `negative`"
+  expect mistake("verb pays(who)\n positive = pays\n negative = pays")
+    == "the positive and the negative have the same wording"
+  expect mistake("pattern and = e\npattern or = e") == "`or` and `and` have the same wording"
+}
+
+test "forms that would leave a choice to the program are refused" {
+  expect mistake("noun car m = car") == "a noun's row needs `sg` or `pl`"
+  expect mistake("noun car m\n sg = car\n sg acc = caren")
+    == "no tag tells this row from the entry's row 1"
+  expect mistake("noun car m\n sg = {each("", "_", "~")}") == "there's no wording after `=`"
+  expect mistake("noun car m\nnoun car f") == "there's already a noun `car`"
+  expect mistake("noun car m|f") == "`m|f` can only come before a row's `=`"
+  expect mistake("noun car m f") == "there are two tags for `gender`"
+  expect mistake("before consonant a") == "`a` already has another sound"
+  expect mistake("feature mood f") == "`f` is already a tag for `gender`"
+}
+
+test "slips of the pen are explained" {
+  expect mistake("noun car n") == "the tag `n` hasn't been declared"
+  expect mistake("word the\n m|sg = le") == "`m|sg` mixes two features"
+  expect mistake("word the m = le") == "a word's tags go on its rows"
+  expect mistake("word the\nm = le") == "expected a setting, an entry or an indented row"
+  expect mistake(" m = le") == "an indented row needs an entry above it"
+  expect mistake(`word a = {a}`) == "a word's forms can't have braces"
+  expect mistake(`phrase p(x) = {x`) == "a `\{` isn't closed"
+  expect mistake(`phrase p(x) = {x}}`) == "a `}` has no `\{`"
+  expect mistake(`phrase p(x) = {x pl}`) == "`x` has a gender and a number of its own"
+  expect mistake(`phrase p(x) = {x} {a @y}`) == "`y` isn't a parameter"
+  expect mistake("verb v(x)\n positive = \{x}")
+    == "leave out `\{x}`, since the clause places the subject"
+  expect mistake("pattern but = aber") == "there's no pattern named `but`"
+  expect mistake("feature number dual") == "the feature `number` is built in"
+}
