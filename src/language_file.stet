@@ -140,9 +140,8 @@ fn Reader.add_entry(edit self, keyword: Str, rest: Str) {
   if in_plural is some(text) {
     words = text.words().list()
     ["plural", _, ..] = words else fail Mistake { message: "expected `plural` and a tag after `,`" }
-    for category, value in templates.parse_features(words[1..], @categories) {
-      plural_features[category] = value
-    }
+    plural_features =
+      languages.merged(plural_features, templates.parse_features(words[1..], @categories))
   }
 
   @entries[(kind, name)] = Entry { parameters, singular_features, plural_features }

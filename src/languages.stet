@@ -65,6 +65,23 @@ pub data Tag { category: Text, values: List<Text> }
 pub type Piece = text(Text) | glue | argument(index: Size, features: Features) | word(WordSlot)
 pub data WordSlot { name: Text, features: Features, agrees_with: Size? }
 
+// Where both have a category, `added` wins.
+pub fn merged(take features: Features, added: Features) -> Features {
+  for category, value in added { features[category] = value }
+  features
+}
+
+// The features that others agree with. A number in the entry's heading wins, as for "les bagages".
+pub fn Language.own_features(self, kind: Kind, name: Str, is_plural: Bool) -> Features {
+  number: Features = Map.of_pairs([(number_category, if is_plural { "pl" } else { "sg" })])
+  entry = @entries.get((kind, name)) else return number
+  merged(number, if is_plural { entry.plural_features } else { entry.singular_features })
+}
+
+pub fn Entry.depends_on(self, category: Str) -> Bool {
+  @rows.any(row => row.tags.any(tag => tag.category == category))
+}
+
 pub fn Entry.find_row(self, wanted: Features) -> Size? {
   // A form is only used for features that its translator tagged it with, and is found if it's
   // there.

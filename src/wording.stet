@@ -1,0 +1,213 @@
+// Words one sentence in one language. It selects the translator's patterns, and passes features
+// between them. It's given no other language, so it has none to borrow from.
+import unicode
+import ./gaps { Gap, Lack }
+import ./languages {
+  Entry, Features, Frame, Kind, Language, Piece, merged, polarity_category, sound_category,
+}
+import ./outlines { Clause, Sentence }
+import ./rules { Amount, Connective, Grouping, Predicate, Term, Thing }
+
+// What fills a pattern's parameter.
+pub type Part =
+  | sentence(Sentence)
+  | list_heading(Grouping)
+  | predicates(Connective, Clause)
+  | term(Term)
+  | head(Thing)  // A thing without its article.
+  | digits(Text)
+
+pub data Incomplete { gaps: List<Gap> }
+
+pub const no_break_space = "\u{a0}"
+
+// Marks where a gap is, so that nothing agrees with the word beyond it. It's never printed.
+const placeholder = "\u{0}"
+
+pub fn word_sentence(language: Language, frame: Frame, parts: [Part], ending: Frame) -> Text {
+  var writer = Writer { language }
+  writer.fill_frame(ending, Map(), [])
+  writer.fill_frame(frame, Map(), parts)
+  if not writer.gaps.is_empty() {
+    causes = writer.gaps.filter(gap => not gap.may_be_secondary())
+    fail Incomplete { gaps: (if causes.is_empty() { writer.gaps } else { causes }).reversed() }
+  }
+
+  capitalized(writer.backward.reversed().join("").replace("_", no_break_space))
+}
+
+fn capitalized(text: Str) -> Text {
+  (first, size) = text.bytes.decode_char(0) else return ""
+  "{unicode.title_char(first)}{text[size..]}"
+}
+
+// A sentence is written from its end to its start, since a form can depend on the word after it.
+type Writer { language: read Language, backward: List<Text> = [], gaps: List<Gap> = [] }
+
+// `inherited` are the features of the enclosing pattern, and `asked` are those in the part's slot.
+// A term inherits nothing, or an object could take on its subject's gender or its head's case.
+fn Writer.write(edit self, part: Part, inherited: Features, asked: Features) {
+  features = merged(inherited, asked)
+  match part {
+    :sentence(sentence) => for at, clause in reverse sentence.clauses {
+      parts: List<Part> = [:term(:thing(clause.subject)), :predicates(sentence.connective, clause)]
+      @fill_frame(:clause, merged(features, @thing_features(clause.subject)), parts)
+      if at > 0 { @write_connective(sentence.connective, features) }
+    }
+    :list_heading(grouping) => @fill_frame(heading_frame(grouping), features, [])
+    :predicates(connective, clause) => for at, predicate in reverse clause.predicates {
+      @write_predicate(clause.subject, predicate, features)
+      if at > 0 { @write_connective(connective, features) }
+    }
+    :term(:thing(thing)) =>
+      @fill_frame(:definite, merged(asked, @thing_features(thing)), [:head(thing)])
+    :term(:amount(amount)) => @write_amount(amount, asked)
+    :head(:noun(name, _)) => @fill(:noun, name, features, [])
+    :head(:phrase(name, head, arguments)) =>
+      @fill(:phrase, name, features, parts_of(:head(head), arguments))
+    :digits(digits) => @backward.push(digits)
+  }
+}
+
+table heading_frame(grouping: Grouping) -> Frame {
+  :all_of     => :all_of
+  :any_of     => :any_of
+  :not_all_of => :not_all_of
+  :none_of    => :none_of
+}
+
+table connective_frame(connective: Connective) -> Frame {
+  :conjunction => :conjunction
+  :disjunction => :disjunction
+}
+
+fn Writer.write_connective(edit self, connective: Connective, features: Features) {
+  @backward.push(" ")
+  @fill_frame(connective_frame(connective), features, [])
+  @backward.push(" ")
+}
+
+fn Writer.write_predicate(
+  edit self,
+  subject: Thing,
+  predicate: Predicate,
+  take features: Features,
+) {
+  features[polarity_category] = if predicate.is_negated { "negative" } else { "positive" }
+  @fill(:verb, predicate.verb, features, parts_of(:term(:thing(subject)), predicate.arguments))
+}
+
+fn Writer.write_amount(edit self, amount: Amount, asked: Features) {
+  style = if amount.is_money { @language.money_style } else { @language.number_style }
+  features = merged(asked, @amount_features(amount))
+  @fill(unit_kind(amount), amount.unit, features, [:digits(amount.number.written(style))])
+}
+
+fn unit_kind(amount: Amount) -> Kind {
+  if amount.is_money { :currency } else { :unit }
+}
+
+fn parts_of(take first: Part, terms: [Term]) -> List<Part> {
+  var parts: List<Part> = [first]
+  for term in terms { parts.push(:term(term)) }
+  parts
+}
+
+fn Writer.fill_frame(edit self, frame: Frame, features: Features, parts: [Part]) {
+  @fill(:pattern, frame.title, features, parts)
+}
+
+// Writes the entry's row for these features, or records why there's none. Every word comes from
+// here.
+fn Writer.fill(edit self, kind: Kind, name: Str, features: Features, parts: [Part]) {
+  entry = @language.entries.get((kind, name))
+    else return @skip(Gap { kind, name, lack: :entry }, features, parts)
+
+  if entry.parameters.size != parts.size {
+    return @skip(Gap { kind, name, lack: :parameters(parts.size) }, features, parts)
+  }
+
+  var wanted = copy features
+  if entry.depends_on(sound_category)
+      and languages.first_sound(@language.sounds, @next_word()) is some(sound) {
+    wanted[sound_category] = sound
+  }
+
+  at = entry.find_row(wanted)
+    else return @skip(Gap { kind, name, lack: @lack(entry, wanted) }, features, parts)
+
+  for piece in reverse entry.rows[at].pieces { @write_piece(piece, features, parts) }
+}
+
+fn Writer.write_piece(edit self, piece: Piece, features: Features, parts: [Part]) {
+  match piece {
+    :text(text) => @backward.push(text)
+    :glue => @remove_next_space()
+    :argument(index, asked) => @write(parts[index], features, asked)
+    :word(slot) => {
+      agreed = if slot.agrees_with is some(index) { @part_features(parts[index]) } else { features }
+      @fill(:word, slot.name, merged(agreed, slot.features), [])
+    }
+  }
+}
+
+fn Writer.lack(self, entry: Entry, wanted: Features) -> Lack {
+  category = entry.undecided_category(wanted)
+    else return :form(wanted.filter((category, _) => entry.depends_on(category)).values())
+
+  if category == sound_category { :sound(@next_word()) } else { :feature(category) }
+}
+
+fn Writer.skip(edit self, gap: Gap, features: Features, parts: [Part]) {
+  // The parts may have gaps too, which the translator would rather hear of now than in the next
+  // run.
+  if not gap.may_be_secondary() {
+    for part in reverse parts {
+      @backward.push(placeholder)
+      @write(part, features, Map())
+    }
+  }
+
+  if not (gap.lack is :sound(word) and word.contains(placeholder)) { @gaps.push(gap) }
+  @backward.push(placeholder)
+}
+
+fn Writer.next_word(self) -> Text {
+  var word = ""
+  for piece in reverse @backward {
+    (start, rest) = (if word.is_empty() { piece.trim_start() } else { piece }).cut(' ')
+    word.add(start)
+    if rest is not none or start == placeholder { break }
+  }
+
+  word
+}
+
+fn Writer.remove_next_space(edit self) {
+  while @backward.pop() is some(piece) {
+    if not piece.is_blank() { return @backward.push(piece.trim_start()) }
+  }
+}
+
+fn Writer.part_features(self, part: Part) -> Features {
+  match part {
+    :term(:thing(thing)) | :head(thing) => @thing_features(thing)
+    :term(:amount(amount)) => @amount_features(amount)
+    :sentence(_) | :list_heading(_) | :predicates(_, _) | :digits(_) => Map()
+  }
+}
+
+fn Writer.thing_features(self, thing: Thing) -> Features {
+  match thing {
+    :noun(name, is_plural) => @language.own_features(:noun, name, is_plural)
+    :phrase(_, head, _) => @thing_features(head)
+  }
+}
+
+fn Writer.amount_features(self, amount: Amount) -> Features {
+  @language.own_features(
+    unit_kind(amount),
+    amount.unit,
+    @language.singular.is_plural(amount.number),
+  )
+}

@@ -1,0 +1,58 @@
+import ./language_file
+import ./rule_file
+
+const small_italian: Str = embed "../test/data/small.lang"
+
+// Returns the fact's sentence, or else its gaps.
+fn worded(fact: Str) -> Text {
+  language = language_file.parse(small_italian)
+  sentence = Sentence.of(rule_file.parse("rule r {fact}")[0].outcome)
+  word_sentence(language, :statement, [:sentence(sentence)], :full_stop) catch e {
+    e.gaps.map(gap => gap.message()).join("; ")
+  }
+}
+
+test "articles, verbs and participles agree with the subject" {
+  expect worded("broken(door)") == "La porta è rotta."
+  expect worded("not broken(car)") == "L’auto non è rotta."
+  expect worded("broken(finger)") == "Il dito è rotto."
+  expect worded("broken(plural finger)") == "Le dita sono rotte."
+  expect worded("broken(scissors)") == "Le forbici sono rotte."
+}
+
+test "a phrase takes its head's gender, and a word can agree with an object" {
+  expect worded("broken(of(finger, door))") == "Il dito della porta è rotto."
+  expect worded("leaves_broken(finger, door)") == "Il dito lascia rotta la porta."
+}
+
+test "an amount selects its unit's form" {
+  expect worded("costs(door, 1 hour)") == "La porta costa 1\u{a0}ora."
+  expect worded("costs(door, 1000.50 hour)") == "La porta costa 1\u{a0}000,50\u{a0}ore."
+  expect worded("costs(door, CHF 1000.50)") == "La porta costa CHF\u{a0}1'000.50."
+}
+
+test "a missing form isn't replaced by one that's there" {
+  expect worded("broken(plural door)") == "noun `door` has no form for `pl`"
+  expect worded("not costs(door, CHF 5)") == "verb `costs` has no form for `sg negative`"
+  expect worded("broken(of(door, car))") == "word `the` has no form for `di sg f vowel`"
+  expect worded("costs(door, EUR 5)") == "currency `EUR` is missing"
+}
+
+test "an argument that a pattern has no place for isn't dropped" {
+  expect worded("broken(door, CHF 5)") == "verb `broken` needs 2 parameters to match the rules"
+}
+
+test "no gender, case or sound is taken from a neighbor, or guessed" {
+  no_gender = "depends on `gender`, which no noun or pattern has given it"
+  expect worded("leaves_broken(finger, engine)")
+    == "word `rotto` {no_gender}; word `the` {no_gender}"
+  expect worded("broken(near(car, door))")
+    == "word `the` depends on `case`, which no noun or pattern has given it"
+  expect worded("broken(hotel)")
+    == "word `the` depends on how `hotel` begins, which no `before` line says"
+}
+
+test "all the causes are reported at once, without what follows from them" {
+  expect worded("sinks(door, old(boat), 3 week)")
+    == "verb `sinks` is missing; phrase `old` is missing; noun `boat` is missing; unit `week` is missing"
+}
