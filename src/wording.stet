@@ -51,7 +51,7 @@ fn Writer.write(edit self, part: Part, inherited: Features, asked: Features) {
   match part {
     :sentence(sentence) => for at, clause in reverse sentence.clauses {
       parts: List<Part> = [:term(:thing(clause.subject)), :predicates(sentence.connective, clause)]
-      @fill_frame(:clause, merged(features, @thing_features(clause.subject)), parts)
+      @fill_frame(:clause, merged(copy features, @thing_features(clause.subject)), parts)
       if at > 0 { @write_connective(sentence.connective, features) }
     }
     :list_heading(grouping) => @fill_frame(heading_frame(grouping), features, [])

@@ -1,0 +1,89 @@
+// These tests run the real main on a simulated machine.
+import server/scenarios { CommandResult, run_command, write_file }
+import ./wording { no_break_space }
+
+const theft: [u8] = embed "../examples/theft.rules"
+const german: [u8] = embed "../languages/de.lang"
+const small_italian: [u8] = embed "../test/data/small.lang"
+
+fn with_tool(scene: fn()) {
+  files: List<(Str, [u8])> = [("theft", theft), ("de", german), ("small", small_italian)]
+  scenarios.run(main, autostart: false, files: files, scene)
+}
+
+// The expected drafts have `_` for a no-break space.
+fn page(lines: Str) -> Text { lines.replace("_", no_break_space) + "\n" }
+
+fn refusal(message: Str) -> CommandResult {
+  CommandResult { exit_code: 2, stderr: "clauses: {message}\n" }
+}
+
+test "a rule is drafted, with a list for its mixed conditions" with scenarios {
+  expected = page("""
+    == theft ==
+
+    de  Der Versicherer deckt den Schaden bis zu CHF_40'000, wenn alle folgenden Bedingungen erfüllt sind:
+          1. Das versicherte Fahrzeug wurde gestohlen.
+          2. Das Fahrzeug ist abgeschlossen oder ist in der Garage.
+        Diese Bestimmung gilt nicht, wenn der Versicherungsnehmer den Diebstahl nicht innert 5_Tagen meldet.
+    """)
+  with_tool(() => {
+    expect run_command("theft de") == CommandResult { stdout: expected }
+  })
+}
+
+test "a gap withholds its rule in every language, and is reported once" with scenarios {
+  with_tool(() => {
+    write_file("partial", concat([german, "noun boat n\n  sg nom = Boot\n"]))
+    write_file("full", concat([
+      german.replace("language de", "language at"),
+      "noun boat n\n sg = Boot\n pl = Boote",
+    ]))
+    write_file(
+      "rules",
+      "rule a locked(plural boat) rule b locked(boat) rule c locked(key) unless stolen(plural boat)",
+    )
+    stdout = page("""
+      == a ==
+
+      NOT DRAFTED: wording is missing in de.
+
+      == b ==
+
+      at  Das Boot ist abgeschlossen.
+
+      de  Das Boot ist abgeschlossen.
+
+      == c ==
+
+      NOT DRAFTED: wording is missing in de.
+      """)
+    stderr = "de: noun `boat` has no form for `nom pl` (for a, c)\n"
+    expect run_command("rules full partial") == CommandResult { exit_code: 1, stdout, stderr }
+  })
+}
+
+test "a byte-order mark, CR LF and decomposed accents make no difference" with scenarios {
+  with_tool(() => {
+    write_file("windows", concat([
+      "\u{feff}",
+      german.replace("\n", "\r\n").replace("ü", "u\u{308}"),
+    ]))
+    expect run_command("theft windows") == run_command("theft de")
+  })
+}
+
+test "input that can't be used is refused before anything is drafted" with scenarios {
+  with_tool(() => {
+    write_file("mixed", "rule r p(x)\n  if a(x) or b(x) and c(x)")
+    write_file("escape", "\n# \u{1b}[8m")
+    expect run_command("mixed de")
+      == refusal("mixed:2:22: `and` and `or` are mixed, so add parentheses")
+    expect run_command("theft theft")
+      == refusal("theft:1: expected a setting, an entry or an indented row")
+    expect run_command("theft small de de") == refusal("de: there's already a file for `de`")
+    expect run_command("theft escape") == refusal("escape:2: this line has a control character")
+    expect run_command("theft en") == refusal("en: no such file or folder")
+    expect run_command("theft").exit_code == 2
+  })
+}
