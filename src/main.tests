@@ -4,10 +4,23 @@ import ./wording { no_break_space }
 
 const theft: [u8] = embed "../examples/theft.rules"
 const german: [u8] = embed "../languages/de.lang"
+const french: [u8] = embed "../languages/fr.lang"
+const italian: [u8] = embed "../languages/it.lang"
+const romansh: [u8] = embed "../languages/rm.lang"
+const policy: [u8] = embed "../examples/policy.rules"
+const policy_drafts: Str = embed "../examples/policy.txt"
 const small_italian: [u8] = embed "../test/data/small.lang"
 
 fn with_tool(scene: fn()) {
-  files: List<(Str, [u8])> = [("theft", theft), ("de", german), ("small", small_italian)]
+  files: List<(Str, [u8])> = [
+    ("theft", theft),
+    ("policy", policy),
+    ("de", german),
+    ("fr", french),
+    ("it", italian),
+    ("rm", romansh),
+    ("small", small_italian),
+  ]
   scenarios.run(main, autostart: false, files: files, scene)
 }
 
@@ -29,6 +42,24 @@ test "a rule is drafted, with a list for its mixed conditions" with scenarios {
     """)
   with_tool(() => {
     expect run_command("theft de") == CommandResult { stdout: expected }
+  })
+}
+
+test "the sample policy is drafted in all four languages" with scenarios {
+  with_tool(() => {
+    expect run_command("policy de fr it rm") == CommandResult { stdout: policy_drafts }
+  })
+}
+
+test "a form isn't borrowed, even from a language that spells it the same" with scenarios {
+  with_tool(() => {
+    write_file("rm", romansh.replace("sg = polizia", ""))
+    write_file("rules", "rule r notifies(driver, police)")
+    expect run_command("rules it rm") == CommandResult {
+      exit_code: 1,
+      stdout: "== r ==\n\nNOT DRAFTED: wording is missing in rm.\n",
+      stderr: "rm: noun `police` has no forms (for r)\n",
+    }
   })
 }
 
