@@ -1,0 +1,167 @@
+// These tests read the printed drafts as a reviewer would, knowing only a few words of each
+// language, and compare what they say with the rule that was written.
+import random
+import unicode
+import ./language_file
+import ./rule_file
+
+const shipped: List<Text> = [german, french, italian, romansh]
+const german: Str = embed "../languages/de.lang"
+const french: Str = embed "../languages/fr.lang"
+const italian: Str = embed "../languages/it.lang"
+const romansh: Str = embed "../languages/rm.lang"
+
+table Reviewer | and_word: Str | or_word: Str | not_word: Str | at_least: Str | no_one: Str
+    | premiums: Str | damage: Str {
+  de | " und " | " oder " | " nicht" | "mindestens" | "keine"   | "prämien" | "schaden"
+  fr | " et "  | " ou "   | " pas "  | "au moins"   | "aucune"  | "primes"  | "dommage"
+  it | " e "   | " o "    | "non "   | "almeno"     | "nessuna" | "premi"   | "danno"
+  rm | " e "   | " u "    | " betg " | "almain"     | "nagina"  | "premias" | "donn"
+}
+
+// A condition on whether the damage, or the premiums, exceed some number of cents.
+type Formula = exceeds(Comparison) | negation(Formula) | both(Members) | either(Members)
+type Members = List<Formula> where 1 <= it.size <= 4
+data Comparison { is_premiums: Bool, cents: u64 }
+
+fn Formula.source(self) -> Text {
+  match self {
+    :exceeds(Comparison { is_premiums, cents }) => {
+      subject = if is_premiums { "plural premium" } else { "damage" }
+      "exceeds({subject}, CHF {cents / 100}.{Int(cents % 100).zero_pad(2)})"
+    }
+    :negation(inner) => "not {inner.source()}"
+    :both(members) => "({members.map(member => member.source()).join(" and ")})"
+    :either(members) => "({members.map(member => member.source()).join(" or ")})"
+  }
+}
+
+// The comparisons in order, with none for each negation.
+fn Formula.mentions(self) -> List<Comparison?> {
+  match self {
+    :exceeds(comparison) => [comparison]
+    :negation(inner) => {
+      var found = inner.mentions()
+      found.insert(0, none)
+      found
+    }
+    :both(members) | :either(members) => members.flat_map(member => member.mentions())
+  }
+}
+
+fn Formula.holds(self, truths: [Comparison]) -> Bool {
+  match self {
+    :exceeds(comparison) => truths.has(comparison)
+    :negation(inner) => not inner.holds(truths)
+    :both(members) => members.all(member => member.holds(truths))
+    :either(members) => members.any(member => member.holds(truths))
+  }
+}
+
+fn indentation(line: Str) -> Int { line.size - line.trim_start().size }
+
+// Reads the line at `next`, and any list below it.
+fn Reviewer.read(self, lines: [Text], edit next: Int) -> Formula {
+  line = lines[next]
+  next += 1
+  if line.ends_with(".") { return @read_sentence(line) }
+  var items = List<Formula>()
+  while next < lines.size and indentation(lines[next]) > indentation(line) {
+    items.push(@read(lines, edit next))
+  }
+
+  if line.contains(@no_one) { return :negation(:either(items)) }
+  if not line.contains(@at_least) { return :both(items) }
+  if line.contains(@not_word) { :negation(:both(items)) } else { :either(items) }
+}
+
+fn Reviewer.read_sentence(self, line: Str) -> Formula {
+  has_or = line.contains(@or_word)
+  expect not (has_or and line.contains(@and_word))
+  var members = List<Formula>(), shared_subject: Bool? = none
+  for words in line.split_text(if has_or { @or_word } else { @and_word }) {
+    if words.contains(@premiums) { shared_subject = true }
+    if words.contains(@damage) { shared_subject = false }
+    is_premiums = shared_subject else panic("there's no subject, or it's shared past a negation")
+    amount = words.cut_text("chf\u{a0}").1?.cut(' ').0 else panic("there's no amount")
+    (francs, some(decimals)) = amount.trim_suffix(".").cut('.') else panic("there are no cents")
+    expect decimals.size == 2
+    cents = (francs.replace("'", "") + decimals).to_u64() else panic("that isn't a number")
+    comparison = Formula.exceeds(Comparison { is_premiums, cents })
+    is_negated = words.contains(@not_word)
+    members.push(if is_negated { :negation(comparison) } else { comparison })
+    if is_negated { shared_subject = none }
+  }
+
+  if has_or { :either(members) } else { :both(members) }
+}
+
+fn check_reads_back(written: Formula, reviewer: Reviewer, seed: u64) {
+  all_rules = rule_file.parse("rule r locked(vehicle) if {written.source()}")
+  page = review(all_rules, [language_file.parse(shipped[Int(reviewer)])]).page
+  lines = page.lines().map(line => unicode.lower(line).replace(" ed ", " e "))
+  var next = 2
+  understood = reviewer.read(lines, edit next)
+  expect next == lines.size
+  expect understood.mentions() == written.mentions()
+
+  var rng = random.new(seed)
+  comparisons = written.mentions().filter_map(mention => mention)
+  for _ in 0..32 {
+    truths = comparisons.filter(_ => rng.below(2) == 0)
+    expect understood.holds(truths) == written.holds(truths)
+  }
+}
+
+test "a draft reads back as the same conditions, negations and amounts" (
+  written: Formula,
+  reviewer: Reviewer,
+  seed: u64,
+) {
+  check_reads_back(written, reviewer, seed)
+}
+
+fn drafted(all_rules: [Rule], language: Str) -> Review {
+  review(all_rules, [language_file.parse(language)])
+}
+
+const policy: Str = embed "../examples/policy.rules"
+
+test "without any one row, a rule is drafted just as before, or withheld with a report" {
+  set_time_limit(120s)
+  language = shipped[each(0..4)]
+  all_rules = rule_file.parse(policy)
+  before = drafted(all_rules, language).page
+  lines = language.lines()
+  for at, line in lines {
+    if not line.has('=') { continue }
+    after = drafted(all_rules, (lines[..at] + lines[at + 1..]).join("\n"))
+    expect after.missing.is_empty() == (after.page == before)
+    for section in after.page.split_text("\n== ") {
+      expect before.split_text("\n== ").has(section) or section.contains("NOT DRAFTED")
+    }
+  }
+}
+
+test "the four languages have every form of every verb" {
+  facts = [
+    "bears_deductible(X, CHF 1)",
+    "causes_intentionally(X, X)",
+    "covers(X, X)",
+    "covers_up_to(X, X, 2 day)",
+    "exceeds(X, 1 day)",
+    "leaves_open(X, X)",
+    "located_in(X, X)",
+    "locked(of(X, X))",
+    "notifies(X, X)",
+    "pays(X, X)",
+    "reduces_by(X, X, 1 percent)",
+    "reports_within(X, X, 1 hour)",
+    "stolen(X)",
+    "unoccupied_over(X, 2 hour)",
+  ]
+  thing = "insured({each("", "plural ")}{each("building", "damage", "garage", "hotel", "window")})"
+  exceptions = facts.map(fact => "unless {fact} or not {fact}").join("\n").replace("X", thing)
+  expect drafted(rule_file.parse("rule r locked(key) {exceptions}"), shipped[each(0..4)]).missing
+    == []
+}
