@@ -1,4 +1,4 @@
-// clauses RULES LANGUAGE...
+// clauses RULES LANGUAGE... [--columns WIDTH]
 import cli
 import io
 import system
@@ -12,11 +12,15 @@ import ./rule_file
 data Options {
   rules: cli.File,           // the staff's rules
   languages: LanguageFiles,  // a translator's file for each language
+  columns: Width?,           // print the languages side by side, wrapped at this width
 }
 
+type Width = Int where it >= 1
 type LanguageFiles = List<cli.File> where it.size > 0, "name at least one language file"
 
-Options is cli.Cli { rules as "RULES", languages as "LANGUAGE" }
+Options is cli.Cli {
+  rules as "RULES", languages as "LANGUAGE", columns as "-c --columns WIDTH"
+}
 
 type BadInput { message: Text }
 
@@ -37,7 +41,7 @@ fn prepare(options: Options) -> Review {
     fail BadInput { message: "{options.rules.text()}:{e.line}:{e.column}: {e.message}" }
   }
 
-  reviews.review(rules, read_languages(options.languages))
+  reviews.review(rules, read_languages(options.languages), options.columns)
 }
 
 fn read_languages(files: [cli.File]) -> List<Language> {

@@ -118,3 +118,18 @@ test "input that can't be used is refused before anything is drafted" with scena
     expect run_command("theft").exit_code == 2
   })
 }
+
+test "--columns prints the languages side by side" with scenarios {
+  with_tool(() => {
+    write_file("rules", "rule r locked(garage)")
+    expect run_command("rules de fr --columns 15").stdout == page("""
+      == r ==
+
+      de             | fr
+      ---------------+--------------
+      Die Garage ist | Le garage est
+      abgeschlossen. | fermé à clé.
+      """)
+    expect run_command("rules de fr --columns 0").exit_code == 2
+  })
+}

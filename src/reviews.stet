@@ -6,12 +6,13 @@ import ./rules { Rule }
 
 pub data Review { page: Text, missing: List<Text> }
 
-pub fn review(all_rules: [Rule], all_languages: [Language]) -> Review {
+pub fn review(all_rules: [Rule], all_languages: [Language], column_width: Int? = none) -> Review {
   codes = all_languages.map(language => language.code)
   var sections = List<Text>()
   var waiting_rules = Map<(Size, Text), Set<Text>>()  // By language and gap.
   for rule in all_rules {
     body = match drafts.draft(rule, all_languages) {
+      :complete(lines) if column_width is some(width) => layout.side_by_side(codes, lines, width)
       :complete(lines) => layout.stacked(codes, lines)
       :withheld(found) => {
         for each in found {
