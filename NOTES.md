@@ -1,7 +1,12 @@
 # Notes
 
 ## Open questions
-- SPEC.md gives no file formats and no vocabulary, so both are our own.
+- SPEC.md gives no file formats and no vocabulary, so both are our own. Can translators review
+  languages/? The Romansh, which is Rumantsch Grischun, needs it most.
+- Do the rules need "a" or "any", as in "a window is open"? Every noun is definite today, and a
+  subject can't be an amount, since combining or negating such clauses would change their meaning.
+- Could a deadline be read as covering both halves of a combined clause, as in "avise la police et
+  annonce le vol dans un délai de 5 jours"? We combine these, since each half keeps its own verb.
 
 ## Rules that must always hold
 1. Every condition and every negation that I wrote appears in every language.
@@ -9,3 +14,20 @@
 3. Combining clauses never changes when a rule applies.
 4. No sentence mixes "and" with "or", and no "not" can be read as covering the next condition.
 5. A missing word form is reported. No form is guessed, or borrowed from another language.
+
+## Other rules
+- Conditions keep their written order, so only neighbors are combined, and only if their subjects
+  are written identically.
+- The subject is said again after a negated condition.
+- Nothing is simplified. A group inside a group is its own list item, even with the same connective,
+  and `not not` prints both negations.
+- A negated group is always a list, with an item for each member.
+- Each exception is a sentence of its own, and its list is numbered from 1 again.
+- Items have the same numbers in every language. Languages come in the command line's order, and any
+  number of them can be given.
+- A sentence's first letter is capitalized.
+- Rules' names have to differ, and so do languages' codes.
+- Conditions, and phrases, can each be nested 100 levels deep.
+- Files are UTF-8. Control characters other than tabs and line ends are refused.
+- One gap can hide others, such as the words that a missing pattern would use. They show once it's
+  filled.
