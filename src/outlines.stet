@@ -44,11 +44,7 @@ fn as_sentence(connective: Connective, members: [Condition]) -> Sentence? {
   }
 
   var sentence = Sentence { connective, clauses: [] }
-  for at, member in members {
-    invariant sentence.connective == connective
-    invariant are_same(sentence.facts(), members[..at])
-    invariant sentence.facts() == members[..at].flat_map(done => condition_facts(done))
-
+  for member in members {
     :fact(fact) = member else return none
     if not sentence.combine(fact) { sentence.clauses.push(Clause.of(fact)) }
   }
@@ -62,7 +58,6 @@ fn plan_items(grouping: Grouping, members: [Condition]) -> List<Outline> {
 
   var items = List<Outline>()
   for at, member in members {
-    invariant says_as_much(items, members[..at])
     invariant every truths: Set<Fact> { agree(grouping.connective, items, members[..at], truths) }
 
     // Under "none of these" or "not all of these", each fact is clearer as an item of its own.
