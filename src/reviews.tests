@@ -121,6 +121,29 @@ test "a draft reads back as the same conditions, negations and amounts" (
   check_reads_back(written, reviewer, seed)
 }
 
+fn maybe_negated(take formula: Formula) -> Formula {
+  if each(false, true) { :negation(formula) } else { formula }
+}
+
+fn any_group(take members: Members) -> Formula {
+  maybe_negated(if each(false, true) { :both(members) } else { :either(members) })
+}
+
+// A short run of generated formulas can miss a shape, such as a negated "and".
+test "every way to group and negate three conditions reads back" {
+  leaves = List.filled_by(3, at => {
+    maybe_negated(:exceeds(Comparison { is_premiums: false, cents: u64(at) }))
+  })
+
+  written = if each(false, true) {
+    any_group([any_group([leaves[0], leaves[1]]), leaves[2]])
+  } else {
+    any_group([leaves[0], any_group([leaves[1], leaves[2]])])
+  }
+
+  for reviewer in Reviewer.all { check_reads_back(written, reviewer, 1) }
+}
+
 fn drafted(all_rules: [Rule], language: Str) -> Review {
   review(all_rules, [language_file.parse(language)])
 }
