@@ -188,3 +188,77 @@ test "the four languages have every form of every verb" {
   expect drafted(rule_file.parse("rule r locked(key) {exceptions}"), shipped[each(0..4)]).missing
     == []
 }
+
+// A noun and the phrases that are written around it, from the inside out. These words are a
+// translator's own, and the same in every language, so that they can be picked out of any draft.
+data Described { noun: Noun, phrases: Phrases }
+type Noun = boat | tent | piano
+type Phrases = List<Phrase> where it.size <= 4
+type Phrase = big | pink | dusty | beside(Described) | behind(Described) | valued
+
+fn own_vocabulary(reviewer: Reviewer) -> Text {
+  nouns = Noun.all.map(noun => "noun {noun.name} m\n  sg = {noun.name}\n").join("")
+  case = if reviewer is :de { "dat" } else { "plain" }
+  nouns + """
+    phrase big(head) = big \{head}
+    phrase pink(head) = \{head} pink
+    phrase dusty(head) = \{head} dusty
+    phrase beside(head, other) = \{head} beside \{other {case}}
+    phrase behind(head, other) = behind \{other {case}} \{head}
+    phrase valued(head, sum) = \{head} valued \{sum}
+    """
+}
+
+const own_words: List<Text> = [
+  "boat", "tent", "piano", "big", "pink", "dusty", "beside", "behind", "valued",
+]
+
+fn Described.source(self) -> Text {
+  var text: Text = @noun.name
+  for phrase in @phrases {
+    text = match phrase {
+      :big => "big({text})"
+      :pink => "pink({text})"
+      :dusty => "dusty({text})"
+      :beside(other) => "beside({text}, {other.source()})"
+      :behind(other) => "behind({text}, {other.source()})"
+      :valued => "valued({text}, CHF 5)"
+    }
+  }
+
+  text
+}
+
+// Nothing but other adjectives comes between a noun and its adjective.
+fn Described.words(self) -> Text {
+  var before = "", described: Text = @noun.name, after = ""
+  for phrase in @phrases {
+    match phrase {
+      :big => described = "big {described}"
+      :pink => described.add(" pink")
+      :dusty => described.add(" dusty")
+      :beside(other) => after.add(" beside {other.words()}")
+      :behind(other) => before = "behind {other.words()} {before}"
+      :valued => after.add(" valued")
+    }
+  }
+
+  "{before}{described}{after}"
+}
+
+fn words_of(text: Str) -> List<Text> {
+  unicode.lower(text).split_in(ascii_set(" \n,.:")).map(word => "{word}")
+}
+
+test "an adjective is worded with its own noun, wherever that stands" (
+  thing: Described,
+  reviewer: Reviewer,
+) {
+  written = "rule r covers(X, X) if stolen(X) and (locked(key) or covers(key, X)) unless locked(X)"
+  page = drafted(
+    rule_file.parse(written.replace("X", thing.source())),
+    shipped[Int(reviewer)] + own_vocabulary(reviewer),
+  ).page
+  expect words_of(page).filter(word => own_words.has(word)).join(" ")
+    == List.filled(5, thing.words()).join(" ")
+}
