@@ -14,10 +14,11 @@
 3. Combining clauses never changes when a rule applies.
 4. No sentence mixes "and" with "or", and no "not" can be read as covering the next condition.
 5. A missing word form is reported. No form is guessed, or borrowed from another language.
+6. An adjective is worded with the noun that I put it on, in every language.
 
 ## Other rules
 - Conditions keep their written order, so only neighbors are combined, and only if their subjects
-  are written identically.
+  are written identically. `insured(of(a, b))` counts as identical to `of(insured(a), b)`.
 - The subject is said again after a negated condition.
 - Nothing is simplified. A group inside a group is its own list item, even with the same connective,
   and `not not` prints both negations.

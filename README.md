@@ -46,6 +46,9 @@ and 3 if output was lost.
 
 The files in languages/ hold a small starting vocabulary. **No translator has reviewed them.**
 
+An adjective is worded with its own noun, but a chain of phrases that have further arguments doesn't
+show its grouping: `of(of(a, b), c)` may read like `of(a, of(b, c))`.
+
 ## How it's checked
 Proved, for every input:
 - Arranging a condition into clauses, sentences and lists keeps each fact, in order and with its
@@ -58,8 +61,11 @@ Checked whenever a language is read: each pattern places each condition and amou
 two rows fit the same features, and no wording is copied between a positive and its negative, or
 among "and", "or" and the lists' headings.
 
-Only tested: reading the files, passing features between phrases, turning the arrangement into
-words, reporting gaps, and layout. One test reads generated drafts back in all four languages, and
-compares their conditions, negations, amounts and meaning with the rule. Another removes each row of
-each language in turn, and expects a report or an unchanged draft. Nothing checks that a
-translator's words mean what they should.
+Only tested: reading the files, keeping adjectives with their nouns, passing features between
+phrases, turning the arrangement into words, reporting gaps, and layout. In all four languages:
+- Generated drafts are read back, and their conditions, negations, amounts and meaning are compared
+  with the rule.
+- Generated nouns, with any mix of phrases, have to come out next to their own adjectives.
+- Each row of the language is removed in turn, which has to give a report or an unchanged draft.
+
+Nothing checks that a translator's words mean what they should.

@@ -49,6 +49,9 @@ changes its gender in the plural, like "le dita".
   `{ouvert @what}` agrees with that parameter's gender and number in place of the row's features.
 - `~` removes the space that follows, as in `l’~`. `_` is a no-break space.
 
+A noun's adjectives, which are its phrases with one parameter, are applied before its other phrases.
+So an adjective's `{head}` is never more than the noun and its other adjectives.
+
 ## Patterns
 | Pattern | What it words |
 |-|-|

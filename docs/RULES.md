@@ -23,6 +23,10 @@ the parentheses that come next.
 | money | `CHF 1'250.50` | |
 | another amount | `48 hour`, `12.5 percent` | |
 
+A phrase with no further argument, such as `insured`, describes its head noun, so
+`insured(of(vehicle, policyholder))` reads exactly as `of(insured(vehicle), policyholder)`. Apart from
+that, phrases keep their written order.
+
 A subject can't be an amount. A number has a point before its decimals, and may have apostrophes at
 its thousands. Its digits are printed as you wrote them, however many there are.
 

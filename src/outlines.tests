@@ -34,6 +34,11 @@ test "subjects that differ in any way aren't shared" {
   expect planned("a(P(X, 1 day)) and b(P(X, 2 day))") == "P a and P b"
 }
 
+test "a subject is the same whether its adjective is inside or outside a complement" {
+  expect planned("a(A(P(X, Y))) and b(P(A(X), Y))") == "P a and b"
+  expect planned("a(A(P(X, Y))) and b(P(X, A(Y)))") == "P a and P b"
+}
+
 test "the subject is said again after a negation" {
   expect planned("not a(X) or b(X)") == "X not a or X b"
   expect planned("a(X) and not b(X) and c(X)") == "X a and not b and X c"

@@ -106,7 +106,7 @@ fn parse_term(edit input: Scanner) -> Term {
 
   if not input.eat_token("(") { return :thing(:noun(name, false)) }
   (head, arguments) = parse_arguments(edit input)
-  :thing(:phrase(name, head, arguments))
+  :thing(head.with_phrase(name, arguments))
 }
 
 fn is_at_number(edit input: Scanner) -> Bool {

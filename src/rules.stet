@@ -33,6 +33,16 @@ pub type Thing =
 // `unit` is a currency, such as CHF, if this is money.
 pub data Amount { number: Number, unit: Text, is_money: Bool }
 
+// An adjective, which is a phrase with no further argument, goes inside the phrases that have some.
+// Outside them it could follow another noun, and describe that one.
+pub fn Thing.with_phrase(take self, name: Str, take arguments: List<Term>) -> Thing {
+  match take self {
+    :phrase(outer, head, others) if arguments.is_empty() and not others.is_empty() =>
+      :phrase(outer, head.with_phrase(name, arguments), others)
+    head => :phrase(name, head, arguments)
+  }
+}
+
 // Every "not" is kept, so a second one doesn't cancel the first.
 pub fn Condition.negated(take self) -> Condition {
   match self {
