@@ -19,16 +19,28 @@ table Reviewer | and_word: Str | or_word: Str | not_word: Str | at_least: Str | 
   rm | " e "   | " u "    | " betg " | "almain"     | "nagina"  | "premias" | "donn"
 }
 
-// A condition on whether the damage, or the premiums, exceed some number of cents.
-type Formula = exceeds(Comparison) | negation(Formula) | both(Members) | either(Members)
+// A condition on the damage or the premiums. Some of its facts have an amount, and some have none.
+type Formula = fact(Statement) | negation(Formula) | both(Members) | either(Members)
 type Members = List<Formula> where 1 <= it.size <= 4
-data Comparison { is_premiums: Bool, cents: u64 }
+data Statement { is_premiums: Bool, said: Said }
+type Said = exceeds(cents: u64) | plain(PlainFact)
+
+// `marks` has a piece of the fact's wording for each reviewer.
+table PlainFact | source: Str             | marks: [Str; 4] {
+  stolen        | "stolen(X)"             | ["gestohlen", "volé", "rubat", "engul"]
+  garaged       | "located_in(X, garage)" | ["garage", "garage", "autorimessa", "garascha"]
+  notifies      | "notifies(X, police)"   | ["polizei", "police", "polizia", "polizia"]
+}
 
 fn Formula.source(self) -> Text {
   match self {
-    :exceeds(Comparison { is_premiums, cents }) => {
-      subject = if is_premiums { "plural premium" } else { "damage" }
-      "exceeds({subject}, CHF {cents / 100}.{Int(cents % 100).zero_pad(2)})"
+    :fact(Statement { is_premiums, said }) => {
+      written = match said {
+        :exceeds(cents) => "exceeds(X, CHF {cents / 100}.{Int(cents % 100).zero_pad(2)})"
+        :plain(fact) => "{fact.source}"
+      }
+
+      written.replace("X", if is_premiums { "plural premium" } else { "damage" })
     }
     :negation(inner) => "not {inner.source()}"
     :both(members) => "({members.map(member => member.source()).join(" and ")})"
@@ -36,10 +48,10 @@ fn Formula.source(self) -> Text {
   }
 }
 
-// The comparisons in order, with none for each negation.
-fn Formula.mentions(self) -> List<Comparison?> {
+// The statements in order, with none for each negation.
+fn Formula.mentions(self) -> List<Statement?> {
   match self {
-    :exceeds(comparison) => [comparison]
+    :fact(statement) => [statement]
     :negation(inner) => {
       var found = inner.mentions()
       found.insert(0, none)
@@ -49,9 +61,9 @@ fn Formula.mentions(self) -> List<Comparison?> {
   }
 }
 
-fn Formula.holds(self, truths: [Comparison]) -> Bool {
+fn Formula.holds(self, truths: [Statement]) -> Bool {
   match self {
-    :exceeds(comparison) => truths.has(comparison)
+    :fact(statement) => truths.has(statement)
     :negation(inner) => not inner.holds(truths)
     :both(members) => members.all(member => member.holds(truths))
     :either(members) => members.any(member => member.holds(truths))
@@ -83,17 +95,24 @@ fn Reviewer.read_sentence(self, line: Str) -> Formula {
     if words.contains(@premiums) { shared_subject = true }
     if words.contains(@damage) { shared_subject = false }
     is_premiums = shared_subject else panic("there's no subject, or it's shared past a negation")
-    amount = words.cut_text("chf\u{a0}").1?.cut(' ').0 else panic("there's no amount")
-    (francs, some(decimals)) = amount.trim_suffix(".").cut('.') else panic("there are no cents")
-    expect decimals.size == 2
-    cents = (francs.replace("'", "") + decimals).to_u64() else panic("that isn't a number")
-    comparison = Formula.exceeds(Comparison { is_premiums, cents })
-    is_negated = words.contains(@not_word)
-    members.push(if is_negated { :negation(comparison) } else { comparison })
+    fact = Formula.fact(Statement { is_premiums, said: @read_predicate(words) })
+    is_negated = " {words}".contains(@not_word)
+    members.push(if is_negated { :negation(fact) } else { fact })
     if is_negated { shared_subject = none }
   }
 
   if has_or { :either(members) } else { :both(members) }
+}
+
+fn Reviewer.read_predicate(self, words: Str) -> Said {
+  if PlainFact.all.first_where(fact => words.contains(fact.marks[Int(self)])) is some(fact) {
+    return :plain(fact)
+  }
+
+  amount = words.cut_text("chf\u{a0}").1?.cut(' ').0 else panic("there's no amount")
+  (francs, some(decimals)) = amount.trim_suffix(".").cut('.') else panic("there are no cents")
+  expect decimals.size == 2
+  :exceeds((francs.replace("'", "") + decimals).to_u64() else panic("that isn't a number"))
 }
 
 fn check_reads_back(written: Formula, reviewer: Reviewer, seed: u64) {
@@ -106,9 +125,9 @@ fn check_reads_back(written: Formula, reviewer: Reviewer, seed: u64) {
   expect understood.mentions() == written.mentions()
 
   var rng = random.new(seed)
-  comparisons = written.mentions().filter_map(mention => mention)
+  statements = written.mentions().filter_map(mention => mention)
   for _ in 0..32 {
-    truths = comparisons.filter(_ => rng.below(2) == 0)
+    truths = statements.filter(_ => rng.below(2) == 0)
     expect understood.holds(truths) == written.holds(truths)
   }
 }
@@ -132,7 +151,8 @@ fn any_group(take members: Members) -> Formula {
 // A short run of generated formulas can miss a shape, such as a negated "and".
 test "every way to group and negate three conditions reads back" {
   leaves = List.filled_by(3, at => {
-    maybe_negated(:exceeds(Comparison { is_premiums: false, cents: u64(at) }))
+    said = each(Said.exceeds(u64(at)), Said.plain(PlainFact.all[at]))
+    maybe_negated(:fact(Statement { is_premiums: false, said }))
   })
 
   written = if each(false, true) {

@@ -1,5 +1,5 @@
 #!/bin/sh
-# Runs the built program on many rules, a very long one, the deepest one and a huge amount.
+# Runs the built program on many rules, two very long ones, the deepest one and a huge amount.
 set -e
 languages=$(dirname "$0")/../languages
 
@@ -19,6 +19,9 @@ expect_count 7.05 20000
 
 { echo 'rule long locked(key) if stolen(key)'; repeat ' or exceeds(damage, CHF %d.05)' 20000; } > rules
 expect_count .05 80000
+
+{ echo 'rule shared locked(key) if stolen(key)'; repeat ' or located_in(key, garage)' 20000; } > rules
+expect_count autorimessa 20000
 
 {
   echo 'rule deep locked(key) if'
