@@ -216,3 +216,79 @@ test "an adjective stays with its noun in subjects, owners and exceptions" with 
       """,
   )
 }
+
+test "a deadline doesn't spread to the condition before it" with scenarios {
+  written = """
+    rule notice
+      covers(insurer, damage)
+      if (notifies(policyholder, police) and reports_within(policyholder, theft, 5 day))
+    """
+  expect_drafts(
+    written,
+    "de fr it rm",
+    """
+      == notice ==
+
+      de  Der Versicherer deckt den Schaden, wenn der Versicherungsnehmer die Polizei benachrichtigt und der Versicherungsnehmer den Diebstahl innert 5_Tagen meldet.
+
+      fr  L’assureur couvre le dommage si le preneur d’assurance avise la police et si le preneur d’assurance annonce le vol dans un délai de 5_jours.
+
+      it  L’assicuratore copre il danno se lo stipulante avvisa la polizia e se lo stipulante notifica il furto entro 5_giorni.
+
+      rm  L’assicurader cuvra il donn, sch’il prendider d’assicuranza infurmescha la polizia e sch’il prendider d’assicuranza annunzia l’enguladitsch entaifer 5_dis.
+      """,
+  )
+}
+
+test "a fact with no amount may still join one that has one" with scenarios {
+  written = """
+    rule first
+      covers(insurer, damage)
+      if (reports_within(policyholder, theft, 5 day) and notifies(policyholder, police))
+    rule middle
+      covers(insurer, damage)
+      if (pays(policyholder, premium) or reports_within(policyholder, theft, 5 day) or notifies(policyholder, police))
+    """
+  expect_drafts(
+    written,
+    "de fr",
+    """
+      == first ==
+
+      de  Der Versicherer deckt den Schaden, wenn der Versicherungsnehmer den Diebstahl innert 5_Tagen meldet und die Polizei benachrichtigt.
+
+      fr  L’assureur couvre le dommage si le preneur d’assurance annonce le vol dans un délai de 5_jours et avise la police.
+
+      == middle ==
+
+      de  Der Versicherer deckt den Schaden, wenn der Versicherungsnehmer die Prämie bezahlt oder der Versicherungsnehmer den Diebstahl innert 5_Tagen meldet oder die Polizei benachrichtigt.
+
+      fr  L’assureur couvre le dommage si le preneur d’assurance paie la prime ou si le preneur d’assurance annonce le vol dans un délai de 5_jours ou avise la police.
+      """,
+  )
+}
+
+test "under a list's heading, a fact with an amount begins a new item" with scenarios {
+  written = """
+    rule list
+      covers(insurer, damage)
+      if (notifies(policyholder, police) and reports_within(policyholder, theft, 5 day) and (locked(vehicle) or located_in(vehicle, garage)))
+    """
+  expect_drafts(
+    written,
+    "fr it",
+    """
+      == list ==
+
+      fr  L’assureur couvre le dommage si toutes les conditions suivantes sont remplies_:
+            1. Le preneur d’assurance avise la police.
+            2. Le preneur d’assurance annonce le vol dans un délai de 5_jours.
+            3. Le véhicule est fermé à clé ou est dans le garage.
+
+      it  L’assicuratore copre il danno se tutte le seguenti condizioni sono soddisfatte:
+            1. Lo stipulante avvisa la polizia.
+            2. Lo stipulante notifica il furto entro 5_giorni.
+            3. Il veicolo è chiuso a chiave o è nell’autorimessa.
+      """,
+  )
+}

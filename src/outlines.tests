@@ -44,6 +44,20 @@ test "the subject is said again after a negation" {
   expect planned("a(X) and not b(X) and c(X)") == "X a and not b and X c"
 }
 
+test "the subject is said again for a fact with an amount anywhere after it" {
+  argument =
+    each("5 day", "CHF 5", "Y, 5 day", "P(Y, 5 day)", "P(P(Y, CHF 5), Z)", "P(Y, P(Z, 5 day))")
+  expect planned("a(X) and b(X, {argument}) and c(X)") == "X a and X b and c"
+  expect planned("a(X, 1 day) or not b(X, {argument})") == "X a or X not b"
+  expect planned("a(X) and b(X, {argument}) and c(X) and (d(X) or e(X, {argument}))")
+    == "all_of[X a; X b and c; X d or X e]"
+}
+
+test "other arguments, and an amount in the subject, don't stop a fact from joining" {
+  expect planned("a(X) and b(X, Y, P(A(Y), Z))") == "X a and b"
+  expect planned("a(P(X, 1 day)) and b(P(X, 1 day))") == "P a and b"
+}
+
 test "mixed conditions make a list, and nothing is combined across its groups" {
   expect planned("a(X) and b(X) and (c(X) or d(X)) and e(X)") == "all_of[X a and b; X c or d; X e]"
   expect planned("(a(X) and b(X)) or c(X)") == "any_of[X a and b; X c]"
