@@ -1,6 +1,6 @@
 // Decides which conditions share a clause or a sentence, and which need a list. Every language
 // words the same outline, so their drafts line up item for item.
-import ./rules { Condition, Connective, Fact, Grouping, Predicate, Thing }
+import ./rules { Amount, Condition, Connective, Fact, Grouping, Predicate, Term, Thing }
 
 pub type Outline = sentence(Sentence) | list(Grouping, List<Outline>)
 
@@ -12,6 +12,8 @@ pub type Clause { pub readonly subject: Thing, pub readonly predicates: List<Pre
   claim @predicates.size > 0
   // Nothing follows a negation, since "does not smoke or drink" could be read in two ways.
   claim every at in 0..@predicates.size - 1 { not @predicates[at].is_negated }
+  // Only the first has amounts, since in "calls and writes within 5 days" they could cover both.
+  claim every at in 1..@predicates.size { amounts_in(@predicates[at].arguments).size == 0 }
 
 pub fn plan(condition: Condition) -> Outline {
   // No fact is lost, added, changed or moved, and nor is the negation of a group.
@@ -121,6 +123,20 @@ spec fn Clause.facts(self) -> [Fact] {
 }
 
 spec fn Sentence.facts(self) -> [Fact] { @clauses.flat_map(clause => clause.facts()) }
+
+spec fn amounts_in(terms: [Term]) -> [Amount] {
+  terms.flat_map(term => match term {
+    :amount(amount) => [amount]
+    :thing(thing) => thing_amounts(thing)
+  })
+}
+
+spec fn thing_amounts(thing: Thing) -> [Amount] {
+  match thing {
+    :noun(_, _) => []
+    :phrase(_, head, arguments) => thing_amounts(head) + amounts_in(arguments)
+  }
+}
 
 spec fn condition_facts(condition: Condition) -> [Fact] {
   match condition {

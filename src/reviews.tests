@@ -92,10 +92,17 @@ fn Reviewer.read_sentence(self, line: Str) -> Formula {
   expect not (has_or and line.contains(@and_word))
   var members = List<Formula>(), shared_subject: Bool? = none
   for words in line.split_text(if has_or { @or_word } else { @and_word }) {
+    said = @read_predicate(words)
+    if said is :exceeds(_) { shared_subject = none }
+    offered_subject = shared_subject
     if words.contains(@premiums) { shared_subject = true }
     if words.contains(@damage) { shared_subject = false }
-    is_premiums = shared_subject else panic("there's no subject, or it's shared past a negation")
-    fact = Formula.fact(Statement { is_premiums, said: @read_predicate(words) })
+    is_premiums = shared_subject else panic("there's no subject, or it mustn't be shared")
+
+    // The subject is left out wherever it can be.
+    expect (words.contains(@premiums) or words.contains(@damage))
+      == (offered_subject != is_premiums)
+    fact = Formula.fact(Statement { is_premiums, said })
     is_negated = " {words}".contains(@not_word)
     members.push(if is_negated { :negation(fact) } else { fact })
     if is_negated { shared_subject = none }
