@@ -5,8 +5,6 @@
   languages/? The Romansh, which is Rumantsch Grischun, needs it most.
 - Do the rules need "a" or "any", as in "a window is open"? Every noun is definite today, and a
   subject can't be an amount, since combining or negating such clauses would change their meaning.
-- Could a deadline be read as covering both halves of a combined clause, as in "avise la police et
-  annonce le vol dans un délai de 5 jours"? We combine these, since each half keeps its own verb.
 
 ## Rules that must always hold
 1. Every condition and every negation that I wrote appears in every language.
@@ -15,11 +13,15 @@
 4. No sentence mixes "and" with "or", and no "not" can be read as covering the next condition.
 5. A missing word form is reported. No form is guessed, or borrowed from another language.
 6. An adjective is worded with the noun that I put it on, in every language.
+7. A condition with an amount anywhere after its subject is never merged into the clause before it.
 
 ## Other rules
 - Conditions keep their written order, so only neighbors are combined, and only if their subjects
   are written identically. `insured(of(a, b))` counts as identical to `of(insured(a), b)`.
-- The subject is said again after a negated condition.
+- The subject is said again after a negated condition, and for a fact with an amount after its
+  subject. Directly under a list's heading, that begins a new item. A later fact with no amount may
+  still join the one with the amount.
+- An amount inside a subject doesn't stop that subject from being shared.
 - Nothing is simplified. A group inside a group is its own list item, even with the same connective,
   and `not not` prints both negations.
 - A negated group is always a list, with an item for each member.

@@ -53,6 +53,8 @@ show its grouping: `of(of(a, b), c)` may read like `of(a, of(b, c))`.
 Proved, for every input:
 - Arranging a condition into clauses, sentences and lists keeps each fact, in order and with its
   amounts and negation, keeps as many negated groups, and never changes when the condition holds.
+- A fact with an amount anywhere after its subject never joins the clause before it, so a deadline
+  isn't merged with an earlier condition.
 - Nothing is combined into a clause after a negation. By its type, a sentence has one connective.
 - Writing a number keeps all its digits, and the place of its decimal mark.
 - Looking up a form in an entry gives only one whose tags fit, and finds one if there is one.
@@ -61,10 +63,11 @@ Checked whenever a language is read: each pattern places each condition and amou
 two rows fit the same features, and no wording is copied between a positive and its negative, or
 among "and", "or" and the lists' headings.
 
-Only tested: reading the files, keeping adjectives with their nouns, passing features between
-phrases, turning the arrangement into words, reporting gaps, and layout. In all four languages:
+Only tested: reading the files, keeping adjectives with their nouns, that clauses are combined where
+they may be, where a list's items begin, passing features between phrases, turning the arrangement
+into words, reporting gaps, and layout. In all four languages:
 - Generated drafts are read back, and their conditions, negations, amounts and meaning are compared
-  with the rule.
+  with the rule. A sentence has to share its subject wherever it may, and nowhere else.
 - Generated nouns, with any mix of phrases, have to come out next to their own adjectives.
 - Each row of the language is removed in turn, which has to give a report or an unchanged draft.
 

@@ -106,7 +106,7 @@ fn Sentence.combine(edit self, fact: Fact) -> Bool {
   claim @connective == old @connective
   claim @facts() == if result { (old self).facts() + [fact] } else { (old self).facts() }
 
-  if @clauses.is_empty() { return false }
+  if @clauses.is_empty() or has_amount(fact.predicate.arguments) { return false }
   edit last = @clauses[@clauses.size - 1]
   if last.subject != fact.subject or last.predicates[last.predicates.size - 1].is_negated {
     return false
@@ -114,6 +114,21 @@ fn Sentence.combine(edit self, fact: Fact) -> Bool {
 
   last.predicates.push(fact.predicate)
   true
+}
+
+fn has_amount(terms: [Term]) -> Bool {
+  claim result == (amounts_in(terms).size > 0)
+
+  terms.any(term => match term {
+    :amount(_) => true
+    :thing(thing) => thing_has_amount(thing)
+  })
+}
+
+fn thing_has_amount(thing: Thing) -> Bool {
+  claim result == (thing_amounts(thing).size > 0)
+
+  thing is :phrase(_, head, arguments) and (thing_has_amount(head) or has_amount(arguments))
 }
 
 // The rest of this file says what conditions and outlines mean, for the claims above.
