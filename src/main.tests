@@ -292,3 +292,30 @@ test "under a list's heading, a fact with an amount begins a new item" with scen
       """,
   )
 }
+
+test "a rule with no name is refused, and its `not` isn't taken for one" with scenarios {
+  with_tool(() => {
+    write_file(
+      "rules",
+      "rule\n  not covers(insurer, damage)\n  if causes_intentionally(driver, damage)\n",
+    )
+    expect run_command("rules de") == refusal("rules:2:3: expected the rule's name")
+  })
+}
+
+test "a rule's name may begin with a keyword" with scenarios {
+  written = """
+    rule not-covered
+      not covers(insurer, damage)
+      if causes_intentionally(driver, damage)
+    """
+  expect_drafts(
+    written,
+    "de",
+    """
+      == not-covered ==
+
+      de  Der Versicherer deckt den Schaden nicht, wenn der Lenker den Schaden absichtlich verursacht.
+      """,
+  )
+}

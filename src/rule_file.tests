@@ -60,3 +60,10 @@ test "a mistake is reported with its line" {
   expect mistake("rule r p(x) if " + each("(", "not ", "a(").repeat(200))
     == "1: this is nested more than 100 levels deep"
 }
+
+test "a keyword can be part of a rule's name, but not all of it" {
+  keyword = each("rule", "if", "unless", "and", "or", "not", "plural")
+  expect mistake("rule r p(x)\nrule {keyword} p(x)") == "2: expected the rule's name"
+  name = keyword + each("ice", "-covered", ".1", "_")
+  expect parse("rule {name} p(x)")[0].name == name
+}
