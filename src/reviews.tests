@@ -289,3 +289,38 @@ test "an adjective is worded with its own noun, wherever that stands" (
   expect words_of(page).filter(word => own_words.has(word)).join(" ")
     == List.filled(5, thing.words()).join(" ")
 }
+
+// Whatever the file says, it's refused, or withheld, or all of its negations are in every draft.
+fn check_keeps_negations(tokens: [Str], all_languages: [Language]) {
+  all_rules = rule_file.parse(tokens.join(" ")) catch _ { return }
+  for reviewer in Reviewer.all {
+    printed = review(all_rules, [all_languages[Int(reviewer)]])
+    if not printed.missing.is_empty() { continue }
+    drafts_alone = printed.page.lines().filter(line => not line.starts_with("==")).join("\n")
+
+    // An exception is worded with a negation too: "this doesn't apply if".
+    expect words_of(drafts_alone)
+        .count(word => word == reviewer.not_word.trim() or word == reviewer.no_one)
+      == tokens.count(token => token is "not" | "unless")
+  }
+}
+
+test "no slip in writing a rule loses a negation" {
+  all_languages = shipped.map(text => language_file.parse(text))
+  tokens = """
+    rule a not covers ( insurer , plural damage )
+    if not stolen ( insured ( key ) ) and not ( locked ( garage ) or not not locked ( hotel ) )
+    unless not exceeds ( damage , CHF 5 )
+    rule not-covered not reports_within ( driver , theft , 5 day )
+    """.words()
+    .list()
+  expect review(rule_file.parse(tokens.join(" ")), all_languages).missing == []
+
+  // Any run of tokens, even an empty one, is left out or replaced by a keyword.
+  slip = each("", "rule", "if", "unless", "and", "or", "not", "plural")
+  for start in 0..=tokens.size {
+    for end in start..=tokens.size {
+      check_keeps_negations(tokens[..start] + [slip] + tokens[end..], all_languages)
+    }
+  }
+}
