@@ -7,7 +7,7 @@
   subject can't be an amount, since combining or negating such clauses would change their meaning.
 
 ## Rules that must always hold
-1. Every condition and every negation that I wrote appears in every language.
+1. Every condition and every negation that I wrote appears in every language, or my file is refused.
 2. Every amount appears in every language, digit for digit.
 3. Combining clauses never changes when a rule applies.
 4. No sentence mixes "and" with "or", and no "not" can be read as covering the next condition.

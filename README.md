@@ -69,6 +69,7 @@ into words, reporting gaps, and layout. In all four languages:
 - Generated drafts are read back, and their conditions, negations, amounts and meaning are compared
   with the rule. A sentence has to share its subject wherever it may, and nowhere else.
 - Generated nouns, with any mix of phrases, have to come out next to their own adjectives.
+- Rules with words left out, or with a stray keyword, have to be refused or keep every negation.
 - Each row of the language is removed in turn, which has to give a report or an unchanged draft.
 
 Nothing checks that a translator's words mean what they should.

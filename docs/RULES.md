@@ -9,6 +9,9 @@ A file holds one rule or more. Line breaks and indentation are free, and `#` sta
 A rule has a name, an outcome, at most one `if`, and then any number of exceptions, each after
 `unless`. The outcome holds when the `if` does and none of the exceptions do.
 
+The name can't be just `rule`, `if`, `unless`, `and`, `or`, `not` or `plural`. Names such as `notice`
+and `not-covered` are fine.
+
 The outcome and each condition is a **fact**: a verb, with its subject and its other arguments in
 parentheses. Any fact can have `not` before it.
 

@@ -16,8 +16,12 @@ pub fn parse(text: Str) -> List<Rule> {
   loop {
     if not eat_keyword(edit input, "rule") { fail input.error("expected `rule`") }
     _ = input.skip_to_token()
+    start = input.offset()
     name = input.eat_chars_while(c => is_name_char(c) or c is '.' | '-')
-    if name.is_empty() { fail input.error("expected the rule's name") }
+    if name.is_empty() or keywords.has(name) {
+      fail input.error_at(start, "expected the rule's name")
+    }
+
     if names.has(name) { fail input.error("there's already a rule named {name}") }
     names.add(name)
     parsed.push(parse_rule(edit input, name) catch TooDeep(_) {
