@@ -9,6 +9,7 @@ const italian: [u8] = embed "../languages/it.lang"
 const romansh: [u8] = embed "../languages/rm.lang"
 const policy: [u8] = embed "../examples/policy.rules"
 const policy_drafts: Str = embed "../examples/policy.txt"
+const staff_guide: Str = embed "../docs/RULES.md"
 const small_italian: [u8] = embed "../test/data/small.lang"
 
 fn with_tool(scene: fn()) {
@@ -318,4 +319,14 @@ test "a rule's name may begin with a keyword" with scenarios {
       de  Der Versicherer deckt den Schaden nicht, wenn der Lenker den Schaden absichtlich verursacht.
       """,
   )
+}
+
+test "the first example in the staff's guide is drafted in all four languages" with scenarios {
+  example = staff_guide.split_text("\n\n").first_where(block => block.starts_with("    "))
+    else panic("the guide has no example")
+  with_tool(() => {
+    write_file("rules", example)
+    ran = run_command("rules de fr it rm")
+    expect (ran.exit_code, ran.stderr) == (0, "")
+  })
 }
