@@ -2,7 +2,7 @@
 A file holds one rule or more. Line breaks and indentation are free, and `#` starts a comment.
 
     rule theft
-      pays_up_to(insurer, of(value, insured(vehicle)), CHF 40'000)
+      covers_up_to(insurer, of(theft, insured(vehicle)), CHF 40'000)
       if stolen(vehicle) and (locked(vehicle) or located_in(vehicle, garage))
       unless not reports_within(policyholder, theft, 48 hour)
 
