@@ -1,10 +1,8 @@
 # Notes
 
 ## Open questions
-- SPEC.md gives no file formats and no vocabulary, so both are our own. Can translators review
-  languages/? The Romansh, which is Rumantsch Grischun, needs it most.
-- Do the rules need "a" or "any", as in "a window is open"? Every noun is definite today, and a
-  subject can't be an amount, since combining or negating such clauses would change their meaning.
+- Should an amount inside a shared subject stop a fact from joining a clause? We still combine
+  `a(p(x, CHF 5)) and b(p(x, CHF 5))`, since that amount belongs to both facts.
 
 ## Rules that must always hold
 1. Every condition and every negation that I wrote appears in every language, or my file is refused.
@@ -16,12 +14,12 @@
 7. A condition with an amount anywhere after its subject is never merged into the clause before it.
 
 ## Other rules
+- Every noun is definite, and a subject is never an amount.
 - Conditions keep their written order, so only neighbors are combined, and only if their subjects
   are written identically. `insured(of(a, b))` counts as identical to `of(insured(a), b)`.
 - The subject is said again after a negated condition, and for a fact with an amount after its
   subject. Directly under a list's heading, that begins a new item. A later fact with no amount may
   still join the one with the amount.
-- An amount inside a subject doesn't stop that subject from being shared.
 - Nothing is simplified. A group inside a group is its own list item, even with the same connective,
   and `not not` prints both negations.
 - A negated group is always a list, with an item for each member.
@@ -29,7 +27,8 @@
 - Items have the same numbers in every language. Languages come in the command line's order, and any
   number of them can be given.
 - A sentence's first letter is capitalized.
-- Rules' names have to differ, and so do languages' codes.
+- Rules' names have to differ, and so do languages' codes. A name can't be just a keyword. The
+  refusal gives that keyword's line, which may be below the line of `rule`.
 - Conditions, and phrases, can each be nested 100 levels deep.
 - Files are UTF-8. Control characters other than tabs and line ends are refused.
 - One gap can hide others, such as the words that a missing pattern would use. They show once it's
