@@ -20,6 +20,7 @@ type Reader {
   sounds: Map<Text, Text> = Map(),
   entries: Map<(Kind, Text), Entry> = Map(),
   open_entry: (Kind, Text)? = none,
+  line: Int = 0,
 }
 
 const built_in_categories: Categories = Map.of_pairs([
@@ -42,10 +43,11 @@ const logical_frames: List<Frame> = [
 pub fn parse(text: Str) -> Language {
   var reader = Reader {}
   for at, line in text.lines() {
+    reader.line = at + 1
     reader.read_line(line.cut('#').0) catch e { fail Invalid { line: at + 1, message: e.message } }
   }
 
-  Language {
+  language = Language {
     code: reader.code else fail missing_line("language"),
     number_style: reader.number_style else fail missing_line("numbers"),
     money_style: reader.money_style else fail missing_line("money"),
@@ -53,6 +55,10 @@ pub fn parse(text: Str) -> Language {
     sounds: reader.sounds,
     entries: reader.entries,
   }
+
+  // These checks need the whole file, since entries can come in any order.
+  check_headings(language.entries)
+  language
 }
 
 fn missing_line(keyword: Str) -> Invalid {
@@ -144,7 +150,7 @@ fn Reader.add_entry(edit self, keyword: Str, rest: Str) {
       languages.merged(plural_features, templates.parse_features(words[1..], @categories))
   }
 
-  @entries[(kind, name)] = Entry { parameters, singular_features, plural_features }
+  @entries[(kind, name)] = Entry { parameters, singular_features, plural_features, line: @line }
   @open_entry = (kind, name)
   if wording is some(text) { @add_row("={text}") }
 }
@@ -188,6 +194,7 @@ fn Reader.add_row(edit self, line: Str) {
   row = Row {
     tags: templates.parse_tags(tags.words().list(), @categories),
     pieces: templates.parse_wording(wording.trim(), entry.parameters, @categories),
+    line: @line,
   }
 
   check_slots(kind, entry.parameters, row)
@@ -254,4 +261,27 @@ fn Reader.check_is_distinct(self, name: Str, row: Row) {
       fail Mistake { message: "`{name}` and `{frame.title}` have the same wording" }
     }
   }
+}
+
+// A feature is either a noun's own, like its gender, or asked for by its place, like its case. If
+// it could be both, one would silently override the other.
+fn check_headings(entries: Map<(Kind, Text), Entry>) {
+  var checked = Set<Text>()
+  for _, entry in entries {
+    // The plural has every category that the singular has.
+    for category, _ in entry.plural_features {
+      if checked.add(category) and line_asking_for(category, entries) is some(line) {
+        message = "a heading can't set `{category}`, since line {line} asks for it"
+        fail Invalid { line: entry.line, message }
+      }
+    }
+  }
+}
+
+fn line_asking_for(category: Str, entries: Map<(Kind, Text), Entry>) -> Int? {
+  for _, entry in entries {
+    if entry.rows.first_where(row => row.asks_for(category)) is some(row) { return row.line }
+  }
+
+  none
 }

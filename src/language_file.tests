@@ -78,6 +78,27 @@ test "forms that would leave a choice to the program are refused" {
   expect mistake("feature mood f") == "`f` is already a tag for `gender`"
 }
 
+test "a heading can't set a feature that a place asks for, whichever comes first" {
+  heading = each("noun car m nom", "noun car m, plural nom", "unit day(n) nom", "currency C(n) nom")
+  place = each(`phrase of(a, b) = {a} {b acc}`, `pattern item(condition) = {condition acc}`)
+  expect parse("{settings}{heading}\n{place}") fails Invalid {
+    line: 8,
+    message: "a heading can't set `case`, since line 9 asks for it",
+  }
+
+  expect parse("{settings}{place}\n{heading}") fails Invalid {
+    line: 9,
+    message: "a heading can't set `case`, since line 8 asks for it",
+  }
+}
+
+test "a place can't override a noun's gender, though a word's slot can choose one" {
+  expect mistake("noun car m\n" + `phrase old(x) = {x f}`)
+    == "a heading can't set `gender`, since line 9 asks for it"
+  expect mistake("noun car m\n" + `phrase old(x) = {x acc} {vieux f}`) == "no mistake"
+  expect mistake("feature life alive dead\nnoun dog m alive") == "no mistake"
+}
+
 test "slips of the pen are explained" {
   expect mistake("noun car n") == "the tag `n` hasn't been declared"
   expect mistake("word the\n m|sg = le") == "`m|sg` mixes two features"

@@ -55,10 +55,11 @@ pub data Entry {
   singular_features: Features = Map(),  // A noun's own features, such as its gender.
   plural_features: Features = Map(),    // These can differ, as in Italian "il dito", "le dita".
   rows: List<Row> = [],
+  line: Int = 0,  // Where its heading is in the file.
 }
 
 // One form or pattern. It serves for every value of a category that its tags don't name.
-pub data Row { tags: List<Tag>, pieces: List<Piece> }
+pub data Row { tags: List<Tag>, pieces: List<Piece>, line: Int = 0 }
 pub data Tag { category: Text, values: List<Text> }
 
 // Glue removes the space that follows it, as after "l’".
@@ -67,6 +68,10 @@ pub data WordSlot { name: Text, features: Features, agrees_with: Size? }
 
 // Where both have a category, `added` wins.
 pub fn merged(take features: Features, added: Features) -> Features {
+  claim every category: Text {
+    result.get(category) == (added.get(category) else (old features).get(category))
+  }
+
   for category, value in added { features[category] = value }
   features
 }
@@ -114,6 +119,10 @@ pub fn Entry.undecided_category(self, wanted: Features) -> Text? {
 
 pub fn Row.values(self, category: Str) -> List<Text> {
   @tags.first_where(tag => tag.category == category)?.values else []
+}
+
+pub fn Row.asks_for(self, category: Str) -> Bool {
+  @pieces.any(piece => piece is :argument(_, asked) and asked.has(category))
 }
 
 // Whether some features would fit both rows, so that choosing one would be a guess.

@@ -330,3 +330,20 @@ test "the first example in the staff's guide is drafted in all four languages" w
     expect (ran.exit_code, ran.stderr) == (0, "")
   })
 }
+
+// Drafts a rule after a translator's edit.
+fn run_edited(language: [u8], before: Str, after: Str, rule: Str) -> CommandResult {
+  expect language.contains(before)
+  write_file("edited", language.replace(before, after))
+  write_file("rules", "rule r {rule}")
+  run_command("rules edited")
+}
+
+test "a noun's heading can't override its case, or take the `si` from its clause" with scenarios {
+  with_tool(() => {
+    expect run_edited(german, "noun damage m", "noun damage m nom", "covers(insurer, damage)")
+      == refusal("edited:58: a heading can't set `case`, since line 15 asks for it")
+    expect run_edited(french, "noun key f", "noun key f main", "locked(garage) if stolen(key)")
+      == refusal("edited:76: a heading can't set `role`, since line 15 asks for it")
+  })
+}
