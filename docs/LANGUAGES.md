@@ -50,6 +50,10 @@ or asked of parameters, like case. A file that does both with one feature is ref
   `{ouvert @what}` agrees with that parameter's gender and number in place of the row's features.
 - `~` removes the space that follows, as in `l’~`. `_` is a no-break space.
 
+A file is refused if one of a verb's negative rows could print like one of its positive rows, with
+any forms of their words. Spaces, capitals and what's asked of a parameter don't count as a
+difference. The same goes for any two of `and`, `or` and the four lists' headings.
+
 A noun's adjectives, which are its phrases with one parameter, are applied before its other phrases.
 So an adjective's `{head}` is never more than the noun and its other adjectives.
 

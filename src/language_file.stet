@@ -5,6 +5,7 @@ import ./languages {
   Entry, Features, Frame, Kind, Language, Row, SingularRule, number_category, polarity_category,
   sound_category,
 }
+import ./lookalikes
 import ./numbers { Style }
 import ./rule_file { is_name_char }
 import ./templates { Categories, Mistake }
@@ -58,6 +59,8 @@ pub fn parse(text: Str) -> Language {
 
   // These checks need the whole file, since entries can come in any order.
   check_headings(language.entries)
+  check_negatives(language)
+  check_logical_frames(language)
   language
 }
 
@@ -199,7 +202,6 @@ fn Reader.add_row(edit self, line: Str) {
 
   check_slots(kind, entry.parameters, row)
   check_tags(kind, entry.rows, row)
-  if kind == :pattern { @check_is_distinct(name, row) }
   edit stored = @entries.get((kind, name)) else panic("the open entry was stored")
   stored.rows.push(row)
 }
@@ -235,17 +237,8 @@ fn check_tags(kind: Kind, earlier: [Row], row: Row) {
     fail Mistake { message: "a noun's row needs `sg` or `pl`" }
   }
 
-  if kind == :verb {
-    polarity = row.values(polarity_category)
-    if polarity.size != 1 {
-      fail Mistake { message: "a verb's row is either `positive` or `negative`" }
-    }
-
-    if earlier.any(
-      other => other.pieces == row.pieces and other.values(polarity_category) != polarity
-    ) {
-      fail Mistake { message: "the positive and the negative have the same wording" }
-    }
+  if kind == :verb and row.values(polarity_category).size != 1 {
+    fail Mistake { message: "a verb's row is either `positive` or `negative`" }
   }
 
   if earlier.find_where(other => other.overlaps(row)) is some(at) {
@@ -253,13 +246,28 @@ fn check_tags(kind: Kind, earlier: [Row], row: Row) {
   }
 }
 
-fn Reader.check_is_distinct(self, name: Str, row: Row) {
-  if not logical_frames.any(frame => frame.title == name) { return }
-  for frame in logical_frames {
-    other = @entries.get((:pattern, frame.title)) else continue
-    if frame.title != name and other.rows.any(theirs => theirs.pieces == row.pieces) {
-      fail Mistake { message: "`{name}` and `{frame.title}` have the same wording" }
+fn check_negatives(language: Language) {
+  for (kind, _), entry in language.entries {
+    if kind != :verb { continue }
+    positives = entry.rows.filter(row => row.values(polarity_category).has("positive"))
+    negatives = entry.rows.filter(row => row.values(polarity_category).has("negative"))
+    if lookalikes.first_line_like(negatives, positives, language) is some(line) {
+      fail Invalid { line, message: "the positive and the negative have the same wording" }
     }
+  }
+}
+
+fn check_logical_frames(language: Language) {
+  var earlier = List<(Text, List<Row>)>()
+  for (kind, name), entry in language.entries {
+    if kind != :pattern or not logical_frames.any(frame => frame.title == name) { continue }
+    for (other, rows) in earlier {
+      if lookalikes.first_line_like(entry.rows, rows, language) is some(line) {
+        fail Invalid { line, message: "`{name}` and `{other}` have the same wording" }
+      }
+    }
+
+    earlier.push((name, entry.rows))
   }
 }
 

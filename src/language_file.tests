@@ -66,6 +66,54 @@ test "wording that would hide a negation or a grouping is refused" {
   expect mistake("pattern and = e\npattern or = e") == "`or` and `and` have the same wording"
 }
 
+// These come after the rows that use them.
+const later_words = """
+  word is
+    sg = is
+    pl = are
+  word out = out
+  word does
+    positive = does
+    negative = doesn’t
+  word the
+    vowel = l’~
+  """
+
+fn verb_mistake(positive: Str, negative: Str) -> Text {
+  mistake("verb v(who, what)\n positive {positive}\n negative {negative}\n{later_words}")
+}
+
+test "a negative that could print like a positive is refused, however it's spelled" {
+  (one, other) = each(
+    (`= {is} out {what}`, `= {is sg} out {what}`),
+    (`= {is} out {what}`, `= are {out} {what}`),
+    (`= is out {what}`, `= Is_out ~{what}`),
+    (`= is out {what}`, "= is o\u{ad}ut\u{200b} \{what}"),
+    (`= is out {what acc}`, `= is out {what nom}`),
+    (`= {the} out {what}`, `= l'out {what}`),
+    (`sg = {is} {what}`, `pl = is {what}`),
+    (`sg = {is pl} {what}`, `= are {what}`),
+    (`sg = {is @what} {what}`, `= are {what}`),
+    (`= {unsupplied} {what}`, `= {unsupplied} {what}`),
+  )
+  expect verb_mistake(one, other) == "the positive and the negative have the same wording"
+  expect verb_mistake(other, one) == "the positive and the negative have the same wording"
+}
+
+test "a negation may be in the row, or in one of its words" {
+  expect verb_mistake(`= {is} {what}`, `= {is} not {what}`) == "no mistake"
+  expect verb_mistake(`= {does} {what}`, `= {does sg} {what}`) == "no mistake"
+  expect verb_mistake(`= {is} {what}`, `= {is} {unsupplied} {what}`) == "no mistake"
+}
+
+test "no two connectives or headings may print alike" {
+  names = ["and", "or", "all_of", "any_of", "not_all_of", "none_of"]
+  (first, second) = (names[each(0..6)], names[each(0..6)])
+  if first == second { return }
+  expect mistake("pattern {first} = out\npattern {second} = {each(`{out}`, "OUT")}\n{later_words}")
+    == "`{second}` and `{first}` have the same wording"
+}
+
 test "forms that would leave a choice to the program are refused" {
   expect mistake("noun car m = car") == "a noun's row needs `sg` or `pl`"
   expect mistake("noun car m\n sg = car\n sg acc = caren")

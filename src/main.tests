@@ -347,3 +347,11 @@ test "a noun's heading can't override its case, or take the `si` from its clause
       == refusal("edited:76: a heading can't set `role`, since line 15 asks for it")
   })
 }
+
+test "a negative row that prints like its positive is refused" with scenarios {
+  with_tool(() => {
+    rule = "covers(insurer, damage) if not stolen({each("key", "plural key")})"
+    expect run_edited(german, `nicht gestohlen {wurde}`, `gestohlen {wurde sg}`, rule)
+      == refusal("edited:200: the positive and the negative have the same wording")
+  })
+}
