@@ -9,6 +9,7 @@ pub type Lack =
   | form(tags: List<Text>)
   | feature(category: Text)
   | sound(next_word: Text)
+  | separation(excerpt: Text)
 
 // Whether another gap could be its cause. A missing noun leaves its article without a gender, say.
 pub fn Gap.may_be_secondary(self) -> Bool { @lack is :feature(_) | :sound(_) }
@@ -21,6 +22,7 @@ pub fn Gap.message(self) -> Text {
     :form(tags) => "has no form for `{tags.join(" ")}`"
     :feature(category) => "depends on `{category}`, which no noun or pattern has given it"
     :sound(next_word) => "depends on how `{next_word}` begins, which no `before` line says"
+    :separation(excerpt) => "would read as another amount in `{excerpt}`"
   }
 
   "{@kind.name} `{@name}` {problem}"

@@ -6,6 +6,7 @@ import ./languages {
   sound_category,
 }
 import ./lookalikes
+import ./neighbors
 import ./numbers { Style }
 import ./rule_file { is_name_char }
 import ./templates { Categories, Mistake }
@@ -202,6 +203,7 @@ fn Reader.add_row(edit self, line: Str) {
 
   check_slots(kind, entry.parameters, row)
   check_tags(kind, entry.rows, row)
+  if kind is :unit | :currency { check_keeps_number(entry.parameters[0], row) }
   edit stored = @entries.get((kind, name)) else panic("the open entry was stored")
   stored.rows.push(row)
 }
@@ -229,6 +231,16 @@ fn check_slots(kind: Kind, parameters: [Text], row: Row) {
     } else if places != 1 {
       fail Mistake { message: "`\{{parameter}}` has to appear exactly once" }
     }
+  }
+}
+
+// A unit's own text is beside its number in every rule. Other neighbors are checked in each draft.
+fn check_keeps_number(parameter: Str, row: Row) {
+  at = row.pieces.find_where(piece => piece is :argument(_, _)) else panic("its slots were checked")
+  if (row.pieces.get(at - 1) is some(:text(before)) and neighbors.changes_next_number(before))
+      or (row.pieces.get(at + 1) is some(:text(after))
+        and neighbors.changes_previous_number(after)) {
+    fail Mistake { message: "the text beside `\{{parameter}}` would change the amount" }
   }
 }
 

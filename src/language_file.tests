@@ -58,6 +58,13 @@ test "a pattern that would lose a condition or an amount is refused" {
   expect mistake(`pattern rule(outcome) = {outcome}`) == "`rule` needs 2 parameters"
 }
 
+test "a unit's row that would change its amount is refused" {
+  heading = each("unit day(n)", "currency CHF(n)")
+  expect mistake("{heading} = {each(`x_{n}0`, `1{n}_x`, `{n}.50`, `{n}_000 x`, `x_-{n}`)}")
+    == "the text beside `\{n}` would change the amount"
+  expect mistake("{heading} = {each(`Fr._{n}.–`, `{n}_m²`, `{n} x 24_h`, `{n}`)}") == "no mistake"
+}
+
 test "wording that would hide a negation or a grouping is refused" {
   expect mistake("verb pays(who)\n {each("", "positive|negative")} = pays")
     == "a verb's row is either `positive` or `negative`"

@@ -355,3 +355,47 @@ test "a negative row that prints like its positive is refused" with scenarios {
       == refusal("edited:200: the positive and the negative have the same wording")
   })
 }
+
+test "a currency's row that adds a digit is refused" with scenarios {
+  with_tool(() => {
+    expect run_edited(german, `CHF_{sum}`, `CHF_{sum}0`, "exceeds(damage, CHF 5)")
+      == refusal("edited:124: the text beside `\{sum}` would change the amount")
+  })
+}
+
+test "a rule is withheld if any other row would change its amount" with scenarios {
+  exceeds = "exceeds(key, CHF 5)"
+  (before, after, rule, unit, excerpt) = each(
+    (`{amount acc}`, `{amount acc}0`, exceeds, "currency `CHF`", "sel übersteigt CHF 50."),
+    (`{amount acc}`, `{amount acc}~ 0`, exceeds, "currency `CHF`", "sel übersteigt CHF 50."),
+    (
+      `CHF_{sum}`,
+      "CHF_\{sum}\{o}\nword o = 0",
+      exceeds,
+      "currency `CHF`",
+      "sel übersteigt CHF 50.",
+    ),
+    ("full_stop = .", "full_stop = .5", exceeds, "currency `CHF`", "sel übersteigt CHF 5.5"),
+    (
+      `{amount acc}`,
+      `1{amount acc}`,
+      "exceeds(key, 5 day)",
+      "unit `day`",
+      "üssel übersteigt 15 Tage.",
+    ),
+    (
+      `} bis zu {`,
+      `} {`,
+      "covers_up_to(key, CHF 5, 100 day)",
+      "unit `day`",
+      "lüssel deckt CHF 5 100 Tagen.",
+    ),
+  )
+  with_tool(() => {
+    expect run_edited(german, before, after, rule) == CommandResult {
+      exit_code: 1,
+      stdout: "== r ==\n\nNOT DRAFTED: wording is missing in de.\n",
+      stderr: "de: {unit} would read as another amount in `{excerpt}` (for r)\n",
+    }
+  })
+}

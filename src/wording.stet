@@ -5,6 +5,7 @@ import ./gaps { Gap, Lack }
 import ./languages {
   Entry, Features, Frame, Kind, Language, Piece, merged, polarity_category, sound_category,
 }
+import ./neighbors
 import ./outlines { Clause, Sentence }
 import ./rules { Amount, Connective, Grouping, Predicate, Term, Thing }
 
@@ -14,8 +15,8 @@ pub type Part =
   | list_heading(Grouping)
   | predicates(Connective, Clause)
   | term(Term)
-  | head(Thing)  // A thing without its article.
-  | digits(Text)
+  | head(Thing)     // A thing without its article.
+  | digits(Amount)  // An amount without its unit.
 
 pub data Incomplete { gaps: List<Gap> }
 
@@ -23,6 +24,8 @@ pub const no_break_space = "\u{a0}"
 
 // Marks where a gap is, so that nothing agrees with the word beyond it. It's never printed.
 const placeholder = "\u{0}"
+
+const excerpt_margin = 20  // Bytes, which is enough for a translator to recognize the row.
 
 pub fn word_sentence(language: Language, frame: Frame, parts: [Part], ending: Frame) -> Text {
   var writer = Writer { language }
@@ -33,7 +36,33 @@ pub fn word_sentence(language: Language, frame: Frame, parts: [Part], ending: Fr
     fail Incomplete { gaps: (if causes.is_empty() { writer.gaps } else { causes }).reversed() }
   }
 
-  capitalized(writer.backward.reversed().join("").replace("_", no_break_space))
+  (text, numbers) = writer.assembled()
+  check_numbers(text, numbers)
+  capitalized(text.replace("_", no_break_space))
+}
+
+// Any row can end up beside a number, so this has to look at the whole sentence.
+fn check_numbers(text: Str, numbers: [PlacedNumber]) {
+  var found = List<Gap>()
+  for at, number in numbers {
+    before = text[(numbers.get(at - 1)?.end else 0)..number.start]
+    digits = text[number.start..number.end]
+    after = text[number.end..(numbers.get(at + 1)?.start else text.size)]
+    if neighbors.changes_next_number(before)
+        or neighbors.changes_previous_number(after)
+        or (at > 0 and neighbors.joins_numbers(before, digits)) {
+      lack = Lack.separation(excerpt(text, number))
+      found.push(Gap { kind: unit_kind(number.amount), name: number.amount.unit, lack })
+    }
+  }
+
+  if not found.is_empty() { fail Incomplete { gaps: found } }
+}
+
+fn excerpt(text: Str, number: PlacedNumber) -> Text {
+  before = text[..number.start].last_bytes(excerpt_margin)
+  after = text[number.end..].first_bytes(excerpt_margin)
+  "{before}{text[number.start..number.end]}{after}".replace("_", " ")
 }
 
 fn capitalized(text: Str) -> Text {
@@ -42,7 +71,28 @@ fn capitalized(text: Str) -> Text {
 }
 
 // A sentence is written from its end to its start, since a form can depend on the word after it.
-type Writer { language: read Language, backward: List<Text> = [], gaps: List<Gap> = [] }
+type Writer {
+  language: read Language,
+  backward: List<Text> = [],
+  amounts: List<(Size, Amount)> = [],  // Each with where its digits are in `backward`.
+  gaps: List<Gap> = [],
+}
+
+// Where an amount's digits are in the sentence.
+type PlacedNumber { amount: read Amount, start: Size, end: Size }
+
+fn Writer.assembled(self) -> (Text, List<PlacedNumber>) {
+  var text = "", numbers = List<PlacedNumber>()
+  for at, piece in reverse @backward {
+    start = text.size
+    text.add(piece)
+    if @amounts.get(@amounts.size - 1 - numbers.size) is some(next) and next.0 == at {
+      numbers.push(PlacedNumber { amount: next.1, start, end: text.size })
+    }
+  }
+
+  (text, numbers)
+}
 
 // `inherited` are the features of the enclosing pattern, and `asked` are those in the part's slot.
 // A term inherits nothing, or an object could take on its subject's gender or its head's case.
@@ -65,7 +115,7 @@ fn Writer.write(edit self, part: Part, inherited: Features, asked: Features) {
     :head(:noun(name, _)) => @fill(:noun, name, features, [])
     :head(:phrase(name, head, arguments)) =>
       @fill(:phrase, name, features, parts_of(:head(head), arguments))
-    :digits(digits) => @backward.push(digits)
+    :digits(amount) => @write_digits(amount)
   }
 }
 
@@ -98,9 +148,14 @@ fn Writer.write_predicate(
 }
 
 fn Writer.write_amount(edit self, amount: Amount, asked: Features) {
-  style = if amount.is_money { @language.money_style } else { @language.number_style }
   features = merged(asked, @amount_features(amount))
-  @fill(unit_kind(amount), amount.unit, features, [:digits(amount.number.written(style))])
+  @fill(unit_kind(amount), amount.unit, features, [:digits(amount)])
+}
+
+fn Writer.write_digits(edit self, amount: Amount) {
+  style = if amount.is_money { @language.money_style } else { @language.number_style }
+  @amounts.push((@backward.size, amount))
+  @backward.push(amount.number.written(style))
 }
 
 fn unit_kind(amount: Amount) -> Kind {

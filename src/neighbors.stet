@@ -1,0 +1,39 @@
+// Whether what's printed beside a number would make it read as another one.
+import unicode
+
+// As in "1" before 5, "0." before 5, or "CHF -" before 5.
+pub fn changes_next_number(text: Str) -> Bool {
+  (start, marks) = unicode.split_suffix_where(text, is_mark)
+  if last_char(start) is some(c) and is_numeral(c) { return not is_break(marks) }
+
+  // A sign or a point counts where it begins a word, so "Fr.5" and "1 day-5 days" are fine.
+  (before, sign) = unicode.split_suffix_where(text, c => c is '-' | '−' | '–' | '.' | ',')
+  not sign.is_empty() and is_blank(last_char(before) else ' ')
+}
+
+// As in "0", ".50" or " 000" after 5.
+pub fn changes_previous_number(text: Str) -> Bool {
+  (marks, rest) = unicode.split_prefix_where(text, is_mark)
+  rest.bytes.decode_char(0) is some((c, _)) and is_numeral(c) and not is_break(marks)
+}
+
+// Whether two of a rule's numbers read as one. A space parts them unless three digits follow it,
+// so "CHF 500 30 days" will do, and "CHF 5 100 days" won't.
+pub fn joins_numbers(between: Str, second: Str) -> Bool {
+  if between == " " {
+    return unicode.split_prefix_where(second, is_numeral).0.size == 3
+  }
+
+  unicode.split_prefix_where(between, is_mark).1.is_empty() and not is_break(between)
+}
+
+fn is_numeral(c: Char) -> Bool { unicode.category(c) is :decimal_number | :other_number }
+fn is_blank(c: Char) -> Bool { c == '_' or c.is_space() or unicode.is_default_ignorable(c) }
+
+// What can stand between the digits of one number.
+fn is_mark(c: Char) -> Bool { c is '\'' | '’' | '.' | ',' or is_blank(c) }
+
+// No number has a space after its point or comma.
+fn is_break(marks: Str) -> Bool { marks.contains(", ") or marks.contains(". ") }
+
+fn last_char(text: Str) -> Char? { text.last_bytes(4).char_list().last() }

@@ -1,0 +1,17 @@
+test "a digit, a sign or a point before a number changes it" {
+  expect changes_next_number(each("1", "CHF_1'", "0.", "0,", "Art. 12 ", "1_", "CHF_-", "−", "a ."))
+  expect not changes_next_number(each("", "CHF_", "Fr.", "Fr._", "Art. 12, ", "day-", "a – ", "l’"))
+}
+
+test "a digit after a number changes it, even beyond a mark" {
+  expect changes_previous_number(each("0", ".50", ",5", "'000", "’000", "_000", " 0", "\u{200b}0"))
+  expect changes_previous_number(each("²", " ½", "０"))
+  expect not changes_previous_number(each("", ".", ".–", "%", "_m²", "_m2", ", 3 times", " (2)"))
+}
+
+test "two numbers need something between them that one number wouldn't have" {
+  expect joins_numbers(each("", ".", ",", "'", "_"), "7")
+  expect joins_numbers(" ", each("100", "100,5", "100_000"))
+  expect not joins_numbers(" ", each("7", "30", "1_000"))
+  expect not joins_numbers(each(", ", " CHF_", "% ", "/"), "100")
+}
