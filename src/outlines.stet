@@ -1,6 +1,9 @@
 // Decides which conditions share a clause or a sentence, and which need a list. Every language
 // words the same outline, so their drafts line up item for item.
-import ./rules { Amount, Condition, Connective, Fact, Grouping, Predicate, Term, Thing }
+import ./rules {
+  Amount, Condition, Connective, Fact, Grouping, Predicate, Term, Thing, condition_facts,
+  condition_holds, condition_negations,
+}
 
 pub type Outline = sentence(Sentence) | list(Grouping, List<Outline>)
 
@@ -153,13 +156,6 @@ spec fn thing_amounts(thing: Thing) -> [Amount] {
   }
 }
 
-spec fn condition_facts(condition: Condition) -> [Fact] {
-  match condition {
-    :fact(fact) => [fact]
-    :group(_, members) => members.flat_map(member => condition_facts(member))
-  }
-}
-
 spec fn outline_facts(outline: Outline) -> [Fact] {
   match outline {
     :sentence(sentence) => sentence.facts()
@@ -167,25 +163,9 @@ spec fn outline_facts(outline: Outline) -> [Fact] {
   }
 }
 
-spec fn condition_negations(condition: Condition) -> Int {
-  :group(grouping, members) = condition else return 0
-  (if grouping.is_negated { 1 } else { 0 }) + members.sum(member => condition_negations(member))
-}
-
 spec fn outline_negations(outline: Outline) -> Int {
   :list(grouping, items) = outline else return 0
   (if grouping.is_negated { 1 } else { 0 }) + items.sum(item => outline_negations(item))
-}
-
-// A negated fact counts as a fact of its own here, so `truths` covers every real situation.
-spec fn condition_holds(condition: Condition, truths: Set<Fact>) -> Bool {
-  match condition {
-    :fact(fact) => truths.has(fact)
-    :group(:all_of, members) => members.all(member => condition_holds(member, truths))
-    :group(:any_of, members) => members.any(member => condition_holds(member, truths))
-    :group(:not_all_of, members) => not members.all(member => condition_holds(member, truths))
-    :group(:none_of, members) => not members.any(member => condition_holds(member, truths))
-  }
 }
 
 spec fn outline_holds(outline: Outline, truths: Set<Fact>) -> Bool {

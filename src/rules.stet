@@ -36,6 +36,21 @@ pub data Amount { number: Number, unit: Text, is_money: Bool }
 // An adjective, which is a phrase with no further argument, goes inside the phrases that have some.
 // Outside them it could follow another noun, and describe that one.
 pub fn Thing.with_phrase(take self, name: Str, take arguments: List<Term>) -> Thing {
+  // The noun keeps its own phrases, in their order, and gains just this one.
+  claim head_noun(result) == head_noun(old self)
+  claim if (old arguments).is_empty() {
+    adjectives(result) == adjectives(old self) + [name]
+      and complements(result) == complements(old self)
+  } else {
+    adjectives(result) == adjectives(old self)
+      and complements(result) == complements(old self) + [(name, old arguments)]
+  }
+
+  // No other noun or amount comes between an adjective and its own noun.
+  claim if has_adjectives_inside(old self) and all_have_adjectives_inside(old arguments) {
+    has_adjectives_inside(result)
+  }
+
   match take self {
     :phrase(outer, head, others) if arguments.is_empty() and not others.is_empty() =>
       :phrase(outer, head.with_phrase(name, arguments), others)
@@ -45,11 +60,93 @@ pub fn Thing.with_phrase(take self, name: Str, take arguments: List<Term>) -> Th
 
 // Every "not" is kept, so a second one doesn't cancel the first.
 pub fn Condition.negated(take self) -> Condition {
+  // It has the same facts in the same order, and exactly one more negation.
+  claim condition_facts(result).map(fact => with_negation(fact, false))
+    == condition_facts(old self).map(fact => with_negation(fact, false))
+  claim all_negations(result) == all_negations(old self) + 1
+
+  // It holds just when the original doesn't.
+  claim every truths: Set<Fact> {
+    if decides(truths, condition_facts(old self)) {
+      condition_holds(result, truths) != condition_holds(old self, truths)
+    }
+  }
+
   match self {
     :fact(fact) if not fact.predicate.is_negated =>
       :fact(Fact { ..fact, predicate: Predicate { ..fact.predicate, is_negated: true } })
     :group(:all_of, members) => :group(:not_all_of, members)
     :group(:any_of, members) => :group(:none_of, members)
     else => :group(:none_of, [self])
+  }
+}
+
+// The rest of this file says what conditions and things mean, for claims.
+
+pub spec fn condition_facts(condition: Condition) -> [Fact] {
+  match condition {
+    :fact(fact) => [fact]
+    :group(_, members) => members.flat_map(member => condition_facts(member))
+  }
+}
+
+pub spec fn condition_negations(condition: Condition) -> Int {
+  :group(grouping, members) = condition else return 0
+  (if grouping.is_negated { 1 } else { 0 }) + members.sum(member => condition_negations(member))
+}
+
+// A negated fact counts as a fact of its own here, so `truths` covers every real situation.
+pub spec fn condition_holds(condition: Condition, truths: Set<Fact>) -> Bool {
+  match condition {
+    :fact(fact) => truths.has(fact)
+    :group(:all_of, members) => members.all(member => condition_holds(member, truths))
+    :group(:any_of, members) => members.any(member => condition_holds(member, truths))
+    :group(:not_all_of, members) => not members.all(member => condition_holds(member, truths))
+    :group(:none_of, members) => not members.any(member => condition_holds(member, truths))
+  }
+}
+
+spec fn with_negation(fact: Fact, is_negated: Bool) -> Fact {
+  Fact { ..fact, predicate: Predicate { ..fact.predicate, is_negated } }
+}
+
+// Of each fact and its negation, exactly one is true.
+spec fn decides(truths: Set<Fact>, facts: [Fact]) -> Bool {
+  every fact in facts {
+    truths.has(with_negation(fact, false)) != truths.has(with_negation(fact, true))
+  }
+}
+
+spec fn all_negations(condition: Condition) -> Int {
+  condition_negations(condition)
+    + condition_facts(condition).count(fact => fact.predicate.is_negated)
+}
+
+spec fn head_noun(thing: Thing) -> Thing {
+  if thing is :phrase(_, head, _) { head_noun(head) } else { thing }
+}
+
+// These two list the head noun's phrases, from the inside out.
+spec fn adjectives(thing: Thing) -> [Text] {
+  :phrase(name, head, arguments) = thing else return []
+  if arguments.is_empty() { adjectives(head) + [name] } else { adjectives(head) }
+}
+
+spec fn complements(thing: Thing) -> [(Text, List<Term>)] {
+  :phrase(name, head, arguments) = thing else return []
+  if arguments.is_empty() { complements(head) } else { complements(head) + [(name, arguments)] }
+}
+
+// No adjective is around a complement, at any depth.
+pub spec fn has_adjectives_inside(thing: Thing) -> Bool {
+  :phrase(_, head, arguments) = thing else return true
+  has_adjectives_inside(head)
+    and all_have_adjectives_inside(arguments)
+    and (not arguments.is_empty() or complements(head).size == 0)
+}
+
+pub spec fn all_have_adjectives_inside(terms: [Term]) -> Bool {
+  every term in terms {
+    if term is :thing(thing) { has_adjectives_inside(thing) }
   }
 }
