@@ -2,7 +2,10 @@
 import scan { Scanner }
 import unicode
 import ./numbers { Number }
-import ./rules { Amount, Condition, Fact, Grouping, Predicate, Rule, Term, Thing }
+import ./rules {
+  Amount, Condition, Fact, Grouping, Predicate, Rule, Term, Thing, all_have_adjectives_inside,
+  has_adjectives_inside,
+}
 
 // Reading, planning and wording all recurse, so the stack sets some limit.
 const max_nesting = 100
@@ -11,6 +14,11 @@ const keywords: List<Text> = ["rule", "if", "unless", "and", "or", "not", "plura
 const number_bytes = ascii_set("0123456789'.")
 
 pub fn parse(text: Str) -> List<Rule> {
+  // However it was written, each adjective is next to its own noun, everywhere in every rule.
+  claim if succeeds {
+    every rule in result { rule_is_ordered(rule) }
+  }
+
   var input = scan.new(text, scan.Comments { line: "#" })
   var parsed = List<Rule>(), names = Set<Text>()
   loop {
@@ -33,6 +41,8 @@ pub fn parse(text: Str) -> List<Rule> {
 }
 
 fn parse_rule(edit input: Scanner, name: Str) -> Rule {
+  claim if succeeds { rule_is_ordered(result) }
+
   is_negated = eat_keyword(edit input, "not")
   var rule = Rule { name, outcome: parse_fact(edit input), condition: none, exceptions: [] }
   rule.outcome.predicate.is_negated = is_negated
@@ -43,6 +53,8 @@ fn parse_rule(edit input: Scanner, name: Str) -> Rule {
 }
 
 fn parse_condition(edit input: Scanner) -> Condition {
+  claim if succeeds { condition_is_ordered(result) }
+
   first = parse_operand(edit input)
   grouping = eat_connective(edit input) else return first
   var members: List<Condition> = [first, parse_operand(edit input)]
@@ -65,6 +77,7 @@ fn eat_connective(edit input: Scanner) -> Grouping? {
 
 fn parse_operand(edit input: Scanner) -> Condition {
   max_depth max_nesting
+  claim if succeeds { condition_is_ordered(result) }
 
   if eat_keyword(edit input, "not") { return parse_operand(edit input).negated() }
   if not input.eat_token("(") { return :fact(parse_fact(edit input)) }
@@ -83,6 +96,9 @@ fn parse_fact(edit input: Scanner) -> Fact {
 // Reads what follows an opening parenthesis: a subject or a phrase's head, and then the rest.
 fn parse_arguments(edit input: Scanner) -> (Thing, List<Term>) {
   max_depth max_nesting
+  claim if succeeds {
+    has_adjectives_inside(result.0) and all_have_adjectives_inside(result.1)
+  }
 
   :thing(first) =
     parse_term(edit input) else fail input.error("the first argument can't be an amount")
@@ -94,6 +110,8 @@ fn parse_arguments(edit input: Scanner) -> (Thing, List<Term>) {
 }
 
 fn parse_term(edit input: Scanner) -> Term {
+  claim if succeeds and result is :thing(thing) { has_adjectives_inside(thing) }
+
   if is_at_number(edit input) {
     number = parse_number(edit input)
     return :amount(Amount { number, unit: parse_name(edit input, "a unit"), is_money: false })
@@ -143,3 +161,22 @@ fn eat_keyword(edit input: Scanner, keyword: Str) -> Bool {
 }
 
 pub fn is_name_char(c: Char) -> Bool { unicode.is_letter(c) or c.is_digit() or c == '_' }
+
+// These say that a rule's phrases are in order, with the adjectives innermost.
+
+spec fn rule_is_ordered(rule: Rule) -> Bool {
+  fact_is_ordered(rule.outcome)
+    and (if rule.condition is some(condition) { condition_is_ordered(condition) } else { true })
+    and rule.exceptions.all(exception => condition_is_ordered(exception))
+}
+
+spec fn condition_is_ordered(condition: Condition) -> Bool {
+  match condition {
+    :fact(fact) => fact_is_ordered(fact)
+    :group(_, members) => members.all(member => condition_is_ordered(member))
+  }
+}
+
+spec fn fact_is_ordered(fact: Fact) -> Bool {
+  has_adjectives_inside(fact.subject) and all_have_adjectives_inside(fact.predicate.arguments)
+}
