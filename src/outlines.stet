@@ -140,7 +140,7 @@ spec fn Clause.facts(self) -> [Fact] {
   @predicates.map(predicate => Fact { subject: @subject, predicate })
 }
 
-spec fn Sentence.facts(self) -> [Fact] { @clauses.flat_map(clause => clause.facts()) }
+pub spec fn Sentence.facts(self) -> [Fact] { @clauses.flat_map(clause => clause.facts()) }
 
 spec fn amounts_in(terms: [Term]) -> [Amount] {
   terms.flat_map(term => match term {
@@ -156,14 +156,14 @@ spec fn thing_amounts(thing: Thing) -> [Amount] {
   }
 }
 
-spec fn outline_facts(outline: Outline) -> [Fact] {
+pub spec fn outline_facts(outline: Outline) -> [Fact] {
   match outline {
     :sentence(sentence) => sentence.facts()
     :list(_, items) => items.flat_map(item => outline_facts(item))
   }
 }
 
-spec fn outline_negations(outline: Outline) -> Int {
+pub spec fn outline_negations(outline: Outline) -> Int {
   :list(grouping, items) = outline else return 0
   (if grouping.is_negated { 1 } else { 0 }) + items.sum(item => outline_negations(item))
 }
