@@ -15,25 +15,62 @@ pub data LanguageGap { language: Size, gap: Gap }
 type PlannedLine { position: List<Int>, frame: Frame, parts: List<Part>, ending: Frame }
 
 pub fn draft(rule: Rule, all_languages: [Language]) -> Draft {
+  // A complete draft has each planned line, as each language words it from its own file alone.
+  claim if result is :complete(lines) and plan_lines(rule) returns plan {
+    lines.size == plan.size and every at, line in lines { line.says(plan[at], all_languages) }
+  }
+
+  // A rule is only withheld with a gap to report, from a language that can't word one of its lines.
+  claim if result is :withheld(found) { found.size > 0 }
+  claim if result is :withheld(found) and plan_lines(rule) returns plan {
+    every each in found {
+      any planned in plan { each.stops(planned, all_languages) }
+    }
+  }
+
+  plan = plan_lines(rule)
   var lines = List<Line>(), found = List<LanguageGap>()
-  for planned in plan_lines(rule) {
-    var texts = List<Text>()
-    for at, language in all_languages {
-      texts.push(
-        wording.word_sentence(language, planned.frame, planned.parts, planned.ending)
-      ) catch e {
-        for gap in e.gaps { found.push(LanguageGap { language: at, gap }) }
-      }
+  for done, planned in plan {
+    invariant lines.size == done
+    invariant if found.is_empty() {
+      every at, line in lines { line.says(plan[at], all_languages) }
     }
 
-    lines.push(Line { position: planned.position, texts })
+    invariant every each in found {
+      any line in plan { each.stops(line, all_languages) }
+    }
+
+    (line, lacking) = word_line(planned, all_languages)
+    lines.push(line)
+    found.append(lacking)
   }
 
-  if lines.all(line => line.texts.size == all_languages.size) {
-    :complete(lines)
-  } else {
-    :withheld(found)
+  if found.is_empty() { :complete(lines) } else { :withheld(found) }
+}
+
+fn word_line(planned: PlannedLine, all_languages: [Language]) -> (Line, List<LanguageGap>) {
+  claim if result.1.is_empty() { result.0.says(planned, all_languages) }
+  claim every each in result.1 { each.stops(planned, all_languages) }
+
+  var texts = List<Text>(), found = List<LanguageGap>()
+  for at, language in all_languages {
+    invariant if found.is_empty() {
+      texts.size == at
+        and every column, text in texts { planned.is_worded_as(text, all_languages[column]) }
+    }
+
+    invariant every each in found { each.stops(planned, all_languages) }
+
+    texts.push(planned.worded(language)) catch e {
+      found.append(e.gaps.map(gap => LanguageGap { language: at, gap }))
+    }
   }
+
+  (Line { position: planned.position, texts }, found)
+}
+
+fn PlannedLine.worded(self, language: Language) -> Text {
+  wording.word_sentence(language, @frame, @parts, @ending)
 }
 
 fn plan_lines(rule: Rule) -> List<PlannedLine> {
@@ -107,6 +144,20 @@ fn add_lines(
 }
 
 // The rest of this file says what lines contain, for the claims above.
+
+spec fn Line.says(self, planned: PlannedLine, all_languages: [Language]) -> Bool {
+  @position == planned.position
+    and @texts.size == all_languages.size
+    and every column, text in @texts { planned.is_worded_as(text, all_languages[column]) }
+}
+
+spec fn PlannedLine.is_worded_as(self, text: Text, language: Language) -> Bool {
+  (@worded(language) returns _) and (if @worded(language) returns worded { worded == text })
+}
+
+spec fn LanguageGap.stops(self, planned: PlannedLine, all_languages: [Language]) -> Bool {
+  @language < all_languages.size and not (planned.worded(all_languages[@language]) returns _)
+}
 
 spec fn conditions_of(rule: Rule) -> [Condition] {
   if rule.condition is some(condition) { [condition] + rule.exceptions } else { rule.exceptions }

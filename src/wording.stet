@@ -28,6 +28,8 @@ const placeholder = "\u{0}"
 const excerpt_margin = 20  // Bytes, which is enough for a translator to recognize the row.
 
 pub fn word_sentence(language: Language, frame: Frame, parts: [Part], ending: Frame) -> Text {
+  claim if fails Incomplete { gaps: found } { found.size > 0 }
+
   var writer = Writer { language }
   writer.fill_frame(ending, Map(), [])
   writer.fill_frame(frame, Map(), parts)
