@@ -7,10 +7,17 @@ import ./rules { Rule }
 pub data Review { page: Text, missing: List<Text> }
 
 pub fn review(all_rules: [Rule], all_languages: [Language], column_width: Int? = none) -> Review {
+  // Something is reported just when a rule is withheld. The exit code goes by this.
+  claim result.missing.is_empty()
+    == every rule in all_rules { drafts.draft(rule, all_languages) is :complete(_) }
+
   codes = all_languages.map(language => language.code)
   var sections = List<Text>()
   var waiting_rules = Map<(Size, Text), Set<Text>>()  // By language and gap.
-  for rule in all_rules {
+  for done, rule in all_rules {
+    invariant waiting_rules.is_empty()
+      == every earlier in all_rules[..done] { drafts.draft(earlier, all_languages) is :complete(_) }
+
     body = match drafts.draft(rule, all_languages) {
       :complete(lines) if column_width is some(width) => layout.side_by_side(codes, lines, width)
       :complete(lines) => layout.stacked(codes, lines)
