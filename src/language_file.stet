@@ -43,8 +43,24 @@ const logical_frames: List<Frame> = [
 ]
 
 pub fn parse(text: Str) -> Language {
+  // No row gets past the checks that stop it from dropping a part or leaving a form to be guessed.
+  claim if succeeds { are_checked(result.entries) }
+
+  // No heading can override a feature that a place asks for.
+  claim if succeeds {
+    every _, entry in result.entries {
+      every category: Text {
+        if entry.singular_features.has(category) or entry.plural_features.has(category) {
+          is_never_asked_for(category, result.entries)
+        }
+      }
+    }
+  }
+
   var reader = Reader {}
   for at, line in text.lines() {
+    invariant are_checked(reader.entries)
+
     reader.line = at + 1
     reader.read_line(line.cut('#').0) catch e { fail Invalid { line: at + 1, message: e.message } }
   }
@@ -70,6 +86,8 @@ fn missing_line(keyword: Str) -> Invalid {
 }
 
 fn Reader.read_line(edit self, line: Str) {
+  claim if succeeds and are_checked(old @entries) { are_checked(@entries) }
+
   if line.is_blank() { return }
   words = line.words().list()
   if line[0].is_space() { return @add_row(words.join(" ")) }
@@ -131,6 +149,8 @@ fn checked_name(name: Str) -> Text {
 
 // Reads a heading such as `unit hour(count) f`, which may have a row after it.
 fn Reader.add_entry(edit self, keyword: Str, rest: Str) {
+  claim if succeeds and are_checked(old @entries) { are_checked(@entries) }
+
   kind = Kind.from_name(keyword)
     else fail Mistake { message: "expected a setting, an entry or an indented row" }
   (heading, wording) = rest.cut('=')
@@ -191,6 +211,8 @@ fn check_parameters(kind: Kind, name: Str, parameters: [Text]) {
 }
 
 fn Reader.add_row(edit self, line: Str) {
+  claim if succeeds and are_checked(old @entries) { are_checked(@entries) }
+
   (kind, name) = @open_entry
     else fail Mistake { message: "an indented row needs an entry above it" }
   (tags, some(wording)) = line.cut('=') else fail Mistake { message: "a row needs a `=`" }
@@ -210,12 +232,7 @@ fn Reader.add_row(edit self, line: Str) {
 
 fn check_slots(kind: Kind, parameters: [Text], row: Row) {
   // No pattern drops or repeats what it's given. A verb's subject is placed by its clause.
-  claim if succeeds {
-    every at in 0..parameters.size {
-      row.pieces.count(piece => piece is :argument(index, _) and index == at)
-        == if kind == :verb and at == 0 { 0 } else { 1 }
-    }
-  }
+  claim if succeeds { places_each_once(kind, parameters.size, row) }
 
   // This is why wording can't go around in a circle.
   if kind is :noun | :word and row.pieces.any(piece => piece is :word(_)) {
@@ -286,10 +303,26 @@ fn check_logical_frames(language: Language) {
 // A feature is either a noun's own, like its gender, or asked for by its place, like its case. If
 // it could be both, one would silently override the other.
 fn check_headings(entries: Map<(Kind, Text), Entry>) {
+  claim if succeeds {
+    every _, entry in entries {
+      every category, _ in entry.plural_features { is_never_asked_for(category, entries) }
+    }
+  }
+
   var checked = Set<Text>()
   for _, entry in entries {
+    invariant every each in checked { is_never_asked_for(each, entries) }
+    invariant every key, done in entries {
+      _rest.has(key) or every each, _ in done.plural_features { is_never_asked_for(each, entries) }
+    }
+
     // The plural has every category that the singular has.
     for category, _ in entry.plural_features {
+      invariant every each in checked { is_never_asked_for(each, entries) }
+      invariant every each, _ in entry.plural_features {
+        _rest.has(each) or is_never_asked_for(each, entries)
+      }
+
       if checked.add(category) and line_asking_for(category, entries) is some(line) {
         message = "a heading can't set `{category}`, since line {line} asks for it"
         fail Invalid { line: entry.line, message }
@@ -299,9 +332,42 @@ fn check_headings(entries: Map<(Kind, Text), Entry>) {
 }
 
 fn line_asking_for(category: Str, entries: Map<(Kind, Text), Entry>) -> Int? {
+  claim (result is none) == is_never_asked_for(category, entries)
+
   for _, entry in entries {
     if entry.rows.first_where(row => row.asks_for(category)) is some(row) { return row.line }
   }
 
   none
+}
+
+// The rest of this file says what an accepted file is like, for the claims above.
+
+spec fn is_never_asked_for(category: Str, entries: Map<(Kind, Text), Entry>) -> Bool {
+  every _, entry in entries {
+    every row in entry.rows {
+      every piece in row.pieces {
+        if piece is :argument(_, asked) { not asked.has(category) }
+      }
+    }
+  }
+}
+
+spec fn are_checked(entries: Map<(Kind, Text), Entry>) -> Bool {
+  every key, entry in entries { is_checked(key.0, entry) }
+}
+
+spec fn is_checked(kind: Kind, entry: Entry) -> Bool {
+  (every category, _ in entry.singular_features { entry.plural_features.has(category) })
+    and every at, row in entry.rows {
+      places_each_once(kind, entry.parameters.size, row)
+        and every earlier in entry.rows[..at] { not earlier.overlaps(row) }
+    }
+}
+
+spec fn places_each_once(kind: Kind, parameter_count: Int, row: Row) -> Bool {
+  every at in 0..parameter_count {
+    row.pieces.count(piece => piece is :argument(index, _) and index == at)
+      == if kind == :verb and at == 0 { 0 } else { 1 }
+  }
 }
