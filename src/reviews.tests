@@ -3,6 +3,7 @@
 import random
 import unicode
 import ./language_file
+import ./numbers { Digit }
 import ./rule_file
 
 const shipped: List<Text> = [german, french, italian, romansh]
@@ -22,8 +23,21 @@ table Reviewer | and_word: Str | or_word: Str | not_word: Str | at_least: Str | 
 // A condition on the damage or the premiums. Some of its facts have an amount, and some have none.
 type Formula = fact(Statement) | negation(Formula) | both(Members) | either(Members)
 type Members = List<Formula> where 1 <= it.size <= 4
-data Statement { is_premiums: Bool, said: Said }
-type Said = exceeds(cents: u64) | plain(PlainFact)
+data Statement { subject: Subject, said: Said }
+data Subject { is_premiums: Bool = false, worth: Quantity? = none }
+
+type Said = exceeds(Quantity) | covers_hotel(worth: Quantity, limit: Quantity) | plain(PlainFact)
+
+data Quantity { unit: Unit = :francs, whole: u64, decimals: Decimals = [] }
+type Decimals = List<Digit> where it.size <= 5
+
+// `singular` and `plural` are each reviewer's words for it, in any grammatical case.
+table Unit | source: Str | singular: [Str; 4]                | plural: [Str; 4] {
+  francs   | "CHF N"     | ["chf"; 4]                        | ["chf"; 4]
+  percent  | "N percent" | ["%"; 4]                          | ["%"; 4]
+  hours    | "N hour"    | ["stunde", "heure", "ora", "ura"] | ["stunden", "heures", "ore", "uras"]
+  days     | "N day"     | ["tag", "jour", "giorno", "di"]   | ["tage tagen", "jours", "giorni", "dis"]
+}
 
 // `marks` has a piece of the fact's wording for each reviewer.
 table PlainFact | source: Str             | marks: [Str; 4] {
@@ -32,16 +46,25 @@ table PlainFact | source: Str             | marks: [Str; 4] {
   notifies      | "notifies(X, police)"   | ["polizei", "police", "polizia", "polizia"]
 }
 
+fn Quantity.source(self) -> Text {
+  point = if @decimals.is_empty() { "" } else { "." }
+  @unit.source.replace("N", "{@whole}{point}{@decimals.map(digit => "{Char(digit)}").join("")}")
+}
+
+fn Statement.source(self) -> Text {
+  var subject: Text = if @subject.is_premiums { "plural premium" } else { "damage" }
+  if @subject.worth is some(worth) { subject = "valued({subject}, {worth.source()})" }
+  match @said {
+    :exceeds(limit) => "exceeds({subject}, {limit.source()})"
+    :covers_hotel(worth, limit) =>
+      "covers_up_to({subject}, of(key, valued(hotel, {worth.source()})), {limit.source()})"
+    :plain(fact) => fact.source.replace("X", subject)
+  }
+}
+
 fn Formula.source(self) -> Text {
   match self {
-    :fact(Statement { is_premiums, said }) => {
-      written = match said {
-        :exceeds(cents) => "exceeds(X, CHF {cents / 100}.{Int(cents % 100).zero_pad(2)})"
-        :plain(fact) => "{fact.source}"
-      }
-
-      written.replace("X", if is_premiums { "plural premium" } else { "damage" })
-    }
+    :fact(statement) => statement.source()
     :negation(inner) => "not {inner.source()}"
     :both(members) => "({members.map(member => member.source()).join(" and ")})"
     :either(members) => "({members.map(member => member.source()).join(" or ")})"
@@ -73,13 +96,14 @@ fn Formula.holds(self, truths: [Statement]) -> Bool {
 fn indentation(line: Str) -> Int { line.size - line.trim_start().size }
 
 // Reads the line at `next`, and any list below it.
-fn Reviewer.read(self, lines: [Text], edit next: Int) -> Formula {
+fn Reviewer.read(self, lines: [Text], edit next: Int, label: Str = "") -> Formula {
   line = lines[next]
   next += 1
-  if line.ends_with(".") { return @read_sentence(line) }
+  expect label.is_empty() or line.trim_start().starts_with("{label} ")
+  if line.ends_with(".") { return @read_sentence(line.trim_start().trim_prefix(label)) }
   var items = List<Formula>()
   while next < lines.size and indentation(lines[next]) > indentation(line) {
-    items.push(@read(lines, edit next))
+    items.push(@read(lines, edit next, "{label}{items.size + 1}."))
   }
 
   if line.contains(@no_one) { return :negation(:either(items)) }
@@ -90,41 +114,72 @@ fn Reviewer.read(self, lines: [Text], edit next: Int) -> Formula {
 fn Reviewer.read_sentence(self, line: Str) -> Formula {
   has_or = line.contains(@or_word)
   expect not (has_or and line.contains(@and_word))
-  var members = List<Formula>(), shared_subject: Bool? = none
+  var members = List<Formula>(), offered: Subject? = none
   for words in line.split_text(if has_or { @or_word } else { @and_word }) {
-    said = @read_predicate(words)
-    if said is :exceeds(_) { shared_subject = none }
-    offered_subject = shared_subject
-    if words.contains(@premiums) { shared_subject = true }
-    if words.contains(@damage) { shared_subject = false }
-    is_premiums = shared_subject else panic("there's no subject, or it mustn't be shared")
-
-    // The subject is left out wherever it can be.
-    expect (words.contains(@premiums) or words.contains(@damage))
-      == (offered_subject != is_premiums)
-    fact = Formula.fact(Statement { is_premiums, said })
+    statement = @read_statement(words, offered)
     is_negated = " {words}".contains(@not_word)
-    members.push(if is_negated { :negation(fact) } else { fact })
-    if is_negated { shared_subject = none }
+    members.push(if is_negated { :negation(:fact(statement)) } else { :fact(statement) })
+    offered = if is_negated { none } else { statement.subject }
   }
 
   if has_or { :either(members) } else { :both(members) }
 }
 
-fn Reviewer.read_predicate(self, words: Str) -> Said {
-  if PlainFact.all.first_where(fact => words.contains(fact.marks[Int(self)])) is some(fact) {
-    return :plain(fact)
+// `offered` is the subject of the fact before, if that can be shared.
+fn Reviewer.read_statement(self, words: Str, offered: Subject?) -> Statement {
+  var quantities = words.words()
+    .filter(word => word.bytes.any(byte => byte.is_digit()))
+    .map(word => @read_quantity(word))
+  var named: Subject? = none
+  if [@premiums, @damage].first_where(noun => words.contains(noun)) is some(noun) {
+    worth: Quantity? = if words.contains("{noun} valued") { quantities.remove(0) } else { none }
+    named = Subject { is_premiums: noun == @premiums, worth }
   }
 
-  amount = words.cut_text("chf\u{a0}").1?.cut(' ').0 else panic("there's no amount")
-  (francs, some(decimals)) = amount.trim_suffix(".").cut('.') else panic("there are no cents")
-  expect decimals.size == 2
-  :exceeds((francs.replace("'", "") + decimals).to_u64() else panic("that isn't a number"))
+  plain = PlainFact.all.first_where(fact => words.contains(fact.marks[Int(self)]))
+  said: Said = match quantities {
+    [] => :plain(plain else panic("this fact wasn't in the rule"))
+    [limit] if plain is none => :exceeds(limit)
+    [worth, limit] if plain is none => :covers_hotel(worth, limit)
+    else => panic("there are too many amounts")
+  }
+
+  // The subject is left out wherever it can be, and nowhere else.
+  shareable = if said is :plain(_) { offered } else { none }
+  expect named != shareable
+  Statement { subject: named else shareable else panic("there's no subject"), said }
+}
+
+// Reads a word such as "chf_1'000.50" or "1_000,5_tage", where `_` is a no-break space.
+fn Reviewer.read_quantity(self, word: Str) -> Quantity {
+  (before, rest) = unicode.split_prefix_where(word.trim_chars(punctuation), c => not c.is_digit())
+  (number, after) = unicode.split_suffix_where(rest, c => not c.is_digit())
+  is_money = not before.is_empty()
+  (grouped, fraction) = number.cut(if is_money { '.' } else { ',' })
+  groups = grouped.split_text(if is_money { "'" } else { "\u{a0}" }).list()
+  expect 1 <= groups[0].size <= 3 and groups[1..].all(group => group.size == 3)
+  whole = groups.join("").to_u64() else panic("that isn't a number")
+  expect groups.join("") == "{whole}"
+
+  is_singular = if self is :fr { whole < 2 } else { whole == 1 and fraction is none }
+  name = unicode.trim(if is_money { before } else { after })
+  unit = Unit.all.first_where(each => {
+    (if is_singular { each.singular } else { each.plural })[Int(self)].words().has(name)
+  }) else panic("that isn't a unit, or doesn't agree with its number")
+
+  decimals = (fraction else "").bytes.map(byte => Digit.of(byte) else panic("that isn't a digit"))
+  Quantity { unit, whole, decimals }
+}
+
+const punctuation = ascii_set(".,")
+
+fn Reviewer.language(self) -> Language {
+  language_file.parse(shipped[Int(self)] + own_vocabulary(self))
 }
 
 fn check_reads_back(written: Formula, reviewer: Reviewer, seed: u64) {
   all_rules = rule_file.parse("rule r locked(vehicle) if {written.source()}")
-  page = review(all_rules, [language_file.parse(shipped[Int(reviewer)])]).page
+  page = review(all_rules, [reviewer.language()]).page
   lines = page.lines().map(line => unicode.lower(line).replace(" ed ", " e "))
   var next = 2
   understood = reviewer.read(lines, edit next)
@@ -158,8 +213,11 @@ fn any_group(take members: Members) -> Formula {
 // A short run of generated formulas can miss a shape, such as a negated "and".
 test "every way to group and negate three conditions reads back" {
   leaves = List.filled_by(3, at => {
-    said = each(Said.exceeds(u64(at)), Said.plain(PlainFact.all[at]))
-    maybe_negated(:fact(Statement { is_premiums: false, said }))
+    said = each(
+      Said.exceeds(Quantity { whole: u64(at), decimals: ['5', '0'] }),
+      Said.plain(PlainFact.all[at]),
+    )
+    maybe_negated(:fact(Statement { subject: Subject {}, said }))
   })
 
   written = if each(false, true) {
@@ -232,7 +290,7 @@ fn own_vocabulary(reviewer: Reviewer) -> Text {
     phrase dusty(head) = \{head} dusty
     phrase beside(head, other) = \{head} beside \{other {case}}
     phrase behind(head, other) = behind \{other {case}} \{head}
-    phrase valued(head, sum) = \{head} valued \{sum}
+    phrase valued(head, sum) = \{head} valued \{sum {case}}
     """
 }
 
