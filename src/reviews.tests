@@ -180,10 +180,16 @@ fn Reviewer.language(self) -> Language {
 fn check_reads_back(written: Formula, reviewer: Reviewer, seed: u64) {
   all_rules = rule_file.parse("rule r locked(vehicle) if {written.source()}")
   page = review(all_rules, [reviewer.language()]).page
-  lines = page.lines().map(line => unicode.lower(line).replace(" ed ", " e "))
+  lines = page.lines().map(plainly)
   var next = 2
   understood = reviewer.read(lines, edit next)
   expect next == lines.size
+  check_says_the_same(understood, written, seed)
+}
+
+fn plainly(line: Str) -> Text { unicode.lower(line).replace(" ed ", " e ") }
+
+fn check_says_the_same(understood: Formula, written: Formula, seed: u64) {
   expect understood.mentions() == written.mentions()
 
   var rng = random.new(seed)
@@ -227,6 +233,127 @@ test "every way to group and negate three conditions reads back" {
   }
 
   for reviewer in Reviewer.all { check_reads_back(written, reviewer, 1) }
+}
+
+data WholeRule { outcome: Statement, is_denied: Bool, condition: Formula?, exceptions: Exceptions }
+
+type Exceptions = List<Formula> where it.size <= 3
+
+// Each reviewer's words for "if", and for the start of an exception.
+const if_words: List<Text> = [", wenn", " si ", " se ", ", sch"]
+
+const exception_words: List<Text> = [
+  "diese bestimmung gilt nicht",
+  "cette disposition ne s’applique pas",
+  "questa disposizione non si applica",
+  "questa disposiziun na vala betg",
+]
+
+fn WholeRule.source(self) -> Text {
+  var text = "{if @is_denied { "not " } else { "" }}{@outcome.source()}"
+  if @condition is some(condition) { text.add(" if {condition.source()}") }
+  for exception in @exceptions { text.add(" unless {exception.source()}") }
+  text
+}
+
+// Reads one language's lines of one rule, with their margin taken off.
+fn Reviewer.read_rule(self, printed: [Text]) -> WholeRule {
+  var lines = printed.map(plainly), next = 0
+  (opening, condition) = @read_provision(edit lines, edit next)
+  var exceptions = List<Formula>()
+  while next < lines.size {
+    (words, exception) = @read_provision(edit lines, edit next)
+    expect words == exception_words[Int(self)]
+    exceptions.push(exception else panic("this exception has no condition"))
+  }
+
+  outcome = @read_statement(opening, none)
+  WholeRule { outcome, is_denied: opening.contains(@not_word), condition, exceptions }
+}
+
+// Returns the words before "if", which it removes from the line, and the condition after it.
+fn Reviewer.read_provision(self, edit lines: List<Text>, edit next: Int) -> (Text, Formula?) {
+  line = copy lines[next]
+  expect indentation(line) == 0
+  (opening, some(rest)) = line.cut_text(if_words[Int(self)]) else {
+    expect line.ends_with(".")
+    next += 1
+    return (line, none)
+  }
+
+  lines[next] = rest
+  (opening, @read(lines, edit next))
+}
+
+// Returns each language's code, followed by its lines.
+fn unstacked(section: Str) -> List<List<Text>> {
+  section.split_text("\n\n").map(block => {
+    var lines: List<Text> = [block[..2]]
+    for line in block.lines() { lines.push(line[4..]) }
+    lines
+  })
+}
+
+fn check_rules_read_back(written: [WholeRule], reviewers: [Reviewer], seed: u64) {
+  var source = ""
+  for at, rule in written { source.add("rule r{at} {rule.source()}\n") }
+  printed = review(rule_file.parse(source), reviewers.map(each => each.language()))
+  expect printed.missing == []
+  sections = printed.page.split_text("== r").list()[1..]
+  expect sections.size == written.size
+  for at, rule in written {
+    section = sections[at].strip_prefix("{at} ==\n\n") else panic("this is another rule")
+    versions = unstacked(section.trim_end())
+    expect versions.map(lines => lines[0]) == reviewers.map(each => "{each.name}")
+    for column, reviewer in reviewers {
+      check_is_same_rule(reviewer.read_rule(versions[column][1..]), rule, seed)
+    }
+  }
+}
+
+fn check_is_same_rule(understood: WholeRule, written: WholeRule, seed: u64) {
+  expect (understood.outcome, understood.is_denied) == (written.outcome, written.is_denied)
+  expect (understood.condition is none) == (written.condition is none)
+  if understood.condition is some(found) and written.condition is some(condition) {
+    check_says_the_same(found, condition, seed)
+  }
+
+  expect understood.exceptions.size == written.exceptions.size
+  for at, exception in written.exceptions {
+    check_says_the_same(understood.exceptions[at], exception, seed)
+  }
+}
+
+test "a whole rule reads back, in all the languages in any order" (written: WholeRule, seed: u64) {
+  var reviewers = Reviewer.all.map(each => each), rng = random.new(seed)
+  rng.shuffle(edit reviewers)
+  check_rules_read_back([written], reviewers, seed)
+}
+
+test "every shape of rule reads back, with each unit in each place" {
+  (whole, decimals): (u64, Decimals) = each((0, ['0', '5']), (1, []), (1, ['0']), (1234567, []))
+  quantity = Quantity { unit: each(Unit.all), whole, decimals }
+  outcome = Statement {
+    subject: Subject { worth: quantity },
+    said: :covers_hotel(quantity, Quantity { ..quantity, whole: whole + 1 }),
+  }
+
+  stolen = Formula.fact(Statement { subject: outcome.subject, said: :plain(:stolen) })
+  sentence = Formula.either([:fact(outcome), :negation(stolen)])
+  list = Formula.both([stolen, :negation(sentence)])
+
+  conditions: List<Formula?> = [none, sentence, list]
+  exception_lists: List<Exceptions> = [[], [stolen], [list, sentence, list]]
+  var written = List<WholeRule>()
+  for is_denied in [false, true] {
+    for condition in conditions {
+      for exceptions in exception_lists {
+        written.push(WholeRule { outcome, is_denied, condition, exceptions })
+      }
+    }
+  }
+
+  check_rules_read_back(written, Reviewer.all, 1)
 }
 
 fn drafted(all_rules: [Rule], language: Str) -> Review {
