@@ -294,16 +294,44 @@ fn unstacked(section: Str) -> List<List<Text>> {
   })
 }
 
-fn check_rules_read_back(written: [WholeRule], reviewers: [Reviewer], seed: u64) {
+// The same for columns. Each sentence has to begin on the same row in all of them.
+fn unwrapped(section: Str) -> List<List<Text>> {
+  rows = section.lines().filter(row => not row.starts_with("--"))
+  var columns = rows[0].split('|').map(code => List.filled(1, "{code.trim()}"))
+  var is_finished = List.filled(columns.size, true)
+  for row in rows[1..] {
+    begins_sentence = not is_finished.has(false)
+    cells = " {row}".split('|').map(cell => "{cell.trim_prefix(" ").trim_end()}")
+    expect cells.size == columns.size
+    for at, cell in cells {
+      expect cell.is_empty() == (is_finished[at] and not begins_sentence)
+      if cell.is_empty() { continue }
+      edit lines = columns[at]
+      if begins_sentence { lines.push(cell) } else { lines[lines.size - 1].add(" {cell.trim()}") }
+      is_finished[at] = cell.ends_with(".") or cell.ends_with(":")
+    }
+  }
+
+  columns
+}
+
+type Width = Int where 1 <= it <= 200
+
+fn check_rules_read_back(written: [WholeRule], reviewers: [Reviewer], width: Width?, seed: u64) {
   var source = ""
   for at, rule in written { source.add("rule r{at} {rule.source()}\n") }
-  printed = review(rule_file.parse(source), reviewers.map(each => each.language()))
+  printed = review(rule_file.parse(source), reviewers.map(each => each.language()), width)
   expect printed.missing == []
   sections = printed.page.split_text("== r").list()[1..]
   expect sections.size == written.size
   for at, rule in written {
     section = sections[at].strip_prefix("{at} ==\n\n") else panic("this is another rule")
-    versions = unstacked(section.trim_end())
+    versions = if width is none {
+      unstacked(section.trim_end())
+    } else {
+      unwrapped(section.trim_end())
+    }
+
     expect versions.map(lines => lines[0]) == reviewers.map(each => "{each.name}")
     for column, reviewer in reviewers {
       check_is_same_rule(reviewer.read_rule(versions[column][1..]), rule, seed)
@@ -324,10 +352,14 @@ fn check_is_same_rule(understood: WholeRule, written: WholeRule, seed: u64) {
   }
 }
 
-test "a whole rule reads back, in all the languages in any order" (written: WholeRule, seed: u64) {
+test "a whole rule reads back, in either layout and any order of languages" (
+  written: WholeRule,
+  width: Width?,
+  seed: u64,
+) {
   var reviewers = Reviewer.all.map(each => each), rng = random.new(seed)
   rng.shuffle(edit reviewers)
-  check_rules_read_back([written], reviewers, seed)
+  check_rules_read_back([written], reviewers, width, seed)
 }
 
 test "every shape of rule reads back, with each unit in each place" {
@@ -353,7 +385,8 @@ test "every shape of rule reads back, with each unit in each place" {
     }
   }
 
-  check_rules_read_back(written, Reviewer.all, 1)
+  width: Width? = each(none, 1, 36)
+  check_rules_read_back(written, Reviewer.all, width, 1)
 }
 
 fn drafted(all_rules: [Rule], language: Str) -> Review {
