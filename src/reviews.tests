@@ -542,3 +542,51 @@ test "no slip in writing a rule loses a negation" {
     }
   }
 }
+
+// Each stretch of digits, along with any marks between them.
+fn numbers_in(page: Str) -> List<Text> {
+  unicode
+    .split_where(page, c => not c.is_digit() and c is not '\'' | '.' | ',' | '\u{a0}')
+    .map(run => "{unicode.trim_where(run, c => not c.is_digit())}")
+    .filter(number => not number.is_empty())
+}
+
+test "no stray digit beside a slot, in any row, changes an amount" {
+  set_time_limit(120s)
+  reviewer = each(Reviewer.all)
+  language = shipped[Int(reviewer)] + own_vocabulary(reviewer)
+  all_rules = rule_file.parse("""
+    rule r covers_up_to(valued(key, CHF 2'000.50), valued(hotel, 3 day), CHF 4)
+    if not exceeds(damage, 5.5 percent) and exceeds(damage, CHF 6) and exceeds(key, CHF 60)
+    unless not (reports_within(driver, theft, 48 hour) or not exceeds(damage, CHF 9))
+    """)
+  amounts = numbers_in(drafted(all_rules, language).page)
+  expect amounts.size == 10  // With the two items' numbers.
+
+  for at, byte in language.bytes {
+    if byte is not '{' | '}' { continue }
+    place = if byte == '{' { at } else { at + 1 }
+    edited = language_file.parse("{language[..place]}7{language[place..]}") catch _ { continue }
+    printed = review(all_rules, [edited])
+    if printed.missing.is_empty() {
+      expect numbers_in(printed.page).filter(number => number != "7") == amounts
+    }
+  }
+}
+
+test "no negative row of the four languages can be a respelling of its positive" {
+  lines = shipped[each(0..4)].lines()
+  for at, line in lines {
+    if not line.trim_start().starts_with("negative") { continue }
+    (before, some(after)) =
+      lines[at - 1].replace("positive", "negative").cut('=') else panic("its positive is above it")
+    for wording in ["{after}~", after.replace("} ", "}_"), after.replace("} ", "} ~ ")] {
+      var edited = copy lines
+      edited[at] = "{before}={wording}"
+      expect language_file.parse(edited.join("\n")) fails language_file.Invalid {
+        message: "the positive and the negative have the same wording",
+        ..,
+      }
+    }
+  }
+}
