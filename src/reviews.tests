@@ -171,7 +171,7 @@ fn Reviewer.read_quantity(self, word: Str) -> Quantity {
   Quantity { unit, whole, decimals }
 }
 
-const punctuation = ascii_set(".,")
+const punctuation = ascii_set(".,()")
 
 fn Reviewer.language(self) -> Language {
   language_file.parse(shipped[Int(self)] + own_vocabulary(self))
@@ -441,6 +441,7 @@ type Noun = boat | tent | piano
 type Phrases = List<Phrase> where it.size <= 4
 type Phrase = big | pink | dusty | beside(Described) | behind(Described) | valued
 
+// The parentheses keep a subject's amount apart from one that begins a German predicate.
 fn own_vocabulary(reviewer: Reviewer) -> Text {
   nouns = Noun.all.map(noun => "noun {noun.name} m\n  sg = {noun.name}\n").join("")
   case = if reviewer is :de { "dat" } else { "plain" }
@@ -450,7 +451,7 @@ fn own_vocabulary(reviewer: Reviewer) -> Text {
     phrase dusty(head) = \{head} dusty
     phrase beside(head, other) = \{head} beside \{other {case}}
     phrase behind(head, other) = behind \{other {case}} \{head}
-    phrase valued(head, sum) = \{head} valued \{sum {case}}
+    phrase valued(head, sum) = \{head} valued (\{sum {case}})
     """
 }
 
@@ -541,6 +542,16 @@ test "no slip in writing a rule loses a negation" {
       check_keeps_negations(tokens[..start] + [slip] + tokens[end..], all_languages)
     }
   }
+}
+
+test "a subject's amount and a predicate's may be neighbors, unless they'd read as one" {
+  language = german + `phrase valued(head, sum) = {head} valued {sum dat}`
+  rule = "rule r locked(key) unless exceeds(valued(damage, CHF 0), N percent)"
+  expect drafted(rule_file.parse(rule.replace("N", "100")), language).missing == [
+    "de: unit `percent` would read as another amount in `chaden valued CHF 0 100 % übersteigt.` (for r)",
+  ]
+  expect drafted(rule_file.parse(rule.replace("N", "10")), language).page
+    .contains("valued CHF\u{a0}0 10\u{a0}% übersteigt.")
 }
 
 // Each stretch of digits, along with any marks between them.
