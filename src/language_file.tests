@@ -107,6 +107,12 @@ test "a negative that could print like a positive is refused, however it's spell
   expect verb_mistake(other, one) == "the positive and the negative have the same wording"
 }
 
+test "a word's form goes by the sound after it, and not by the one after its row" {
+  verb = "verb v(who)\n positive = l’out\n negative consonant = \{the} out"
+  expect mistake("before consonant b\n{verb}\n{later_words}")
+    == "the positive and the negative have the same wording"
+}
+
 test "a negation may be in the row, or in one of its words" {
   expect verb_mistake(`= {is} {what}`, `= {is} not {what}`) == "no mistake"
   expect verb_mistake(`= {does} {what}`, `= {does sg} {what}`) == "no mistake"

@@ -45,7 +45,8 @@ test "each language has its own singular amounts" {
 }
 
 test "the longest listed beginning gives a word's sound" {
-  sounds = wanted([("s", "consonant"), ("st", "cluster"), ("é", "vowel")])
+  listed: List<(Text, Text)> = [("s", "consonant"), ("st", "cluster"), ("é", "vowel")]
+  sounds = wanted(each(listed, listed.reversed()))
   expect first_sound(sounds, "stabile") == "cluster"
   expect first_sound(sounds, "sinistro") == "consonant"
   expect first_sound(sounds, "État") == "vowel"

@@ -4,8 +4,8 @@ import ./rule_file
 const small_italian: Str = embed "../test/data/small.lang"
 
 // Returns the fact's sentence, or else its gaps.
-fn worded(fact: Str) -> Text {
-  language = language_file.parse(small_italian)
+fn worded(fact: Str, more_entries: Str = "") -> Text {
+  language = language_file.parse(small_italian + more_entries)
   sentence = Sentence.of(rule_file.parse("rule r {fact}")[0].outcome)
   word_sentence(language, :statement, [:sentence(sentence)], :full_stop) catch e {
     e.gaps.map(gap => gap.message()).join("; ")
@@ -29,6 +29,32 @@ test "an amount selects its unit's form" {
   expect worded("costs(door, 1 hour)") == "La porta costa 1\u{a0}ora."
   expect worded("costs(door, 1000.50 hour)") == "La porta costa 1\u{a0}000,50\u{a0}ore."
   expect worded("costs(door, CHF 1000.50)") == "La porta costa CHF\u{a0}1'000.50."
+}
+
+test "a word can agree with an amount" {
+  verb = "verb counts(who, time)\n positive = conta \{time} \{rotto @time}"
+  expect worded("counts(finger, 1 hour)", verb) == "Il dito conta 1\u{a0}ora rotta."
+  expect worded("counts(finger, 2 hour)", verb) == "Il dito conta 2\u{a0}ore rotte."
+}
+
+test "what a slot asks for wins over what its row was given" {
+  entries = """
+    phrase feminine(head) = \{head} \{rotto f}
+    phrase oblique(head) = \{head di}
+    noun pipe f
+      sg plain = pipa
+      sg di = pipae
+    """
+  expect worded("broken(feminine(finger))", entries) == "Il dito rotta è rotto."
+  expect worded("broken(oblique(pipe))", entries) == "La pipae è rotta."
+}
+
+test "an amount takes no gender from its subject, and no case from its head" {
+  entries = "unit mile(n)\n f = \{n}_miglia\nunit step(n)\n plain = \{n}_passi"
+  expect worded("costs(door, 2 mile)", entries)
+    == "unit `mile` depends on `gender`, which no noun or pattern has given it"
+  expect worded("broken(near(door, 2 step))", entries)
+    == "unit `step` depends on `case`, which no noun or pattern has given it"
 }
 
 test "a missing form isn't replaced by one that's there" {
