@@ -12,6 +12,11 @@ pub data Style { thousands: Mark, decimal: Mark } where thousands != decimal
 // Reads a number such as 5, 0.50 or 20'000. Leading zeros and apostrophes that aren't at the
 // thousands are refused, since they suggest that a digit was lost.
 pub fn parse(text: Str) -> Number? {
+  // Apart from the apostrophes, it's exactly what was written.
+  claim if result is some(number) {
+    text.bytes.filter(byte => byte != '\'') == ungrouped(number.whole, '.', number.fraction)
+  }
+
   (before_point, after_point) = text.cut('.')
   groups = before_point.split('\'').list()
   if groups.size > 1
@@ -19,16 +24,18 @@ pub fn parse(text: Str) -> Number? {
     return none
   }
 
-  whole = try parse_digits(groups.join(""))
+  whole = try parse_digits(before_point.bytes.filter(byte => byte != '\''))
   if whole.size > 1 and whole[0] == '0' { return none }
   decimals = after_point else return Number { whole }
   Number { whole, fraction: try parse_digits(decimals) }
 }
 
-fn parse_digits(text: Str) -> List<Digit>? {
+fn parse_digits(text: [u8]) -> List<Digit>? {
+  claim if result is some(found) { found.size > 0 and found == text }
+
   if text.is_empty() { return none }
   var digits = List<Digit>()
-  for byte in text.bytes { digits.push(try Digit.of(byte)) }
+  for byte in text { digits.push(try Digit.of(byte)) }
   digits
 }
 
