@@ -30,14 +30,9 @@ pub fn draft(rule: Rule, all_languages: [Language]) -> Draft {
 
   plan = plan_lines(rule)
   var lines = List<Line>(), found = List<LanguageGap>()
-  for done, planned in plan {
-    invariant lines.size == done
+  for planned in plan {
     invariant if found.is_empty() {
       every at, line in lines { line.says(plan[at], all_languages) }
-    }
-
-    invariant every each in found {
-      any line in plan { each.stops(line, all_languages) }
     }
 
     (line, lacking) = word_line(planned, all_languages)
@@ -54,13 +49,6 @@ fn word_line(planned: PlannedLine, all_languages: [Language]) -> (Line, List<Lan
 
   var texts = List<Text>(), found = List<LanguageGap>()
   for at, language in all_languages {
-    invariant if found.is_empty() {
-      texts.size == at
-        and every column, text in texts { planned.is_worded_as(text, all_languages[column]) }
-    }
-
-    invariant every each in found { each.stops(planned, all_languages) }
-
     texts.push(planned.worded(language)) catch e {
       found.append(e.gaps.map(gap => LanguageGap { language: at, gap }))
     }

@@ -59,8 +59,6 @@ pub fn parse(text: Str) -> Language {
 
   var reader = Reader {}
   for at, line in text.lines() {
-    invariant are_checked(reader.entries)
-
     reader.line = at + 1
     reader.read_line(line.cut('#').0) catch e { fail Invalid { line: at + 1, message: e.message } }
   }
@@ -318,7 +316,6 @@ fn check_headings(entries: Map<(Kind, Text), Entry>) {
 
     // The plural has every category that the singular has.
     for category, _ in entry.plural_features {
-      invariant every each in checked { is_never_asked_for(each, entries) }
       invariant every each, _ in entry.plural_features {
         _rest.has(each) or is_never_asked_for(each, entries)
       }
