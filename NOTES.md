@@ -3,15 +3,19 @@
 ## Open questions
 - Should an amount inside a shared subject stop a fact from joining a clause? We still combine
   `a(p(x, CHF 5)) and b(p(x, CHF 5))`, since that amount belongs to both facts.
+- Should a noun whose heading says `sg` be reported when a rule asks for its plural? It's printed in
+  the singular, just as one whose heading says `pl` is always plural.
 
 ## Rules that must always hold
 1. Every condition and every negation that I wrote appears in every language, or my file is refused.
-2. Every amount appears in every language, digit for digit.
+2. Every amount appears in every language, digit for digit, and nothing beside it adds a digit.
 3. Combining clauses never changes when a rule applies.
 4. No sentence mixes "and" with "or", and no "not" can be read as covering the next condition.
 5. A missing word form is reported. No form is guessed, or borrowed from another language.
 6. An adjective is worded with the noun that I put it on, in every language.
 7. A condition with an amount anywhere after its subject is never merged into the clause before it.
+8. A negative never prints like its positive, and no two connectives or lists' headings print alike.
+9. A heading never overrides a feature that its place asks for.
 
 ## Other rules
 - Every noun is definite, and a subject is never an amount.
@@ -26,6 +30,11 @@
 - Each exception is a sentence of its own, and its list is numbered from 1 again.
 - Items have the same numbers in every language. Languages come in the command line's order, and any
   number of them can be given.
+- Two amounts may have just a space between their numbers, unless the second begins with three
+  digits. "CHF 500 30 Tage" is drafted, and "CHF 5 100 Tage" is withheld. A comma or a point with a
+  space after it always separates numbers.
+- A dash, a point or a comma just before a number changes it only at the start of a word or after a
+  digit, so "Fr.5" is drafted.
 - A sentence's first letter is capitalized.
 - Rules' names have to differ, and so do languages' codes. A name can't be just a keyword. The
   refusal gives that keyword's line, which may be below the line of `rule`.

@@ -41,8 +41,8 @@ into these drafts:
 
 If a language lacks a form, the rules that need it are withheld in every language, and the others
 are still drafted. Standard error lists each gap, as in ``rm: noun `key` has no form for `pl` (for
-A5-exclusion)``. The exit code is 0 if all was drafted, 1 for gaps, 2 for input that can't be used,
-and 3 if output was lost.
+A5-exclusion)``. Wording that would make an amount read as another one is a gap too. The exit code is
+0 if all was drafted, 1 for gaps, 2 for input that can't be used, and 3 if output was lost.
 
 The files in languages/ hold a small starting vocabulary. **No translator has reviewed them.**
 
@@ -50,26 +50,50 @@ An adjective is worded with its own noun, but a chain of phrases that have furth
 show its grouping: `of(of(a, b), c)` may read like `of(a, of(b, c))`.
 
 ## How it's checked
-Proved, for every input:
+Proved, for every input, in the order that a rule passes through the program:
+- Reading a number, and writing it, each keep all its digits and the place of its decimal mark.
+- Negating a condition keeps its facts, adds exactly one negation and gives its opposite. That each
+  `not` in the file is read is only tested.
+- Adding a phrase keeps the noun and its other phrases. In every rule that's read, a noun's
+  adjectives are inside its other phrases. That they're then printed beside it is only tested.
 - Arranging a condition into clauses, sentences and lists keeps each fact, in order and with its
   amounts and negation, keeps as many negated groups, and never changes when the condition holds.
 - A fact with an amount anywhere after its subject never joins the clause before it, so a deadline
   isn't merged with an earlier condition.
 - Nothing is combined into a clause after a negation. By its type, a sentence has one connective.
-- Writing a number keeps all its digits, and the place of its decimal mark.
+- The lines that are planned for a rule have its outcome, its `if` and every exception, with all
+  their facts and negations. Each exception begins a sentence, and each item is numbered under its
+  own heading.
 - Looking up a form in an entry gives only one whose tags fit, and finds one if there is one.
+- A draft has every planned line, with a text for each language, made from that language alone.
+  Otherwise the rule is withheld, which happens only if some language can't word one of its lines.
+  Something is reported just when a rule is withheld.
 
-Checked whenever a language is read: each pattern places each condition and amount exactly once, no
-two rows fit the same features, and no wording is copied between a positive and its negative, or
-among "and", "or" and the lists' headings.
+The proofs stop at the words: they don't say that a line's text has all that was planned for it, or
+that the page shows that text. Nor do they rule out a crash.
 
-Only tested: reading the files, keeping adjectives with their nouns, that clauses are combined where
-they may be, where a list's items begin, passing features between phrases, turning the arrangement
-into words, reporting gaps, and layout. In all four languages:
-- Generated drafts are read back, and their conditions, negations, amounts and meaning are compared
-  with the rule. A sentence has to share its subject wherever it may, and nowhere else.
+Checked whenever a language is read:
+- Each row places each condition and amount exactly once, no two rows of an entry fit the same
+  features, and no heading sets a feature that's asked of a parameter. It's proved that no file gets
+  past these three checks.
+- No negative row could print like one of its verb's positive rows, and no two of "and", "or" and
+  the lists' headings could print alike.
+- No unit or currency has text beside its number that would change it.
+
+Checked in every sentence: no digit runs into an amount's number, and no bare sign or point is
+before it.
+
+Only tested: the rest of reading the files, what counts as printing alike or as changing a number,
+that clauses are combined where they may be, where a list's items begin, passing features between
+phrases, turning a line into words, what a report says, layout and exit codes. In all four languages:
+- Generated rules are read back from both layouts. Their outcomes, conditions, exceptions, negations,
+  items' numbers and meaning are compared with what was written, and so are amounts in every unit,
+  even inside phrases. A sentence has to share its subject wherever it may, and nowhere else.
 - Generated nouns, with any mix of phrases, have to come out next to their own adjectives.
 - Rules with words left out, or with a stray keyword, have to be refused or keep every negation.
 - Each row of the language is removed in turn, which has to give a report or an unchanged draft.
+- A digit is put beside each slot in turn, and mustn't change a sample rule's amounts. Each negative
+  row is replaced by respellings of its positive, which have to be refused.
 
-Nothing checks that a translator's words mean what they should.
+Nothing checks that a translator's words mean what they should. A negative row that differs from the
+positive without negating it is accepted, and so is a currency that adds "million".
