@@ -399,3 +399,21 @@ test "a rule is withheld if any other row would change its amount" with scenario
     }
   })
 }
+
+test "an amount keeps the `of` before it" with scenarios {
+  expect_drafts(
+    "rule r pays(driver, of(premium, CHF 500))",
+    "de fr it rm",
+    """
+      == r ==
+
+      de  Der Lenker bezahlt die Prämie von CHF_500.
+
+      fr  Le conducteur paie la prime de CHF_500.
+
+      it  Il conducente paga il premio di CHF_500.
+
+      rm  Il manischunz paja la premia da CHF_500.
+      """,
+  )
+}
