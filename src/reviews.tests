@@ -601,3 +601,32 @@ test "no negative row of the four languages can be a respelling of its positive"
     }
   }
 }
+
+// A rule's words for one and for several of each unit and currency that the language has.
+fn all_amounts(language: Language) -> List<Text> {
+  var found = List<Text>()
+  for (kind, name), _ in language.entries {
+    for number in [1, 5] {
+      if kind == :unit { found.push("{number} {name}") }
+      if kind == :currency { found.push("{name} {number}") }
+    }
+  }
+
+  found
+}
+
+// Before a noun, these come with the article. `before` is each reviewer's words before an amount.
+table FusedPreposition | source: Str              | before: [Str; 4] {
+  owner                | "stolen(of(premium, X))" | ["Prämie von", "prime de", "premio di", "premia da"]
+  place                | "located_in(damage, X)"  | ["ist in", "est dans", "è in", "è en"]
+}
+
+test "every unit and currency has the prepositions that an article would bring" {
+  reviewer = each(Reviewer.all)
+  preposition = each(FusedPreposition.all)
+  language = reviewer.language()
+  for amount in all_amounts(language) {
+    all_rules = rule_file.parse("rule r {preposition.source.replace("X", amount)}")
+    expect review(all_rules, [language]).page.contains(" {preposition.before[Int(reviewer)]} ")
+  }
+}
