@@ -30,6 +30,9 @@ A row is used only when all its tags fit. **A row that names no tag of some feat
 form is the same for all of them,** so `sg = Polizei` is for every case. Rows can't overlap, and there
 is no default row. A noun's rows have to name a number, and a verb's `positive` or `negative`.
 
+If a case stands for a preposition, as `de` does in French, each unit and currency needs a row that
+spells it out, such as `de = de CHF_{sum}`. An amount has no article to bring it.
+
 | Entry | What it words | The features that select its row |
 |-|-|-|
 | `noun vehicle n` | a noun of the rules, with its gender | its number, and those that its place asks for |

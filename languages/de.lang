@@ -121,16 +121,30 @@ word versichert
   pl = versicherten
 
 # Amounts
-currency CHF(sum) = CHF_{sum}
-unit percent(count) = {count}_%
+# An amount has no article to bring its "in", and takes "von" in place of a genitive.
+currency CHF(sum)
+  nom|acc|dat = CHF_{sum}
+  gen = von CHF_{sum}
+  in = in CHF_{sum}
+unit percent(count)
+  nom|acc|dat = {count}_%
+  gen = von {count}_%
+  in = in {count}_%
 unit hour(count) f
-  sg = {count}_Stunde
-  pl = {count}_Stunden
+  sg nom|acc|dat = {count}_Stunde
+  sg gen = von {count}_Stunde
+  sg in = in {count}_Stunde
+  pl nom|acc|dat = {count}_Stunden
+  pl gen = von {count}_Stunden
+  pl in = in {count}_Stunden
 unit day(count) m
   sg nom|acc|dat = {count}_Tag
-  sg gen = {count}_Tages
-  pl nom|acc|gen = {count}_Tage
+  sg gen = von {count}_Tag
+  sg in = in {count}_Tag
+  pl nom|acc = {count}_Tage
   pl dat = {count}_Tagen
+  pl gen = von {count}_Tagen
+  pl in = in {count}_Tagen
 
 # Verbs
 verb bears_deductible(who, amount)

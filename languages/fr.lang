@@ -4,7 +4,7 @@ numbers 1_000,5
 money 1'000.5
 singular below_two
 feature gender m f
-feature case plain de  # "de" fuses with the article.
+feature case plain de bare  # "de" fuses with the article. Only an amount can be `bare`.
 feature role main conditional
 
 # There's no plain "h" here, so each such word has to be listed: "l’hôtel", but "le hangar".
@@ -106,19 +106,28 @@ word assuré
   pl f = assurées
 
 # Amounts
-currency CHF(sum) = CHF_{sum}
-unit percent(count) = {count}_%
+# An amount has no article to bring its "de".
+currency CHF(sum)
+  plain|bare = CHF_{sum}
+  de = de CHF_{sum}
+unit percent(count)
+  plain|bare = {count}_%
+  de = de {count}_%
 unit hour(count) f
-  sg = {count}_heure
-  pl = {count}_heures
+  sg plain|bare = {count}_heure
+  sg de = de {count}_heure
+  pl plain|bare = {count}_heures
+  pl de = de {count}_heures
 unit day(count) m
-  sg = {count}_jour
-  pl = {count}_jours
+  sg plain|bare = {count}_jour
+  sg de = de {count}_jour
+  pl plain|bare = {count}_jours
+  pl de = de {count}_jours
 
 # Verbs
 verb bears_deductible(who, amount)
-  positive = {supporter} une franchise de {amount}
-  negative = {ne} {supporter} pas de franchise de {amount}
+  positive = {supporter} une franchise de {amount bare}
+  negative = {ne} {supporter} pas de franchise de {amount bare}
 verb causes_intentionally(who, what)
   positive = {causer} intentionnellement {what plain}
   negative = {ne} {causer} pas intentionnellement {what plain}
@@ -126,11 +135,11 @@ verb covers(who, what)
   positive = {couvrir} {what plain}
   negative = {ne} {couvrir} pas {what plain}
 verb covers_up_to(who, what, limit)
-  positive = {couvrir} {what plain} jusqu’à concurrence de {limit}
-  negative = {ne} {couvrir} pas {what plain} jusqu’à concurrence de {limit}
+  positive = {couvrir} {what plain} jusqu’à concurrence de {limit bare}
+  negative = {ne} {couvrir} pas {what plain} jusqu’à concurrence de {limit bare}
 verb exceeds(what, amount)
-  positive = {dépasser} {amount}
-  negative = {ne} {dépasser} pas {amount}
+  positive = {dépasser} {amount bare}
+  negative = {ne} {dépasser} pas {amount bare}
 verb leaves_open(who, what)
   positive = {laisser} {what plain} {ouvert @what}
   negative = {ne} {laisser} pas {what plain} {ouvert @what}
@@ -147,17 +156,17 @@ verb pays(who, what)
   positive = {payer} {what plain}
   negative = {ne} {payer} pas {what plain}
 verb reduces_by(who, what, share)
-  positive = {réduire} de {share} {what plain}
-  negative = {ne} {réduire} pas de {share} {what plain}
+  positive = {réduire} de {share bare} {what plain}
+  negative = {ne} {réduire} pas de {share bare} {what plain}
 verb reports_within(who, what, time)
-  positive = {annoncer} {what plain} dans un délai de {time}
-  negative = {ne} {annoncer} pas {what plain} dans un délai de {time}
+  positive = {annoncer} {what plain} dans un délai de {time bare}
+  negative = {ne} {annoncer} pas {what plain} dans un délai de {time bare}
 verb stolen(what)
   positive = {avoir} été {volé}
   negative = {ne} {avoir} pas été {volé}
 verb unoccupied_over(what, time)
-  positive = {être} {inhabité} pendant plus de {time}
-  negative = {ne} {être} pas {inhabité} pendant plus de {time}
+  positive = {être} {inhabité} pendant plus de {time bare}
+  negative = {ne} {être} pas {inhabité} pendant plus de {time bare}
 
 word annoncer
   sg = annonce

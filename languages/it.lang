@@ -4,7 +4,7 @@ numbers 1_000,5
 money 1'000.5
 singular one
 feature gender m f
-feature case plain di in  # These prepositions fuse with the article.
+feature case plain di in bare  # "di" and "in" fuse with the article. Only an amount can be `bare`.
 feature role main conditional
 before vowel a i o u
 before vowel_e e è
@@ -119,19 +119,34 @@ word assicurato
   pl f = assicurate
 
 # Amounts
-currency CHF(sum) = CHF_{sum}
-unit percent(count) = {count}%
+# An amount has no article to bring its "di" or "in".
+currency CHF(sum)
+  plain|bare = CHF_{sum}
+  di = di CHF_{sum}
+  in = in CHF_{sum}
+unit percent(count)
+  plain|bare = {count}%
+  di = di {count}%
+  in = in {count}%
 unit hour(count) f
-  sg = {count}_ora
-  pl = {count}_ore
+  sg plain|bare = {count}_ora
+  sg di = di {count}_ora
+  sg in = in {count}_ora
+  pl plain|bare = {count}_ore
+  pl di = di {count}_ore
+  pl in = in {count}_ore
 unit day(count) m
-  sg = {count}_giorno
-  pl = {count}_giorni
+  sg plain|bare = {count}_giorno
+  sg di = di {count}_giorno
+  sg in = in {count}_giorno
+  pl plain|bare = {count}_giorni
+  pl di = di {count}_giorni
+  pl in = in {count}_giorni
 
 # Verbs
 verb bears_deductible(who, amount)
-  positive = {assumere} una franchigia di {amount}
-  negative = non {assumere} una franchigia di {amount}
+  positive = {assumere} una franchigia di {amount bare}
+  negative = non {assumere} una franchigia di {amount bare}
 verb causes_intentionally(who, what)
   positive = {causare} intenzionalmente {what plain}
   negative = non {causare} intenzionalmente {what plain}
@@ -139,11 +154,11 @@ verb covers(who, what)
   positive = {coprire} {what plain}
   negative = non {coprire} {what plain}
 verb covers_up_to(who, what, limit)
-  positive = {coprire} {what plain} fino a {limit}
-  negative = non {coprire} {what plain} fino a {limit}
+  positive = {coprire} {what plain} fino a {limit bare}
+  negative = non {coprire} {what plain} fino a {limit bare}
 verb exceeds(what, amount)
-  positive = {superare} {amount}
-  negative = non {superare} {amount}
+  positive = {superare} {amount bare}
+  negative = non {superare} {amount bare}
 verb leaves_open(who, what)
   positive = {lasciare} {aperto @what} {what plain}
   negative = non {lasciare} {aperto @what} {what plain}
@@ -160,17 +175,17 @@ verb pays(who, what)
   positive = {pagare} {what plain}
   negative = non {pagare} {what plain}
 verb reduces_by(who, what, share)
-  positive = {ridurre} {what plain} in misura pari a {share}
-  negative = non {ridurre} {what plain} in misura pari a {share}
+  positive = {ridurre} {what plain} in misura pari a {share bare}
+  negative = non {ridurre} {what plain} in misura pari a {share bare}
 verb reports_within(who, what, time)
-  positive = {notificare} {what plain} entro {time}
-  negative = non {notificare} {what plain} entro {time}
+  positive = {notificare} {what plain} entro {time bare}
+  negative = non {notificare} {what plain} entro {time bare}
 verb stolen(what)
   positive = {essere} {stato} {rubato}
   negative = non {essere} {stato} {rubato}
 verb unoccupied_over(what, time)
-  positive = {essere} {disabitato} per più di {time}
-  negative = non {essere} {disabitato} per più di {time}
+  positive = {essere} {disabitato} per più di {time bare}
+  negative = non {essere} {disabitato} per più di {time bare}
 
 word assumere
   sg = assume

@@ -4,7 +4,7 @@ numbers 1_000,5
 money 1'000.5
 singular one
 feature gender m f
-feature case plain da  # "da" fuses with the article.
+feature case plain da bare  # "da" fuses with the article. Only an amount can be `bare`.
 feature role main conditional
 before vowel a e è i o u hotel
 before consonant b c d f g j l m n p q r s t v z
@@ -111,19 +111,28 @@ word assicurà
   pl f = assicuradas
 
 # Amounts
-currency CHF(sum) = CHF_{sum}
-unit percent(count) = {count}_%
+# An amount has no article to bring its "da".
+currency CHF(sum)
+  plain|bare = CHF_{sum}
+  da = da CHF_{sum}
+unit percent(count)
+  plain|bare = {count}_%
+  da = da {count}_%
 unit hour(count) f
-  sg = {count}_ura
-  pl = {count}_uras
+  sg plain|bare = {count}_ura
+  sg da = da {count}_ura
+  pl plain|bare = {count}_uras
+  pl da = da {count}_uras
 unit day(count) m
-  sg = {count}_di
-  pl = {count}_dis
+  sg plain|bare = {count}_di
+  sg da = da {count}_di
+  pl plain|bare = {count}_dis
+  pl da = da {count}_dis
 
 # Verbs
 verb bears_deductible(who, amount)
-  positive = {purtar} ina resalva persunala da {amount}
-  negative = {na} {purtar} betg ina resalva persunala da {amount}
+  positive = {purtar} ina resalva persunala da {amount bare}
+  negative = {na} {purtar} betg ina resalva persunala da {amount bare}
 verb causes_intentionally(who, what)
   positive = {chaschunar} intenziunadamain {what plain}
   negative = {na} {chaschunar} betg intenziunadamain {what plain}
@@ -131,11 +140,11 @@ verb covers(who, what)
   positive = {cuvrir} {what plain}
   negative = {na} {cuvrir} betg {what plain}
 verb covers_up_to(who, what, limit)
-  positive = {cuvrir} {what plain} fin a {limit}
-  negative = {na} {cuvrir} betg {what plain} fin a {limit}
+  positive = {cuvrir} {what plain} fin a {limit bare}
+  negative = {na} {cuvrir} betg {what plain} fin a {limit bare}
 verb exceeds(what, amount)
-  positive = {surpassar} {amount}
-  negative = {na} {surpassar} betg {amount}
+  positive = {surpassar} {amount bare}
+  negative = {na} {surpassar} betg {amount bare}
 verb leaves_open(who, what)
   positive = {laschar} {avert @what} {what plain}
   negative = {na} {laschar} betg {avert @what} {what plain}
@@ -152,17 +161,17 @@ verb pays(who, what)
   positive = {pajar} {what plain}
   negative = {na} {pajar} betg {what plain}
 verb reduces_by(who, what, share)
-  positive = {reducir} {what plain} per {share}
-  negative = {na} {reducir} betg {what plain} per {share}
+  positive = {reducir} {what plain} per {share bare}
+  negative = {na} {reducir} betg {what plain} per {share bare}
 verb reports_within(who, what, time)
-  positive = {annunziar} {what plain} entaifer {time}
-  negative = {na} {annunziar} betg {what plain} entaifer {time}
+  positive = {annunziar} {what plain} entaifer {time bare}
+  negative = {na} {annunziar} betg {what plain} entaifer {time bare}
 verb stolen(what)
   positive = {esser} {vegnì} {engulà}
   negative = {na} {esser} betg {vegnì} {engulà}
 verb unoccupied_over(what, time)
-  positive = {esser} {nunabità} durant dapli che {time}
-  negative = {na} {esser} betg {nunabità} durant dapli che {time}
+  positive = {esser} {nunabità} durant dapli che {time bare}
+  negative = {na} {esser} betg {nunabità} durant dapli che {time bare}
 
 word annunziar
   sg = annunzia

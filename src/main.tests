@@ -352,14 +352,14 @@ test "a negative row that prints like its positive is refused" with scenarios {
   with_tool(() => {
     rule = "covers(insurer, damage) if not stolen({each("key", "plural key")})"
     expect run_edited(german, `nicht gestohlen {wurde}`, `gestohlen {wurde sg}`, rule)
-      == refusal("edited:200: the positive and the negative have the same wording")
+      == refusal("edited:214: the positive and the negative have the same wording")
   })
 }
 
 test "a currency's row that adds a digit is refused" with scenarios {
   with_tool(() => {
     expect run_edited(german, `CHF_{sum}`, `CHF_{sum}0`, "exceeds(damage, CHF 5)")
-      == refusal("edited:124: the text beside `\{sum}` would change the amount")
+      == refusal("edited:126: the text beside `\{sum}` would change the amount")
   })
 }
 
@@ -369,8 +369,8 @@ test "a rule is withheld if any other row would change its amount" with scenario
     (`{amount acc}`, `{amount acc}0`, exceeds, "currency `CHF`", "sel übersteigt CHF 50."),
     (`{amount acc}`, `{amount acc}~ 0`, exceeds, "currency `CHF`", "sel übersteigt CHF 50."),
     (
-      `CHF_{sum}`,
-      "CHF_\{sum}\{o}\nword o = 0",
+      "currency CHF(sum)\n  nom|acc|dat = CHF_\{sum}",
+      "word o = 0\ncurrency CHF(sum)\n  nom|acc|dat = CHF_\{sum}\{o}",
       exceeds,
       "currency `CHF`",
       "sel übersteigt CHF 50.",
