@@ -417,3 +417,11 @@ test "an amount keeps the `of` before it" with scenarios {
       """,
   )
 }
+
+test "a pattern's heading can't turn a rule around" with scenarios {
+  with_tool(() => {
+    rule = "covers(insurer, damage) if stolen(key)"
+    expect run_edited(german, "rule(outcome, condition)", "rule(condition, outcome)", rule)
+      == refusal("edited:12: the parameters go in this order: `rule(outcome, condition)`")
+  })
+}
