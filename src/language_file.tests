@@ -176,3 +176,13 @@ test "slips of the pen are explained" {
   expect mistake("pattern but = aber") == "there's no pattern named `but`"
   expect mistake("feature number dual") == "the feature `number` is built in"
 }
+
+test "in any pattern that's accepted, the guide's names stand for what the guide says" {
+  (title, documented) =
+    each(("rule", ["outcome", "condition"]), ("clause", ["subject", "predicates"]))
+  names = [documented[0], documented[1], "x", "y"]
+  (first, second) = (names[each(0..4)], names[each(0..4)])
+  if first == second { return }
+  text = "pattern {title}({first}, {second}) = \{{second}} \{{first}}"
+  expect (mistake(text) == "no mistake") == (first != documented[1] and second != documented[0])
+}
