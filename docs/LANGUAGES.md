@@ -77,5 +77,8 @@ So an adjective's `{head}` is never more than the noun and its other adjectives.
 | `all_of`, `any_of`, `not_all_of`, `none_of` | the condition that stands for a list: "all of these apply" |
 | `full_stop`, `colon` | the end of a sentence, and of one that leads into a list |
 
+A heading's parameters go in the order above, whatever order its rows place them in. You may give
+them names of your own, but `rule(condition, outcome)` is refused.
+
 What a pattern asks for is passed down to the verbs. That's how `{condition subordinate}` moves the
 German verb to the end.

@@ -199,12 +199,28 @@ fn check_parameters(kind: Kind, name: Str, parameters: [Text]) {
     :noun | :word => 0
     :unit | :currency => 1
     :phrase | :verb => max(parameters.size, 1)
-    :pattern => Frame.all.first_where(frame => frame.title == name)?.arity
-      else fail Mistake { message: "there's no pattern named `{name}`" }
+    :pattern => frame_named(name).parameters.size
   }
 
   if parameters.size != arity {
     fail Mistake { message: "`{name}` needs {arity.with_noun("parameter", "parameters")}" }
+  }
+
+  if kind == :pattern { check_order(frame_named(name), parameters) }
+}
+
+fn frame_named(name: Str) -> Frame {
+  Frame.all.first_where(frame => frame.title == name)
+    else fail Mistake { message: "there's no pattern named `{name}`" }
+}
+
+// Parameters are filled by position, so `rule(condition, outcome)` would turn every rule around.
+fn check_order(frame: Frame, parameters: [Text]) {
+  for at, parameter in parameters {
+    if frame.parameters.find(parameter) is some(place) and place != at {
+      heading = "{frame.title}({frame.parameters.join(", ")})"
+      fail Mistake { message: "the parameters go in this order: `{heading}`" }
+    }
   }
 }
 

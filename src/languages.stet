@@ -33,21 +33,21 @@ pub table Kind | has_gender: Bool {
 }
 
 // The patterns that sentences are built from.
-pub table Frame | title: Str   | arity: Int {
-  statement     | "statement"  | 1
-  rule          | "rule"       | 2
-  exception     | "exception"  | 1
-  item          | "item"       | 1
-  clause        | "clause"     | 2
-  definite      | "definite"   | 1
-  conjunction   | "and"        | 0
-  disjunction   | "or"         | 0
-  all_of        | "all_of"     | 0
-  any_of        | "any_of"     | 0
-  not_all_of    | "not_all_of" | 0
-  none_of       | "none_of"    | 0
-  full_stop     | "full_stop"  | 0
-  colon         | "colon"      | 0
+pub table Frame | title: Str   | parameters: [Str] {
+  statement     | "statement"  | ["outcome"]
+  rule          | "rule"       | ["outcome", "condition"]
+  exception     | "exception"  | ["condition"]
+  item          | "item"       | ["condition"]
+  clause        | "clause"     | ["subject", "predicates"]
+  definite      | "definite"   | ["noun"]
+  conjunction   | "and"        | []
+  disjunction   | "or"         | []
+  all_of        | "all_of"     | []
+  any_of        | "any_of"     | []
+  not_all_of    | "not_all_of" | []
+  none_of       | "none_of"    | []
+  full_stop     | "full_stop"  | []
+  colon         | "colon"      | []
 }
 
 pub data Entry {
