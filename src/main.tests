@@ -425,3 +425,16 @@ test "a pattern's heading can't turn a rule around" with scenarios {
       == refusal("edited:12: the parameters go in this order: `rule(outcome, condition)`")
   })
 }
+
+test "a heading's `sg` doesn't stand in for a plural" with scenarios {
+  with_tool(() => {
+    expect run_edited(german, "noun key m", "noun key m sg", "stolen(plural key)")
+      == CommandResult { stdout: "== r ==\n\nde  Die Schlüssel wurden gestohlen.\n" }
+    expect run_edited(german, "noun police f", "noun police f sg", "stolen(plural police)")
+      == CommandResult {
+        exit_code: 1,
+        stdout: "== r ==\n\nNOT DRAFTED: wording is missing in de.\n",
+        stderr: "de: noun `police` has no form for `pl` (for r)\n",
+      }
+  })
+}
