@@ -3,8 +3,6 @@
 ## Open questions
 - Should an amount inside a shared subject stop a fact from joining a clause? We still combine
   `a(p(x, CHF 5)) and b(p(x, CHF 5))`, since that amount belongs to both facts.
-- Should a noun whose heading says `sg` be reported when a rule asks for its plural? It's printed in
-  the singular, just as one whose heading says `pl` is always plural.
 
 ## Rules that must always hold
 1. Every condition and every negation that I wrote appears in every language, or my file is refused.
@@ -15,7 +13,7 @@
 6. An adjective is worded with the noun that I put it on, in every language.
 7. A condition with an amount anywhere after its subject is never merged into the clause before it.
 8. A negative never prints like its positive, and no two connectives or lists' headings print alike.
-9. A heading never overrides a feature that its place asks for.
+9. A heading never overrides a feature that its place asks for, and never makes a plural singular.
 
 ## Other rules
 - Every noun is definite, and a subject is never an amount.

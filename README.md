@@ -64,6 +64,7 @@ Proved, for every input, in the order that a rule passes through the program:
 - The lines that are planned for a rule have its outcome, its `if` and every exception, with all
   their facts and negations. Each exception begins a sentence, and each item is numbered under its
   own heading.
+- No heading turns a plural into a singular. That the number then reaches each word is only tested.
 - Looking up a form in an entry gives only one whose tags fit, and finds one if there is one.
 - A draft has every planned line, with a text for each language, made from that language alone.
   Otherwise the rule is withheld, which happens only if some language can't word one of its lines.

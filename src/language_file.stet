@@ -168,6 +168,7 @@ fn Reader.add_entry(edit self, keyword: Str, rest: Str) {
   if in_plural is some(text) {
     words = text.words().list()
     ["plural", _, ..] = words else fail Mistake { message: "expected `plural` and a tag after `,`" }
+    if words.has("sg") { fail Mistake { message: "a plural can't be `sg`" } }
     plural_features =
       languages.merged(plural_features, templates.parse_features(words[1..], @categories))
   }

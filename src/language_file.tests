@@ -134,6 +134,7 @@ test "forms that would leave a choice to the program are refused" {
   expect mistake("noun car m\n sg = {each("", "_", "~")}") == "there's no wording after `=`"
   expect mistake("noun car m\nnoun car f") == "there's already a noun `car`"
   expect mistake("noun car m|f") == "`m|f` can only come before a row's `=`"
+  expect mistake("noun car m, plural sg") == "a plural can't be `sg`"
   expect mistake("noun car m f") == "there are two tags for `gender`"
   expect mistake("before consonant a") == "`a` already has another sound"
   expect mistake("feature mood f") == "`f` is already a tag for `gender`"

@@ -76,14 +76,16 @@ pub fn merged(take features: Features, added: Features) -> Features {
   features
 }
 
-// The features that others agree with. A number in the entry's heading wins, as for "les bagages".
+// The features that others agree with. A `pl` in the entry's heading wins, as for "les bagages".
 pub fn Language.own_features(self, kind: Kind, name: Str, is_plural: Bool) -> Features {
   // Whatever its heading says, a plural never asks for a singular form.
   claim if is_plural { result.get(number_category) == "pl" }
 
   number: Features = Map.of_pairs([(number_category, if is_plural { "pl" } else { "sg" })])
   entry = @entries.get((kind, name)) else return number
-  merged(number, if is_plural { entry.plural_features } else { entry.singular_features })
+  var own = merged(number, if is_plural { entry.plural_features } else { entry.singular_features })
+  if is_plural { own[number_category] = "pl" }
+  own
 }
 
 pub fn Entry.depends_on(self, category: Str) -> Bool {
