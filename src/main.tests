@@ -438,3 +438,11 @@ test "a heading's `sg` doesn't stand in for a plural" with scenarios {
       }
   })
 }
+
+test "a no-break space isn't taken for a word" with scenarios {
+  with_tool(() => {
+    rule = "covers(insurer, damage) if stolen(key) or locked(garage)"
+    expect run_edited(german, "= oder", "=\u{a0}", rule)
+      == refusal("edited:18: there's no wording after `=`")
+  })
+}
