@@ -187,3 +187,16 @@ test "in any pattern that's accepted, the guide's names stand for what the guide
   text = "pattern {title}({first}, {second}) = \{{second}} \{{first}}"
   expect (mistake(text) == "no mistake") == (first != documented[1] and second != documented[0])
 }
+
+test "no kind of entry can be worded by characters that can't be seen" {
+  row = each("noun car m\n sg", "verb v(who)\n positive", "word the", "pattern or")
+  for code in 0x80..0x110000 {
+    c = Char.of(u32(code)) else continue
+    if not c.is_space() and not unicode.is_default_ignorable(c) { continue }
+    for wording in ["{c}", "_{c} ~{c}"] {
+      expect mistake("{row} = {wording}") == "there's no wording after `=`"
+    }
+
+    expect mistake("{row} = {c}a") == "no mistake"
+  }
+}
