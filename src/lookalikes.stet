@@ -1,5 +1,6 @@
 // Finds whether two rows could print alike, however they're spelled in the translator's file.
 import unicode
+import ./characters { is_blank }
 import ./languages { Language, Piece, Row, Tag, WordSlot }
 
 // All that a row could print: for each of its pieces, the texts that could stand there.
@@ -64,7 +65,7 @@ fn own_text(row: Row) -> Text {
 fn noticeable(text: Str) -> Text {
   var kept = ""
   for c in unicode.nfkd(unicode.fold_full(text)).chars {
-    if c == '_' or c.is_space() or unicode.is_default_ignorable(c) { continue }
+    if is_blank(c) { continue }
     kept.push_char(if c == '’' { '\'' } else { c })
   }
 

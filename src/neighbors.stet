@@ -1,5 +1,6 @@
 // Whether what's printed beside a number would make it read as another one.
 import unicode
+import ./characters { is_blank }
 
 // As in "1" before 5, "0." before 5, or "CHF -" before 5.
 pub fn changes_next_number(text: Str) -> Bool {
@@ -28,7 +29,6 @@ pub fn joins_numbers(between: Str, second: Str) -> Bool {
 }
 
 fn is_numeral(c: Char) -> Bool { unicode.category(c) is :decimal_number | :other_number }
-fn is_blank(c: Char) -> Bool { c == '_' or c.is_space() or unicode.is_default_ignorable(c) }
 
 // What can stand between the digits of one number.
 fn is_mark(c: Char) -> Bool { c is '\'' | '’' | '.' | ',' or is_blank(c) }

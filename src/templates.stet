@@ -1,4 +1,5 @@
 // Reads the two halves of a row in a language file: its tags, and its wording.
+import ./characters { is_blank }
 import ./languages {
   Features, Piece, Tag, WordSlot, number_category, polarity_category, sound_category,
 }
@@ -49,7 +50,7 @@ pub fn parse_features(words: [Str], categories: Categories) -> Features {
 }
 
 pub fn parse_wording(wording: Str, parameters: [Text], categories: Categories) -> List<Piece> {
-  if wording.bytes.all(byte => byte is ' ' | '_' | '~') {
+  if wording.char_list().all(c => c == '~' or is_blank(c)) {
     fail Mistake { message: "there's no wording after `=`" }
   }
 
