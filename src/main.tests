@@ -446,3 +446,11 @@ test "a no-break space isn't taken for a word" with scenarios {
       == refusal("edited:18: there's no wording after `=`")
   })
 }
+
+test "a typographer's apostrophe or hyphen doesn't get a changed amount through" with scenarios {
+  wording = each(`CHF_{sum}‘000`, "CHF_\u{2011}\{sum}", `CHF_(-{sum})`, `CHF_1-{sum}`)
+  with_tool(() => {
+    expect run_edited(german, `CHF_{sum}`, wording, "exceeds(damage, CHF 5)")
+      == refusal("edited:126: the text beside `\{sum}` would change the amount")
+  })
+}
