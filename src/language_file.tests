@@ -200,3 +200,10 @@ test "no kind of entry can be worded by characters that can't be seen" {
     expect mistake("{row} = {c}a") == "no mistake"
   }
 }
+
+test "the shape of an apostrophe doesn't make a negative" {
+  for shape in "’‘‛ʼʹ`´′＇".chars {
+    expect verb_mistake(`= l'out {what}`, "= l{shape}out \{what}")
+      == "the positive and the negative have the same wording"
+  }
+}

@@ -15,3 +15,24 @@ test "two numbers need something between them that one number wouldn't have" {
   expect not joins_numbers(" ", each("7", "30", "1_000"))
   expect not joins_numbers(each(", ", " CHF_", "% ", "/"), "100")
 }
+
+const apostrophes = "'’‘‛ʼʹ`´′＇"
+const dashes = "-‐‑‒–—―−﹣－"
+
+test "no shape of apostrophe or dash can tie a digit to a number" {
+  hidden = each("", "\u{ad}", "\u{2060}")
+  for shape in (apostrophes + dashes).chars {
+    mark = "{hidden}{shape}{hidden}"
+    expect changes_next_number("1{mark}") and changes_previous_number("{mark}000")
+    expect not changes_next_number("l{mark}") and not changes_previous_number("{mark}fach")
+  }
+}
+
+test "a dash of any shape, or a point, changes a number wherever a word can begin" {
+  opening = each("", "CHF ", "CHF_", "(", "a [", "«", "„", "\"")
+  hidden = each("", "\u{2060}")
+  for sign in (dashes + ".,").chars {
+    expect changes_next_number("{opening}{hidden}{sign}{hidden}")
+    expect not changes_next_number("{opening}{sign} ")
+  }
+}
