@@ -31,8 +31,8 @@
 - Two amounts may have just a space between their numbers, unless the second begins with three
   digits. "CHF 500 30 Tage" is drafted, and "CHF 5 100 Tage" is withheld. A comma or a point with a
   space after it always separates numbers.
-- A dash, a point or a comma just before a number changes it only at the start of a word or after a
-  digit, so "Fr.5" is drafted.
+- A dash, a point or a comma just before a number changes it only at the start of a word, as in
+  "(-5)", or after a digit, so "Fr.5" is drafted. Every shape of dash or apostrophe counts alike.
 - A sentence's first letter is capitalized.
 - Rules' names have to differ, and so do languages' codes. A name can't be just a keyword. The
   refusal gives that keyword's line, which may be below the line of `rule`.

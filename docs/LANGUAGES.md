@@ -58,9 +58,9 @@ A file is refused if one of a verb's negative rows could print like one of its p
 any forms of their words. Spaces, capitals and what's asked of a parameter don't count as a
 difference. The same goes for any two of `and`, `or` and the four lists' headings.
 
-Don't put a digit beside an amount's number, even with a space, a point, a comma or an apostrophe
-between them, or a minus sign or a bare point before it. A unit's or a currency's row that does so
-is refused. If other rows do, or two amounts run together, the rule is withheld and reported.
+Don't put a digit beside an amount's number, even with a space, a point, a comma, an apostrophe or a
+dash between them, or a minus sign or a bare point before it. A unit's or a currency's row that does
+so is refused. If other rows do, or two amounts run together, the rule is withheld and reported.
 
 A noun's adjectives, which are its phrases with one parameter, are applied before its other phrases.
 So an adjective's `{head}` is never more than the noun and its other adjectives.

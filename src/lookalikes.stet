@@ -1,6 +1,6 @@
 // Finds whether two rows could print alike, however they're spelled in the translator's file.
 import unicode
-import ./characters { is_blank }
+import ./characters { is_apostrophe, is_blank }
 import ./languages { Language, Piece, Row, Tag, WordSlot }
 
 // All that a row could print: for each of its pieces, the texts that could stand there.
@@ -64,12 +64,12 @@ fn own_text(row: Row) -> Text {
 // of an apostrophe.
 fn noticeable(text: Str) -> Text {
   var kept = ""
-  for c in unicode.nfkd(unicode.fold_full(text)).chars {
+  for c in text.chars {
     if is_blank(c) { continue }
-    kept.push_char(if c == '’' { '\'' } else { c })
+    kept.push_char(if is_apostrophe(c) { '\'' } else { c })
   }
 
-  kept
+  unicode.nfkd(unicode.fold_full(kept))
 }
 
 // How far an appearance has been read: `rest` is what's left of the piece before `next`.

@@ -1,21 +1,26 @@
 // Whether what's printed beside a number would make it read as another one.
 import unicode
-import ./characters { is_blank }
+import ./characters { is_apostrophe, is_blank, is_dash }
 
 // As in "1" before 5, "0." before 5, or "CHF -" before 5.
 pub fn changes_next_number(text: Str) -> Bool {
-  (start, marks) = unicode.split_suffix_where(text, is_mark)
+  seen = visible(text)
+  (start, marks) = unicode.split_suffix_where(seen, is_mark)
   if last_char(start) is some(c) and is_numeral(c) { return not is_break(marks) }
 
-  // A sign or a point counts where it begins a word, so "Fr.5" and "1 day-5 days" are fine.
-  (before, sign) = unicode.split_suffix_where(text, c => c is '-' | '−' | '–' | '.' | ',')
-  not sign.is_empty() and is_blank(last_char(before) else ' ')
+  // A sign or a point counts where it begins a word or follows a digit, so "Fr.5" and
+  // "1 day-5 days" are fine.
+  (before, sign) = unicode.split_suffix_where(seen, c => is_dash(c) or c is '.' | ',')
+  previous = last_char(before) else ' '
+  not sign.is_empty() and (is_blank(previous) or is_opening(previous) or is_numeral(previous))
 }
 
-// As in "0", ".50" or " 000" after 5.
+// As in "0", ".50", " 000" or "-7" after 5.
 pub fn changes_previous_number(text: Str) -> Bool {
-  (marks, rest) = unicode.split_prefix_where(text, is_mark)
-  rest.bytes.decode_char(0) is some((c, _)) and is_numeral(c) and not is_break(marks)
+  seen = visible(text)
+  (marks, rest) = unicode.split_prefix_where(seen, is_mark)
+  if starts_with_numeral(rest) { return not is_break(marks) }
+  starts_with_numeral(unicode.split_prefix_where(seen, is_dash).1)
 }
 
 // Whether two of a rule's numbers read as one. A space parts them unless three digits follow it,
@@ -28,10 +33,28 @@ pub fn joins_numbers(between: Str, second: Str) -> Bool {
   unicode.split_prefix_where(between, is_mark).1.is_empty() and not is_break(between)
 }
 
+fn visible(text: Str) -> Text {
+  var kept = ""
+  for c in text.chars {
+    if not unicode.is_default_ignorable(c) { kept.push_char(c) }
+  }
+
+  kept
+}
+
+fn starts_with_numeral(text: Str) -> Bool {
+  text.bytes.decode_char(0) is some((c, _)) and is_numeral(c)
+}
+
+// A bracket or a quotation mark, after which a word begins.
+fn is_opening(c: Char) -> Bool {
+  c == '"' or unicode.category(c) is :open_punctuation | :initial_punctuation
+}
+
 fn is_numeral(c: Char) -> Bool { unicode.category(c) is :decimal_number | :other_number }
 
 // What can stand between the digits of one number.
-fn is_mark(c: Char) -> Bool { c is '\'' | '’' | '.' | ',' or is_blank(c) }
+fn is_mark(c: Char) -> Bool { c is '.' | ',' or is_apostrophe(c) or is_blank(c) }
 
 // No number has a space after its point or comma.
 fn is_break(marks: Str) -> Bool { marks.contains(", ") or marks.contains(". ") }
