@@ -454,3 +454,14 @@ test "a typographer's apostrophe or hyphen doesn't get a changed amount through"
       == refusal("edited:126: the text beside `\{sum}` would change the amount")
   })
 }
+
+test "a negative that only spells out its positive's preposition is withheld" with scenarios {
+  with_tool(() => {
+    rule = "covers(insurer, damage) unless not located_in(vehicle, garage)"
+    expect run_edited(german, `nicht {place in}`, `in {place dat}`, rule) == CommandResult {
+      exit_code: 1,
+      stdout: "== r ==\n\nNOT DRAFTED: wording is missing in de.\n",
+      stderr: "de: verb `located_in` has a negative that would read like its positive (for r)\n",
+    }
+  })
+}
