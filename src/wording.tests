@@ -82,3 +82,28 @@ test "all the causes are reported at once, without what follows from them" {
   expect worded("sinks(door, old(boat), 3 week)")
     == "verb `sinks` is missing; phrase `old` is missing; noun `boat` is missing; unit `week` is missing"
 }
+
+fn read_alike(first: Str, second: Str) -> Bool {
+  first.lower_ascii().replace(" ", "") == second.lower_ascii().replace(" ", "")
+}
+
+// Some of these print "parla della porta" with words of their own, and some with the article's.
+test "a negated fact is worded just when it reads differently from the plain one" {
+  words = List.filled_by(2, _ => each("parla ", "parla del", "parla Del ", "non parla "))
+  rows = words.map(start => start + each(`{what plain}`, `{what di}`))
+  prints = rows.map(row => worded("v(car, door)", "verb v(who, what)\n positive = {row}"))
+  verb = "verb v(who, what)\n positive = {rows[0]}\n negative = {rows[1]}"
+  if read_alike(words[0], words[1]) {
+    expect worded("not v(car, door)", verb) fails language_file.Invalid { .. }
+  } else if read_alike(prints[0], prints[1]) {
+    expect worded("not v(car, door)", verb)
+      == "verb `v` has a negative that would read like its positive"
+  } else {
+    expect worded("not v(car, door)", verb) == prints[1]
+  }
+}
+
+test "a negated fact doesn't need its positive's forms" {
+  verb = "verb v(who)\n negative = non va\n" + each("", ` positive = {unsupplied}`)
+  expect worded("not v(car)", verb) == "L’auto non va."
+}
