@@ -41,8 +41,9 @@ into these drafts:
 
 If a language lacks a form, the rules that need it are withheld in every language, and the others
 are still drafted. Standard error lists each gap, as in ``rm: noun `key` has no form for `pl` (for
-A5-exclusion)``. Wording that would make an amount read as another one is a gap too. The exit code is
-0 if all was drafted, 1 for gaps, 2 for input that can't be used, and 3 if output was lost.
+A5-exclusion)``. Wording that would hide a negation, or make an amount read as another one, is a gap
+too. The exit code is 0 if all was drafted, 1 for gaps, 2 for input that can't be used, and 3 if
+output was lost.
 
 The files in languages/ hold a small starting vocabulary. **No translator has reviewed them.**
 
@@ -77,12 +78,13 @@ Checked whenever a language is read:
 - Each row places each condition and amount exactly once, no two rows of an entry fit the same
   features, and no heading sets a feature that's asked of a parameter. It's proved that no file gets
   past these three checks.
-- No negative row could print like one of its verb's positive rows, and no two of "and", "or" and
-  the lists' headings could print alike.
+- No negative row's own words could print like those of its verb's positive rows, and no two of
+  "and", "or" and the lists' headings could print alike.
+- Each row has something to see, and no pattern has the guide's names for its parameters out of order.
 - No unit or currency has text beside its number that would change it.
 
-Checked in every sentence: no digit runs into an amount's number, and no bare sign or point is
-before it.
+Checked in every sentence: no digit runs into an amount's number, no bare sign or point is before
+it, and no negated fact reads as it would without its negation.
 
 Only tested: the rest of reading the files, what counts as printing alike or as changing a number,
 that clauses are combined where they may be, where a list's items begin, passing features between

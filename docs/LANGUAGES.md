@@ -56,7 +56,9 @@ case. A file that does both with one feature is refused.
 
 A file is refused if one of a verb's negative rows could print like one of its positive rows, with
 any forms of their words. Spaces, capitals and what's asked of a parameter don't count as a
-difference. The same goes for any two of `and`, `or` and the four lists' headings.
+difference. The same goes for any two of `and`, `or` and the four lists' headings. If a negative
+only prints like its positive with some arguments, as `in {place dat}` and `{place in}` can, the
+rules that have those arguments are withheld and reported.
 
 Don't put a digit beside an amount's number, even with a space, a point, a comma, an apostrophe or a
 dash between them, or a minus sign or a bare point before it. A unit's or a currency's row that does

@@ -10,6 +10,7 @@ pub type Lack =
   | feature(category: Text)
   | sound(next_word: Text)
   | separation(excerpt: Text)
+  | negation
 
 // Whether another gap could be its cause. A missing noun leaves its article without a gender, say.
 pub fn Gap.may_be_secondary(self) -> Bool { @lack is :feature(_) | :sound(_) }
@@ -23,6 +24,7 @@ pub fn Gap.message(self) -> Text {
     :feature(category) => "depends on `{category}`, which no noun or pattern has given it"
     :sound(next_word) => "depends on how `{next_word}` begins, which no `before` line says"
     :separation(excerpt) => "would read as another amount in `{excerpt}`"
+    :negation => "has a negative that would read like its positive"
   }
 
   "{@kind.name} `{@name}` {problem}"

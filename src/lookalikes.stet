@@ -23,6 +23,8 @@ pub fn first_line_like(rows: [Row], others: [Row], language: Language) -> Int? {
   none
 }
 
+pub fn are_alike(first: Str, second: Str) -> Bool { noticeable(first) == noticeable(second) }
+
 fn appearance(row: Row, language: Language) -> Appearance {
   row.pieces.map(piece => piece_texts(piece, row, language))
 }

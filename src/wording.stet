@@ -5,6 +5,7 @@ import ./gaps { Gap, Lack }
 import ./languages {
   Entry, Features, Frame, Kind, Language, Piece, merged, polarity_category, sound_category,
 }
+import ./lookalikes
 import ./neighbors
 import ./outlines { Clause, Sentence }
 import ./rules { Amount, Connective, Grouping, Predicate, Term, Thing }
@@ -139,14 +140,40 @@ fn Writer.write_connective(edit self, connective: Connective, features: Features
   @backward.push(" ")
 }
 
-fn Writer.write_predicate(
+fn Writer.write_predicate(edit self, subject: Thing, predicate: Predicate, features: Features) {
+  parts = parts_of(:term(:thing(subject)), predicate.arguments)
+  if predicate.is_negated and @would_hide_negation(predicate.verb, features, parts) {
+    @gaps.push(Gap { kind: :verb, name: predicate.verb, lack: :negation })
+  }
+
+  @fill_verb(predicate.verb, predicate.is_negated, features, parts)
+}
+
+fn Writer.fill_verb(
   edit self,
-  subject: Thing,
-  predicate: Predicate,
+  verb: Str,
+  is_negated: Bool,
   take features: Features,
+  parts: [Part],
 ) {
-  features[polarity_category] = if predicate.is_negated { "negative" } else { "positive" }
-  @fill(:verb, predicate.verb, features, parts_of(:term(:thing(subject)), predicate.arguments))
+  features[polarity_category] = if is_negated { "negative" } else { "positive" }
+  @fill(:verb, verb, features, parts)
+}
+
+// Rows that differ can still print alike with some arguments, as `{place in}` and `in {place dat}`
+// do with "in der Garage".
+fn Writer.would_hide_negation(self, verb: Str, features: Features, parts: [Part]) -> Bool {
+  @preview(verb, true, features, parts) is some(negative)
+    and @preview(verb, false, features, parts) is some(positive)
+    and lookalikes.are_alike(negative, positive)
+}
+
+// What the verb would print here, or none if a gap leaves that open.
+fn Writer.preview(self, verb: Str, is_negated: Bool, features: Features, parts: [Part]) -> Text? {
+  if not @gaps.is_empty() { return none }
+  var trial = Writer { language: @language, backward: [" {@next_word()}"] }
+  trial.fill_verb(verb, is_negated, features, parts)
+  if trial.gaps.is_empty() { trial.assembled().0 } else { none }
 }
 
 fn Writer.write_amount(edit self, amount: Amount, asked: Features) {
