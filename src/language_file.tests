@@ -174,6 +174,7 @@ test "slips of the pen are explained" {
   expect mistake(`phrase p(x) = {x} {a @y}`) == "`y` isn't a parameter"
   expect mistake("verb v(x)\n positive = \{x}")
     == "leave out `\{x}`, since the clause places the subject"
+  expect mistake("phrase p(x, x)") == "a parameter is repeated"
   expect mistake("pattern but = aber") == "there's no pattern named `but`"
   expect mistake("feature number dual") == "the feature `number` is built in"
 }

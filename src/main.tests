@@ -465,3 +465,11 @@ test "a negative that only spells out its positive's preposition is withheld" wi
     }
   })
 }
+
+test "a comment can't swallow what an editor shows as the next line" with scenarios {
+  line_end = each("\r", "\u{c}", "\u{85}", "\u{2028}", "\u{2029}")
+  with_tool(() => {
+    write_file("rules", "rule r locked(key)  # A comment{line_end}unless stolen(key)")
+    expect run_command("rules de") == refusal("rules:1: this line has a control character")
+  })
+}

@@ -4,10 +4,10 @@ import ./rule_file
 const small_italian: Str = embed "../test/data/small.lang"
 
 // Returns the fact's sentence, or else its gaps.
-fn worded(fact: Str, more_entries: Str = "") -> Text {
+fn worded(fact: Str, more_entries: Str = "", ending: Frame = :full_stop) -> Text {
   language = language_file.parse(small_italian + more_entries)
   sentence = Sentence.of(rule_file.parse("rule r {fact}")[0].outcome)
-  word_sentence(language, :statement, [:sentence(sentence)], :full_stop) catch e {
+  word_sentence(language, :statement, [:sentence(sentence)], ending) catch e {
     e.gaps.map(gap => gap.message()).join("; ")
   }
 }
@@ -106,4 +106,21 @@ test "a negated fact is worded just when it reads differently from the plain one
 test "a negated fact doesn't need its positive's forms" {
   verb = "verb v(who)\n negative = non va\n" + each("", ` positive = {unsupplied}`)
   expect worded("not v(car)", verb) == "L’auto non va."
+}
+
+test "a negation is judged by the word that really follows it" {
+  verb = """
+    before stop .
+    verb v(who, what)
+      positive stop = parla \{what di}
+      negative stop = parla del\{what plain}
+    """
+  expect worded("not v(car, door)", verb)
+    == "verb `v` has a negative that would read like its positive"
+  expect worded("not v(car, door)", verb, :colon) == "pattern `colon` is missing"
+}
+
+test "a word's unknown sound isn't taken from its row" {
+  expect worded("v(car)", "before vowel .\nverb v(who)\n positive vowel = vede \{the plain} hotel")
+    == "word `the` depends on how `hotel.` begins, which no `before` line says"
 }
