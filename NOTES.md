@@ -3,6 +3,13 @@
 ## Open questions
 - Should an amount inside a shared subject stop a fact from joining a clause? We still combine
   `a(p(x, CHF 5)) and b(p(x, CHF 5))`, since that amount belongs to both facts.
+- Should `of(of(key, vehicle), driver)` be refused? It prints just like `of(key, of(vehicle, driver))`,
+  so a draft doesn't say whether the key or the vehicle is the driver's. Refusing it would rule out
+  any noun with two such phrases.
+- Should a negated fact always repeat its subject? It may join the clause before it, as in "bezahlt
+  die Prämie oder benachrichtigt die Polizei nicht", where a reader might take "nicht" for both.
+- Should each language list its words for "not", "if" and "unless", so that rows could be checked
+  for them? Today a row that leaves one out is accepted, unless it prints like its opposite.
 
 ## Rules that must always hold
 1. Every condition and every negation that I wrote appears in every language, or my file is refused.
@@ -36,7 +43,7 @@
 - A sentence's first letter is capitalized.
 - Rules' names have to differ, and so do languages' codes. A name can't be just a keyword. The
   refusal gives that keyword's line, which may be below the line of `rule`.
-- Conditions, and phrases, can each be nested 100 levels deep.
+- Conditions, and phrases, can each be nested 100 levels deep, of which the fact itself is one.
 - Files are UTF-8. Control characters other than tabs and line ends are refused.
 - One gap can hide others, such as the words that a missing pattern would use. They show once it's
   filled.

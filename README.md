@@ -52,7 +52,8 @@ show its grouping: `of(of(a, b), c)` may read like `of(a, of(b, c))`.
 
 ## How it's checked
 Proved, for every input, in the order that a rule passes through the program:
-- Reading a number, and writing it, each keep all its digits and the place of its decimal mark.
+- Reading a number, and writing it, each keep all its digits and the place of its decimal mark. Which
+  numbers are accepted, and where their thousands are marked, is only tested.
 - Negating a condition keeps its facts, adds exactly one negation and gives its opposite. That each
   `not` in the file is read is only tested.
 - Adding a phrase keeps the noun and its other phrases. In every rule that's read, a noun's
@@ -80,7 +81,7 @@ Checked whenever a language is read:
   past these three checks.
 - No negative row's own words could print like those of its verb's positive rows, and no two of
   "and", "or" and the lists' headings could print alike.
-- Each row has something to see, and no pattern has the guide's names for its parameters out of order.
+- No row is blank, and no pattern has the guide's names for its parameters out of order.
 - No unit or currency has text beside its number that would change it.
 
 Checked in every sentence: no digit runs into an amount's number, no bare sign or point is before
@@ -93,10 +94,12 @@ phrases, turning a line into words, what a report says, layout and exit codes. I
   items' numbers and meaning are compared with what was written, and so are amounts in every unit,
   even inside phrases. A sentence has to share its subject wherever it may, and nowhere else.
 - Generated nouns, with any mix of phrases, have to come out next to their own adjectives.
+- Every unit and currency has to keep the "of" or "in" before it.
 - Rules with words left out, or with a stray keyword, have to be refused or keep every negation.
 - Each row of the language is removed in turn, which has to give a report or an unchanged draft.
 - A digit is put beside each slot in turn, and mustn't change a sample rule's amounts. Each negative
   row is replaced by respellings of its positive, which have to be refused.
 
 Nothing checks that a translator's words mean what they should. A negative row that differs from the
-positive without negating it is accepted, and so is a currency that adds "million".
+positive without negating it is accepted. So is an exception's pattern with no word for "unless", a
+noun with an "and" in it, a new unit with no row for "of", and a currency that adds "million".

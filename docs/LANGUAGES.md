@@ -16,7 +16,8 @@ settings: the program lists what the rules still need.
 - `feature` declares some tags, above the entries that use them. `sg` and `pl` are built in, and so
   are `positive` and `negative`.
 - `before` declares a tag for the sound of the *next* word, and lists the beginnings that have that
-  sound. The longest one that matches counts. A word that matches none is reported.
+  sound. The longest one that matches counts. A word that matches none is reported. The next word is
+  the one after the whole row, so make an article a `word` of its own, with a plain space after it.
 
 ## Entries
 An entry has a heading, and indented rows of tags and wording. One with a single row and no tags for
