@@ -473,3 +473,141 @@ test "a comment can't swallow what an editor shows as the next line" with scenar
     expect run_command("rules de") == refusal("rules:1: this line has a control character")
   })
 }
+
+test "a negation doesn't spread to the condition before it" with scenarios {
+  german_verbs = """
+    verb smokes(who)
+      sg positive = raucht
+    verb drinks(who)
+      sg positive = trinkt
+      sg negative main = trinkt nicht
+    """
+  french_verbs = """
+    verb smokes(who)
+      sg positive = fume
+    verb drinks(who)
+      sg positive = boit
+      sg negative = ne boit pas
+    """
+  written = """
+    rule habits
+      reduces_by(insurer, benefit, 10 percent)
+      if (exceeds(damage, CHF 500) or (smokes(driver) and not drinks(driver)))
+    """
+  stdout = page("""
+    == habits ==
+
+    de  Der Versicherer kürzt die Leistung um 10_%, wenn mindestens eine der folgenden Bedingungen erfüllt ist:
+          1. Der Schaden übersteigt CHF_500.
+          2. Der Lenker raucht und der Lenker trinkt nicht.
+
+    fr  L’assureur réduit de 10_% la prestation si au moins une des conditions suivantes est remplie_:
+          1. Le dommage dépasse CHF_500.
+          2. Le conducteur fume et le conducteur ne boit pas.
+    """)
+  with_tool(() => {
+    write_file("de", concat([german, german_verbs]))
+    write_file("fr", concat([french, french_verbs]))
+    write_file("rules", written)
+    expect run_command("rules de fr") == CommandResult { stdout }
+  })
+}
+
+test "a negated fact has its own subject in an item and in an exception" with scenarios {
+  written = """
+    rule duties
+      covers(insurer, damage)
+      if (stolen(vehicle) and (pays(policyholder, premium) or not notifies(policyholder, police)))
+      unless (unoccupied_over(building, 30 day) and not locked(building))
+    """
+  expect_drafts(
+    written,
+    "de fr it rm",
+    """
+      == duties ==
+
+      de  Der Versicherer deckt den Schaden, wenn alle folgenden Bedingungen erfüllt sind:
+            1. Das Fahrzeug wurde gestohlen.
+            2. Der Versicherungsnehmer bezahlt die Prämie oder der Versicherungsnehmer benachrichtigt die Polizei nicht.
+          Diese Bestimmung gilt nicht, wenn das Gebäude länger als 30_Tage unbewohnt ist und das Gebäude nicht abgeschlossen ist.
+
+      fr  L’assureur couvre le dommage si toutes les conditions suivantes sont remplies_:
+            1. Le véhicule a été volé.
+            2. Le preneur d’assurance paie la prime ou le preneur d’assurance n’avise pas la police.
+          Cette disposition ne s’applique pas si le bâtiment est inhabité pendant plus de 30_jours et si le bâtiment n’est pas fermé à clé.
+
+      it  L’assicuratore copre il danno se tutte le seguenti condizioni sono soddisfatte:
+            1. Il veicolo è stato rubato.
+            2. Lo stipulante paga il premio o lo stipulante non avvisa la polizia.
+          Questa disposizione non si applica se lo stabile è disabitato per più di 30_giorni e se lo stabile non è chiuso a chiave.
+
+      rm  L’assicurader cuvra il donn, sche tut las suandantas cundiziuns èn ademplidas:
+            1. Il vehichel è vegnì engulà.
+            2. Il prendider d’assicuranza paja la premia u il prendider d’assicuranza n’infurmescha betg la polizia.
+          Questa disposiziun na vala betg, sche l’edifizi è nunabità durant dapli che 30_dis e sche l’edifizi n’è betg serrà cun la clav.
+      """,
+  )
+}
+
+test "under a list's heading, a negated fact begins a new item" with scenarios {
+  written = """
+    rule item
+      covers(insurer, damage)
+      if (stolen(vehicle) or not locked(vehicle) or (stolen(key) and locked(garage)))
+    """
+  expect_drafts(
+    written,
+    "de it",
+    """
+      == item ==
+
+      de  Der Versicherer deckt den Schaden, wenn mindestens eine der folgenden Bedingungen erfüllt ist:
+            1. Das Fahrzeug wurde gestohlen.
+            2. Das Fahrzeug ist nicht abgeschlossen.
+            3. Der Schlüssel wurde gestohlen und die Garage ist abgeschlossen.
+
+      it  L’assicuratore copre il danno se almeno una delle seguenti condizioni è soddisfatta:
+            1. Il veicolo è stato rubato.
+            2. Il veicolo non è chiuso a chiave.
+            3. La chiave è stata rubata e l’autorimessa è chiusa a chiave.
+      """,
+  )
+}
+
+test "the facts on each side of a negated one are still combined" with scenarios {
+  written = """
+    rule middle
+      covers(insurer, damage)
+      if (pays(driver, premium) and notifies(driver, police) and not causes_intentionally(driver, damage) and notifies(driver, insurer) and pays(driver, damage))
+    """
+  expect_drafts(
+    written,
+    "de fr",
+    """
+      == middle ==
+
+      de  Der Versicherer deckt den Schaden, wenn der Lenker die Prämie bezahlt und die Polizei benachrichtigt und der Lenker den Schaden nicht absichtlich verursacht und der Lenker den Versicherer benachrichtigt und den Schaden bezahlt.
+
+      fr  L’assureur couvre le dommage si le conducteur paie la prime et avise la police et si le conducteur ne cause pas intentionnellement le dommage et si le conducteur avise l’assureur et paie le dommage.
+      """,
+  )
+}
+
+test "an amount inside a shared subject doesn't stop combining" with scenarios {
+  written = """
+    rule shared
+      covers(insurer, damage)
+      if (locked(of(vehicle, CHF 40'000)) and located_in(of(vehicle, CHF 40'000), garage))
+    """
+  expect_drafts(
+    written,
+    "de fr",
+    """
+      == shared ==
+
+      de  Der Versicherer deckt den Schaden, wenn das Fahrzeug von CHF_40'000 abgeschlossen ist und in der Garage ist.
+
+      fr  L’assureur couvre le dommage si le véhicule de CHF_40'000 est fermé à clé et est dans le garage.
+      """,
+  )
+}
