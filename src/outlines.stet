@@ -13,8 +13,9 @@ pub data Sentence { connective: Connective, clauses: List<Clause> }
 // Facts whose subject is said just once.
 pub type Clause { pub readonly subject: Thing, pub readonly predicates: List<Predicate> }
   claim @predicates.size > 0
-  // Nothing follows a negation, since "does not smoke or drink" could be read in two ways.
-  claim every at in 0..@predicates.size - 1 { not @predicates[at].is_negated }
+  // A negated fact is alone, since its "not" could be read as covering a neighbor on either side,
+  // as in "does not smoke or drink" and "raucht und trinkt nicht".
+  claim every predicate in @predicates { not predicate.is_negated or @predicates.size == 1 }
   // Only the first has amounts, since in "calls and writes within 5 days" they could cover both.
   claim every at in 1..@predicates.size { amounts_in(@predicates[at].arguments).size == 0 }
 

@@ -39,9 +39,25 @@ test "a subject is the same whether its adjective is inside or outside a complem
   expect planned("a(A(P(X, Y))) and b(P(X, A(Y)))") == "P a and P b"
 }
 
-test "the subject is said again after a negation" {
+test "the subject is said again for a negated fact, and after it" {
   expect planned("not a(X) or b(X)") == "X not a or X b"
-  expect planned("a(X) and not b(X) and c(X)") == "X a and not b and X c"
+  expect planned("a(X) and not b(X) and c(X)") == "X a and X not b and X c"
+}
+
+test "neighbors share a clause, or a list's item, just when neither is negated" {
+  (keyword, heading) = each(("and", "all_of"), ("or", "any_of"))
+  nots = List.filled_by(4, _ => each("", "not "))
+  var written = "{nots[0]}v0(X)", sentence = "X {nots[0]}v0", items = "X {nots[0]}v0"
+  for at in 1..nots.size {
+    said = "{nots[at]}v{at}"
+    is_shared = nots[at - 1].is_empty() and nots[at].is_empty()
+    written.add(" {keyword} {said}(X)")
+    sentence.add(if is_shared { " {keyword} {said}" } else { " {keyword} X {said}" })
+    items.add(if is_shared { " {keyword} {said}" } else { "; X {said}" })
+  }
+
+  expect planned(written) == sentence
+  expect planned("{written} {keyword} (a(X) or b(X))") == "{heading}[{items}; X a or b]"
 }
 
 test "the subject is said again for a fact with an amount anywhere after it" {

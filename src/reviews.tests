@@ -116,8 +116,9 @@ fn Reviewer.read_sentence(self, line: Str) -> Formula {
   expect not (has_or and line.contains(@and_word))
   var members = List<Formula>(), offered: Subject? = none
   for words in line.split_text(if has_or { @or_word } else { @and_word }) {
-    statement = @read_statement(words, offered)
+    // A "not" could cover any fact that shares its subject, so it neither takes nor offers one.
     is_negated = " {words}".contains(@not_word)
+    statement = @read_statement(words, if is_negated { none } else { offered })
     members.push(if is_negated { :negation(:fact(statement)) } else { :fact(statement) })
     offered = if is_negated { none } else { statement.subject }
   }
