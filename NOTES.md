@@ -6,8 +6,6 @@
 - Should `of(of(key, vehicle), driver)` be refused? It prints just like `of(key, of(vehicle, driver))`,
   so a draft doesn't say whether the key or the vehicle is the driver's. Refusing it would rule out
   any noun with two such phrases.
-- Should a negated fact always repeat its subject? It may join the clause before it, as in "bezahlt
-  die Prämie oder benachrichtigt die Polizei nicht", where a reader might take "nicht" for both.
 - Should each language list its words for "not", "if" and "unless", so that rows could be checked
   for them? Today a row that leaves one out is accepted, unless it prints like its opposite.
 
@@ -15,7 +13,8 @@
 1. Every condition and every negation that I wrote appears in every language, or my file is refused.
 2. Every amount appears in every language, digit for digit, and nothing beside it adds a digit.
 3. Combining clauses never changes when a rule applies.
-4. No sentence mixes "and" with "or", and no "not" can be read as covering the next condition.
+4. No sentence mixes "and" with "or". A negated condition never shares a clause with another
+   condition, before it or after it.
 5. A missing word form is reported. No form is guessed, or borrowed from another language.
 6. An adjective is worded with the noun that I put it on, in every language.
 7. A condition with an amount anywhere after its subject is never merged into the clause before it.
@@ -26,9 +25,9 @@
 - Every noun is definite, and a subject is never an amount.
 - Conditions keep their written order, so only neighbors are combined, and only if their subjects
   are written identically. `insured(of(a, b))` counts as identical to `of(insured(a), b)`.
-- The subject is said again after a negated condition, and for a fact with an amount after its
+- The subject is said again for a negated fact, after one, and for a fact with an amount after its
   subject. Directly under a list's heading, that begins a new item. A later fact with no amount may
-  still join the one with the amount.
+  still join the one with the amount, if neither is negated.
 - Nothing is simplified. A group inside a group is its own list item, even with the same connective,
   and `not not` prints both negations.
 - A negated group is always a list, with an item for each member.

@@ -62,7 +62,8 @@ Proved, for every input, in the order that a rule passes through the program:
   amounts and negation, keeps as many negated groups, and never changes when the condition holds.
 - A fact with an amount anywhere after its subject never joins the clause before it, so a deadline
   isn't merged with an earlier condition.
-- Nothing is combined into a clause after a negation. By its type, a sentence has one connective.
+- A negated fact never shares a clause with another fact, before it or after it. By its type, a
+  sentence has one connective.
 - The lines that are planned for a rule have its outcome, its `if` and every exception, with all
   their facts and negations. Each exception begins a sentence, and each item is numbered under its
   own heading.

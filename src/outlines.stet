@@ -110,7 +110,10 @@ fn Sentence.combine(edit self, fact: Fact) -> Bool {
   claim @connective == old @connective
   claim @facts() == if result { (old self).facts() + [fact] } else { (old self).facts() }
 
-  if @clauses.is_empty() or has_amount(fact.predicate.arguments) { return false }
+  if @clauses.is_empty() or fact.predicate.is_negated or has_amount(fact.predicate.arguments) {
+    return false
+  }
+
   edit last = @clauses[@clauses.size - 1]
   if last.subject != fact.subject or last.predicates[last.predicates.size - 1].is_negated {
     return false

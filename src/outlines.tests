@@ -64,6 +64,7 @@ test "the subject is said again for a fact with an amount anywhere after it" {
   argument =
     each("5 day", "CHF 5", "Y, 5 day", "P(Y, 5 day)", "P(P(Y, CHF 5), Z)", "P(Y, P(Z, 5 day))")
   expect planned("a(X) and b(X, {argument}) and c(X)") == "X a and X b and c"
+  expect planned("a(X, 1 day) or b(X, {argument})") == "X a or X b"
   expect planned("a(X, 1 day) or not b(X, {argument})") == "X a or X not b"
   expect planned("a(X) and b(X, {argument}) and c(X) and (d(X) or e(X, {argument}))")
     == "all_of[X a; X b and c; X d or X e]"

@@ -372,7 +372,7 @@ test "every shape of rule reads back, with each unit in each place" {
   }
 
   stolen = Formula.fact(Statement { subject: outcome.subject, said: :plain(:stolen) })
-  sentence = Formula.either([:fact(outcome), :negation(stolen)])
+  sentence = Formula.either([:fact(outcome), stolen, :negation(stolen)])
   list = Formula.both([stolen, :negation(:negation(sentence)), :negation(sentence)])
 
   conditions: List<Formula?> = [none, sentence, list]
