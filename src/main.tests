@@ -611,3 +611,52 @@ test "an amount inside a shared subject doesn't stop combining" with scenarios {
       """,
   )
 }
+
+const caseless_french = """
+  verb costs(what, amount)
+    positive = coûte \{amount}
+  phrase worth(head, sum) = \{head} valant \{sum}
+  """
+
+test "a report names each entry that places an amount with no case" with scenarios {
+  written = """
+    rule a costs(vehicle, CHF 5)
+    rule b exceeds(damage, CHF 5)
+    rule c covers(insurer, worth(vehicle, CHF 5))
+    """
+  stdout = page("""
+    == a ==
+
+    NOT DRAFTED: wording is missing in fr.
+
+    == b ==
+
+    fr  Le dommage dépasse CHF_5.
+
+    == c ==
+
+    NOT DRAFTED: wording is missing in fr.
+    """)
+  no_case = "fr: currency `CHF` depends on `case`, which no noun or pattern has given it"
+  stderr = page("""
+    {no_case}, and verb `costs` places `amount` with no `case` (for a)
+    {no_case}, and phrase `worth` places `sum` with no `case` (for c)
+    """)
+  with_tool(() => {
+    write_file("fr", concat([french, caseless_french]))
+    write_file("rules", written)
+    expect run_command("rules fr") == CommandResult { exit_code: 1, stdout, stderr }
+  })
+}
+
+test "a report names the verb that asks for a bare noun" with scenarios {
+  with_tool(() => {
+    write_file("rules", "rule c covers_up_to(insurer, damage, premium)")
+    expect run_command("rules de fr") == CommandResult {
+      exit_code: 1,
+      stdout: "== c ==\n\nNOT DRAFTED: wording is missing in fr.\n",
+      stderr: "fr: word `le` has no form for `bare sg f consonant`, "
+        + "and verb `covers_up_to` places `limit` as `bare` (for c)\n",
+    }
+  })
+}
