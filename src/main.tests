@@ -660,3 +660,15 @@ test "a report names the verb that asks for a bare noun" with scenarios {
     }
   })
 }
+
+test "no place is blamed for the gender of a language's first, missing noun" with scenarios {
+  with_tool(() => {
+    write_file("de", german.cut_bytes("# Nouns").0)
+    write_file("rules", "rule r stolen(insured(key))")
+    expect run_command("rules de").stderr == page("""
+      de: phrase `insured` is missing (for r)
+      de: noun `key` is missing (for r)
+      de: verb `stolen` is missing (for r)
+      """)
+  })
+}

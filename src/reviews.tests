@@ -412,25 +412,27 @@ test "without any one row, a rule is drafted just as before, or withheld with a 
   }
 }
 
+const shipped_facts: List<Text> = [
+  "bears_deductible(X, CHF 1)",
+  "causes_intentionally(X, X)",
+  "covers(X, X)",
+  "covers_up_to(X, X, 2 day)",
+  "exceeds(X, 1 day)",
+  "leaves_open(X, X)",
+  "located_in(X, X)",
+  "locked(of(X, X))",
+  "notifies(X, X)",
+  "pays(X, X)",
+  "reduces_by(X, X, 1 percent)",
+  "reports_within(X, X, 1 hour)",
+  "stolen(X)",
+  "unoccupied_over(X, 2 hour)",
+]
+
 test "the four languages have every form of every verb" {
-  facts = [
-    "bears_deductible(X, CHF 1)",
-    "causes_intentionally(X, X)",
-    "covers(X, X)",
-    "covers_up_to(X, X, 2 day)",
-    "exceeds(X, 1 day)",
-    "leaves_open(X, X)",
-    "located_in(X, X)",
-    "locked(of(X, X))",
-    "notifies(X, X)",
-    "pays(X, X)",
-    "reduces_by(X, X, 1 percent)",
-    "reports_within(X, X, 1 hour)",
-    "stolen(X)",
-    "unoccupied_over(X, 2 hour)",
-  ]
   thing = "insured({each("", "plural ")}{each("building", "damage", "garage", "hotel", "window")})"
-  exceptions = facts.map(fact => "unless {fact} or not {fact}").join("\n").replace("X", thing)
+  exceptions =
+    shipped_facts.map(fact => "unless {fact} or not {fact}").join("\n").replace("X", thing)
   expect drafted(rule_file.parse("rule r locked(key) {exceptions}"), shipped[each(0..4)]).missing
     == []
 }
@@ -630,4 +632,46 @@ test "every unit and currency has the prepositions that an article would bring" 
     all_rules = rule_file.parse("rule r {preposition.source.replace("X", amount)}")
     expect review(all_rules, [language]).page.contains(" {preposition.before[Int(reviewer)]} ")
   }
+}
+
+// Between them, these use each row of the four languages that asks something of an argument.
+fn rules_for_every_place() -> List<Rule> {
+  facts = shipped_facts.map(fact => "{fact} or not {fact}").join(" or ")
+  written = "rule a locked(X) rule b locked(X) if {facts} unless not ({facts})"
+  rule_file.parse(written.replace("X", "insured(vehicle)"))
+}
+
+test "whichever place loses its tag, or asks for one with no rows, each report names just it" {
+  set_time_limit(120s)
+  lines = shipped[each(0..4)].lines().map(line => {
+    if line.words().list() is ["feature", name, ..] { "{line.cut('#').0} odd_{name}" } else { line }
+  })
+
+  is_dropped = each(true, false)
+  all_rules = rules_for_every_place()
+  var heading = "", tried = 0
+  for at, line in lines {
+    if not line.starts_with(" ") { heading = line.cut('(').0 }
+    for opened in line.split('{').list()[1..] {
+      [parameter, tag] = opened.cut('}').0.words().list() else continue
+      declaration = lines.first_where(each => each.starts_with("feature") and each.words().has(tag))
+        else panic("every tag is declared")
+      category = declaration.words().list()[1]
+      (asked, fault) = if is_dropped {
+        ("{parameter}", "with no `{category}`")
+      } else {
+        ("{parameter} odd_{category}", "as `odd_{category}`")
+      }
+
+      var edited = copy lines
+      edited[at] = line.replace("\{{parameter} {tag}}", "\{{asked}}")
+      reports = drafted(all_rules, edited.join("\n")).missing
+      blamed =
+        reports.map(report => "{report.cut_text(" (for ").0.cut_text(", and ").1 else "nothing"}")
+      expect Set.of(blamed).keys() == ["{heading.replace(" ", " `")}` places `{parameter}` {fault}"]
+      tried += 1
+    }
+  }
+
+  expect tried > 2 * shipped_facts.size
 }

@@ -54,7 +54,8 @@ test "an amount takes no gender from its subject, and no case from its head" {
   expect worded("costs(door, 2 mile)", entries)
     == "unit `mile` depends on `gender`, which no noun or pattern has given it"
   expect worded("broken(near(door, 2 step))", entries)
-    == "unit `step` depends on `case`, which no noun or pattern has given it"
+    == "unit `step` depends on `case`, which no noun or pattern has given it, "
+      + "and phrase `near` places `other` with no `case`"
 }
 
 test "a missing form isn't replaced by one that's there" {
@@ -73,7 +74,8 @@ test "no gender, case or sound is taken from a neighbor, or guessed" {
   expect worded("leaves_broken(finger, engine)")
     == "word `rotto` {no_gender}; word `the` {no_gender}"
   expect worded("broken(near(car, door))")
-    == "word `the` depends on `case`, which no noun or pattern has given it"
+    == "word `the` depends on `case`, which no noun or pattern has given it, "
+      + "and phrase `near` places `other` with no `case`"
   expect worded("broken(hotel)")
     == "word `the` depends on how `hotel` begins, which no `before` line says"
 }
@@ -123,4 +125,102 @@ test "a negation is judged by the word that really follows it" {
 test "a word's unknown sound isn't taken from its row" {
   expect worded("v(car)", "before vowel .\nverb v(who)\n positive vowel = vede \{the plain} hotel")
     == "word `the` depends on how `hotel.` begins, which no `before` line says"
+}
+
+// What the reports say of places, in alphabetical order and each just once.
+fn blamed(fact: Str, more_entries: Str) -> List<Text> {
+  var found = Set<Text>()
+  for report in worded(fact, more_entries).split_text("; ") {
+    for place in report.split_text(", and ").list()[1..] { found.add(place) }
+  }
+
+  found.keys().sorted()
+}
+
+test "every place that's at fault in a sentence is named, whatever else it lacks" {
+  places = ["phrase `p` places `c`", "verb `v` places `a`", "verb `v` places `b`"]
+  tags = places.map(_ => each("plain", "", "odd"))
+  entries = """
+    feature case odd
+    unit step(n)
+      plain = \{n}_passi
+    phrase red(head) = \{head} rossa
+    phrase p(head, c) = \{head} presso \{c {tags[0]}}
+    verb v(who, a, b)
+      positive = vede \{a {tags[1]}} con \{b {tags[2]}}
+    """
+  var expected = List<Text>()
+  for at, tag in tags {
+    if tag == "" { expected.push("{places[at]} with no `case`") }
+    if tag == "odd" { expected.push("{places[at]} as `odd`") }
+  }
+
+  subject = each("car", "boat", "plural door", "engine", "hotel")
+  argument = each("red(door)", "2 step")
+  expect blamed("v({subject}, p(red(door), {argument}), {argument})", entries) == expected
+}
+
+test "a place is named for each of its faults, even if the noun has no gender" {
+  entries = """
+    feature case odd
+    feature length short long
+    unit step(n)
+      plain short = \{n}_p.
+    verb v(who, what)
+      positive = vede \{what}
+      negative = non vede \{what odd long}
+    """
+  place = "verb `v` places `what`"
+  expect blamed("v(car, 2 step)", entries) == ["{place} with no `case`", "{place} with no `length`"]
+  expect blamed("not v(car, 2 step)", entries) == ["{place} as `long`", "{place} as `odd`"]
+  expect blamed("v(car, engine)", entries) == ["{place} with no `case`"]
+}
+
+test "a tag is traced to the slot that asked for it last" {
+  entries = """
+    noun pipe f
+      sg plain = pipa
+    word such
+      plain = tale
+    phrase red(head) = \{head} rossa
+    phrase oblique(head) = \{head di}
+    phrase fixed(head) = \{head} \{such di}
+    phrase agreeing(head) = \{head} \{such @head}
+    """
+  expect blamed("broken(of(car, red(pipe)))", entries) == ["phrase `of` places `owner` as `di`"]
+  expect blamed("broken(of(car, oblique(pipe)))", entries)
+    == ["phrase `oblique` places `head` as `di`"]
+  expect worded("broken(of(car, fixed(door)))", entries) == "word `such` has no form for `di`"
+  expect worded("broken(agreeing(door))", entries)
+    == "word `such` depends on `case`, which no noun or pattern has given it"
+}
+
+test "a sentence's place is named for a verb's mood, but not for a case in the verb's own words" {
+  entries = """
+    feature mood real unreal
+    word goes
+      real = va
+    verb moves(who)
+      positive = \{goes}
+    verb eats(who)
+      positive = mangia \{the} pane
+    """
+  expect blamed("moves(car)", entries) == ["pattern `statement` places `outcome` with no `mood`"]
+  expect worded("eats(car)", entries)
+    == "word `the` depends on `case`, which no noun or pattern has given it"
+}
+
+test "a place inside an entry that lacks a feature is named too" {
+  verb = "feature mood real unreal\nverb v(who, what)\n positive real = vede \{what plain}"
+  expect blamed("v(car, near(door, car))", verb) == [
+    "pattern `statement` places `outcome` with no `mood`",
+    "phrase `near` places `other` with no `case`",
+  ]
+  expect worded("v(car, boat)", verb) == worded("v(car, door)", verb)
+}
+
+test "no place is blamed for what a missing entry or plural leaves open" {
+  expect worded("costs(car, boat)") == "noun `boat` is missing"
+  expect worded("leaves_broken(car, plural door)") == "noun `door` has no form for `pl`"
+  expect worded("broken(beside(car, door))") == "phrase `beside` is missing"
 }
