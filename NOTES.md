@@ -44,5 +44,11 @@
   refusal gives that keyword's line, which may be below the line of `rule`.
 - Conditions, and phrases, can each be nested 100 levels deep, of which the fact itself is one.
 - Files are UTF-8. Control characters other than tabs and line ends are refused.
+- A report also names the entry whose row places the argument, if that place asks for nothing of a
+  feature that the form depends on, or for a tag that no row of the lacking entry has. Each such place
+  gets its own line, even if its sentence has other gaps.
+- A slot that only passes a feature on, as `{head}`, `{noun}` and `{predicates}` do, isn't named for
+  it. Nor is a place named for a feature that it can't ask for, which is a built-in one or one that
+  headings set, or for the case of an article in a verb's own row.
 - One gap can hide others, such as the words that a missing pattern would use. They show once it's
   filled.

@@ -41,9 +41,10 @@ into these drafts:
 
 If a language lacks a form, the rules that need it are withheld in every language, and the others
 are still drafted. Standard error lists each gap, as in ``rm: noun `key` has no form for `pl` (for
-A5-exclusion)``. Wording that would hide a negation, or make an amount read as another one, is a gap
-too. The exit code is 0 if all was drafted, 1 for gaps, 2 for input that can't be used, and 3 if
-output was lost.
+A5-exclusion)``. It also names the verb, phrase or pattern that places an argument with no tag where
+one is needed, or with a tag that has no rows. Wording that would hide a negation, or make an amount
+read as another one, is a gap too. The exit code is 0 if all was drafted, 1 for gaps, 2 for input
+that can't be used, and 3 if output was lost.
 
 The files in languages/ hold a small starting vocabulary. **No translator has reviewed them.**
 
@@ -98,6 +99,8 @@ phrases, turning a line into words, what a report says, layout and exit codes. I
 - Every unit and currency has to keep the "of" or "in" before it.
 - Rules with words left out, or with a stray keyword, have to be refused or keep every negation.
 - Each row of the language is removed in turn, which has to give a report or an unchanged draft.
+- Each slot that asks for a tag loses it in turn, or gets one with no rows. Every report then has to
+  name that place, and no other.
 - A digit is put beside each slot in turn, and mustn't change a sample rule's amounts. Each negative
   row is replaced by respellings of its positive, which have to be refused.
 

@@ -1,7 +1,17 @@
 // What a language lacks, in words that its translator can act on.
-import ./languages { Kind }
+import ./languages { Kind, Mismatch }
 
-pub data Gap { kind: Kind, name: Text, lack: Lack }
+// `kind` and `name` say where a lookup failed, and `faults` which other entries may be to blame.
+pub data Gap {
+  kind: Kind,
+  name: Text,
+  lack: Lack,
+  faults: List<Fault> = [],
+  untraced: List<Mismatch> = [],  // These may yet be traced to a place in an enclosing row.
+}
+
+// An entry's row places a parameter, and asks for the wrong tag or for none.
+pub data Fault { kind: Kind, name: Text, parameter: Text, mismatch: Mismatch }
 
 pub type Lack =
   | entry
@@ -27,5 +37,11 @@ pub fn Gap.message(self) -> Text {
     :negation => "has a negative that would read like its positive"
   }
 
-  "{@kind.name} `{@name}` {problem}"
+  faults = @faults.map(fault => ", and {fault.message()}").join("")
+  "{@kind.name} `{@name}` {problem}{faults}"
+}
+
+fn Fault.message(self) -> Text {
+  asked = if @mismatch.tag is some(tag) { "as `{tag}`" } else { "with no `{@mismatch.category}`" }
+  "{@kind.name} `{@name}` places `{@parameter}` {asked}"
 }

@@ -100,7 +100,7 @@ fn Reader.read_line(edit self, line: Str) {
       set_once(edit @singular, rule)
     }
     ["feature", category, _, ..] => {
-      if [number_category, polarity_category, sound_category].has(category) {
+      if languages.is_built_in(category) {
         fail Mistake { message: "the feature `{category}` is built in" }
       }
 

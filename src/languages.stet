@@ -10,6 +10,10 @@ pub const number_category = "number"
 pub const polarity_category = "polarity"
 pub const sound_category = "before"
 
+pub fn is_built_in(category: Str) -> Bool {
+  [number_category, polarity_category, sound_category].has(category)
+}
+
 pub data Language {
   code: Text,
   number_style: Style,
@@ -88,6 +92,15 @@ pub fn Language.own_features(self, kind: Kind, name: Str, is_plural: Bool) -> Fe
   own
 }
 
+// Whether a place could ask for this feature, and the file still be accepted.
+pub fn Language.may_ask_for(self, category: Str) -> Bool {
+  not is_built_in(category) and not @entries.any((_, entry) => entry.plural_features.has(category))
+}
+
+pub fn Language.verbs_ask_for(self, category: Str) -> Bool {
+  @entries.any((key, entry) => key.0 == :verb and entry.rows.any(row => row.asks_for(category)))
+}
+
 pub fn Entry.depends_on(self, category: Str) -> Bool {
   @rows.any(row => row.tags.any(tag => tag.category == category))
 }
@@ -115,11 +128,35 @@ fn Tag.accepts(self, wanted: Features) -> Bool {
 
 // Returns a category that `wanted` leaves open, if some row would fit with the right value for it.
 pub fn Entry.undecided_category(self, wanted: Features) -> Text? {
-  row = try @rows.first_where(row => {
-    row.tags.all(tag => tag.accepts(wanted) or not wanted.has(tag.category))
-  })
-
+  row = try @rows.first_where(row => row.could_fit(wanted))
   (try row.tags.first_where(tag => not wanted.has(tag.category))).category
+}
+
+fn Row.could_fit(self, wanted: Features) -> Bool {
+  @tags.all(tag => tag.accepts(wanted) or not wanted.has(tag.category))
+}
+
+// A category that an entry depends on. It was given no tag, or one that none of the rows has.
+pub data Mismatch { category: Text, tag: Text? }
+
+pub fn Entry.mismatches(self, wanted: Features) -> List<Mismatch> {
+  var found = List<Mismatch>()
+  for category, tag in wanted {
+    if @depends_on(category) and not @rows.any(row => row.values(category).has(tag)) {
+      found.push(Mismatch { category, tag })
+    }
+  }
+
+  for row in @rows {
+    if not row.could_fit(wanted) { continue }
+    for tag in row.tags {
+      if not wanted.has(tag.category) {
+        found.push_unique(Mismatch { category: tag.category, tag: none })
+      }
+    }
+  }
+
+  found
 }
 
 pub fn Row.values(self, category: Str) -> List<Text> {

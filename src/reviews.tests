@@ -654,6 +654,7 @@ test "whichever place loses its tag, or asks for one with no rows, each report n
     if not line.starts_with(" ") { heading = line.cut('(').0 }
     for opened in line.split('{').list()[1..] {
       [parameter, tag] = opened.cut('}').0.words().list() else continue
+      if tag.starts_with("@") { continue }  // That's a word, which agrees with an argument.
       declaration = lines.first_where(each => each.starts_with("feature") and each.words().has(tag))
         else panic("every tag is declared")
       category = declaration.words().list()[1]

@@ -1,9 +1,10 @@
 // Words one sentence in one language. It selects the translator's patterns, and passes features
 // between them. It's given no other language, so it has none to borrow from.
 import unicode
-import ./gaps { Gap, Lack }
+import ./gaps { Fault, Gap, Lack }
 import ./languages {
-  Entry, Features, Frame, Kind, Language, Piece, merged, polarity_category, sound_category,
+  Entry, Features, Frame, Kind, Language, Mismatch, Piece, merged, polarity_category,
+  sound_category,
 }
 import ./lookalikes
 import ./neighbors
@@ -34,10 +35,12 @@ pub fn word_sentence(language: Language, frame: Frame, parts: [Part], ending: Fr
   var writer = Writer { language }
   writer.fill_frame(ending, Map(), [])
   writer.fill_frame(frame, Map(), parts)
-  if not writer.gaps.is_empty() {
-    causes = writer.gaps.filter(gap => not gap.may_be_secondary())
-    fail Incomplete { gaps: (if causes.is_empty() { writer.gaps } else { causes }).reversed() }
+  if writer.gaps.any(gap => not gap.may_be_secondary()) {
+    causes = writer.gaps.filter(gap => not gap.may_be_secondary() or not gap.faults.is_empty())
+    fail Incomplete { gaps: causes.reversed() }
   }
+
+  if not writer.gaps.is_empty() { fail Incomplete { gaps: writer.gaps.reversed() } }
 
   (text, numbers) = writer.assembled()
   check_numbers(text, numbers)
@@ -217,10 +220,27 @@ fn Writer.fill(edit self, kind: Kind, name: Str, features: Features, parts: [Par
     wanted[sound_category] = sound
   }
 
-  at = entry.find_row(wanted)
-    else return @skip(Gap { kind, name, lack: @lack(entry, wanted) }, features, parts)
+  at = entry.find_row(wanted) else {
+    gap = Gap { kind, name, lack: @lack(entry, wanted), untraced: entry.mismatches(wanted) }
+    return @skip(gap, features, parts)
+  }
 
-  for piece in reverse entry.rows[at].pieces { @write_piece(piece, features, parts) }
+  for piece in reverse entry.rows[at].pieces {
+    earlier = @gaps.size
+    @write_piece(piece, features, parts)
+
+    // Features pass down through the rows, so a mismatch is traced back up the same way.
+    for edit gap in @gaps[earlier..] {
+      for mismatch in replace(edit gap.untraced, []) {
+        if passes_on(piece, parts, mismatch.category) {
+          gap.untraced.push(mismatch)
+        } else if piece is :argument(index, _)
+            and is_up_to_place(@language, parts[index], gap.kind, mismatch) {
+          gap.faults.push(Fault { kind, name, parameter: entry.parameters[index], mismatch })
+        }
+      }
+    }
+  }
 }
 
 fn Writer.write_piece(edit self, piece: Piece, features: Features, parts: [Part]) {
@@ -235,6 +255,44 @@ fn Writer.write_piece(edit self, piece: Piece, features: Features, parts: [Part]
   }
 }
 
+// Whether the piece takes this feature from whatever placed its row.
+fn passes_on(piece: Piece, parts: [Part], category: Str) -> Bool {
+  match piece {
+    :argument(index, asked) => parts[index].shares_place() and not asked.has(category)
+    :word(slot) => slot.agrees_with is none and not slot.features.has(category)
+    :text(_) | :glue => false
+  }
+}
+
+// Whether it's just a piece of the term or the sentence that an enclosing row has placed.
+fn Part.shares_place(self) -> Bool {
+  match self {
+    :predicates(_, _) | :head(_) | :digits(_) => true
+    :sentence(_) | :list_heading(_) | :term(_) => false
+  }
+}
+
+// Whether the part's place chose the tag, or should have. `lacking` is the entry that has no row.
+fn is_up_to_place(language: Language, part: Part, lacking: Kind, mismatch: Mismatch) -> Bool {
+  if not language.may_ask_for(mismatch.category) { return false }
+  if mismatch.tag is not none { return true }
+  match part {
+    // A missing noun's heading might set the feature, unless it's one that's asked for.
+    :term(:thing(thing)) =>
+      language.entries.has((:noun, noun_name(thing))) or language.verbs_ask_for(mismatch.category)
+    :term(:amount(_)) => true
+    // A sentence has no case, so an article in a verb's own row can't get one from there.
+    else => lacking != :word or not language.verbs_ask_for(mismatch.category)
+  }
+}
+
+fn noun_name(thing: Thing) -> Str {
+  match thing {
+    :noun(name, _) => name
+    :phrase(_, head, _) => noun_name(head)
+  }
+}
+
 fn Writer.lack(self, entry: Entry, wanted: Features) -> Lack {
   category = entry.undecided_category(wanted)
     else return :form(wanted.filter((category, _) => entry.depends_on(category)).values())
@@ -244,12 +302,20 @@ fn Writer.lack(self, entry: Entry, wanted: Features) -> Lack {
 
 fn Writer.skip(edit self, gap: Gap, features: Features, parts: [Part]) {
   // The parts may have gaps too, which the translator would rather hear of now than in the next
-  // run.
-  if not gap.may_be_secondary() {
-    for part in reverse parts {
-      @backward.push(placeholder)
-      @write(part, features, Map())
+  // run. Inside a gap that may be secondary, only those with a place at fault are kept.
+  for part in reverse parts {
+    earlier = @gaps.size
+    @backward.push(placeholder)
+    @write(part, features, Map())
+    var found = @gaps.split_off(earlier)
+    if gap.may_be_secondary() { found.retain(inner => not inner.faults.is_empty()) }
+
+    // The missing row might ask for what was left open, so no place above is blamed for that.
+    for edit inner in found {
+      inner.untraced.retain(mismatch => part.shares_place() and mismatch.tag is not none)
     }
+
+    @gaps.append(found)
   }
 
   if not (gap.lack is :sound(word) and word.contains(placeholder)) { @gaps.push(gap) }

@@ -176,6 +176,19 @@ test "a place is named for each of its faults, even if the noun has no gender" {
   expect blamed("v(car, engine)", entries) == ["{place} with no `case`"]
 }
 
+test "a missing noun doesn't hide the fault of its own place" {
+  expect worded("costs(car, boat)")
+    == "word `the` depends on `case`, which no noun or pattern has given it, "
+      + "and verb `costs` places `amount` with no `case`; noun `boat` is missing"
+}
+
+test "a place that asks for nothing hides no other report" {
+  expect worded("broken(near(hotel, door))")
+    == "word `the` depends on how `hotel` begins, which no `before` line says; "
+      + "word `the` depends on `case`, which no noun or pattern has given it, "
+      + "and phrase `near` places `other` with no `case`"
+}
+
 test "a tag is traced to the slot that asked for it last" {
   entries = """
     noun pipe f
@@ -220,7 +233,7 @@ test "a place inside an entry that lacks a feature is named too" {
 }
 
 test "no place is blamed for what a missing entry or plural leaves open" {
-  expect worded("costs(car, boat)") == "noun `boat` is missing"
+  expect worded("leaves_broken(car, boat)") == "noun `boat` is missing"
   expect worded("leaves_broken(car, plural door)") == "noun `door` has no form for `pl`"
   expect worded("broken(beside(car, door))") == "phrase `beside` is missing"
 }
