@@ -68,6 +68,28 @@ so is refused. If other rows do, or two amounts run together, the rule is withhe
 A noun's adjectives, which are its phrases with one parameter, are applied before its other phrases.
 So an adjective's `{head}` is never more than the noun and its other adjectives.
 
+## A verb with an amount
+An amount's slot has to ask for a case, just as a noun's does. Added to the French file, this words
+`costs(vehicle, CHF 5)` as "Le véhicule coûte CHF 5":
+
+    verb costs(what, amount)
+      positive = {coûter} {amount bare}
+      negative = {ne} {coûter} pas {amount bare}
+    word coûter
+      sg = coûte
+      pl = coûtent
+
+In French, Italian and Romansh, `bare` is the case for a place that only an amount can fill. It
+prints the amount alone, so the row may have a preposition of its own, as in `jusqu’à concurrence de
+{limit bare}`. The article has no `bare` form on purpose, so that a noun in such a place is reported.
+**Don't add one,** or that row would print "de le dommage". For a place that takes nouns too, ask
+for `plain`, or let the case bring the preposition, as in `jusqu’à concurrence {limit de}`.
+
+If a place asks for no tag where a form depends on one, or for a tag that no row of the lacking
+entry has, the report also names that place. Look there first:
+
+    word `le` has no form for `bare sg f consonant`, and verb `covers_up_to` places `limit` as `bare`
+
 ## Patterns
 | Pattern | What it words |
 |-|-|

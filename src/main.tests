@@ -10,6 +10,7 @@ const romansh: [u8] = embed "../languages/rm.lang"
 const policy: [u8] = embed "../examples/policy.rules"
 const policy_drafts: Str = embed "../examples/policy.txt"
 const staff_guide: Str = embed "../docs/RULES.md"
+const translators_guide: Str = embed "../docs/LANGUAGES.md"
 const small_italian: [u8] = embed "../test/data/small.lang"
 
 fn with_tool(scene: fn()) {
@@ -670,5 +671,28 @@ test "no place is blamed for the gender of a language's first, missing noun" wit
       de: noun `key` is missing (for r)
       de: verb `stolen` is missing (for r)
       """)
+  })
+}
+
+test "the translators' guide has a verb with an amount that works in French" with scenarios {
+  example = translators_guide.split_text("\n\n")
+      .first_where(block => block.starts_with("    verb "))
+    else panic("the guide has no verb")
+  entries = example.lines().map(line => line.trim_prefix("    ")).join("\n")
+  with_tool(() => {
+    write_file("fr", concat([french, entries]))
+    write_file("rules", "rule r costs(vehicle, CHF 5) if not costs(plural key, 2 percent)")
+    expect run_command("rules fr") == CommandResult {
+      stdout: page("== r ==\n\nfr  Le véhicule coûte CHF_5 si les clés ne coûtent pas 2_%."),
+    }
+  })
+}
+
+test "a place that lets its case bring the preposition takes a noun or an amount" with scenarios {
+  (limit, words) = each(("damage", "du dommage"), ("CHF 5", "de CHF_5"))
+  with_tool(() => {
+    ran = run_edited(french, `de {limit bare}`, `{limit de}`, "covers_up_to(insurer, key, {limit})")
+    expect ran.stdout
+      == page("== r ==\n\nfr  L’assureur couvre la clé jusqu’à concurrence {words}.")
   })
 }
