@@ -1,14 +1,5 @@
 # Notes
 
-## Open questions
-- Should an amount inside a shared subject stop a fact from joining a clause? We still combine
-  `a(p(x, CHF 5)) and b(p(x, CHF 5))`, since that amount belongs to both facts.
-- Should `of(of(key, vehicle), driver)` be refused? It prints just like `of(key, of(vehicle, driver))`,
-  so a draft doesn't say whether the key or the vehicle is the driver's. Refusing it would rule out
-  any noun with two such phrases.
-- Should each language list its words for "not", "if" and "unless", so that rows could be checked
-  for them? Today a row that leaves one out is accepted, unless it prints like its opposite.
-
 ## Rules that must always hold
 1. Every condition and every negation that I wrote appears in every language, or my file is refused.
 2. Every amount appears in every language, digit for digit, and nothing beside it adds a digit.
@@ -24,7 +15,8 @@
 ## Other rules
 - Every noun is definite, and a subject is never an amount.
 - Conditions keep their written order, so only neighbors are combined, and only if their subjects
-  are written identically. `insured(of(a, b))` counts as identical to `of(insured(a), b)`.
+  are written identically. `insured(of(a, b))` counts as identical to `of(insured(a), b)`. An amount
+  inside a shared subject doesn't stop combining.
 - The subject is said again for a negated fact, after one, and for a fact with an amount after its
   subject. Directly under a list's heading, that begins a new item. A later fact with no amount may
   still join the one with the amount, if neither is negated.

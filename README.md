@@ -107,3 +107,4 @@ phrases, turning a line into words, what a report says, layout and exit codes. I
 Nothing checks that a translator's words mean what they should. A negative row that differs from the
 positive without negating it is accepted. So is an exception's pattern with no word for "unless", a
 noun with an "and" in it, a new unit with no row for "of", and a currency that adds "million".
+A row may also print CHF 5 as "CHF - 5" or "CHF 5/2".
