@@ -1,5 +1,9 @@
 # Notes
 
+## Open questions
+- Should a translator be able to join letters or digits to a section's name, as in `{name}0`? That
+  would cite D1 as "D10", which breaks rule 11, so for now it's a gap. Spaces and punctuation are fine.
+
 ## Rules that must always hold
 1. Every condition and every negation that I wrote appears in every language, or my file is refused.
 2. Every amount appears in every language, digit for digit, and nothing beside it adds a digit.
@@ -11,6 +15,10 @@
 7. A condition with an amount anywhere after its subject is never merged into the clause before it.
 8. A negative never prints like its positive, and no two connectives or lists' headings print alike.
 9. A heading never overrides a feature that its place asks for, and never makes a plural singular.
+10. A drafted section only cites sections that are drafted on the same page, and never itself, even
+    through others.
+11. Every reference, with every "not" on it, appears in every language under its exact name.
+12. An exclusion appears in every rule that it names, and in no other.
 
 ## Other rules
 - Every noun is definite, and a subject is never an amount.
@@ -20,6 +28,10 @@
 - The subject is said again for a negated fact, after one, and for a fact with an amount after its
   subject. Directly under a list's heading, that begins a new item. A later fact with no amount may
   still join the one with the amount, if neither is negated.
+- A reference is a clause of its own, so the facts on either side of it don't share a subject.
+  Directly under a list's heading, it's an item of its own. It's never expanded.
+- A rule's exclusions come after its own exceptions, in the definitions' order, even if it already
+  has the same exception. They count as that rule's references.
 - Nothing is simplified. A group inside a group is its own list item, even with the same connective,
   and `not not` prints both negations.
 - A negated group is always a list, with an item for each member.
@@ -31,10 +43,21 @@
   space after it always separates numbers.
 - A dash, a point or a comma just before a number changes it only at the start of a word, as in
   "(-5)", or after a digit, so "Fr.5" is drafted. Every shape of dash or apostrophe counts alike.
-- A sentence's first letter is capitalized.
-- Rules' names have to differ, and so do languages' codes. A name can't be just a keyword. The
-  refusal gives that keyword's line, which may be below the line of `rule`.
-- Conditions, and phrases, can each be nested 100 levels deep, of which the fact itself is one.
+- A sentence's first letter is capitalized, unless the sentence begins with a section's name.
+- Rules and definitions are sections, and are printed in the order written, cited or not.
+- Sections' names have to differ, and so do languages' codes. A name can't be just a keyword, which
+  `define` and `excludes` aren't. The refusal gives that keyword's line, which may be below the line
+  of `rule` or `define`. No space comes between `@` and its name.
+- A file is refused if it cites an unknown name, if a section cites itself, even through others, or
+  if an `excludes` names a definition, an unknown name or one rule twice. The refusal gives the line
+  of that name. For a circle, it names each section on it, and gives the line of one of its references.
+- Conditions, and phrases, can each be nested 100 levels deep, of which the fact or the reference
+  itself is one. What a reference cites adds none.
+- A language is refused if `not_met` could print like `met`, or `not_applies` like `applies`. If they
+  only print alike with some name, the sections that negate that name have a gap.
+- A section that cites a withheld one is withheld too. Unless it has a gap of its own, its notice lists
+  the withheld sections that it cites directly, once each, in order of first mention. A report's
+  "(for …)" lists only the sections that need that wording themselves.
 - Files are UTF-8. Control characters other than tabs and line ends are refused.
 - A report also names the entry whose row places the argument, if that place asks for nothing of a
   feature that the form depends on, or for a tag that no row of the lacking entry has. Each such place
