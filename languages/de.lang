@@ -28,6 +28,7 @@ pattern not_all_of
 pattern none_of
   main = keine der folgenden Bedingungen ist erfüllt
   subordinate = keine der folgenden Bedingungen erfüllt ist
+pattern definition(name, condition) = die Bedingung {name} ist genau dann erfüllt, wenn {condition subordinate}
 pattern full_stop = .
 pattern colon = :
 

@@ -35,6 +35,7 @@ pattern not_all_of
 pattern none_of
   main = aucune des conditions suivantes n’est remplie
   conditional = si aucune des conditions suivantes n’est remplie
+pattern definition(name, condition) = la condition {name} est remplie si et seulement {condition conditional}
 pattern full_stop = .
 pattern colon = _:
 

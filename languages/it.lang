@@ -37,6 +37,7 @@ pattern not_all_of
 pattern none_of
   main = nessuna delle seguenti condizioni è soddisfatta
   conditional = se nessuna delle seguenti condizioni è soddisfatta
+pattern definition(name, condition) = la condizione {name} è soddisfatta se e solo {condition conditional}
 pattern full_stop = .
 pattern colon = :
 

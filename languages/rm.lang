@@ -35,6 +35,7 @@ pattern not_all_of
 pattern none_of
   main = nagina da las suandantas cundiziuns n’è ademplida
   conditional = {sche} nagina da las suandantas cundiziuns n’è ademplida
+pattern definition(name, condition) = la cundiziun {name} è ademplida precis lura, {condition conditional}
 pattern full_stop = .
 pattern colon = :
 

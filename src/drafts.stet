@@ -1,11 +1,11 @@
-// Turns a rule into lines, and words each line in every language.
+// Turns a section into lines, and words each line in every language.
 import ./gaps { Gap }
 import ./languages { Frame, Language }
 import ./outlines { Outline, Sentence, outline_facts, outline_negations }
-import ./rules { Condition, Fact, Rule, condition_facts, condition_negations }
+import ./rules { Condition, Fact, Rule, Section, condition_facts, condition_negations }
 import ./wording { Part }
 
-// A rule is drafted in all of the languages or in none, so that no draft can say less than another.
+// A section is drafted in all the languages or in none, so that no draft says less than another.
 pub type Draft = complete(List<Line>) | withheld(List<LanguageGap>)
 
 // `position` is [2, 1] for item 2.1, and empty outside a list. There's a text for each language.
@@ -14,21 +14,21 @@ pub data LanguageGap { language: Size, gap: Gap }
 
 type PlannedLine { position: List<Int>, frame: Frame, parts: List<Part>, ending: Frame }
 
-pub fn draft(rule: Rule, all_languages: [Language]) -> Draft {
+pub fn draft(section: Section, all_languages: [Language]) -> Draft {
   // A complete draft has each planned line, as each language words it from its own file alone.
-  claim if result is :complete(lines) and plan_lines(rule) returns plan {
+  claim if result is :complete(lines) and plan_lines(section) returns plan {
     lines.size == plan.size and every at, line in lines { line.says(plan[at], all_languages) }
   }
 
-  // A rule is only withheld with a gap to report, from a language that can't word one of its lines.
+  // It's only withheld with a gap to report, from a language that can't word one of its lines.
   claim if result is :withheld(found) { found.size > 0 }
-  claim if result is :withheld(found) and plan_lines(rule) returns plan {
+  claim if result is :withheld(found) and plan_lines(section) returns plan {
     every each in found {
       any planned in plan { each.stops(planned, all_languages) }
     }
   }
 
-  plan = plan_lines(rule)
+  plan = plan_lines(section)
   var lines = List<Line>(), found = List<LanguageGap>()
   for planned in plan {
     invariant if found.is_empty() {
@@ -61,7 +61,28 @@ fn PlannedLine.worded(self, language: Language) -> Text {
   wording.word_sentence(language, @frame, @parts, @ending)
 }
 
-fn plan_lines(rule: Rule) -> List<PlannedLine> {
+fn plan_lines(section: Section) -> List<PlannedLine> {
+  // A definition's lines have its name, and then every fact and negation of its condition.
+  claim if section is :definition(definition) {
+    facts_in(result) == condition_facts(definition.condition)
+      and negations_in(result) == condition_negations(definition.condition)
+      and shapes(result) == outline_shapes(outlines.plan(definition.condition), [], :definition, [
+        :name(definition.name),
+      ])
+  }
+
+  match section {
+    :rule(rule) => plan_rule(rule)
+    :definition(definition) => {
+      var lines = List<PlannedLine>()
+      outline = outlines.plan(definition.condition)
+      add_lines(edit lines, outline, [], :definition, [:name(definition.name)])
+      lines
+    }
+  }
+}
+
+fn plan_rule(rule: Rule) -> List<PlannedLine> {
   // The lines have the outcome, and then every fact and negation of the `if` and the exceptions.
   claim facts_in(result)
     == [rule.outcome] + conditions_of(rule).flat_map(each => condition_facts(each))

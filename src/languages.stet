@@ -40,6 +40,7 @@ pub table Kind | has_gender: Bool {
 pub table Frame | title: Str   | parameters: [Str] {
   statement     | "statement"  | ["outcome"]
   rule          | "rule"       | ["outcome", "condition"]
+  definition    | "definition" | ["name", "condition"]
   exception     | "exception"  | ["condition"]
   item          | "item"       | ["condition"]
   clause        | "clause"     | ["subject", "predicates"]

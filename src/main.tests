@@ -343,9 +343,9 @@ fn run_edited(language: [u8], before: Str, after: Str, rule: Str) -> CommandResu
 test "a noun's heading can't override its case, or take the `si` from its clause" with scenarios {
   with_tool(() => {
     expect run_edited(german, "noun damage m", "noun damage m nom", "covers(insurer, damage)")
-      == refusal("edited:58: a heading can't set `case`, since line 15 asks for it")
+      == refusal("edited:59: a heading can't set `case`, since line 15 asks for it")
     expect run_edited(french, "noun key f", "noun key f main", "locked(garage) if stolen(key)")
-      == refusal("edited:76: a heading can't set `role`, since line 15 asks for it")
+      == refusal("edited:77: a heading can't set `role`, since line 15 asks for it")
   })
 }
 
@@ -353,14 +353,14 @@ test "a negative row that prints like its positive is refused" with scenarios {
   with_tool(() => {
     rule = "covers(insurer, damage) if not stolen({each("key", "plural key")})"
     expect run_edited(german, `nicht gestohlen {wurde}`, `gestohlen {wurde sg}`, rule)
-      == refusal("edited:214: the positive and the negative have the same wording")
+      == refusal("edited:215: the positive and the negative have the same wording")
   })
 }
 
 test "a currency's row that adds a digit is refused" with scenarios {
   with_tool(() => {
     expect run_edited(german, `CHF_{sum}`, `CHF_{sum}0`, "exceeds(damage, CHF 5)")
-      == refusal("edited:126: the text beside `\{sum}` would change the amount")
+      == refusal("edited:127: the text beside `\{sum}` would change the amount")
   })
 }
 
@@ -452,7 +452,7 @@ test "a typographer's apostrophe or hyphen doesn't get a changed amount through"
   wording = each(`CHF_{sum}‘000`, "CHF_\u{2011}\{sum}", `CHF_(-{sum})`, `CHF_1-{sum}`)
   with_tool(() => {
     expect run_edited(german, `CHF_{sum}`, wording, "exceeds(damage, CHF 5)")
-      == refusal("edited:126: the text beside `\{sum}` would change the amount")
+      == refusal("edited:127: the text beside `\{sum}` would change the amount")
   })
 }
 
@@ -694,5 +694,68 @@ test "a place that lets its case bring the preposition takes a noun or an amount
     ran = run_edited(french, `de {limit bare}`, `{limit de}`, "covers_up_to(insurer, key, {limit})")
     expect ran.stdout
       == page("== r ==\n\nfr  L’assureur couvre la clé jusqu’à concurrence {words}.")
+  })
+}
+
+test "a definition is drafted where it's written, with a list as for an `if`" with scenarios {
+  written = """
+    define D1 if locked(vehicle) and (stolen(key) or stolen(vehicle))
+    rule B1 locked(key)
+    """
+  expect_drafts(
+    written,
+    "de",
+    """
+      == D1 ==
+
+      de  Die Bedingung D1 ist genau dann erfüllt, wenn alle folgenden Bedingungen erfüllt sind:
+            1. Das Fahrzeug ist abgeschlossen.
+            2. Der Schlüssel wurde gestohlen oder das Fahrzeug wurde gestohlen.
+
+      == B1 ==
+
+      de  Der Schlüssel ist abgeschlossen.
+      """,
+  )
+}
+
+test "a language with no `definition` still words the rules" with scenarios {
+  written = """
+    rule define
+      covers(insurer, damage)
+      if stolen(key)
+    define excludes
+      if locked(vehicle)
+    """
+  stdout = page("""
+    == define ==
+
+    de  Der Versicherer deckt den Schaden, wenn der Schlüssel gestohlen wurde.
+
+    fr  L’assureur couvre le dommage si la clé a été volée.
+
+    == excludes ==
+
+    NOT DRAFTED: wording is missing in fr.
+    """)
+  with_tool(() => {
+    write_file("fr", french.replace("pattern definition", "# pattern definition"))
+    write_file("rules", written)
+    expect run_command("rules de fr") == CommandResult {
+      exit_code: 1,
+      stdout,
+      stderr: "fr: pattern `definition` is missing (for excludes)\n",
+    }
+  })
+}
+
+test "a name keeps its underscores and small letters, even at a sentence's start" with scenarios {
+  name = each("safe_parking", "_a__b_", "éß", "4.1-a")
+  with_tool(() => {
+    write_file("de", german.replace(`die Bedingung {name} ist genau`, `{name}_ist genau`))
+    write_file("rules", "define {name} if locked(key)")
+    expect run_command("rules de").stdout
+      == "== {name} ==\n\nde  {name}"
+        + page("_ist genau dann erfüllt, wenn der Schlüssel abgeschlossen ist.")
   })
 }

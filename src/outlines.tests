@@ -21,7 +21,8 @@ fn sketch_clause(clause: Clause, joiner: Str) -> Text {
 }
 
 fn planned(condition: Str) -> Text {
-  sketch(plan(rule_file.parse("rule r pays(x) unless {condition}")[0].exceptions[0]))
+  :rule(rule) = rule_file.parse("rule r pays(x) unless {condition}")[0] else panic("it's a rule")
+  sketch(plan(rule.exceptions[0]))
 }
 
 test "neighbors share their subject" {

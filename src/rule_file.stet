@@ -3,8 +3,8 @@ import scan { Scanner }
 import unicode
 import ./numbers { Number }
 import ./rules {
-  Amount, Condition, Fact, Grouping, Predicate, Rule, Term, Thing, all_have_adjectives_inside,
-  has_adjectives_inside,
+  Amount, Condition, Definition, Fact, Grouping, Predicate, Rule, Section, Term, Thing,
+  all_have_adjectives_inside, has_adjectives_inside,
 }
 
 // Reading, planning and wording all recurse, so the stack sets some limit.
@@ -13,31 +13,60 @@ const max_nesting = 100
 const keywords: List<Text> = ["rule", "if", "unless", "and", "or", "not", "plural"]
 const number_bytes = ascii_set("0123456789'.")
 
-pub fn parse(text: Str) -> List<Rule> {
-  // However it was written, each adjective is next to its own noun, everywhere in every rule.
+pub fn parse(text: Str) -> List<Section> {
+  // However it was written, each adjective is next to its own noun, everywhere in every section.
   claim if succeeds {
-    every rule in result { rule_is_ordered(rule) }
+    every section in result { section_is_ordered(section) }
   }
 
   var input = scan.new(text, scan.Comments { line: "#" })
-  var parsed = List<Rule>(), names = Set<Text>()
+  var parsed = List<Section>(), positions = Map<Text, Size>()
   loop {
-    if not eat_keyword(edit input, "rule") { fail input.error("expected `rule`") }
-    _ = input.skip_to_token()
-    start = input.offset()
-    name = input.eat_chars_while(c => is_name_char(c) or c is '.' | '-')
-    if name.is_empty() or keywords.has(name) {
-      fail input.error_at(start, "expected the rule's name")
+    // `define` needn't be reserved, since no other name can stand here.
+    is_rule = eat_keyword(edit input, "rule")
+    if not is_rule and not eat_keyword(edit input, "define") {
+      fail input.error("expected `rule` or `define`")
     }
 
-    if names.has(name) { fail input.error("there's already a rule named {name}") }
-    names.add(name)
-    parsed.push(parse_rule(edit input, name) catch TooDeep(_) {
+    _ = input.skip_to_token()
+    name = parse_section_name(edit input, if is_rule { "the rule's" } else { "the definition's" })
+    if positions.get(name) is some(at) {
+      fail input.error("there's already a {parsed[at].kind()} named {name}")
+    }
+
+    positions[name] = parsed.size
+    parsed.push(parse_section(edit input, name, is_rule) catch TooDeep(_) {
       fail input.error("this is nested more than {max_nesting} levels deep")
     })
 
     if input.skip_to_token() is none { return parsed }
   }
+}
+
+fn parse_section_name(edit input: Scanner, whose: Str) -> Text {
+  start = input.offset()
+  name = input.eat_chars_while(c => is_name_char(c) or c is '.' | '-')
+  if name.is_empty() or keywords.has(name) { fail input.error_at(start, "expected {whose} name") }
+  name
+}
+
+fn parse_section(edit input: Scanner, name: Str, is_rule: Bool) -> Section {
+  claim if succeeds { section_is_ordered(result) }
+
+  if is_rule { return :rule(parse_rule(edit input, name)) }
+  :definition(parse_definition(edit input, name))
+}
+
+fn parse_definition(edit input: Scanner, name: Str) -> Definition {
+  claim if succeeds { condition_is_ordered(result.condition) }
+
+  if not eat_keyword(edit input, "if") { fail input.error("expected `if`") }
+  condition = parse_condition(edit input)
+  if eat_keyword(edit input, "if") or eat_keyword(edit input, "unless") {
+    fail input.error("a definition has one `if`, and no `unless`")
+  }
+
+  Definition { name, condition }
 }
 
 fn parse_rule(edit input: Scanner, name: Str) -> Rule {
@@ -162,7 +191,14 @@ fn eat_keyword(edit input: Scanner, keyword: Str) -> Bool {
 
 pub fn is_name_char(c: Char) -> Bool { unicode.is_letter(c) or c.is_digit() or c == '_' }
 
-// These say that a rule's phrases are in order, with the adjectives innermost.
+// These say that a section's phrases are in order, with the adjectives innermost.
+
+spec fn section_is_ordered(section: Section) -> Bool {
+  match section {
+    :rule(rule) => rule_is_ordered(rule)
+    :definition(definition) => condition_is_ordered(definition.condition)
+  }
+}
 
 spec fn rule_is_ordered(rule: Rule) -> Bool {
   fact_is_ordered(rule.outcome)

@@ -2,7 +2,11 @@ fn fact(verb: Str, is_negated: Bool = false) -> Condition {
   :fact(Fact { subject: :noun("x", false), predicate: Predicate { verb, is_negated } })
 }
 
-fn condition(text: Str) -> Condition? { parse("rule r pays(x) if {text}")[0].condition }
+fn parse_rules(text: Str) -> List<Rule> {
+  parse(text).map(section => if section is :rule(rule) { rule } else { panic("it's a definition") })
+}
+
+fn condition(text: Str) -> Condition? { parse_rules("rule r pays(x) if {text}")[0].condition }
 
 fn mistake(text: Str) -> Text {
   _ = parse(text) catch e { return "{e.line}: {e.message}" }
@@ -10,7 +14,7 @@ fn mistake(text: Str) -> Text {
 }
 
 test "a rule has an outcome, a condition and exceptions" {
-  parsed = parse("""
+  parsed = parse_rules("""
     # A comment
     rule A1.2-theft
       not pays(x)
@@ -27,7 +31,7 @@ test "a rule has an outcome, a condition and exceptions" {
 }
 
 test "arguments are nouns, phrases and amounts" {
-  outcome = parse("rule r pays(of(plural key, car), CHF 1'000.50, 5 day)")[0].outcome
+  outcome = parse_rules("rule r pays(of(plural key, car), CHF 1'000.50, 5 day)")[0].outcome
   expect outcome.subject == :phrase("of", :noun("key", true), [:thing(:noun("car", false))])
   money = Number { whole: ['1', '0', '0', '0'], fraction: ['5', '0'] }
   expect outcome.predicate.arguments == [
@@ -47,10 +51,10 @@ test "groups and negations are kept as they were written" {
 }
 
 test "a mistake is reported with its line" {
-  expect mistake("") == "1: expected `rule`"
+  expect mistake("") == "1: expected `rule` or `define`"
   expect mistake("rule r p(x)\nif a(x) and b(x) or c(x)")
     == "2: `and` and `or` are mixed, so add parentheses"
-  expect mistake("rule r p(x) if a(x)\nb(x)") == "2: expected `rule`"
+  expect mistake("rule r p(x) if a(x)\nb(x)") == "2: expected `rule` or `define`"
   expect mistake("rule r p(x)\nrule r p(x)") == "2: there's already a rule named r"
   expect mistake("rule r p(x) unless a(x) if b(x)") == "1: a rule has one `if`, before any `unless`"
   expect mistake("rule r p(x) if and(x)") == "1: expected a verb"
@@ -65,5 +69,28 @@ test "a keyword can be part of a rule's name, but not all of it" {
   keyword = each("rule", "if", "unless", "and", "or", "not", "plural")
   expect mistake("rule r p(x)\nrule {keyword} p(x)") == "2: expected the rule's name"
   name = keyword + each("ice", "-covered", ".1", "_")
-  expect parse("rule {name} p(x)")[0].name == name
+  expect parse_rules("rule {name} p(x)")[0].name == name
+}
+
+test "a definition has a name and one `if`" {
+  expect parse("define 4.1-a_b if a(x)")
+    == [:definition(Definition { name: "4.1-a_b", condition: fact("a") })]
+  expect mistake("define\nif a(x)") == "2: expected the definition's name"
+  expect mistake("define d\n{each("", "a(x)", "unless a(x)")}") == "2: expected `if`"
+  expect mistake("define d if a(x)\n{each("if", "unless")} b(x)")
+    == "2: a definition has one `if`, and no `unless`"
+  expect mistake("define d if " + "(".repeat(200)) == "1: this is nested more than 100 levels deep"
+}
+
+test "a rule and a definition can't share a name" {
+  second = each("rule a p(x)", "define a if p(x)")
+  expect mistake("rule a p(x)\n{second}") == "2: there's already a rule named a"
+  expect mistake("define a if p(x)\n{second}") == "2: there's already a definition named a"
+}
+
+test "`define` and `excludes` can still name anything" {
+  word = each("define", "excludes")
+  said = "W(W(W, plural W), 5 W, W 5)"
+  written = "rule W {said} if {said} and {said} unless {said} define d if {said}".replace("W", word)
+  expect parse(written).map(section => "{section.name()}") == [word, "d"]
 }

@@ -1,6 +1,11 @@
 // Coverage rules, as the staff write them. Nothing here belongs to any one language.
 import ./numbers { Number }
 
+pub type Section = rule(Rule) | definition(Definition)
+
+// A condition that has a name.
+pub data Definition { name: Text, condition: Condition }
+
 // The outcome holds if the condition does and none of the exceptions do.
 pub data Rule { name: Text, outcome: Fact, condition: Condition?, exceptions: List<Condition> }
 
@@ -32,6 +37,17 @@ pub type Thing =
 
 // `unit` is a currency, such as CHF, if this is money.
 pub data Amount { number: Number, unit: Text, is_money: Bool }
+
+pub fn Section.name(self) -> Str {
+  match self {
+    :rule(rule) => rule.name
+    :definition(definition) => definition.name
+  }
+}
+
+pub fn Section.kind(self) -> Str {
+  if self is :rule(_) { "rule" } else { "definition" }
+}
 
 // An adjective, which is a phrase with no further argument, goes inside the phrases that have some.
 // Outside them it could follow another noun, and describe that one.

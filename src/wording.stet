@@ -19,6 +19,7 @@ pub type Part =
   | term(Term)
   | head(Thing)     // A thing without its article.
   | digits(Amount)  // An amount without its unit.
+  | name(Text)      // A section's name.
 
 pub data Incomplete { gaps: List<Gap> }
 
@@ -42,9 +43,9 @@ pub fn word_sentence(language: Language, frame: Frame, parts: [Part], ending: Fr
 
   if not writer.gaps.is_empty() { fail Incomplete { gaps: writer.gaps.reversed() } }
 
-  (text, numbers) = writer.assembled()
+  (text, numbers, names) = writer.assembled()
   check_numbers(text, numbers)
-  capitalized(text.replace("_", no_break_space))
+  finished(text, names)
 }
 
 // Any row can end up beside a number, so this has to look at the whole sentence.
@@ -71,6 +72,19 @@ fn excerpt(text: Str, number: PlacedNumber) -> Text {
   "{before}{text[number.start..number.end]}{after}".replace("_", " ")
 }
 
+// Sections' names stay as they were written, with their underscores and small letters.
+fn finished(text: Str, names: [PlacedName]) -> Text {
+  opening = text[..(names.first()?.start else text.size)]
+  var printed = capitalized(opening.replace("_", no_break_space))
+  for at, name in names {
+    printed.add(text[name.start..name.end])
+    after = text[name.end..(names.get(at + 1)?.start else text.size)]
+    printed.add(after.replace("_", no_break_space))
+  }
+
+  printed
+}
+
 fn capitalized(text: Str) -> Text {
   (first, size) = text.bytes.decode_char(0) else return ""
   "{unicode.title_char(first)}{text[size..]}"
@@ -81,23 +95,30 @@ type Writer {
   language: read Language,
   backward: List<Text> = [],
   amounts: List<(Size, Amount)> = [],  // Each with where its digits are in `backward`.
+  names: List<Size> = [],              // Where sections' names are in `backward`.
   gaps: List<Gap> = [],
 }
 
 // Where an amount's digits are in the sentence.
 type PlacedNumber { amount: read Amount, start: Size, end: Size }
 
-fn Writer.assembled(self) -> (Text, List<PlacedNumber>) {
-  var text = "", numbers = List<PlacedNumber>()
+type PlacedName { start: Size, end: Size }
+
+fn Writer.assembled(self) -> (Text, List<PlacedNumber>, List<PlacedName>) {
+  var text = "", numbers = List<PlacedNumber>(), names = List<PlacedName>()
   for at, piece in reverse @backward {
     start = text.size
     text.add(piece)
     if @amounts.get(@amounts.size - 1 - numbers.size) is some(next) and next.0 == at {
       numbers.push(PlacedNumber { amount: next.1, start, end: text.size })
     }
+
+    if @names.get(@names.size - 1 - names.size) == at {
+      names.push(PlacedName { start, end: text.size })
+    }
   }
 
-  (text, numbers)
+  (text, numbers, names)
 }
 
 // `inherited` are the features of the enclosing pattern, and `asked` are those in the part's slot.
@@ -122,6 +143,7 @@ fn Writer.write(edit self, part: Part, inherited: Features, asked: Features) {
     :head(:phrase(name, head, arguments)) =>
       @fill(:phrase, name, features, parts_of(:head(head), arguments))
     :digits(amount) => @write_digits(amount)
+    :name(name) => @write_name(name)
   }
 }
 
@@ -188,6 +210,11 @@ fn Writer.write_digits(edit self, amount: Amount) {
   style = if amount.is_money { @language.money_style } else { @language.number_style }
   @amounts.push((@backward.size, amount))
   @backward.push(amount.number.written(style))
+}
+
+fn Writer.write_name(edit self, name: Str) {
+  @names.push(@backward.size)
+  @backward.push(name)
 }
 
 fn unit_kind(amount: Amount) -> Kind {
@@ -268,7 +295,7 @@ fn passes_on(piece: Piece, parts: [Part], category: Str) -> Bool {
 fn Part.shares_place(self) -> Bool {
   match self {
     :predicates(_, _) | :head(_) | :digits(_) => true
-    :sentence(_) | :list_heading(_) | :term(_) => false
+    :sentence(_) | :list_heading(_) | :term(_) | :name(_) => false
   }
 }
 
@@ -343,7 +370,7 @@ fn Writer.part_features(self, part: Part) -> Features {
   match part {
     :term(:thing(thing)) | :head(thing) => @thing_features(thing)
     :term(:amount(amount)) => @amount_features(amount)
-    :sentence(_) | :list_heading(_) | :predicates(_, _) | :digits(_) => Map()
+    :sentence(_) | :list_heading(_) | :predicates(_, _) | :digits(_) | :name(_) => Map()
   }
 }
 

@@ -6,7 +6,8 @@ const small_italian: Str = embed "../test/data/small.lang"
 // Returns the fact's sentence, or else its gaps.
 fn worded(fact: Str, more_entries: Str = "", ending: Frame = :full_stop) -> Text {
   language = language_file.parse(small_italian + more_entries)
-  sentence = Sentence.of(rule_file.parse("rule r {fact}")[0].outcome)
+  :rule(rule) = rule_file.parse("rule r {fact}")[0] else panic("it's a rule")
+  sentence = Sentence.of(rule.outcome)
   word_sentence(language, :statement, [:sentence(sentence)], ending) catch e {
     e.gaps.map(gap => gap.message()).join("; ")
   }
