@@ -29,6 +29,16 @@ pattern none_of
   main = keine der folgenden Bedingungen ist erfüllt
   subordinate = keine der folgenden Bedingungen erfüllt ist
 pattern definition(name, condition) = die Bedingung {name} ist genau dann erfüllt, wenn {condition subordinate}
+pattern met(name)
+  main = die Bedingung {name} ist erfüllt
+  subordinate = die Bedingung {name} erfüllt ist
+pattern not_met(name)
+  main = die Bedingung {name} ist nicht erfüllt
+  subordinate = die Bedingung {name} nicht erfüllt ist
+pattern applies(name) = die Bestimmung {name} greift
+pattern not_applies(name)
+  main = die Bestimmung {name} greift nicht
+  subordinate = die Bestimmung {name} nicht greift
 pattern full_stop = .
 pattern colon = :
 

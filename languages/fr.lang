@@ -36,6 +36,18 @@ pattern none_of
   main = aucune des conditions suivantes n’est remplie
   conditional = si aucune des conditions suivantes n’est remplie
 pattern definition(name, condition) = la condition {name} est remplie si et seulement {condition conditional}
+pattern met(name)
+  main = la condition {name} est remplie
+  conditional = si la condition {name} est remplie
+pattern not_met(name)
+  main = la condition {name} n’est pas remplie
+  conditional = si la condition {name} n’est pas remplie
+pattern applies(name)
+  main = la disposition {name} produit son effet
+  conditional = si la disposition {name} produit son effet
+pattern not_applies(name)
+  main = la disposition {name} ne produit pas son effet
+  conditional = si la disposition {name} ne produit pas son effet
 pattern full_stop = .
 pattern colon = _:
 

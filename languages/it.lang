@@ -38,6 +38,18 @@ pattern none_of
   main = nessuna delle seguenti condizioni è soddisfatta
   conditional = se nessuna delle seguenti condizioni è soddisfatta
 pattern definition(name, condition) = la condizione {name} è soddisfatta se e solo {condition conditional}
+pattern met(name)
+  main = la condizione {name} è soddisfatta
+  conditional = se la condizione {name} è soddisfatta
+pattern not_met(name)
+  main = la condizione {name} non è soddisfatta
+  conditional = se la condizione {name} non è soddisfatta
+pattern applies(name)
+  main = la disposizione {name} produce effetto
+  conditional = se la disposizione {name} produce effetto
+pattern not_applies(name)
+  main = la disposizione {name} non produce effetto
+  conditional = se la disposizione {name} non produce effetto
 pattern full_stop = .
 pattern colon = :
 

@@ -36,6 +36,18 @@ pattern none_of
   main = nagina da las suandantas cundiziuns n’è ademplida
   conditional = {sche} nagina da las suandantas cundiziuns n’è ademplida
 pattern definition(name, condition) = la cundiziun {name} è ademplida precis lura, {condition conditional}
+pattern met(name)
+  main = la cundiziun {name} è ademplida
+  conditional = {sche} la cundiziun {name} è ademplida
+pattern not_met(name)
+  main = la cundiziun {name} n’è betg ademplida
+  conditional = {sche} la cundiziun {name} n’è betg ademplida
+pattern applies(name)
+  main = la disposiziun {name} ha effect
+  conditional = {sche} la disposiziun {name} ha effect
+pattern not_applies(name)
+  main = la disposiziun {name} n’ha betg effect
+  conditional = {sche} la disposiziun {name} n’ha betg effect
 pattern full_stop = .
 pattern colon = :
 

@@ -1,8 +1,8 @@
 // Turns a section into lines, and words each line in every language.
 import ./gaps { Gap }
 import ./languages { Frame, Language }
-import ./outlines { Outline, Sentence, outline_facts, outline_negations }
-import ./rules { Condition, Fact, Rule, Section, condition_facts, condition_negations }
+import ./outlines { Outline, Sentence, outline_atoms, outline_negations }
+import ./rules { Atom, Condition, Rule, Section, condition_atoms, condition_negations }
 import ./wording { Part }
 
 // A section is drafted in all the languages or in none, so that no draft says less than another.
@@ -14,17 +14,19 @@ pub data LanguageGap { language: Size, gap: Gap }
 
 type PlannedLine { position: List<Int>, frame: Frame, parts: List<Part>, ending: Frame }
 
-pub fn draft(section: Section, all_languages: [Language]) -> Draft {
+// `definitions` are the names that are cited as definitions, and not as rules.
+pub fn draft(section: Section, definitions: Set<Text>, all_languages: [Language]) -> Draft {
   // A complete draft has each planned line, as each language words it from its own file alone.
   claim if result is :complete(lines) and plan_lines(section) returns plan {
-    lines.size == plan.size and every at, line in lines { line.says(plan[at], all_languages) }
+    lines.size == plan.size
+      and every at, line in lines { line.says(plan[at], definitions, all_languages) }
   }
 
   // It's only withheld with a gap to report, from a language that can't word one of its lines.
   claim if result is :withheld(found) { found.size > 0 }
   claim if result is :withheld(found) and plan_lines(section) returns plan {
     every each in found {
-      any planned in plan { each.stops(planned, all_languages) }
+      any planned in plan { each.stops(planned, definitions, all_languages) }
     }
   }
 
@@ -32,10 +34,10 @@ pub fn draft(section: Section, all_languages: [Language]) -> Draft {
   var lines = List<Line>(), found = List<LanguageGap>()
   for planned in plan {
     invariant if found.is_empty() {
-      every at, line in lines { line.says(plan[at], all_languages) }
+      every at, line in lines { line.says(plan[at], definitions, all_languages) }
     }
 
-    (line, lacking) = word_line(planned, all_languages)
+    (line, lacking) = word_line(planned, definitions, all_languages)
     lines.push(line)
     found.append(lacking)
   }
@@ -43,13 +45,17 @@ pub fn draft(section: Section, all_languages: [Language]) -> Draft {
   if found.is_empty() { :complete(lines) } else { :withheld(found) }
 }
 
-fn word_line(planned: PlannedLine, all_languages: [Language]) -> (Line, List<LanguageGap>) {
-  claim if result.1.is_empty() { result.0.says(planned, all_languages) }
-  claim every each in result.1 { each.stops(planned, all_languages) }
+fn word_line(
+  planned: PlannedLine,
+  definitions: Set<Text>,
+  all_languages: [Language],
+) -> (Line, List<LanguageGap>) {
+  claim if result.1.is_empty() { result.0.says(planned, definitions, all_languages) }
+  claim every each in result.1 { each.stops(planned, definitions, all_languages) }
 
   var texts = List<Text>(), found = List<LanguageGap>()
   for at, language in all_languages {
-    texts.push(planned.worded(language)) catch e {
+    texts.push(planned.worded(language, definitions)) catch e {
       found.append(e.gaps.map(gap => LanguageGap { language: at, gap }))
     }
   }
@@ -57,14 +63,14 @@ fn word_line(planned: PlannedLine, all_languages: [Language]) -> (Line, List<Lan
   (Line { position: planned.position, texts }, found)
 }
 
-fn PlannedLine.worded(self, language: Language) -> Text {
-  wording.word_sentence(language, @frame, @parts, @ending)
+fn PlannedLine.worded(self, language: Language, definitions: Set<Text>) -> Text {
+  wording.word_sentence(language, definitions, @frame, @parts, @ending)
 }
 
 fn plan_lines(section: Section) -> List<PlannedLine> {
-  // A definition's lines have its name, and then every fact and negation of its condition.
+  // A definition's lines have its name, and then every atom and negation of its condition.
   claim if section is :definition(definition) {
-    facts_in(result) == condition_facts(definition.condition)
+    atoms_in(result) == condition_atoms(definition.condition)
       and negations_in(result) == condition_negations(definition.condition)
       and shapes(result) == outline_shapes(outlines.plan(definition.condition), [], :definition, [
         :name(definition.name),
@@ -83,21 +89,23 @@ fn plan_lines(section: Section) -> List<PlannedLine> {
 }
 
 fn plan_rule(rule: Rule) -> List<PlannedLine> {
-  // The lines have the outcome, and then every fact and negation of the `if` and the exceptions.
-  claim facts_in(result)
-    == [rule.outcome] + conditions_of(rule).flat_map(each => condition_facts(each))
+  // The lines have the outcome, and then every atom and negation of the `if` and the exceptions.
+  claim atoms_in(result)
+    == [Atom.fact(rule.outcome)] + conditions_of(rule).flat_map(each => condition_atoms(each))
   claim negations_in(result) == conditions_of(rule).sum(each => condition_negations(each))
 
   // Each exception has a sentence of its own, and each item is numbered under its own heading.
   claim shapes(result)
     == (if rule.condition is some(condition) {
-      outline_shapes(outlines.plan(condition), [], :rule, [:sentence(Sentence.of(rule.outcome))])
+      outline_shapes(outlines.plan(condition), [], :rule, [
+        :sentence(Sentence.of(:fact(rule.outcome))),
+      ])
     } else {
-      outline_shapes(:sentence(Sentence.of(rule.outcome)), [], :statement, [])
+      outline_shapes(:sentence(Sentence.of(:fact(rule.outcome))), [], :statement, [])
     }) + rule.exceptions.flat_map(each => outline_shapes(outlines.plan(each), [], :exception, []))
 
   var lines = List<PlannedLine>()
-  outcome: List<Part> = [:sentence(Sentence.of(rule.outcome))]
+  outcome: List<Part> = [:sentence(Sentence.of(:fact(rule.outcome)))]
   if rule.condition is some(condition) {
     add_lines(edit lines, outlines.plan(condition), [], :rule, outcome)
   } else {
@@ -106,8 +114,8 @@ fn plan_rule(rule: Rule) -> List<PlannedLine> {
 
   spec opening = lines
   for at, exception in rule.exceptions {
-    invariant facts_in(lines)
-      == facts_in(opening) + rule.exceptions[..at].flat_map(each => condition_facts(each))
+    invariant atoms_in(lines)
+      == atoms_in(opening) + rule.exceptions[..at].flat_map(each => condition_atoms(each))
     invariant shapes(lines)
       == shapes(opening) + rule.exceptions[..at].flat_map(
         each => outline_shapes(outlines.plan(each), [], :exception, [])
@@ -127,7 +135,7 @@ fn add_lines(
   frame: Frame,
   take parts: List<Part>,
 ) {
-  claim facts_in(lines) == facts_in(old lines) + part_facts(old parts) + outline_facts(outline)
+  claim atoms_in(lines) == atoms_in(old lines) + part_atoms(old parts) + outline_atoms(outline)
   claim negations_in(lines)
     == negations_in(old lines) + part_negations(old parts) + outline_negations(outline)
   claim shapes(lines) == shapes(old lines) + outline_shapes(outline, position, frame, old parts)
@@ -142,8 +150,8 @@ fn add_lines(
       lines.push(PlannedLine { position, frame, parts, ending: :colon })
       spec headed = lines
       for at, item in items {
-        invariant facts_in(lines)
-          == facts_in(headed) + items[..at].flat_map(each => outline_facts(each))
+        invariant atoms_in(lines)
+          == atoms_in(headed) + items[..at].flat_map(each => outline_atoms(each))
         invariant shapes(lines) == shapes(headed) + item_shapes(items[..at], position)
 
         add_lines(edit lines, item, position + [at + 1], :item, [])
@@ -154,28 +162,47 @@ fn add_lines(
 
 // The rest of this file says what lines contain, for the claims above.
 
-spec fn Line.says(self, planned: PlannedLine, all_languages: [Language]) -> Bool {
+spec fn Line.says(
+  self,
+  planned: PlannedLine,
+  definitions: Set<Text>,
+  all_languages: [Language],
+) -> Bool {
   @position == planned.position
     and @texts.size == all_languages.size
-    and every column, text in @texts { planned.is_worded_as(text, all_languages[column]) }
+    and every column, text in @texts {
+      planned.is_worded_as(text, all_languages[column], definitions)
+    }
 }
 
-spec fn PlannedLine.is_worded_as(self, text: Text, language: Language) -> Bool {
-  (@worded(language) returns _) and (if @worded(language) returns worded { worded == text })
+spec fn PlannedLine.is_worded_as(
+  self,
+  text: Text,
+  language: Language,
+  definitions: Set<Text>,
+) -> Bool {
+  (@worded(language, definitions) returns _)
+    and (if @worded(language, definitions) returns worded { worded == text })
 }
 
-spec fn LanguageGap.stops(self, planned: PlannedLine, all_languages: [Language]) -> Bool {
-  @language < all_languages.size and not (planned.worded(all_languages[@language]) returns _)
+spec fn LanguageGap.stops(
+  self,
+  planned: PlannedLine,
+  definitions: Set<Text>,
+  all_languages: [Language],
+) -> Bool {
+  @language < all_languages.size
+    and not (planned.worded(all_languages[@language], definitions) returns _)
 }
 
 spec fn conditions_of(rule: Rule) -> [Condition] {
   if rule.condition is some(condition) { [condition] + rule.exceptions } else { rule.exceptions }
 }
 
-spec fn facts_in(lines: [PlannedLine]) -> [Fact] { lines.flat_map(line => part_facts(line.parts)) }
+spec fn atoms_in(lines: [PlannedLine]) -> [Atom] { lines.flat_map(line => part_atoms(line.parts)) }
 
-spec fn part_facts(parts: [Part]) -> [Fact] {
-  parts.flat_map(part => if part is :sentence(sentence) { sentence.facts() } else { [] })
+spec fn part_atoms(parts: [Part]) -> [Atom] {
+  parts.flat_map(part => if part is :sentence(sentence) { sentence.atoms() } else { [] })
 }
 
 spec fn negations_in(lines: [PlannedLine]) -> Int { lines.sum(line => part_negations(line.parts)) }

@@ -37,22 +37,26 @@ pub table Kind | has_gender: Bool {
 }
 
 // The patterns that sentences are built from.
-pub table Frame | title: Str   | parameters: [Str] {
-  statement     | "statement"  | ["outcome"]
-  rule          | "rule"       | ["outcome", "condition"]
-  definition    | "definition" | ["name", "condition"]
-  exception     | "exception"  | ["condition"]
-  item          | "item"       | ["condition"]
-  clause        | "clause"     | ["subject", "predicates"]
-  definite      | "definite"   | ["noun"]
-  conjunction   | "and"        | []
-  disjunction   | "or"         | []
-  all_of        | "all_of"     | []
-  any_of        | "any_of"     | []
-  not_all_of    | "not_all_of" | []
-  none_of       | "none_of"    | []
-  full_stop     | "full_stop"  | []
-  colon         | "colon"      | []
+pub table Frame | title: Str    | parameters: [Str] {
+  statement     | "statement"   | ["outcome"]
+  rule          | "rule"        | ["outcome", "condition"]
+  definition    | "definition"  | ["name", "condition"]
+  exception     | "exception"   | ["condition"]
+  item          | "item"        | ["condition"]
+  clause        | "clause"      | ["subject", "predicates"]
+  definite      | "definite"    | ["noun"]
+  conjunction   | "and"         | []
+  disjunction   | "or"          | []
+  all_of        | "all_of"      | []
+  any_of        | "any_of"      | []
+  not_all_of    | "not_all_of"  | []
+  none_of       | "none_of"     | []
+  met           | "met"         | ["name"]
+  not_met       | "not_met"     | ["name"]
+  applies       | "applies"     | ["name"]
+  not_applies   | "not_applies" | ["name"]
+  full_stop     | "full_stop"   | []
+  colon         | "colon"       | []
 }
 
 pub data Entry {

@@ -37,11 +37,11 @@ fn main() -> u8 {
 
 fn prepare(options: Options) -> Review {
   text = read_source(options.rules)
-  rules = rule_file.parse(text) catch e {
+  policy = rule_file.parse(text) catch e {
     fail BadInput { message: "{options.rules.text()}:{e.line}:{e.column}: {e.message}" }
   }
 
-  reviews.review(rules, read_languages(options.languages), options.columns)
+  reviews.review(policy, read_languages(options.languages), options.columns)
 }
 
 fn read_languages(files: [cli.File]) -> List<Language> {

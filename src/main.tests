@@ -343,9 +343,9 @@ fn run_edited(language: [u8], before: Str, after: Str, rule: Str) -> CommandResu
 test "a noun's heading can't override its case, or take the `si` from its clause" with scenarios {
   with_tool(() => {
     expect run_edited(german, "noun damage m", "noun damage m nom", "covers(insurer, damage)")
-      == refusal("edited:59: a heading can't set `case`, since line 15 asks for it")
+      == refusal("edited:69: a heading can't set `case`, since line 15 asks for it")
     expect run_edited(french, "noun key f", "noun key f main", "locked(garage) if stolen(key)")
-      == refusal("edited:77: a heading can't set `role`, since line 15 asks for it")
+      == refusal("edited:89: a heading can't set `role`, since line 15 asks for it")
   })
 }
 
@@ -353,14 +353,14 @@ test "a negative row that prints like its positive is refused" with scenarios {
   with_tool(() => {
     rule = "covers(insurer, damage) if not stolen({each("key", "plural key")})"
     expect run_edited(german, `nicht gestohlen {wurde}`, `gestohlen {wurde sg}`, rule)
-      == refusal("edited:215: the positive and the negative have the same wording")
+      == refusal("edited:225: the positive and the negative have the same wording")
   })
 }
 
 test "a currency's row that adds a digit is refused" with scenarios {
   with_tool(() => {
     expect run_edited(german, `CHF_{sum}`, `CHF_{sum}0`, "exceeds(damage, CHF 5)")
-      == refusal("edited:127: the text beside `\{sum}` would change the amount")
+      == refusal("edited:137: the text beside `\{sum}` would change the amount")
   })
 }
 
@@ -452,7 +452,7 @@ test "a typographer's apostrophe or hyphen doesn't get a changed amount through"
   wording = each(`CHF_{sum}‘000`, "CHF_\u{2011}\{sum}", `CHF_(-{sum})`, `CHF_1-{sum}`)
   with_tool(() => {
     expect run_edited(german, `CHF_{sum}`, wording, "exceeds(damage, CHF 5)")
-      == refusal("edited:127: the text beside `\{sum}` would change the amount")
+      == refusal("edited:137: the text beside `\{sum}` would change the amount")
   })
 }
 
@@ -757,5 +757,164 @@ test "a name keeps its underscores and small letters, even at a sentence's start
     expect run_command("rules de").stdout
       == "== {name} ==\n\nde  {name}"
         + page("_ist genau dann erfüllt, wenn der Schlüssel abgeschlossen ist.")
+  })
+}
+
+test "a definition is cited by name, from before it and after it" with scenarios {
+  written = """
+    rule B1
+      covers_up_to(insurer, of(theft, vehicle), CHF 40'000)
+      if (@D1 and notifies(policyholder, police))
+    define D1
+      if (locked(vehicle) and (located_in(vehicle, garage) or not leaves_open(driver, plural window)))
+    rule B2
+      reduces_by(insurer, benefit, 20 percent)
+      if not @D1
+    """
+  expect_drafts(
+    written,
+    "de fr it rm",
+    """
+      == B1 ==
+
+      de  Der Versicherer deckt den Diebstahl des Fahrzeugs bis zu CHF_40'000, wenn die Bedingung D1 erfüllt ist und der Versicherungsnehmer die Polizei benachrichtigt.
+
+      fr  L’assureur couvre le vol du véhicule jusqu’à concurrence de CHF_40'000 si la condition D1 est remplie et si le preneur d’assurance avise la police.
+
+      it  L’assicuratore copre il furto del veicolo fino a CHF_40'000 se la condizione D1 è soddisfatta e se lo stipulante avvisa la polizia.
+
+      rm  L’assicurader cuvra l’enguladitsch dal vehichel fin a CHF_40'000, sche la cundiziun D1 è ademplida e sch’il prendider d’assicuranza infurmescha la polizia.
+
+      == D1 ==
+
+      de  Die Bedingung D1 ist genau dann erfüllt, wenn alle folgenden Bedingungen erfüllt sind:
+            1. Das Fahrzeug ist abgeschlossen.
+            2. Das Fahrzeug ist in der Garage oder der Lenker lässt die Fenster nicht offen.
+
+      fr  La condition D1 est remplie si et seulement si toutes les conditions suivantes sont remplies_:
+            1. Le véhicule est fermé à clé.
+            2. Le véhicule est dans le garage ou le conducteur ne laisse pas les fenêtres ouvertes.
+
+      it  La condizione D1 è soddisfatta se e solo se tutte le seguenti condizioni sono soddisfatte:
+            1. Il veicolo è chiuso a chiave.
+            2. Il veicolo è nell’autorimessa o il conducente non lascia aperte le finestre.
+
+      rm  La cundiziun D1 è ademplida precis lura, sche tut las suandantas cundiziuns èn ademplidas:
+            1. Il vehichel è serrà cun la clav.
+            2. Il vehichel è en la garascha u il manischunz na lascha betg avertas las fanestras.
+
+      == B2 ==
+
+      de  Der Versicherer kürzt die Leistung um 20_%, wenn die Bedingung D1 nicht erfüllt ist.
+
+      fr  L’assureur réduit de 20_% la prestation si la condition D1 n’est pas remplie.
+
+      it  L’assicuratore riduce la prestazione in misura pari a 20% se la condizione D1 non è soddisfatta.
+
+      rm  L’assicurader reducescha la prestaziun per 20_%, sche la cundiziun D1 n’è betg ademplida.
+      """,
+  )
+}
+
+test "one rule can give way to another" with scenarios {
+  written = """
+    rule 4.1
+      covers_up_to(insurer, luggage, CHF 2'000)
+      if located_in(luggage, hotel)
+    rule 4.2
+      covers_up_to(insurer, luggage, CHF 500)
+      if not @4.1
+    rule 4.3
+      bears_deductible(policyholder, CHF 100)
+      if (@4.1 or @4.2)
+    """
+  expect_drafts(
+    written,
+    "de fr it rm",
+    """
+      == 4.1 ==
+
+      de  Der Versicherer deckt das Reisegepäck bis zu CHF_2'000, wenn das Reisegepäck im Hotel ist.
+
+      fr  L’assureur couvre les bagages jusqu’à concurrence de CHF_2'000 si les bagages sont dans l’hôtel.
+
+      it  L’assicuratore copre il bagaglio fino a CHF_2'000 se il bagaglio è nell’albergo.
+
+      rm  L’assicurader cuvra la bagascha fin a CHF_2'000, sche la bagascha è en l’hotel.
+
+      == 4.2 ==
+
+      de  Der Versicherer deckt das Reisegepäck bis zu CHF_500, wenn die Bestimmung 4.1 nicht greift.
+
+      fr  L’assureur couvre les bagages jusqu’à concurrence de CHF_500 si la disposition 4.1 ne produit pas son effet.
+
+      it  L’assicuratore copre il bagaglio fino a CHF_500 se la disposizione 4.1 non produce effetto.
+
+      rm  L’assicurader cuvra la bagascha fin a CHF_500, sche la disposiziun 4.1 n’ha betg effect.
+
+      == 4.3 ==
+
+      de  Der Versicherungsnehmer trägt einen Selbstbehalt von CHF_100, wenn die Bestimmung 4.1 greift oder die Bestimmung 4.2 greift.
+
+      fr  Le preneur d’assurance supporte une franchise de CHF_100 si la disposition 4.1 produit son effet ou si la disposition 4.2 produit son effet.
+
+      it  Lo stipulante assume una franchigia di CHF_100 se la disposizione 4.1 produce effetto o se la disposizione 4.2 produce effetto.
+
+      rm  Il prendider d’assicuranza porta ina resalva persunala da CHF_100, sche la disposiziun 4.1 ha effect u sche la disposiziun 4.2 ha effect.
+      """,
+  )
+}
+
+test "a reference is a clause or an item of its own, and keeps each `not`" with scenarios {
+  written = """
+    define safe_parking
+      if (locked(vehicle) and located_in(vehicle, garage))
+    rule between
+      covers(insurer, damage)
+      if (pays(driver, premium) and @safe_parking and notifies(driver, police) and notifies(driver, insurer))
+    rule items
+      covers(insurer, damage)
+      if (stolen(key) or @safe_parking or locked(key) or not (@safe_parking and not @between))
+      unless not not @safe_parking
+    """
+  stdout = """
+    == safe_parking ==
+
+    de  Die Bedingung safe_parking ist genau dann erfüllt, wenn das Fahrzeug abgeschlossen ist und in der Garage ist.
+
+    it  La condizione safe_parking è soddisfatta se e solo se il veicolo è chiuso a chiave ed è nell’autorimessa.
+
+    == between ==
+
+    de  Der Versicherer deckt den Schaden, wenn der Lenker die Prämie bezahlt und die Bedingung safe_parking erfüllt ist und der Lenker die Polizei benachrichtigt und den Versicherer benachrichtigt.
+
+    it  L’assicuratore copre il danno se il conducente paga il premio e se la condizione safe_parking è soddisfatta e se il conducente avvisa la polizia e avvisa l’assicuratore.
+
+    == items ==
+
+    de  Der Versicherer deckt den Schaden, wenn mindestens eine der folgenden Bedingungen erfüllt ist:
+          1. Der Schlüssel wurde gestohlen.
+          2. Die Bedingung safe_parking ist erfüllt.
+          3. Der Schlüssel ist abgeschlossen.
+          4. Mindestens eine der folgenden Bedingungen ist nicht erfüllt:
+            4.1. Die Bedingung safe_parking ist erfüllt.
+            4.2. Die Bestimmung between greift nicht.
+        Diese Bestimmung gilt nicht, wenn keine der folgenden Bedingungen erfüllt ist:
+          1. Die Bedingung safe_parking ist nicht erfüllt.
+
+    it  L’assicuratore copre il danno se almeno una delle seguenti condizioni è soddisfatta:
+          1. La chiave è stata rubata.
+          2. La condizione safe_parking è soddisfatta.
+          3. La chiave è chiusa a chiave.
+          4. Almeno una delle seguenti condizioni non è soddisfatta:
+            4.1. La condizione safe_parking è soddisfatta.
+            4.2. La disposizione between non produce effetto.
+        Questa disposizione non si applica se nessuna delle seguenti condizioni è soddisfatta:
+          1. La condizione safe_parking non è soddisfatta.
+
+    """
+  with_tool(() => {
+    write_file("rules", written)
+    expect run_command("rules de it") == CommandResult { stdout }
   })
 }

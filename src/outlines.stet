@@ -1,8 +1,8 @@
 // Decides which conditions share a clause or a sentence, and which need a list. Every language
 // words the same outline, so their drafts line up item for item.
 import ./rules {
-  Amount, Condition, Connective, Fact, Grouping, Predicate, Term, Thing, condition_facts,
-  condition_holds, condition_negations,
+  Amount, Atom, Condition, Connective, Fact, Grouping, Predicate, Reference, Term, Thing,
+  condition_atoms, condition_holds, condition_negations,
 }
 
 pub type Outline = sentence(Sentence) | list(Grouping, List<Outline>)
@@ -10,8 +10,11 @@ pub type Outline = sentence(Sentence) | list(Grouping, List<Outline>)
 // One connective joins both the clauses and their predicates, so "and" and "or" can't be mixed.
 pub data Sentence { connective: Connective, clauses: List<Clause> }
 
+// A reference has no subject to share, so it's always a clause of its own.
+pub type Clause = facts(Facts) | reference(Reference)
+
 // Facts whose subject is said just once.
-pub type Clause { pub readonly subject: Thing, pub readonly predicates: List<Predicate> }
+pub type Facts { pub readonly subject: Thing, pub readonly predicates: List<Predicate> }
   claim @predicates.size > 0
   // A negated fact is alone, since its "not" could be read as covering a neighbor on either side,
   // as in "does not smoke or drink" and "raucht und trinkt nicht".
@@ -20,17 +23,17 @@ pub type Clause { pub readonly subject: Thing, pub readonly predicates: List<Pre
   claim every at in 1..@predicates.size { amounts_in(@predicates[at].arguments).size == 0 }
 
 pub fn plan(condition: Condition) -> Outline {
-  // No fact is lost, added, changed or moved, and nor is the negation of a group.
-  claim outline_facts(result) == condition_facts(condition)
+  // No fact or reference is lost, added, changed or moved, and nor is the negation of a group.
+  claim outline_atoms(result) == condition_atoms(condition)
   claim outline_negations(result) == condition_negations(condition)
 
-  // Whichever facts are true, the outline holds just when the condition does.
-  claim every truths: Set<Fact> {
+  // Whichever of them are true, the outline holds just when the condition does.
+  claim every truths: Set<Atom> {
     outline_holds(result, truths) == condition_holds(condition, truths)
   }
 
   match condition {
-    :fact(fact) => :sentence(Sentence.of(fact))
+    :atom(atom) => :sentence(Sentence.of(atom))
     :group(grouping, members) => {
       if not grouping.is_negated and as_sentence(grouping.connective, members) is some(sentence) {
         return :sentence(sentence)
@@ -45,14 +48,15 @@ pub fn plan(condition: Condition) -> Outline {
 fn as_sentence(connective: Connective, members: [Condition]) -> Sentence? {
   claim if result is some(whole) {
     whole.connective == connective
-      and are_same(whole.facts(), members)
-      and whole.facts() == members.flat_map(member => condition_facts(member))
+      and are_same(whole.atoms(), members)
+      and whole.atoms() == members.flat_map(member => condition_atoms(member))
   }
 
   var sentence = Sentence { connective, clauses: [] }
   for member in members {
-    :fact(fact) = member else return none
-    if not sentence.combine(fact) { sentence.clauses.push(Clause.of(fact)) }
+    :atom(atom) = member else return none
+    if atom is :fact(fact) and sentence.combine(fact) { continue }
+    sentence.clauses.push(Clause.of(atom))
   }
 
   sentence
@@ -60,15 +64,15 @@ fn as_sentence(connective: Connective, members: [Condition]) -> Sentence? {
 
 fn plan_items(grouping: Grouping, members: [Condition]) -> List<Outline> {
   claim says_as_much(result, members)
-  claim every truths: Set<Fact> { agree(grouping.connective, result, members, truths) }
+  claim every truths: Set<Atom> { agree(grouping.connective, result, members, truths) }
 
   var items = List<Outline>()
   for at, member in members {
-    invariant every truths: Set<Fact> { agree(grouping.connective, items, members[..at], truths) }
+    invariant every truths: Set<Atom> { agree(grouping.connective, items, members[..at], truths) }
 
     // Under "none of these" or "not all of these", each fact is clearer as an item of its own.
-    if member is :fact(fact) and not grouping.is_negated {
-      follows_fact = at > 0 and members[at - 1] is :fact(_)
+    if member is :atom(:fact(fact)) and not grouping.is_negated {
+      follows_fact = at > 0 and members[at - 1] is :atom(:fact(_))
       add_fact(edit items, fact, grouping.connective, follows_fact)
     } else {
       items.push(plan(member))
@@ -79,14 +83,14 @@ fn plan_items(grouping: Grouping, members: [Condition]) -> List<Outline> {
 }
 
 fn add_fact(edit items: List<Outline>, fact: Fact, connective: Connective, may_combine: Bool) {
-  claim items.flat_map(item => outline_facts(item))
-    == (old items).flat_map(item => outline_facts(item)) + [fact]
+  claim items.flat_map(item => outline_atoms(item))
+    == (old items).flat_map(item => outline_atoms(item)) + [:fact(fact)]
   claim items.sum(item => outline_negations(item))
     == (old items).sum(item => outline_negations(item))
-  claim every truths: Set<Fact> {
+  claim every truths: Set<Atom> {
     items_hold(connective, items, truths) == match connective {
-      :conjunction => items_hold(connective, old items, truths) and truths.has(fact)
-      :disjunction => items_hold(connective, old items, truths) or truths.has(fact)
+      :conjunction => items_hold(connective, old items, truths) and truths.has(:fact(fact))
+      :disjunction => items_hold(connective, old items, truths) or truths.has(:fact(fact))
     }
   }
 
@@ -94,27 +98,30 @@ fn add_fact(edit items: List<Outline>, fact: Fact, connective: Connective, may_c
     if last.connective == connective and last.combine(fact) { return }
   }
 
-  items.push(:sentence(Sentence.of(fact, connective)))
+  items.push(:sentence(Sentence.of(:fact(fact), connective)))
 }
 
-pub fn Sentence.of(fact: Fact, connective: Connective = :conjunction) -> Sentence {
-  Sentence { connective, clauses: [Clause.of(fact)] }
+pub fn Sentence.of(atom: Atom, connective: Connective = :conjunction) -> Sentence {
+  Sentence { connective, clauses: [Clause.of(atom)] }
 }
 
-fn Clause.of(fact: Fact) -> Clause {
-  Clause { subject: fact.subject, predicates: [fact.predicate] }
+fn Clause.of(atom: Atom) -> Clause {
+  match atom {
+    :fact(fact) => :facts(Facts { subject: fact.subject, predicates: [fact.predicate] })
+    :reference(reference) => :reference(reference)
+  }
 }
 
 // Adds the fact to the last clause if it can share that one's subject, and returns whether it did.
 fn Sentence.combine(edit self, fact: Fact) -> Bool {
   claim @connective == old @connective
-  claim @facts() == if result { (old self).facts() + [fact] } else { (old self).facts() }
+  claim @atoms() == if result { (old self).atoms() + [:fact(fact)] } else { (old self).atoms() }
 
   if @clauses.is_empty() or fact.predicate.is_negated or has_amount(fact.predicate.arguments) {
     return false
   }
 
-  edit last = @clauses[@clauses.size - 1]
+  :facts(last) = edit @clauses[@clauses.size - 1] else return false
   if last.subject != fact.subject or last.predicates[last.predicates.size - 1].is_negated {
     return false
   }
@@ -140,11 +147,15 @@ fn thing_has_amount(thing: Thing) -> Bool {
 
 // The rest of this file says what conditions and outlines mean, for the claims above.
 
-spec fn Clause.facts(self) -> [Fact] {
-  @predicates.map(predicate => Fact { subject: @subject, predicate })
+spec fn Clause.atoms(self) -> [Atom] {
+  match self {
+    :facts(facts) =>
+      facts.predicates.map(predicate => Atom.fact(Fact { subject: facts.subject, predicate }))
+    :reference(reference) => [:reference(reference)]
+  }
 }
 
-pub spec fn Sentence.facts(self) -> [Fact] { @clauses.flat_map(clause => clause.facts()) }
+pub spec fn Sentence.atoms(self) -> [Atom] { @clauses.flat_map(clause => clause.atoms()) }
 
 spec fn amounts_in(terms: [Term]) -> [Amount] {
   terms.flat_map(term => match term {
@@ -160,10 +171,10 @@ spec fn thing_amounts(thing: Thing) -> [Amount] {
   }
 }
 
-pub spec fn outline_facts(outline: Outline) -> [Fact] {
+pub spec fn outline_atoms(outline: Outline) -> [Atom] {
   match outline {
-    :sentence(sentence) => sentence.facts()
-    :list(_, items) => items.flat_map(item => outline_facts(item))
+    :sentence(sentence) => sentence.atoms()
+    :list(_, items) => items.flat_map(item => outline_atoms(item))
   }
 }
 
@@ -172,11 +183,11 @@ pub spec fn outline_negations(outline: Outline) -> Int {
   (if grouping.is_negated { 1 } else { 0 }) + items.sum(item => outline_negations(item))
 }
 
-spec fn outline_holds(outline: Outline, truths: Set<Fact>) -> Bool {
+spec fn outline_holds(outline: Outline, truths: Set<Atom>) -> Bool {
   match outline {
     :sentence(sentence) => match sentence.connective {
-      :conjunction => sentence.facts().all(fact => truths.has(fact))
-      :disjunction => sentence.facts().any(fact => truths.has(fact))
+      :conjunction => sentence.atoms().all(atom => truths.has(atom))
+      :disjunction => sentence.atoms().any(atom => truths.has(atom))
     }
     :list(:all_of, items) => items.all(item => outline_holds(item, truths))
     :list(:any_of, items) => items.any(item => outline_holds(item, truths))
@@ -185,17 +196,17 @@ spec fn outline_holds(outline: Outline, truths: Set<Fact>) -> Bool {
   }
 }
 
-spec fn are_same(facts: [Fact], members: [Condition]) -> Bool {
-  facts.size == members.size and every at, member in members { member == :fact(facts[at]) }
+spec fn are_same(atoms: [Atom], members: [Condition]) -> Bool {
+  atoms.size == members.size and every at, member in members { member == :atom(atoms[at]) }
 }
 
 spec fn says_as_much(items: [Outline], members: [Condition]) -> Bool {
-  items.flat_map(item => outline_facts(item)) == members.flat_map(member => condition_facts(member))
+  items.flat_map(item => outline_atoms(item)) == members.flat_map(member => condition_atoms(member))
     and items.sum(item => outline_negations(item))
       == members.sum(member => condition_negations(member))
 }
 
-spec fn items_hold(connective: Connective, items: [Outline], truths: Set<Fact>) -> Bool {
+spec fn items_hold(connective: Connective, items: [Outline], truths: Set<Atom>) -> Bool {
   match connective {
     :conjunction => items.all(item => outline_holds(item, truths))
     :disjunction => items.any(item => outline_holds(item, truths))
@@ -206,7 +217,7 @@ spec fn agree(
   connective: Connective,
   items: [Outline],
   members: [Condition],
-  truths: Set<Fact>,
+  truths: Set<Atom>,
 ) -> Bool {
   items_hold(connective, items, truths) == match connective {
     :conjunction => members.all(member => condition_holds(member, truths))

@@ -12,16 +12,24 @@ fn sketch(outline: Outline) -> Text {
 }
 
 fn sketch_clause(clause: Clause, joiner: Str) -> Text {
-  subject = match clause.subject {
+  match clause {
+    :facts(facts) => sketch_facts(facts, joiner)
+    :reference(reference) => "{if reference.is_negated { "not " } else { "" }}@{reference.name}"
+  }
+}
+
+fn sketch_facts(facts: Facts, joiner: Str) -> Text {
+  subject = match facts.subject {
     :noun(name, _) | :phrase(name, _, _) => name
   }
 
-  verbs = clause.predicates.map(each => "{if each.is_negated { "not " } else { "" }}{each.verb}")
+  verbs = facts.predicates.map(each => "{if each.is_negated { "not " } else { "" }}{each.verb}")
   "{subject} {verbs.join(joiner)}"
 }
 
 fn planned(condition: Str) -> Text {
-  :rule(rule) = rule_file.parse("rule r pays(x) unless {condition}")[0] else panic("it's a rule")
+  policy = rule_file.parse("rule r pays(x) unless {condition} define D if d(x)")
+  :rule(rule) = policy.sections[0] else panic("it's a rule")
   sketch(plan(rule.exceptions[0]))
 }
 
@@ -85,4 +93,12 @@ test "mixed conditions make a list, and nothing is combined across its groups" {
 test "a negated group is a list with an item for each member" {
   expect planned("not (a(X) or b(X))") == "none_of[X a; X b]"
   expect planned("a(X) or not (b(X) and not c(X))") == "any_of[X a; not_all_of[X b; X not c]]"
+}
+
+test "a reference is a clause of its own, and under a heading an item of its own" {
+  cited = each("@D", "not @D")
+  expect planned("a(X) and {cited} and b(X) and c(X)") == "X a and {cited} and X b and c"
+  expect planned("a(X) or {cited} or {cited} or b(X) or c(X) or (@D and d(X))")
+    == "any_of[X a; {cited}; {cited}; X b or c; @D and X d]"
+  expect planned("not not @D") == "none_of[not @D]"
 }

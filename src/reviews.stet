@@ -2,23 +2,25 @@
 import ./drafts
 import ./languages { Language }
 import ./layout
-import ./rules { Section }
+import ./policies { Policy }
 
 pub data Review { page: Text, missing: List<Text> }
 
-pub fn review(sections: [Section], all_languages: [Language], column_width: Int? = none) -> Review {
+pub fn review(policy: Policy, all_languages: [Language], column_width: Int? = none) -> Review {
   // Something is reported just when a section is withheld. The exit code goes by this.
-  claim result.missing.is_empty()
-    == every section in sections { drafts.draft(section, all_languages) is :complete(_) }
+  claim result.missing.is_empty() == every section in policy.sections {
+    drafts.draft(section, policy.definitions, all_languages) is :complete(_)
+  }
 
   codes = all_languages.map(language => language.code)
   var printed = List<Text>()
   var waiting = Map<(Size, Text), Set<Text>>()  // By language and gap.
-  for done, section in sections {
-    invariant waiting.is_empty()
-      == every earlier in sections[..done] { drafts.draft(earlier, all_languages) is :complete(_) }
+  for done, section in policy.sections {
+    invariant waiting.is_empty() == every earlier in policy.sections[..done] {
+      drafts.draft(earlier, policy.definitions, all_languages) is :complete(_)
+    }
 
-    body = match drafts.draft(section, all_languages) {
+    body = match drafts.draft(section, policy.definitions, all_languages) {
       :complete(lines) if column_width is some(width) => layout.side_by_side(codes, lines, width)
       :complete(lines) => layout.stacked(codes, lines)
       :withheld(found) => {

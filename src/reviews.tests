@@ -390,7 +390,7 @@ test "every shape of rule reads back, with each unit in each place" {
   check_rules_read_back(written, Reviewer.all, width, 1)
 }
 
-fn drafted(all_rules: [Section], language: Str) -> Review {
+fn drafted(all_rules: Policy, language: Str) -> Review {
   review(all_rules, [language_file.parse(language)])
 }
 
@@ -635,7 +635,7 @@ test "every unit and currency has the prepositions that an article would bring" 
 }
 
 // Between them, these use each row of the four languages that asks something of an argument.
-fn rules_for_every_place() -> List<Section> {
+fn rules_for_every_place() -> Policy {
   facts = shipped_facts.map(fact => "{fact} or not {fact}").join(" or ")
   written =
     "rule a locked(X) rule b locked(X) if {facts} unless not ({facts})" + " define d if locked(X)"

@@ -2,8 +2,9 @@
 import scan { Scanner }
 import unicode
 import ./numbers { Number }
+import ./policies { Policy }
 import ./rules {
-  Amount, Condition, Definition, Fact, Grouping, Predicate, Rule, Section, Term, Thing,
+  Amount, Condition, Definition, Fact, Grouping, Predicate, Reference, Rule, Section, Term, Thing,
   all_have_adjectives_inside, has_adjectives_inside,
 }
 
@@ -13,10 +14,10 @@ const max_nesting = 100
 const keywords: List<Text> = ["rule", "if", "unless", "and", "or", "not", "plural"]
 const number_bytes = ascii_set("0123456789'.")
 
-pub fn parse(text: Str) -> List<Section> {
+pub fn parse(text: Str) -> Policy {
   // However it was written, each adjective is next to its own noun, everywhere in every section.
   claim if succeeds {
-    every section in result { section_is_ordered(section) }
+    every section in result.sections { section_is_ordered(section) }
   }
 
   var input = scan.new(text, scan.Comments { line: "#" })
@@ -39,8 +40,10 @@ pub fn parse(text: Str) -> List<Section> {
       fail input.error("this is nested more than {max_nesting} levels deep")
     })
 
-    if input.skip_to_token() is none { return parsed }
+    if input.skip_to_token() is none { break }
   }
+
+  policies.link(parsed, positions) catch e { fail input.error_at(e.offset, e.message) }
 }
 
 fn parse_section_name(edit input: Scanner, whose: Str) -> Text {
@@ -109,10 +112,16 @@ fn parse_operand(edit input: Scanner) -> Condition {
   claim if succeeds { condition_is_ordered(result) }
 
   if eat_keyword(edit input, "not") { return parse_operand(edit input).negated() }
-  if not input.eat_token("(") { return :fact(parse_fact(edit input)) }
+  if input.eat_token("@") { return :atom(:reference(parse_reference(edit input))) }
+  if not input.eat_token("(") { return :atom(:fact(parse_fact(edit input))) }
   inner = parse_condition(edit input)
   input.expect_token(")")
   inner
+}
+
+fn parse_reference(edit input: Scanner) -> Reference {
+  offset = input.offset()
+  Reference { name: parse_section_name(edit input, "a section's"), offset }
 }
 
 fn parse_fact(edit input: Scanner) -> Fact {
@@ -208,7 +217,8 @@ spec fn rule_is_ordered(rule: Rule) -> Bool {
 
 spec fn condition_is_ordered(condition: Condition) -> Bool {
   match condition {
-    :fact(fact) => fact_is_ordered(fact)
+    :atom(:fact(fact)) => fact_is_ordered(fact)
+    :atom(:reference(_)) => true
     :group(_, members) => members.all(member => condition_is_ordered(member))
   }
 }

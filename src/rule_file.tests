@@ -1,9 +1,10 @@
 fn fact(verb: Str, is_negated: Bool = false) -> Condition {
-  :fact(Fact { subject: :noun("x", false), predicate: Predicate { verb, is_negated } })
+  :atom(:fact(Fact { subject: :noun("x", false), predicate: Predicate { verb, is_negated } }))
 }
 
 fn parse_rules(text: Str) -> List<Rule> {
-  parse(text).map(section => if section is :rule(rule) { rule } else { panic("it's a definition") })
+  parse(text).sections
+    .map(section => if section is :rule(rule) { rule } else { panic("it's a definition") })
 }
 
 fn condition(text: Str) -> Condition? { parse_rules("rule r pays(x) if {text}")[0].condition }
@@ -73,7 +74,7 @@ test "a keyword can be part of a rule's name, but not all of it" {
 }
 
 test "a definition has a name and one `if`" {
-  expect parse("define 4.1-a_b if a(x)")
+  expect parse("define 4.1-a_b if a(x)").sections
     == [:definition(Definition { name: "4.1-a_b", condition: fact("a") })]
   expect mistake("define\nif a(x)") == "2: expected the definition's name"
   expect mistake("define d\n{each("", "a(x)", "unless a(x)")}") == "2: expected `if`"
@@ -92,5 +93,19 @@ test "`define` and `excludes` can still name anything" {
   word = each("define", "excludes")
   said = "W(W(W, plural W), 5 W, W 5)"
   written = "rule W {said} if {said} and {said} unless {said} define d if {said}".replace("W", word)
-  expect parse(written).map(section => "{section.name()}") == [word, "d"]
+  expect parse(written).sections.map(section => "{section.name()}") == [word, "d"]
+}
+
+test "a reference stands for a condition, and has to name a section" {
+  expect mistake("rule r p(x) if @later\nunless not (a(x) or\n@Later)\ndefine later if a(x)")
+    == "3: there's no rule or definition named Later"
+  expect mistake("define d if\n@e") == "2: there's no rule or definition named e"
+  expect mistake("rule r p(x) if @{each("", " d", "not", "@d")}") == "1: expected a section's name"
+  expect mistake("rule r {each("", "not ")}@d define d if a(x)") == "1: expected a verb"
+  expect mistake("rule r p(@d) define d if a(x)") == "1: expected a noun or an amount"
+}
+
+test "what a reference cites adds nothing to its nesting" {
+  nots = "not ".repeat(99)
+  expect mistake("define a if {nots}@b define b if {nots}p(x)") == "no mistake"
 }

@@ -9,7 +9,11 @@ pub data Definition { name: Text, condition: Condition }
 // The outcome holds if the condition does and none of the exceptions do.
 pub data Rule { name: Text, outcome: Fact, condition: Condition?, exceptions: List<Condition> }
 
-pub type Condition = fact(Fact) | group(Grouping, List<Condition>)
+pub type Condition = atom(Atom) | group(Grouping, List<Condition>)
+pub type Atom = fact(Fact) | reference(Reference)
+
+// Cites a section by its name, which is at `offset` in the file.
+pub data Reference { name: Text, offset: Size, is_negated: Bool = false }
 
 pub table Connective | keyword: Str {
   conjunction        | "and"
@@ -49,6 +53,23 @@ pub fn Section.kind(self) -> Str {
   if self is :rule(_) { "rule" } else { "definition" }
 }
 
+// In the order that they're mentioned.
+pub fn Section.references(self) -> List<Reference> {
+  match self {
+    :rule(rule) => (rule.condition?.references() else [])
+      + rule.exceptions.flat_map(exception => exception.references())
+    :definition(definition) => definition.condition.references()
+  }
+}
+
+fn Condition.references(self) -> List<Reference> {
+  match self {
+    :atom(:fact(_)) => []
+    :atom(:reference(reference)) => [reference]
+    :group(_, members) => members.flat_map(member => member.references())
+  }
+}
+
 // An adjective, which is a phrase with no further argument, goes inside the phrases that have some.
 // Outside them it could follow another noun, and describe that one.
 pub fn Thing.with_phrase(take self, name: Str, take arguments: List<Term>) -> Thing {
@@ -76,21 +97,23 @@ pub fn Thing.with_phrase(take self, name: Str, take arguments: List<Term>) -> Th
 
 // Every "not" is kept, so a second one doesn't cancel the first.
 pub fn Condition.negated(take self) -> Condition {
-  // It has the same facts in the same order, and exactly one more negation.
-  claim condition_facts(result).map(fact => with_negation(fact, false))
-    == condition_facts(old self).map(fact => with_negation(fact, false))
+  // It has the same atoms in the same order, and exactly one more negation.
+  claim condition_atoms(result).map(atom => with_negation(atom, false))
+    == condition_atoms(old self).map(atom => with_negation(atom, false))
   claim all_negations(result) == all_negations(old self) + 1
 
   // It holds just when the original doesn't.
-  claim every truths: Set<Fact> {
-    if decides(truths, condition_facts(old self)) {
+  claim every truths: Set<Atom> {
+    if decides(truths, condition_atoms(old self)) {
       condition_holds(result, truths) != condition_holds(old self, truths)
     }
   }
 
   match self {
-    :fact(fact) if not fact.predicate.is_negated =>
-      :fact(Fact { ..fact, predicate: Predicate { ..fact.predicate, is_negated: true } })
+    :atom(:fact(fact)) if not fact.predicate.is_negated =>
+      :atom(:fact(Fact { ..fact, predicate: Predicate { ..fact.predicate, is_negated: true } }))
+    :atom(:reference(reference)) if not reference.is_negated =>
+      :atom(:reference(Reference { ..reference, is_negated: true }))
     :group(:all_of, members) => :group(:not_all_of, members)
     :group(:any_of, members) => :group(:none_of, members)
     else => :group(:none_of, [self])
@@ -99,10 +122,10 @@ pub fn Condition.negated(take self) -> Condition {
 
 // The rest of this file says what conditions and things mean, for claims.
 
-pub spec fn condition_facts(condition: Condition) -> [Fact] {
+pub spec fn condition_atoms(condition: Condition) -> [Atom] {
   match condition {
-    :fact(fact) => [fact]
-    :group(_, members) => members.flat_map(member => condition_facts(member))
+    :atom(atom) => [atom]
+    :group(_, members) => members.flat_map(member => condition_atoms(member))
   }
 }
 
@@ -111,10 +134,10 @@ pub spec fn condition_negations(condition: Condition) -> Int {
   (if grouping.is_negated { 1 } else { 0 }) + members.sum(member => condition_negations(member))
 }
 
-// A negated fact counts as a fact of its own here, so `truths` covers every real situation.
-pub spec fn condition_holds(condition: Condition, truths: Set<Fact>) -> Bool {
+// A negated atom counts as an atom of its own here, so `truths` covers every real situation.
+pub spec fn condition_holds(condition: Condition, truths: Set<Atom>) -> Bool {
   match condition {
-    :fact(fact) => truths.has(fact)
+    :atom(atom) => truths.has(atom)
     :group(:all_of, members) => members.all(member => condition_holds(member, truths))
     :group(:any_of, members) => members.any(member => condition_holds(member, truths))
     :group(:not_all_of, members) => not members.all(member => condition_holds(member, truths))
@@ -122,20 +145,29 @@ pub spec fn condition_holds(condition: Condition, truths: Set<Fact>) -> Bool {
   }
 }
 
-spec fn with_negation(fact: Fact, is_negated: Bool) -> Fact {
-  Fact { ..fact, predicate: Predicate { ..fact.predicate, is_negated } }
+spec fn with_negation(atom: Atom, is_negated: Bool) -> Atom {
+  match atom {
+    :fact(fact) => :fact(Fact { ..fact, predicate: Predicate { ..fact.predicate, is_negated } })
+    :reference(reference) => :reference(Reference { ..reference, is_negated })
+  }
 }
 
-// Of each fact and its negation, exactly one is true.
-spec fn decides(truths: Set<Fact>, facts: [Fact]) -> Bool {
-  every fact in facts {
-    truths.has(with_negation(fact, false)) != truths.has(with_negation(fact, true))
+spec fn has_negation(atom: Atom) -> Bool {
+  match atom {
+    :fact(fact) => fact.predicate.is_negated
+    :reference(reference) => reference.is_negated
+  }
+}
+
+// Of each atom and its negation, exactly one is true.
+spec fn decides(truths: Set<Atom>, atoms: [Atom]) -> Bool {
+  every atom in atoms {
+    truths.has(with_negation(atom, false)) != truths.has(with_negation(atom, true))
   }
 }
 
 spec fn all_negations(condition: Condition) -> Int {
-  condition_negations(condition)
-    + condition_facts(condition).count(fact => fact.predicate.is_negated)
+  condition_negations(condition) + condition_atoms(condition).count(atom => has_negation(atom))
 }
 
 spec fn head_noun(thing: Thing) -> Thing {

@@ -8,14 +8,14 @@ import ./languages {
 }
 import ./lookalikes
 import ./neighbors
-import ./outlines { Clause, Sentence }
-import ./rules { Amount, Connective, Grouping, Predicate, Term, Thing }
+import ./outlines { Clause, Facts, Sentence }
+import ./rules { Amount, Connective, Grouping, Predicate, Reference, Term, Thing }
 
 // What fills a pattern's parameter.
 pub type Part =
   | sentence(Sentence)
   | list_heading(Grouping)
-  | predicates(Connective, Clause)
+  | predicates(Connective, Facts)
   | term(Term)
   | head(Thing)     // A thing without its article.
   | digits(Amount)  // An amount without its unit.
@@ -30,10 +30,16 @@ const placeholder = "\u{0}"
 
 const excerpt_margin = 20  // Bytes, which is enough for a translator to recognize the row.
 
-pub fn word_sentence(language: Language, frame: Frame, parts: [Part], ending: Frame) -> Text {
+pub fn word_sentence(
+  language: Language,
+  definitions: Set<Text>,
+  frame: Frame,
+  parts: [Part],
+  ending: Frame,
+) -> Text {
   claim if fails Incomplete { gaps: found } { found.size > 0 }
 
-  var writer = Writer { language }
+  var writer = Writer { language, definitions }
   writer.fill_frame(ending, Map(), [])
   writer.fill_frame(frame, Map(), parts)
   if writer.gaps.any(gap => not gap.may_be_secondary()) {
@@ -93,6 +99,7 @@ fn capitalized(text: Str) -> Text {
 // A sentence is written from its end to its start, since a form can depend on the word after it.
 type Writer {
   language: read Language,
+  definitions: read Set<Text>,  // Any other name is a rule's.
   backward: List<Text> = [],
   amounts: List<(Size, Amount)> = [],  // Each with where its digits are in `backward`.
   names: List<Size> = [],              // Where sections' names are in `backward`.
@@ -127,13 +134,12 @@ fn Writer.write(edit self, part: Part, inherited: Features, asked: Features) {
   features = merged(inherited, asked)
   match part {
     :sentence(sentence) => for at, clause in reverse sentence.clauses {
-      parts: List<Part> = [:term(:thing(clause.subject)), :predicates(sentence.connective, clause)]
-      @fill_frame(:clause, merged(copy features, @thing_features(clause.subject)), parts)
+      @write_clause(clause, sentence.connective, features)
       if at > 0 { @write_connective(sentence.connective, features) }
     }
     :list_heading(grouping) => @fill_frame(heading_frame(grouping), features, [])
-    :predicates(connective, clause) => for at, predicate in reverse clause.predicates {
-      @write_predicate(clause.subject, predicate, features)
+    :predicates(connective, facts) => for at, predicate in reverse facts.predicates {
+      @write_predicate(facts.subject, predicate, features)
       if at > 0 { @write_connective(connective, features) }
     }
     :term(:thing(thing)) =>
@@ -145,6 +151,28 @@ fn Writer.write(edit self, part: Part, inherited: Features, asked: Features) {
     :digits(amount) => @write_digits(amount)
     :name(name) => @write_name(name)
   }
+}
+
+fn Writer.write_clause(edit self, clause: Clause, connective: Connective, features: Features) {
+  match clause {
+    :facts(facts) => {
+      parts: List<Part> = [:term(:thing(facts.subject)), :predicates(connective, facts)]
+      @fill_frame(:clause, merged(copy features, @thing_features(facts.subject)), parts)
+    }
+    :reference(reference) => @write_reference(reference, features)
+  }
+}
+
+fn Writer.write_reference(edit self, reference: Reference, features: Features) {
+  frame = reference_frame(@definitions.has(reference.name), reference.is_negated)
+  @fill_frame(frame, features, [:name(reference.name)])
+}
+
+table reference_frame(is_definition: Bool, is_negated: Bool) -> Frame {
+  true  | false => :met
+  true  | true  => :not_met
+  false | false => :applies
+  false | true  => :not_applies
 }
 
 table heading_frame(grouping: Grouping) -> Frame {
@@ -196,7 +224,12 @@ fn Writer.would_hide_negation(self, verb: Str, features: Features, parts: [Part]
 // What the verb would print here, or none if a gap leaves that open.
 fn Writer.preview(self, verb: Str, is_negated: Bool, features: Features, parts: [Part]) -> Text? {
   if not @gaps.is_empty() { return none }
-  var trial = Writer { language: @language, backward: [" {@next_word()}"] }
+  var trial = Writer {
+    language: @language,
+    definitions: @definitions,
+    backward: [" {@next_word()}"],
+  }
+
   trial.fill_verb(verb, is_negated, features, parts)
   if trial.gaps.is_empty() { trial.assembled().0 } else { none }
 }

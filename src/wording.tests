@@ -6,9 +6,9 @@ const small_italian: Str = embed "../test/data/small.lang"
 // Returns the fact's sentence, or else its gaps.
 fn worded(fact: Str, more_entries: Str = "", ending: Frame = :full_stop) -> Text {
   language = language_file.parse(small_italian + more_entries)
-  :rule(rule) = rule_file.parse("rule r {fact}")[0] else panic("it's a rule")
-  sentence = Sentence.of(rule.outcome)
-  word_sentence(language, :statement, [:sentence(sentence)], ending) catch e {
+  :rule(rule) = rule_file.parse("rule r {fact}").sections[0] else panic("it's a rule")
+  sentence = Sentence.of(:fact(rule.outcome))
+  word_sentence(language, Set(), :statement, [:sentence(sentence)], ending) catch e {
     e.gaps.map(gap => gap.message()).join("; ")
   }
 }
