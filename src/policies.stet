@@ -1,5 +1,7 @@
-// A file's sections, and how they cite one another.
-import ./rules { Section }
+// A file's sections, and how they cite one another. Nothing here recurses along references, so a
+// chain of them can be any length.
+import graph { Graph }
+import ./rules { Reference, Section }
 
 // `offset` is where the name at fault is in the file.
 pub data BadReference { offset: Size, message: Text }
@@ -9,18 +11,50 @@ pub type Policy {
   pub readonly definitions: Set<Text>,  // The names of the sections that aren't rules.
 }
 
-// `positions` says where each name is in `sections`.
-pub fn link(take sections: List<Section>, positions: Map<Text, Size>) -> Policy {
-  var definitions = Set<Text>()
-  for section in sections {
+pub fn link(take sections: List<Section>) -> Policy {
+  var positions = Map<Text, Size>(), definitions = Set<Text>()
+  for at, section in sections {
+    positions[section.name()] = at
     if section is :definition(definition) { definitions.add(definition.name) }
-    for reference in section.references() {
-      if not positions.has(reference.name) {
-        message = "there's no rule or definition named {reference.name}"
-        fail BadReference { offset: reference.offset, message }
-      }
-    }
   }
 
+  var cited = List<List<Size>>()
+  for section in sections { cited.push(resolve(section.references(), positions)) }
+  _ = citation_order(cited) catch e { fail circle_error(e.nodes, sections) }
   Policy { sections, definitions }
+}
+
+fn resolve(references: [Reference], positions: Map<Text, Size>) -> List<Size> {
+  var cited = List<Size>()
+  for reference in references {
+    at = positions.get(reference.name) else fail BadReference {
+      offset: reference.offset,
+      message: "there's no rule or definition named {reference.name}",
+    }
+
+    cited.push(at)
+  }
+
+  cited
+}
+
+// Puts each section after all that it cites, or fails with a circle.
+fn citation_order(cited: [List<Size>]) -> List<u32> {
+  var edges = List<(Int, Int)>()
+  for from, targets in cited {
+    for to in targets { edges.push((from, to)) }
+  }
+
+  citations = Graph.from_edges(cited.size, edges) else panic("each reference was resolved")
+  citations.reverse_toposort()
+}
+
+fn circle_error(circle: [u32], sections: [Section]) -> BadReference {
+  names = (circle + [circle[0]]).map(at => sections[at].name())
+  reference = sections[circle[0]].references().first_where(each => each.name == names[1])
+    else panic("each section on a circle cites the next")
+  BadReference {
+    offset: reference.offset,
+    message: "{names[0]} cites itself: {names.join(" -> ")}",
+  }
 }

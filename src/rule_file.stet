@@ -43,7 +43,7 @@ pub fn parse(text: Str) -> Policy {
     if input.skip_to_token() is none { break }
   }
 
-  policies.link(parsed, positions) catch e { fail input.error_at(e.offset, e.message) }
+  policies.link(parsed) catch e { fail input.error_at(e.offset, e.message) }
 }
 
 fn parse_section_name(edit input: Scanner, whose: Str) -> Text {
