@@ -918,3 +918,63 @@ test "a reference is a clause or an item of its own, and keeps each `not`" with 
     expect run_command("rules de it") == CommandResult { stdout }
   })
 }
+
+test "a section that cites a withheld one is withheld, and isn't in its report" with scenarios {
+  written = """
+    rule far locked(key) if @fine unless not @near or @gap or @near unless @both
+    define near if @gap
+    define gap if locked(boat)
+    rule both locked(boat) if @gap
+    define fine if locked(key)
+    """
+  stdout = page("""
+    == far ==
+
+    NOT DRAFTED: it depends on near, gap, both.
+
+    == near ==
+
+    NOT DRAFTED: it depends on gap.
+
+    == gap ==
+
+    NOT DRAFTED: wording is missing in de.
+
+    == both ==
+
+    NOT DRAFTED: wording is missing in de.
+
+    == fine ==
+
+    de  Die Bedingung fine ist genau dann erfüllt, wenn der Schlüssel abgeschlossen ist.
+    """)
+  with_tool(() => {
+    write_file("rules", written)
+    expect run_command("rules de") == CommandResult {
+      exit_code: 1,
+      stdout,
+      stderr: "de: noun `boat` is missing (for gap, both)\n",
+    }
+  })
+}
+
+test "a missing pattern for references only stops the sections that need it" with scenarios {
+  written = """
+    define d if locked(key)
+    rule r locked(key)
+    rule met locked(key) if @d
+    rule not_met locked(key) if not @d
+    rule applies locked(key) if @r
+    rule not_applies locked(key) if not @r
+    """
+  title = each("met", "not_met", "applies", "not_applies")
+  (above, some(entry)) = french.cut_bytes("pattern {title}(") else panic("French has it")
+  below = entry[(entry.find_bytes("\npattern") else panic("another pattern follows"))..]
+  with_tool(() => {
+    write_file("fr", concat([above, below]))
+    write_file("rules", written)
+    ran = run_command("rules de fr")
+    expect (ran.exit_code, ran.stderr) == (1, "fr: pattern `{title}` is missing (for {title})\n")
+    expect ran.stdout.count("NOT DRAFTED") == 1
+  })
+}

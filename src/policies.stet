@@ -8,7 +8,9 @@ pub data BadReference { offset: Size, message: Text }
 
 pub type Policy {
   pub readonly sections: List<Section>,
-  pub readonly definitions: Set<Text>,  // The names of the sections that aren't rules.
+  pub readonly definitions: Set<Text>,   // The names of the sections that aren't rules.
+  pub readonly cited: List<List<Size>>,  // For each section, where each of its references leads.
+  order: List<u32>,                      // Each section comes after all that it cites.
 }
 
 pub fn link(take sections: List<Section>) -> Policy {
@@ -20,8 +22,18 @@ pub fn link(take sections: List<Section>) -> Policy {
 
   var cited = List<List<Size>>()
   for section in sections { cited.push(resolve(section.references(), positions)) }
-  _ = citation_order(cited) catch e { fail circle_error(e.nodes, sections) }
-  Policy { sections, definitions }
+  order = citation_order(cited) catch e { fail circle_error(e.nodes, sections) }
+  Policy { sections, definitions, cited, order }
+}
+
+// Which sections can't be drafted, given which have gaps of their own.
+pub fn Policy.withheld(self, has_gap: [Bool]) -> List<Bool> {
+  var is_withheld = copy has_gap
+  for at in @order {
+    if @cited[at].any(other => is_withheld[other]) { is_withheld[at] = true }
+  }
+
+  is_withheld
 }
 
 fn resolve(references: [Reference], positions: Map<Text, Size>) -> List<Size> {

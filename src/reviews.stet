@@ -13,14 +13,16 @@ pub fn review(policy: Policy, all_languages: [Language], column_width: Int? = no
   }
 
   codes = all_languages.map(language => language.code)
-  var printed = List<Text>()
+  var bodies = List<Text>(), has_gap = List<Bool>()
   var waiting = Map<(Size, Text), Set<Text>>()  // By language and gap.
   for done, section in policy.sections {
     invariant waiting.is_empty() == every earlier in policy.sections[..done] {
       drafts.draft(earlier, policy.definitions, all_languages) is :complete(_)
     }
 
-    body = match drafts.draft(section, policy.definitions, all_languages) {
+    draft = drafts.draft(section, policy.definitions, all_languages)
+    has_gap.push(draft is :withheld(_))
+    body = match draft {
       :complete(lines) if column_width is some(width) => layout.side_by_side(codes, lines, width)
       :complete(lines) => layout.stacked(codes, lines)
       :withheld(found) => {
@@ -33,7 +35,20 @@ pub fn review(policy: Policy, all_languages: [Language], column_width: Int? = no
       }
     }
 
-    printed.push("== {section.name()} ==\n{body}")
+    bodies.push(body)
+  }
+
+  is_withheld = policy.withheld(has_gap)
+  var printed = List<Text>()
+  for at, body in take bodies {
+    heading = "== {policy.sections[at].name()} =="
+    if is_withheld[at] and not has_gap[at] {
+      causes = Set.of(policy.cited[at].filter(other => is_withheld[other])).keys()
+      names = causes.map(other => policy.sections[other].name())
+      printed.push("{heading}\n\nNOT DRAFTED: it depends on {names.join(", ")}.\n")
+    } else {
+      printed.push("{heading}\n{body}")
+    }
   }
 
   missing = waiting.entry_list().sorted_by(entry => entry.key.0).map(entry => {
