@@ -978,3 +978,168 @@ test "a missing pattern for references only stops the sections that need it" wit
     expect ran.stdout.count("NOT DRAFTED") == 1
   })
 }
+
+test "exclusions follow a rule's own exceptions, in the definitions' order" with scenarios {
+  written = """
+    define G2
+      if (causes_intentionally(driver, damage) or not @paid)
+      excludes B2, B1
+    rule B1
+      covers(insurer, damage)
+      if stolen(vehicle)
+      unless not locked(vehicle)
+    rule B2
+      covers(insurer, luggage)
+    rule B3
+      bears_deductible(policyholder, CHF 200)
+    define G1
+      if not reports_within(policyholder, damage, 5 day)
+      excludes B1
+    define paid
+      if pays(policyholder, premium)
+    """
+  expect_drafts(
+    written,
+    "de fr",
+    """
+      == G2 ==
+
+      de  Die Bedingung G2 ist genau dann erfüllt, wenn der Lenker den Schaden absichtlich verursacht oder die Bedingung paid nicht erfüllt ist.
+
+      fr  La condition G2 est remplie si et seulement si le conducteur cause intentionnellement le dommage ou si la condition paid n’est pas remplie.
+
+      == B1 ==
+
+      de  Der Versicherer deckt den Schaden, wenn das Fahrzeug gestohlen wurde.
+          Diese Bestimmung gilt nicht, wenn das Fahrzeug nicht abgeschlossen ist.
+          Diese Bestimmung gilt nicht, wenn die Bedingung G2 erfüllt ist.
+          Diese Bestimmung gilt nicht, wenn die Bedingung G1 erfüllt ist.
+
+      fr  L’assureur couvre le dommage si le véhicule a été volé.
+          Cette disposition ne s’applique pas si le véhicule n’est pas fermé à clé.
+          Cette disposition ne s’applique pas si la condition G2 est remplie.
+          Cette disposition ne s’applique pas si la condition G1 est remplie.
+
+      == B2 ==
+
+      de  Der Versicherer deckt das Reisegepäck.
+          Diese Bestimmung gilt nicht, wenn die Bedingung G2 erfüllt ist.
+
+      fr  L’assureur couvre les bagages.
+          Cette disposition ne s’applique pas si la condition G2 est remplie.
+
+      == B3 ==
+
+      de  Der Versicherungsnehmer trägt einen Selbstbehalt von CHF_200.
+
+      fr  Le preneur d’assurance supporte une franchise de CHF_200.
+
+      == G1 ==
+
+      de  Die Bedingung G1 ist genau dann erfüllt, wenn der Versicherungsnehmer den Schaden nicht innert 5_Tagen meldet.
+
+      fr  La condition G1 est remplie si et seulement si le preneur d’assurance n’annonce pas le dommage dans un délai de 5_jours.
+
+      == paid ==
+
+      de  Die Bedingung paid ist genau dann erfüllt, wenn der Versicherungsnehmer die Prämie bezahlt.
+
+      fr  La condition paid est remplie si et seulement si le preneur d’assurance paie la prime.
+      """,
+  )
+}
+
+test "an exclusion counts as a reference to a withheld definition" with scenarios {
+  written = """
+    rule B1
+      covers(insurer, damage)
+      if (@D2 or @D3 or not @D2)
+    define D1
+      if notifies(driver, plural police)
+      excludes B1
+    define D2
+      if (@D1 and locked(vehicle))
+    define D3
+      if stolen(key)
+    rule B2
+      covers(insurer, plural luggage)
+      if @D1
+    rule B3
+      covers(insurer, damage)
+      if @D3
+    rule B4
+      covers(insurer, damage)
+      unless @B1
+    """
+  stdout = page("""
+    == B1 ==
+
+    NOT DRAFTED: it depends on D2, D1.
+
+    == D1 ==
+
+    NOT DRAFTED: wording is missing in fr, rm.
+
+    == D2 ==
+
+    NOT DRAFTED: it depends on D1.
+
+    == D3 ==
+
+    fr  La condition D3 est remplie si et seulement si la clé a été volée.
+
+    rm  La cundiziun D3 è ademplida precis lura, sche la clav è vegnida engulada.
+
+    == B2 ==
+
+    NOT DRAFTED: wording is missing in rm.
+
+    == B3 ==
+
+    fr  L’assureur couvre le dommage si la condition D3 est remplie.
+
+    rm  L’assicurader cuvra il donn, sche la cundiziun D3 è ademplida.
+
+    == B4 ==
+
+    NOT DRAFTED: it depends on B1.
+    """)
+  stderr = page("""
+    fr: noun `police` has no form for `pl` (for D1)
+    rm: noun `police` has no form for `pl` (for D1)
+    rm: noun `luggage` has no form for `pl` (for B2)
+    """)
+  with_tool(() => {
+    write_file("rules", written)
+    expect run_command("rules fr rm") == CommandResult { exit_code: 1, stdout, stderr }
+  })
+}
+
+test "an exclusion that closes a circle, or names no rule, is refused" with scenarios {
+  circle = """
+    rule main-cover
+      covers(insurer, damage)
+      if stolen(vehicle)
+    rule extra-cover
+      covers(insurer, luggage)
+      if @main-cover
+    define no-double
+      if @extra-cover
+      excludes main-cover
+    """
+  unknown = """
+    define G1
+      if causes_intentionally(driver, damage)
+      excludes B1, B7
+    rule B1
+      covers(insurer, damage)
+    """
+  with_tool(() => {
+    write_file("circle", circle)
+    write_file("unknown", unknown)
+    expect run_command("circle de") == refusal(
+      "circle:9:12: main-cover cites itself: main-cover -> no-double -> extra-cover -> main-cover"
+    )
+    expect run_command("unknown de") == refusal("unknown:3:16: there's no rule named B7")
+  })
+}

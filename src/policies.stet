@@ -1,7 +1,7 @@
 // A file's sections, and how they cite one another. Nothing here recurses along references, so a
 // chain of them can be any length.
 import graph { Graph }
-import ./rules { Reference, Section }
+import ./rules { Condition, Definition, Reference, Section }
 
 // `offset` is where the name at fault is in the file.
 pub data BadReference { offset: Size, message: Text }
@@ -20,6 +20,11 @@ pub fn link(take sections: List<Section>) -> Policy {
     if section is :definition(definition) { definitions.add(definition.name) }
   }
 
+  for section in sections {
+    if section is :definition(definition) { check_excludes(definition, positions, definitions) }
+  }
+
+  add_exclusions(edit sections)
   var cited = List<List<Size>>()
   for section in sections { cited.push(resolve(section.references(), positions)) }
   order = citation_order(cited) catch e { fail circle_error(e.nodes, sections) }
@@ -34,6 +39,40 @@ pub fn Policy.withheld(self, has_gap: [Bool]) -> List<Bool> {
   }
 
   is_withheld
+}
+
+fn check_excludes(definition: Definition, positions: Map<Text, Size>, definitions: Set<Text>) {
+  var named = Set<Text>()
+  for Reference { name, offset, .. } in definition.excludes {
+    if not positions.has(name) {
+      fail BadReference { offset, message: "there's no rule named {name}" }
+    }
+
+    if definitions.has(name) {
+      fail BadReference { offset, message: "{name} is a definition, so it can't be excluded" }
+    }
+
+    if not named.add(name) {
+      fail BadReference { offset, message: "{definition.name} already excludes {name}" }
+    }
+  }
+}
+
+fn add_exclusions(edit sections: List<Section>) {
+  var exclusions = Map<Text, List<Condition>>()  // By the rule's name.
+  for section in sections {
+    :definition(definition) = section else continue
+    for excluded in definition.excludes {
+      reference = Reference { name: definition.name, offset: excluded.offset }
+      exclusions.get_or_insert(excluded.name, []).push(:atom(:reference(reference)))
+    }
+  }
+
+  for edit section in sections {
+    if edit section is :rule(rule) and exclusions.get(rule.name) is some(added) {
+      rule.exceptions.extend(added)
+    }
+  }
 }
 
 fn resolve(references: [Reference], positions: Map<Text, Size>) -> List<Size> {

@@ -26,3 +26,23 @@ test "a circle is named without the sections that lead into it or out of it" {
 test "two ways to one section aren't a circle" {
   expect mistake("define a if @b or @c or @b define b if @c define c if p(x)") == "no mistake"
 }
+
+test "`excludes` names each rule once, and nothing else" {
+  rules = "rule a p(x) rule b p(x) define d if p(x) excludes a, b define e if p(x) excludes a,\n"
+  expect mistake(rules + "b") == "no mistake"
+  expect mistake(rules + "c") == "2: there's no rule named c"
+  expect mistake(rules + "b, a") == "2: e already excludes a"
+  name = each("d", "e")
+  expect mistake(rules + name) == "2: {name} is a definition, so it can't be excluded"
+  expect mistake(rules + each("", "@b", "rule c p(x)")) == "2: expected a section's name"
+}
+
+test "only a definition has `excludes`, just once, and it may name a rule called `define`" {
+  expect mistake("rule define p(x) define d if p(x) excludes define define e if @d") == "no mistake"
+  expect mistake("rule a p(x) {each("rule b p(x)", "define d if p(x) excludes a")}\nexcludes a")
+    == "2: expected `rule` or `define`"
+}
+
+test "a circle may begin at an exclusion" {
+  expect mistake("rule a p(x)\ndefine d if @a\nexcludes a") == "3: a cites itself: a -> d -> a"
+}

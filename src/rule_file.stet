@@ -69,7 +69,16 @@ fn parse_definition(edit input: Scanner, name: Str) -> Definition {
     fail input.error("a definition has one `if`, and no `unless`")
   }
 
-  Definition { name, condition }
+  var excludes = List<Reference>()
+  if eat_keyword(edit input, "excludes") {
+    loop {
+      _ = input.skip_to_token()
+      excludes.push(parse_reference(edit input))
+      if not input.eat_token(",") { break }
+    }
+  }
+
+  Definition { name, condition, excludes }
 }
 
 fn parse_rule(edit input: Scanner, name: Str) -> Rule {

@@ -3,8 +3,8 @@ import ./numbers { Number }
 
 pub type Section = rule(Rule) | definition(Definition)
 
-// A condition that has a name.
-pub data Definition { name: Text, condition: Condition }
+// A condition that has a name. It's an exception to each rule that it excludes.
+pub data Definition { name: Text, condition: Condition, excludes: List<Reference> = [] }
 
 // The outcome holds if the condition does and none of the exceptions do.
 pub data Rule { name: Text, outcome: Fact, condition: Condition?, exceptions: List<Condition> }
