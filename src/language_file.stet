@@ -75,7 +75,9 @@ pub fn parse(text: Str) -> Language {
   // These checks need the whole file, since entries can come in any order.
   check_headings(language.entries)
   check_negatives(language)
-  check_logical_frames(language)
+  check_logical_frames(language, logical_frames)
+  check_logical_frames(language, [:met, :not_met])
+  check_logical_frames(language, [:applies, :not_applies])
   language
 }
 
@@ -301,10 +303,11 @@ fn check_negatives(language: Language) {
   }
 }
 
-fn check_logical_frames(language: Language) {
+// No two of these patterns may print alike.
+fn check_logical_frames(language: Language, frames: [Frame]) {
   var earlier = List<(Text, List<Row>)>()
   for (kind, name), entry in language.entries {
-    if kind != :pattern or not logical_frames.any(frame => frame.title == name) { continue }
+    if kind != :pattern or not frames.any(frame => frame.title == name) { continue }
     for (other, rows) in earlier {
       if lookalikes.first_line_like(entry.rows, rows, language) is some(line) {
         fail Invalid { line, message: "`{name}` and `{other}` have the same wording" }

@@ -208,3 +208,25 @@ test "the shape of an apostrophe doesn't make a negative" {
       == "the positive and the negative have the same wording"
   }
 }
+
+test "a reference's negative may not print like its positive, and other pairs may" {
+  names = ["met", "not_met", "applies", "not_applies"]
+  (first, second) = (names[each(0..4)], names[each(0..4)])
+  if first == second { return }
+  wording = each(`{n} {out}`, `{n acc}_OUT`)
+  text =
+    "pattern {first}(name) = \{name} out\npattern {second}(n)\n nom = no \{n}\n acc = {wording}"
+  expect mistake("{text}\n{later_words}")
+    == if first == "not_{second}" or second == "not_{first}" {
+      "`{second}` and `{first}` have the same wording"
+    } else {
+      "no mistake"
+    }
+}
+
+test "a pattern can't lose a section's name, or swap it with its condition" {
+  title = each("met", "not_met", "applies", "not_applies")
+  expect mistake("pattern {title}(name) = it") == "`\{name}` has to appear exactly once"
+  expect mistake(`pattern definition(condition, name) = {name} if {condition}`)
+    == "the parameters go in this order: `definition(name, condition)`"
+}

@@ -1143,3 +1143,14 @@ test "an exclusion that closes a circle, or names no rule, is refused" with scen
     expect run_command("unknown de") == refusal("unknown:3:16: there's no rule named B7")
   })
 }
+
+test "a negated reference that would read like the plain one is withheld" with scenarios {
+  (before, after) = (`die Bestimmung {name} nicht greift`, `{name} die Bestimmung greift`)
+  with_tool(() => {
+    rules = "locked(key) if not @die_Bestimmung rule die_Bestimmung locked(key)"
+    ran = run_edited(german, before, after, rules)
+    expect (ran.exit_code, ran.stderr)
+      == (1, "de: pattern `applies` has a negative that would read like its positive (for r)\n")
+    expect run_edited(german, before, after, rules.replace("die_", "")).exit_code == 0
+  })
+}

@@ -164,8 +164,20 @@ fn Writer.write_clause(edit self, clause: Clause, connective: Connective, featur
 }
 
 fn Writer.write_reference(edit self, reference: Reference, features: Features) {
-  frame = reference_frame(@definitions.has(reference.name), reference.is_negated)
-  @fill_frame(frame, features, [:name(reference.name)])
+  is_definition = @definitions.has(reference.name)
+  frame = reference_frame(is_definition, reference.is_negated)
+  plain = reference_frame(is_definition, false)
+  parts: List<Part> = [:name(reference.name)]
+
+  // Patterns that place the name differently can still print alike, if it's one of their words.
+  if reference.is_negated
+      and @preview(:pattern, frame.title, features, parts) is some(negative)
+      and @preview(:pattern, plain.title, features, parts) is some(positive)
+      and lookalikes.are_alike(negative, positive) {
+    @gaps.push(Gap { kind: :pattern, name: plain.title, lack: :negation })
+  }
+
+  @fill_frame(frame, features, parts)
 }
 
 table reference_frame(is_definition: Bool, is_negated: Bool) -> Frame {
@@ -199,30 +211,24 @@ fn Writer.write_predicate(edit self, subject: Thing, predicate: Predicate, featu
     @gaps.push(Gap { kind: :verb, name: predicate.verb, lack: :negation })
   }
 
-  @fill_verb(predicate.verb, predicate.is_negated, features, parts)
+  @fill(:verb, predicate.verb, with_polarity(features, predicate.is_negated), parts)
 }
 
-fn Writer.fill_verb(
-  edit self,
-  verb: Str,
-  is_negated: Bool,
-  take features: Features,
-  parts: [Part],
-) {
+fn with_polarity(take features: Features, is_negated: Bool) -> Features {
   features[polarity_category] = if is_negated { "negative" } else { "positive" }
-  @fill(:verb, verb, features, parts)
+  features
 }
 
 // Rows that differ can still print alike with some arguments, as `{place in}` and `in {place dat}`
 // do with "in der Garage".
 fn Writer.would_hide_negation(self, verb: Str, features: Features, parts: [Part]) -> Bool {
-  @preview(verb, true, features, parts) is some(negative)
-    and @preview(verb, false, features, parts) is some(positive)
+  @preview(:verb, verb, with_polarity(features, true), parts) is some(negative)
+    and @preview(:verb, verb, with_polarity(features, false), parts) is some(positive)
     and lookalikes.are_alike(negative, positive)
 }
 
-// What the verb would print here, or none if a gap leaves that open.
-fn Writer.preview(self, verb: Str, is_negated: Bool, features: Features, parts: [Part]) -> Text? {
+// What the entry would print here, or none if a gap leaves that open.
+fn Writer.preview(self, kind: Kind, name: Str, features: Features, parts: [Part]) -> Text? {
   if not @gaps.is_empty() { return none }
   var trial = Writer {
     language: @language,
@@ -230,7 +236,7 @@ fn Writer.preview(self, verb: Str, is_negated: Bool, features: Features, parts: 
     backward: [" {@next_word()}"],
   }
 
-  trial.fill_verb(verb, is_negated, features, parts)
+  trial.fill(kind, name, features, parts)
   if trial.gaps.is_empty() { trial.assembled().0 } else { none }
 }
 
