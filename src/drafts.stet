@@ -73,7 +73,7 @@ fn plan_lines(section: Section) -> List<PlannedLine> {
     atoms_in(result) == condition_atoms(definition.condition)
       and negations_in(result) == condition_negations(definition.condition)
       and shapes(result) == outline_shapes(outlines.plan(definition.condition), [], :definition, [
-        :name(definition.name),
+        :name(definition.name, :definition),
       ])
   }
 
@@ -82,7 +82,7 @@ fn plan_lines(section: Section) -> List<PlannedLine> {
     :definition(definition) => {
       var lines = List<PlannedLine>()
       outline = outlines.plan(definition.condition)
-      add_lines(edit lines, outline, [], :definition, [:name(definition.name)])
+      add_lines(edit lines, outline, [], :definition, [:name(definition.name, :definition)])
       lines
     }
   }

@@ -21,6 +21,7 @@ pub type Lack =
   | sound(next_word: Text)
   | separation(excerpt: Text)
   | negation
+  | joined_name(name: Text)
 
 // Whether another gap could be its cause. A missing noun leaves its article without a gender, say.
 pub fn Gap.may_be_secondary(self) -> Bool { @lack is :feature(_) | :sound(_) }
@@ -35,6 +36,7 @@ pub fn Gap.message(self) -> Text {
     :sound(next_word) => "depends on how `{next_word}` begins, which no `before` line says"
     :separation(excerpt) => "would read as another amount in `{excerpt}`"
     :negation => "has a negative that would read like its positive"
+    :joined_name(name) => "would have a letter or a digit joined to the name `{name}`"
   }
 
   faults = @faults.map(fault => ", and {fault.message()}").join("")

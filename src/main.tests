@@ -1154,3 +1154,33 @@ test "a negated reference that would read like the plain one is withheld" with s
     expect run_edited(german, before, after, rules.replace("die_", "")).exit_code == 0
   })
 }
+
+test "a section is withheld if a row would turn a name into another" with scenarios {
+  rules = "locked(key) if @D1 rule D1 locked(key)"
+  joined = each(`{name}0`, `A{name}`, `{name}~ a`, "\{name}\u{200b}²", "é\u{ad}\{name}")
+  with_tool(() => {
+    ran = run_edited(german, `{name} greift`, "{joined} greift", rules)
+    expect (ran.exit_code, ran.stderr)
+      == (
+        1,
+        "de: pattern `applies` would have a letter or a digit joined to the name `D1` (for r)\n",
+      )
+    for apart in [`«{name}»`, `Nr._{name}`, `lʼ~ {name}`, `{name}-Klausel`] {
+      expect run_edited(german, `{name} greift`, "{apart} greift", rules).exit_code == 0
+    }
+  })
+}
+
+test "a name's digits can't run into an amount" with scenarios {
+  with_tool(() => {
+    before = `die Bedingung {name} ist genau dann erfüllt, wenn {condition subordinate}`
+    ran = run_edited(
+      german,
+      before,
+      `{condition main} {name}`,
+      "locked(key) define 100 if exceeds(key, CHF 5)",
+    )
+    expect ran.stderr
+      == "de: currency `CHF` would read as another amount in `sel übersteigt CHF 5 100.` (for 100)\n"
+  })
+}

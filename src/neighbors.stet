@@ -1,4 +1,4 @@
-// Whether what's printed beside a number would make it read as another one.
+// Whether what's printed beside a number, or a section's name, would make it read as another one.
 import unicode
 import ./characters { is_apostrophe, is_blank, is_dash }
 
@@ -33,6 +33,12 @@ pub fn joins_numbers(between: Str, second: Str) -> Bool {
   unicode.split_prefix_where(between, is_mark).1.is_empty() and not is_break(between)
 }
 
+// As in "0" after D1, or "A" before it.
+pub fn changes_name(before: Str, after: Str) -> Bool {
+  (last_char(visible(before)) is some(c) and is_alphanumeric(c))
+    or (visible(after).bytes.decode_char(0) is some((c, _)) and is_alphanumeric(c))
+}
+
 fn visible(text: Str) -> Text {
   var kept = ""
   for c in text.chars {
@@ -52,6 +58,11 @@ fn is_opening(c: Char) -> Bool {
 }
 
 fn is_numeral(c: Char) -> Bool { unicode.category(c) is :decimal_number | :other_number }
+
+// Unicode counts two shapes of apostrophe as letters.
+fn is_alphanumeric(c: Char) -> Bool {
+  is_numeral(c) or (unicode.is_letter(c) and not is_apostrophe(c))
+}
 
 // What can stand between the digits of one number.
 fn is_mark(c: Char) -> Bool { c is '.' | ',' or is_apostrophe(c) or is_blank(c) }

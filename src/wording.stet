@@ -17,9 +17,9 @@ pub type Part =
   | list_heading(Grouping)
   | predicates(Connective, Facts)
   | term(Term)
-  | head(Thing)     // A thing without its article.
-  | digits(Amount)  // An amount without its unit.
-  | name(Text)      // A section's name.
+  | head(Thing)        // A thing without its article.
+  | digits(Amount)     // An amount without its unit.
+  | name(Text, Frame)  // A section's name, and the pattern that places it.
 
 pub data Incomplete { gaps: List<Gap> }
 
@@ -51,6 +51,7 @@ pub fn word_sentence(
 
   (text, numbers, names) = writer.assembled()
   check_numbers(text, numbers)
+  check_names(text, names)
   finished(text, names)
 }
 
@@ -78,6 +79,20 @@ fn excerpt(text: Str, number: PlacedNumber) -> Text {
   "{before}{text[number.start..number.end]}{after}".replace("_", " ")
 }
 
+fn check_names(text: Str, names: [PlacedName]) {
+  var found = List<Gap>()
+  for at, name in names {
+    before = text[(names.get(at - 1)?.start else 0)..name.start]
+    after = text[name.end..(names.get(at + 1)?.end else text.size)]
+    if neighbors.changes_name(before, after) {
+      lack = Lack.joined_name(text[name.start..name.end])
+      found.push(Gap { kind: :pattern, name: name.frame.title, lack })
+    }
+  }
+
+  if not found.is_empty() { fail Incomplete { gaps: found } }
+}
+
 // Sections' names stay as they were written, with their underscores and small letters.
 fn finished(text: Str, names: [PlacedName]) -> Text {
   opening = text[..(names.first()?.start else text.size)]
@@ -102,14 +117,14 @@ type Writer {
   definitions: read Set<Text>,  // Any other name is a rule's.
   backward: List<Text> = [],
   amounts: List<(Size, Amount)> = [],  // Each with where its digits are in `backward`.
-  names: List<Size> = [],              // Where sections' names are in `backward`.
+  names: List<(Size, Frame)> = [],     // The same for sections' names, each with its pattern.
   gaps: List<Gap> = [],
 }
 
 // Where an amount's digits are in the sentence.
 type PlacedNumber { amount: read Amount, start: Size, end: Size }
 
-type PlacedName { start: Size, end: Size }
+type PlacedName { frame: Frame, start: Size, end: Size }
 
 fn Writer.assembled(self) -> (Text, List<PlacedNumber>, List<PlacedName>) {
   var text = "", numbers = List<PlacedNumber>(), names = List<PlacedName>()
@@ -120,8 +135,8 @@ fn Writer.assembled(self) -> (Text, List<PlacedNumber>, List<PlacedName>) {
       numbers.push(PlacedNumber { amount: next.1, start, end: text.size })
     }
 
-    if @names.get(@names.size - 1 - names.size) == at {
-      names.push(PlacedName { start, end: text.size })
+    if @names.get(@names.size - 1 - names.size) is some(next) and next.0 == at {
+      names.push(PlacedName { frame: next.1, start, end: text.size })
     }
   }
 
@@ -149,7 +164,7 @@ fn Writer.write(edit self, part: Part, inherited: Features, asked: Features) {
     :head(:phrase(name, head, arguments)) =>
       @fill(:phrase, name, features, parts_of(:head(head), arguments))
     :digits(amount) => @write_digits(amount)
-    :name(name) => @write_name(name)
+    :name(name, frame) => @write_name(name, frame)
   }
 }
 
@@ -167,7 +182,7 @@ fn Writer.write_reference(edit self, reference: Reference, features: Features) {
   is_definition = @definitions.has(reference.name)
   frame = reference_frame(is_definition, reference.is_negated)
   plain = reference_frame(is_definition, false)
-  parts: List<Part> = [:name(reference.name)]
+  parts: List<Part> = [:name(reference.name, frame)]
 
   // Patterns that place the name differently can still print alike, if it's one of their words.
   if reference.is_negated
@@ -251,8 +266,8 @@ fn Writer.write_digits(edit self, amount: Amount) {
   @backward.push(amount.number.written(style))
 }
 
-fn Writer.write_name(edit self, name: Str) {
-  @names.push(@backward.size)
+fn Writer.write_name(edit self, name: Str, frame: Frame) {
+  @names.push((@backward.size, frame))
   @backward.push(name)
 }
 
@@ -334,7 +349,7 @@ fn passes_on(piece: Piece, parts: [Part], category: Str) -> Bool {
 fn Part.shares_place(self) -> Bool {
   match self {
     :predicates(_, _) | :head(_) | :digits(_) => true
-    :sentence(_) | :list_heading(_) | :term(_) | :name(_) => false
+    :sentence(_) | :list_heading(_) | :term(_) | :name(_, _) => false
   }
 }
 
@@ -409,7 +424,7 @@ fn Writer.part_features(self, part: Part) -> Features {
   match part {
     :term(:thing(thing)) | :head(thing) => @thing_features(thing)
     :term(:amount(amount)) => @amount_features(amount)
-    :sentence(_) | :list_heading(_) | :predicates(_, _) | :digits(_) | :name(_) => Map()
+    :sentence(_) | :list_heading(_) | :predicates(_, _) | :digits(_) | :name(_, _) => Map()
   }
 }
 
