@@ -21,7 +21,13 @@ table Reviewer | and_word: Str | or_word: Str | not_word: Str | at_least: Str | 
 }
 
 // A condition on the damage or the premiums. Some of its facts have an amount, and some have none.
-type Formula = fact(Statement) | negation(Formula) | both(Members) | either(Members)
+type Formula =
+  | fact(Statement)
+  | citation(Cited)
+  | negation(Formula)
+  | both(Members)
+  | either(Members)
+
 type Members = List<Formula> where 1 <= it.size <= 4
 data Statement { subject: Subject, said: Said }
 data Subject { is_premiums: Bool = false, worth: Quantity? = none }
@@ -46,6 +52,14 @@ table PlainFact | source: Str             | marks: [Str; 4] {
   notifies      | "notifies(X, police)"   | ["polizei", "police", "polizia", "polizia"]
 }
 
+// `marks` has each reviewer's words for it.
+table Cited  | source: Str | marks: [Str; 4] {
+  definition | "@safe_1"   | ["bedingung safe_1 ", "condition safe_1 ", "condizione safe_1 ", "cundiziun safe_1 "]
+  rule       | "@4.1"      | ["bestimmung 4.1 ", "disposition 4.1 ", "disposizione 4.1 ", "disposiziun 4.1 "]
+}
+
+const cited_sections = "define safe_1 if locked(key) rule 4.1 locked(key)\n"
+
 fn Quantity.source(self) -> Text {
   point = if @decimals.is_empty() { "" } else { "." }
   @unit.source.replace("N", "{@whole}{point}{@decimals.map(digit => "{Char(digit)}").join("")}")
@@ -65,16 +79,17 @@ fn Statement.source(self) -> Text {
 fn Formula.source(self) -> Text {
   match self {
     :fact(statement) => statement.source()
+    :citation(cited) => cited.source
     :negation(inner) => "not {inner.source()}"
     :both(members) => "({members.map(member => member.source()).join(" and ")})"
     :either(members) => "({members.map(member => member.source()).join(" or ")})"
   }
 }
 
-// The statements in order, with none for each negation.
-fn Formula.mentions(self) -> List<Statement?> {
+// The facts and citations in order, with none for each negation.
+fn Formula.mentions(self) -> List<Formula?> {
   match self {
-    :fact(statement) => [statement]
+    :fact(_) | :citation(_) => [self]
     :negation(inner) => {
       var found = inner.mentions()
       found.insert(0, none)
@@ -84,9 +99,9 @@ fn Formula.mentions(self) -> List<Statement?> {
   }
 }
 
-fn Formula.holds(self, truths: [Statement]) -> Bool {
+fn Formula.holds(self, truths: [Formula]) -> Bool {
   match self {
-    :fact(statement) => truths.has(statement)
+    :fact(_) | :citation(_) => truths.has(self)
     :negation(inner) => not inner.holds(truths)
     :both(members) => members.all(member => member.holds(truths))
     :either(members) => members.any(member => member.holds(truths))
@@ -118,6 +133,12 @@ fn Reviewer.read_sentence(self, line: Str) -> Formula {
   for words in line.split_text(if has_or { @or_word } else { @and_word }) {
     // A "not" could cover any fact that shares its subject, so it neither takes nor offers one.
     is_negated = " {words}".contains(@not_word)
+    if Cited.all.first_where(cited => words.contains(cited.marks[Int(self)])) is some(cited) {
+      members.push(if is_negated { :negation(:citation(cited)) } else { :citation(cited) })
+      offered = none
+      continue
+    }
+
     statement = @read_statement(words, if is_negated { none } else { offered })
     members.push(if is_negated { :negation(:fact(statement)) } else { :fact(statement) })
     offered = if is_negated { none } else { statement.subject }
@@ -179,10 +200,10 @@ fn Reviewer.language(self) -> Language {
 }
 
 fn check_reads_back(written: Formula, reviewer: Reviewer, seed: u64) {
-  all_rules = rule_file.parse("rule r locked(vehicle) if {written.source()}")
+  all_rules = rule_file.parse("{cited_sections}rule r locked(vehicle) if {written.source()}")
   page = review(all_rules, [reviewer.language()]).page
   lines = page.lines().map(plainly)
-  var next = 2
+  var next = (lines.find("== r ==") else panic("the rule has a heading")) + 2
   understood = reviewer.read(lines, edit next)
   expect next == lines.size
   check_says_the_same(understood, written, seed)
@@ -233,6 +254,13 @@ test "every way to group and negate three conditions reads back" {
     any_group([leaves[0], any_group([leaves[1], leaves[2]])])
   }
 
+  for reviewer in Reviewer.all { check_reads_back(written, reviewer, 1) }
+}
+
+test "a reference reads back from between two facts, however they're grouped" {
+  stolen = Formula.fact(Statement { subject: Subject {}, said: :plain(:stolen) })
+  cited = maybe_negated(maybe_negated(:citation(each(Cited.all))))
+  written = any_group([stolen, cited, stolen, each(stolen, Formula.either([cited, stolen]))])
   for reviewer in Reviewer.all { check_reads_back(written, reviewer, 1) }
 }
 
@@ -319,7 +347,7 @@ fn unwrapped(section: Str) -> List<List<Text>> {
 type Width = Int where 1 <= it <= 200
 
 fn check_rules_read_back(written: [WholeRule], reviewers: [Reviewer], width: Width?, seed: u64) {
-  var source = ""
+  var source: Text = cited_sections
   for at, rule in written { source.add("rule r{at} {rule.source()}\n") }
   printed = review(rule_file.parse(source), reviewers.map(each => each.language()), width)
   expect printed.missing == []
@@ -637,8 +665,8 @@ test "every unit and currency has the prepositions that an article would bring" 
 // Between them, these use each row of the four languages that asks something of an argument.
 fn rules_for_every_place() -> Policy {
   facts = shipped_facts.map(fact => "{fact} or not {fact}").join(" or ")
-  written =
-    "rule a locked(X) rule b locked(X) if {facts} unless not ({facts})" + " define d if locked(X)"
+  written = "rule a locked(X) rule b locked(X) if {facts} unless not ({facts})"
+    + " define d if locked(X) and @a"
   rule_file.parse(written.replace("X", "insured(vehicle)"))
 }
 
@@ -676,4 +704,124 @@ test "whichever place loses its tag, or asks for one with no rows, each report n
   }
 
   expect tried > 2 * shipped_facts.size
+}
+
+// A section of a generated policy. Its lists hold positions in `section_names`.
+data Outlined { is_rule: Bool, has_gap: Bool, cites: List<Int>, excludes: List<Int> }
+
+const section_names: List<Text> = ["a_b", "A_b", "4.1", "4.10", "define", "excludes", "_x-"]
+
+// Few random policies would be free of circles, so most references follow a hidden ranking.
+fn random_policy(edit rng: random.Rng) -> List<Outlined> {
+  var ranks = List.filled_by(section_names.size, at => at)
+  rng.shuffle(edit ranks)
+  are_rules = List.filled_by(ranks.size, _ => rng.below(2) == 0)
+  var sections = List<Outlined>()
+  for at, is_rule in are_rules {
+    var cites = List<Int>(), excludes = List<Int>()
+    for _ in 0..4 {
+      other = rng.below(ranks.size)
+      is_stray = rng.below(20) == 0
+      if ranks[other] < ranks[at] or is_stray { cites.push(other) }
+      if not is_rule and are_rules[other] and ranks[other] > ranks[at] {
+        excludes.push_unique(other)
+      }
+    }
+
+    sections.push(Outlined { is_rule, has_gap: rng.below(8) == 0, cites, excludes })
+  }
+
+  sections
+}
+
+fn Outlined.source(self, name: Str) -> Text {
+  var text = if @is_rule { "rule {name} locked(key) if" } else { "define {name} if" }
+  text.add(if @has_gap { " stolen(canoe)" } else { " stolen(key)" })
+  for at, other in @cites {
+    text.add(" {if @is_rule and at > 0 { "unless" } else { "or not" }} @{section_names[other]}")
+  }
+
+  if not @excludes.is_empty() {
+    text.add(" excludes {@excludes.map(other => section_names[other]).join(", ")}")
+  }
+
+  text + "\n"
+}
+
+fn directly_cited(sections: [Outlined], at: Int) -> List<Int> {
+  var cited = copy sections[at].cites
+  for other, section in sections {
+    if section.excludes.has(at) { cited.push(other) }
+  }
+
+  cited
+}
+
+fn all_cited(sections: [Outlined], at: Int) -> List<Int> {
+  var found = directly_cited(sections, at)
+  for _ in sections {
+    for other in found.flat_map(each => directly_cited(sections, each)) { found.push_unique(other) }
+  }
+
+  found
+}
+
+fn is_held_back(sections: [Outlined], at: Int) -> Bool {
+  sections[at].has_gap or all_cited(sections, at).any(other => sections[other].has_gap)
+}
+
+fn check_section(sections: [Outlined], at: Int, body: Str, width: Width?) {
+  cited = directly_cited(sections, at)
+  if sections[at].has_gap {
+    expect body == "NOT DRAFTED: wording is missing in de, fr, it, rm."
+  } else if is_held_back(sections, at) {
+    var causes = List<Text>()
+    for other in cited {
+      if is_held_back(sections, other) { causes.push_unique(section_names[other]) }
+    }
+
+    expect body == "NOT DRAFTED: it depends on {causes.join(", ")}."
+  } else {
+    own: List<Int> = if sections[at].is_rule { [] } else { [at] }
+    versions = if width is none { unstacked(body) } else { unwrapped(body) }
+    expect versions.size == Reviewer.all.size
+    for lines in versions {
+      expect lines.join(" ").words().filter(word => section_names.has(word)).join(" ")
+        == (own + cited).map(other => section_names[other]).join(" ")
+    }
+  }
+}
+
+test "a generated policy is refused, withheld and cited as a slow model says" (
+  seed: u64,
+  width: Width?,
+) {
+  var rng = random.new(seed)
+  sections = random_policy(edit rng)
+  var source = ""
+  for at, section in sections { source.add(section.source(section_names[at])) }
+  positions = List.filled_by(sections.size, at => at)
+  parsed = rule_file.parse(source) catch e {
+    names = e.message.cut_text("cites itself: ").1 else panic("nothing else is wrong with it")
+    circle = names.split_text(" -> ").filter_map(name => section_names.find(name))
+    expect circle.size > 1 and circle.first() == circle.last()
+    for at in 1..circle.size {
+      expect directly_cited(sections, circle[at - 1]).has(circle[at])
+    }
+
+    return
+  }
+
+  expect positions.all(at => not all_cited(sections, at).has(at))
+  printed = review(parsed, Reviewer.all.map(each => each.language()), width)
+  pieces = "\n{printed.page}".split_text("\n== ").list()[1..]
+  expect pieces.size == sections.size
+  for at, piece in pieces {
+    body = piece.strip_prefix("{section_names[at]} ==\n\n") else panic("this is another section")
+    check_section(sections, at, body.trim_end(), width)
+  }
+
+  needy = positions.filter(at => sections[at].has_gap).map(at => section_names[at]).join(", ")
+  reports = Reviewer.all.map(each => "{each.name}: noun `canoe` is missing (for {needy})")
+  expect printed.missing == if needy.is_empty() { [] } else { reports }
 }
