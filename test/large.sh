@@ -1,5 +1,6 @@
 #!/bin/sh
-# Runs the built program on many rules, two very long ones, the deepest one and a huge amount.
+# Runs the built program on many rules, two very long ones, the deepest one, a huge amount,
+# a long chain of references and many exclusions.
 set -e
 languages=$(dirname "$0")/../languages
 
@@ -33,3 +34,32 @@ expect_count 7.05 400
 
 { printf 'rule huge exceeds(damage, CHF 1'; repeat 987 100000; echo ')'; } > rules
 expect_count "'987" 400000
+
+# A chain of definitions, each citing the next twice.
+awk 'BEGIN { for (i = 1; i < 10000; i++) print "define D_" i " if @D_" i + 1 " or not @D_" i + 1 }' > chain
+{ cat chain; echo 'define D_10000 if locked(key)'; } > rules
+expect_count D_ $((10000 + 4 * (10000 + 2 * 9999)))
+
+# Drafts the chain with the given last condition, and checks the exit code.
+expect_exit() {
+  { cat chain; echo "define D_10000 if $1"; } > rules
+  code=0
+  "$PROGRAM" rules "$languages"/*.lang > drafts 2> errors || code=$?
+  [ "$code" -eq "$2" ] || { echo "$1 gave exit code $code"; exit 1; }
+}
+
+expect_exit 'locked(boat)' 1
+[ "$(grep -c '^NOT DRAFTED: it depends on D_[0-9]*\.$' drafts)" -eq 9999 ]
+[ "$(grep -c '(for D_10000)$' errors)" -eq 4 ]
+
+expect_exit @D_1 2
+[ ! -s drafts ]
+[ "$(grep -o 'D_[0-9]*' errors | sort -u | wc -l)" -eq 10000 ]
+
+{
+  repeat 'rule r%d locked(key)\n' 10000
+  echo 'rule last locked(key) define everywhere if stolen(key) excludes'
+  repeat 'r%d, ' 10000; echo last
+  repeat 'define d%d if stolen(key) excludes last\n' 10000
+} > rules
+expect_count ' everywhere' $((1 + 4 * 10002))
