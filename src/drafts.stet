@@ -2,7 +2,9 @@
 import ./gaps { Gap }
 import ./languages { Frame, Language }
 import ./outlines { Outline, Sentence, outline_atoms, outline_negations }
-import ./rules { Atom, Condition, Rule, Section, condition_atoms, condition_negations }
+import ./rules {
+  Atom, Condition, Rule, Section, condition_atoms, condition_negations, conditions_of,
+}
 import ./wording { Part }
 
 // A section is drafted in all the languages or in none, so that no draft says less than another.
@@ -193,10 +195,6 @@ spec fn LanguageGap.stops(
 ) -> Bool {
   @language < all_languages.size
     and not (planned.worded(all_languages[@language], definitions) returns _)
-}
-
-spec fn conditions_of(rule: Rule) -> [Condition] {
-  if rule.condition is some(condition) { [condition] + rule.exceptions } else { rule.exceptions }
 }
 
 spec fn atoms_in(lines: [PlannedLine]) -> [Atom] { lines.flat_map(line => part_atoms(line.parts)) }

@@ -1,7 +1,7 @@
 // A file's sections, and how they cite one another. Nothing here recurses along references, so a
 // chain of them can be any length.
 import graph { Graph }
-import ./rules { Condition, Definition, Reference, Section }
+import ./rules { Condition, Definition, Reference, Section, section_references }
 
 // `offset` is where the name at fault is in the file.
 pub data BadReference { offset: Size, message: Text }
@@ -12,10 +12,26 @@ pub type Policy {
   pub readonly cited: List<List<Size>>,  // For each section, where each of its references leads.
   order: List<u32>,                      // Each section comes after all that it cites.
 }
+  // Each reference leads to a section of its name.
+  claim @cited.size == @sections.size
+  claim every at, section in @sections {
+    lead_to(section_references(section), @cited[at], @sections)
+  }
+  claim is_citation_order(@order, @cited)
+  claim every name: Text {
+    @definitions.has(name) == @sections.any(each => each is :definition(_) and each.name() == name)
+  }
 
 pub fn link(take sections: List<Section>) -> Policy {
+  // Each rule gains just the exclusions that name it, and nothing else changes.
+  claim if succeeds { have_exclusions(result.sections, old sections) }
+
   var positions = Map<Text, Size>(), definitions = Set<Text>()
   for at, section in sections {
+    invariant every name, found in positions {
+      found < sections.size and sections[found].name() == name
+    }
+
     positions[section.name()] = at
     if section is :definition(definition) { definitions.add(definition.name) }
   }
@@ -26,15 +42,40 @@ pub fn link(take sections: List<Section>) -> Policy {
 
   add_exclusions(edit sections)
   var cited = List<List<Size>>()
-  for section in sections { cited.push(resolve(section.references(), positions)) }
+  for section in sections {
+    invariant every at, targets in cited {
+      lead_to(section_references(sections[at]), targets, sections)
+    }
+
+    cited.push(resolve(section.references(), positions))
+  }
+
   order = citation_order(cited) catch e { fail circle_error(e.nodes, sections) }
   Policy { sections, definitions, cited, order }
 }
 
 // Which sections can't be drafted, given which have gaps of their own.
 pub fn Policy.withheld(self, has_gap: [Bool]) -> List<Bool> {
+  require has_gap.size == @sections.size
+
+  // A section is withheld just if it has a gap, or cites one that's withheld.
+  claim result.size == @sections.size
+  claim every at, others in @cited {
+    result[at] == (has_gap[at] or others.any(other => result[other]))
+  }
+
+  // So nothing is withheld without a gap to report.
+  claim result.has(true) == has_gap.has(true)
+
   var is_withheld = copy has_gap
-  for at in @order {
+  for done, at in @order {
+    invariant every each in 0..has_gap.size {
+      is_withheld[each]
+        == (has_gap[each]
+          or ((any earlier in 0..done { @order[earlier] == each })
+            and @cited[each].any(other => is_withheld[other])))
+    }
+
     if @cited[at].any(other => is_withheld[other]) { is_withheld[at] = true }
   }
 
@@ -59,10 +100,22 @@ fn check_excludes(definition: Definition, positions: Map<Text, Size>, definition
 }
 
 fn add_exclusions(edit sections: List<Section>) {
+  claim have_exclusions(sections, old sections)
+
   var exclusions = Map<Text, List<Condition>>()  // By the rule's name.
-  for section in sections {
+  for at, section in sections {
+    invariant every name: Text {
+      listed(exclusions, name) == exclusions_of(name, sections[..at])
+    }
+
     :definition(definition) = section else continue
-    for excluded in definition.excludes {
+    for done, excluded in definition.excludes {
+      invariant every name: Text {
+        listed(exclusions, name)
+          == exclusions_of(name, sections[..at])
+            + exclusions_by(definition.name, definition.excludes[..done], name)
+      }
+
       reference = Reference { name: definition.name, offset: excluded.offset }
       exclusions.get_or_insert(excluded.name, []).push(:atom(:reference(reference)))
     }
@@ -76,6 +129,11 @@ fn add_exclusions(edit sections: List<Section>) {
 }
 
 fn resolve(references: [Reference], positions: Map<Text, Size>) -> List<Size> {
+  claim if succeeds {
+    result.size == references.size
+      and every at, target in result { positions.get(references[at].name) == target }
+  }
+
   var cited = List<Size>()
   for reference in references {
     at = positions.get(reference.name) else fail BadReference {
@@ -91,8 +149,14 @@ fn resolve(references: [Reference], positions: Map<Text, Size>) -> List<Size> {
 
 // Puts each section after all that it cites, or fails with a circle.
 fn citation_order(cited: [List<Size>]) -> List<u32> {
+  claim if succeeds { is_citation_order(result, cited) }
+
   var edges = List<(Int, Int)>()
   for from, targets in cited {
+    invariant every each in 0..from {
+      every to in cited[each] { edges.has((each, to)) }
+    }
+
     for to in targets { edges.push((from, to)) }
   }
 
@@ -108,4 +172,76 @@ fn circle_error(circle: [u32], sections: [Section]) -> BadReference {
     offset: reference.offset,
     message: "{names[0]} cites itself: {names.join(" -> ")}",
   }
+}
+
+// However many references are followed, they never lead back to where they began.
+pub proof fn has_no_circle(policy: Policy, path: [Size]) {
+  require path.size > 1, is_path(path, policy.cited)
+  claim path[0] != path[path.size - 1]
+
+  leads_earlier(policy, path)
+}
+
+proof fn leads_earlier(policy: Policy, path: [Size]) {
+  require path.size > 1, is_path(path, policy.cited)
+  claim rank(policy.order, path[path.size - 1]) < rank(policy.order, path[0])
+
+  if path.size > 2 { leads_earlier(policy, path[1..]) }
+}
+
+// The rest of this file says what a policy is like, for the claims above.
+
+spec fn rank(order: [u32], at: Int) -> Int { order.find_where(each => each == at) else order.size }
+
+spec fn is_path(path: [Size], cited: [List<Size>]) -> Bool {
+  every step in 1..path.size {
+    path[step - 1] < cited.size and cited[path[step - 1]].has(path[step])
+  }
+}
+
+spec fn lead_to(references: [Reference], targets: [Size], sections: [Section]) -> Bool {
+  targets.size == references.size and every at, target in targets {
+    target < sections.size and sections[target].name() == references[at].name
+  }
+}
+
+spec fn is_citation_order(order: [u32], cited: [List<Size>]) -> Bool {
+  (every at in 0..cited.size {
+    any each in order { each == at }
+  })
+    and every done, at in order {
+      at < cited.size and every other in cited[at] {
+        any earlier in 0..done { order[earlier] == other }
+      }
+    }
+}
+
+pub spec fn have_exclusions(linked: [Section], written: [Section]) -> Bool {
+  linked.size == written.size and every at, section in written {
+    match section {
+      :definition(_) => linked[at] == section
+      :rule(rule) => linked[at] is :rule(whole)
+        and whole.name == rule.name
+        and whole.outcome == rule.outcome
+        and whole.condition == rule.condition
+        and whole.exceptions == rule.exceptions + exclusions_of(rule.name, written)
+    }
+  }
+}
+
+pub spec fn exclusions_of(name: Text, sections: [Section]) -> [Condition] {
+  sections.flat_map(section => match section {
+    :rule(_) => []
+    :definition(definition) => exclusions_by(definition.name, definition.excludes, name)
+  })
+}
+
+spec fn exclusions_by(definition: Text, excludes: [Reference], rule: Text) -> [Condition] {
+  excludes.filter(each => each.name == rule).map(each => {
+    Condition.atom(:reference(Reference { name: definition, offset: each.offset }))
+  })
+}
+
+spec fn listed(exclusions: Map<Text, List<Condition>>, name: Text) -> [Condition] {
+  exclusions.get(name) else []
 }

@@ -7,7 +7,7 @@ import ./policies { Policy }
 pub data Review { page: Text, missing: List<Text> }
 
 pub fn review(policy: Policy, all_languages: [Language], column_width: Int? = none) -> Review {
-  // Something is reported just when a section is withheld. The exit code goes by this.
+  // Something is reported just when a section has a gap. The exit code goes by this.
   claim result.missing.is_empty() == every section in policy.sections {
     drafts.draft(section, policy.definitions, all_languages) is :complete(_)
   }

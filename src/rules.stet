@@ -55,6 +55,8 @@ pub fn Section.kind(self) -> Str {
 
 // In the order that they're mentioned.
 pub fn Section.references(self) -> List<Reference> {
+  claim result == section_references(self)
+
   match self {
     :rule(rule) => (rule.condition?.references() else [])
       + rule.exceptions.flat_map(exception => exception.references())
@@ -63,10 +65,21 @@ pub fn Section.references(self) -> List<Reference> {
 }
 
 fn Condition.references(self) -> List<Reference> {
+  claim result == condition_references(self)
+
   match self {
     :atom(:fact(_)) => []
     :atom(:reference(reference)) => [reference]
-    :group(_, members) => members.flat_map(member => member.references())
+    :group(_, members) => {
+      var found = List<Reference>()
+      for at, member in members {
+        invariant found == references_among(members[..at].flat_map(each => condition_atoms(each)))
+
+        found.append(member.references())
+      }
+
+      found
+    }
   }
 }
 
@@ -127,6 +140,25 @@ pub spec fn condition_atoms(condition: Condition) -> [Atom] {
     :atom(atom) => [atom]
     :group(_, members) => members.flat_map(member => condition_atoms(member))
   }
+}
+
+pub spec fn section_references(section: Section) -> [Reference] {
+  match section {
+    :rule(rule) => conditions_of(rule).flat_map(each => condition_references(each))
+    :definition(definition) => condition_references(definition.condition)
+  }
+}
+
+pub spec fn conditions_of(rule: Rule) -> [Condition] {
+  if rule.condition is some(condition) { [condition] + rule.exceptions } else { rule.exceptions }
+}
+
+spec fn condition_references(condition: Condition) -> [Reference] {
+  references_among(condition_atoms(condition))
+}
+
+spec fn references_among(atoms: [Atom]) -> [Reference] {
+  atoms.flat_map(atom => if atom is :reference(reference) { [reference] } else { [] })
 }
 
 pub spec fn condition_negations(condition: Condition) -> Int {
