@@ -39,12 +39,15 @@ into these drafts:
           2. Il vehichel è serrà cun la clav u è en la garascha.
         Questa disposiziun na vala betg, sch’il prendider d’assicuranza n’annunzia betg l’enguladitsch entaifer 5 dis.
 
-If a language lacks a form, the rules that need it are withheld in every language, and the others
-are still drafted. Standard error lists each gap, as in ``rm: noun `key` has no form for `pl` (for
-A5-exclusion)``. It also names the verb, phrase or pattern that places an argument with no tag where
-one is needed, or with a tag that has no rows. Wording that would hide a negation, or make an amount
-read as another one, is a gap too. The exit code is 0 if all was drafted, 1 for gaps, 2 for input
-that can't be used, and 3 if output was lost.
+A shared condition can be [defined once](docs/RULES.md#definitions-and-references), cited by its name
+and made an exception to many rules. A rule can be cited too. Rules and definitions are *sections*.
+
+If a language lacks a form, the sections that need it are withheld in every language, and so are
+those that cite them. The others are still drafted. Standard error lists each gap, as in ``rm: noun
+`key` has no form for `pl` (for A5-exclusion)``. It also names the verb, phrase or pattern that
+places an argument with no tag where one is needed, or with a tag that has no rows. Wording that
+would hide a negation, or make an amount or a name read as another one, is a gap too. The exit code
+is 0 if all was drafted, 1 for gaps, 2 for input that can't be used, and 3 if output was lost.
 
 The files in languages/ hold a small starting vocabulary. **No translator has reviewed them.**
 
@@ -55,24 +58,31 @@ show its grouping: `of(of(a, b), c)` may read like `of(a, of(b, c))`.
 Proved, for every input, in the order that a rule passes through the program:
 - Reading a number, and writing it, each keep all its digits and the place of its decimal mark. Which
   numbers are accepted, and where their thousands are marked, is only tested.
-- Negating a condition keeps its facts, adds exactly one negation and gives its opposite. That each
+- Negating a condition keeps its facts and references, adds exactly one negation and gives its opposite. That each
   `not` in the file is read is only tested.
-- Adding a phrase keeps the noun and its other phrases. In every rule that's read, a noun's
+- Adding a phrase keeps the noun and its other phrases. In every section that's read, a noun's
   adjectives are inside its other phrases. That they're then printed beside it is only tested.
-- Arranging a condition into clauses, sentences and lists keeps each fact, in order and with its
-  amounts and negation, keeps as many negated groups, and never changes when the condition holds.
+- Each rule gains an exception for each `excludes` that names it, after its own and in the
+  definitions' order, and no section changes otherwise. Reading `excludes` is only tested.
+- In a file that's accepted, each reference leads to a section of its name, and following references
+  never leads back to the start. Exclusions count. That only faulty files are refused is only tested.
+- Arranging a condition into clauses, sentences and lists keeps each fact and reference, in order and
+  with its amounts and negation, keeps as many negated groups, and never changes when the condition
+  holds.
 - A fact with an amount anywhere after its subject never joins the clause before it, so a deadline
   isn't merged with an earlier condition.
-- A negated fact never shares a clause with another fact, before it or after it. By its type, a
-  sentence has one connective.
+- A negated fact never shares a clause with another fact, before it or after it. By their types, a
+  sentence has one connective, and a reference is a clause of its own.
 - The lines that are planned for a rule have its outcome, its `if` and every exception, with all
-  their facts and negations. Each exception begins a sentence, and each item is numbered under its
-  own heading.
+  their facts, references and negations. A definition's have its name and all of its condition. Each
+  exception begins a sentence, and each item is numbered under its own heading.
 - No heading turns a plural into a singular. That the number then reaches each word is only tested.
 - Looking up a form in an entry gives only one whose tags fit, and finds one if there is one.
 - A draft has every planned line, with a text for each language, made from that language alone.
-  Otherwise the rule is withheld, which happens only if some language can't word one of its lines.
-  Something is reported just when a rule is withheld.
+  Otherwise the section has a gap, which happens only if some language can't word one of its lines.
+  Something is reported just when a section has a gap.
+- Given which sections have gaps, a section is marked as withheld just if it has one or cites a
+  withheld section. That the page follows those marks is only tested.
 
 The proofs stop at the words: they don't say that a line's text has all that was planned for it, or
 that the page shows that text. Nor do they rule out a crash.
@@ -82,19 +92,22 @@ Checked whenever a language is read:
   features, and no heading sets a feature that's asked of a parameter. It's proved that no file gets
   past these three checks.
 - No negative row's own words could print like those of its verb's positive rows, and no two of
-  "and", "or" and the lists' headings could print alike.
+  "and", "or" and the lists' headings could print alike. Nor could a reference and its negation.
 - No row is blank, and no pattern has the guide's names for its parameters out of order.
 - No unit or currency has text beside its number that would change it.
 
 Checked in every sentence: no digit runs into an amount's number, no bare sign or point is before
-it, and no negated fact reads as it would without its negation.
+it, no letter or digit touches a section's name, and no negated fact or reference reads as it would
+without its negation.
 
 Only tested: the rest of reading the files, what counts as printing alike or as changing a number,
 that clauses are combined where they may be, where a list's items begin, passing features between
 phrases, turning a line into words, what a report says, layout and exit codes. In all four languages:
-- Generated rules are read back from both layouts. Their outcomes, conditions, exceptions, negations,
-  items' numbers and meaning are compared with what was written, and so are amounts in every unit,
-  even inside phrases. A sentence has to share its subject wherever it may, and nowhere else.
+- Generated rules are read back from both layouts. Their outcomes, conditions, exceptions, references,
+  negations, items' numbers and meaning are compared with what was written, and so are amounts in every
+  unit, even inside phrases. A sentence has to share its subject wherever it may, and nowhere else.
+- Generated policies are compared with a slow model: which have a circle, which sections are withheld,
+  what their notices say, and the exact names that each draft cites.
 - Generated nouns, with any mix of phrases, have to come out next to their own adjectives.
 - Every unit and currency has to keep the "of" or "in" before it.
 - Rules with words left out, or with a stray keyword, have to be refused or keep every negation.
@@ -107,4 +120,4 @@ phrases, turning a line into words, what a report says, layout and exit codes. I
 Nothing checks that a translator's words mean what they should. A negative row that differs from the
 positive without negating it is accepted. So is an exception's pattern with no word for "unless", a
 noun with an "and" in it, a new unit with no row for "of", and a currency that adds "million".
-A row may also print CHF 5 as "CHF - 5" or "CHF 5/2".
+A row may also print CHF 5 as "CHF - 5" or "CHF 5/2", and the name 4 as "4.1".

@@ -95,12 +95,15 @@ entry has, the report also names that place. Look there first:
 |-|-|
 | `statement(outcome)` | a rule with no `if` |
 | `rule(outcome, condition)` | a rule with one |
-| `exception(condition)` | each `unless` |
+| `definition(name, condition)` | a definition |
+| `exception(condition)` | each `unless`, and each exclusion |
 | `item(condition)` | an item in a list |
 | `clause(subject, predicates)` | a subject, and all that's said of it |
 | `definite(noun)` | a noun with its article, around any phrases |
 | `and`, `or` | what goes between clauses, and between predicates |
 | `all_of`, `any_of`, `not_all_of`, `none_of` | the condition that stands for a list: "all of these apply" |
+| `met(name)`, `not_met(name)` | a reference to a definition, and its negation |
+| `applies(name)`, `not_applies(name)` | a reference to a rule, and its negation |
 | `full_stop`, `colon` | the end of a sentence, and of one that leads into a list |
 
 A heading's parameters go in the order above, whatever order its rows place them in. You may give
@@ -108,3 +111,35 @@ them names of your own, but `rule(condition, outcome)` is refused.
 
 What a pattern asks for is passed down to the verbs. That's how `{condition subordinate}` moves the
 German verb to the end.
+
+## Definitions and references
+Staff can [name a condition, and cite it or a rule](RULES.md#definitions-and-references). French words
+that with these five patterns:
+
+    pattern definition(name, condition) = la condition {name} est remplie si et seulement {condition conditional}
+    pattern met(name)
+      main = la condition {name} est remplie
+      conditional = si la condition {name} est remplie
+    pattern not_met(name)
+      main = la condition {name} n’est pas remplie
+      conditional = si la condition {name} n’est pas remplie
+    pattern applies(name)
+      main = la disposition {name} produit son effet
+      conditional = si la disposition {name} produit son effet
+    pattern not_applies(name)
+      main = la disposition {name} ne produit pas son effet
+      conditional = si la disposition {name} ne produit pas son effet
+
+So `define paid if not @B1` reads "La condition paid est remplie si et seulement si la disposition B1
+ne produit pas son effet." A definition's `{condition}` may be a list's heading, as a rule's may.
+
+A reference is a whole clause, and doesn't go through `clause`. It gets the sentence's features as a
+list's heading does, which is why the French rows bring their own "si". If a pattern is missing, only
+the sections that need it are reported. They're withheld, along with those that cite them.
+
+A file is refused if `not_met` could print like `met`, or `not_applies` like `applies`. If they only
+print alike with some name, the sections that negate that name are withheld and reported.
+
+`{name}` prints the name exactly as written, with its underscores, and with no capital at a
+sentence's start. Don't join a letter or a digit to it: `{name}0` would cite D1 as "D10", so the
+section is withheld and reported.

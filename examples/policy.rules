@@ -23,3 +23,15 @@ rule A5-exclusion
   if causes_intentionally(plural driver, damage)
     or not (locked(garage) and not stolen(plural key))
   unless not (exceeds(damage, CHF 1'000) or unoccupied_over(building, 1.5 day))
+
+define G1
+  if causes_intentionally(driver, damage) or not @premium_paid
+  excludes A6-other-luggage
+
+define premium_paid
+  if pays(policyholder, premium)
+
+rule A6-other-luggage
+  covers_up_to(insurer, of(theft, luggage), CHF 500)
+  if not @A4-luggage
+  unless @A5-exclusion

@@ -99,3 +99,41 @@ rm  L’assicurader na cuvra betg ils vehichels assicurads, sch’almain ina da 
     Questa disposiziun na vala betg, sche nagina da las suandantas cundiziuns n’è ademplida:
       1. Il donn surpassa CHF 1'000.
       2. L’edifizi è nunabità durant dapli che 1,5 dis.
+
+== G1 ==
+
+de  Die Bedingung G1 ist genau dann erfüllt, wenn der Lenker den Schaden absichtlich verursacht oder die Bedingung premium_paid nicht erfüllt ist.
+
+fr  La condition G1 est remplie si et seulement si le conducteur cause intentionnellement le dommage ou si la condition premium_paid n’est pas remplie.
+
+it  La condizione G1 è soddisfatta se e solo se il conducente causa intenzionalmente il danno o se la condizione premium_paid non è soddisfatta.
+
+rm  La cundiziun G1 è ademplida precis lura, sch’il manischunz chaschuna intenziunadamain il donn u sche la cundiziun premium_paid n’è betg ademplida.
+
+== premium_paid ==
+
+de  Die Bedingung premium_paid ist genau dann erfüllt, wenn der Versicherungsnehmer die Prämie bezahlt.
+
+fr  La condition premium_paid est remplie si et seulement si le preneur d’assurance paie la prime.
+
+it  La condizione premium_paid è soddisfatta se e solo se lo stipulante paga il premio.
+
+rm  La cundiziun premium_paid è ademplida precis lura, sch’il prendider d’assicuranza paja la premia.
+
+== A6-other-luggage ==
+
+de  Der Versicherer deckt den Diebstahl des Reisegepäcks bis zu CHF 500, wenn die Bestimmung A4-luggage nicht greift.
+    Diese Bestimmung gilt nicht, wenn die Bestimmung A5-exclusion greift.
+    Diese Bestimmung gilt nicht, wenn die Bedingung G1 erfüllt ist.
+
+fr  L’assureur couvre le vol des bagages jusqu’à concurrence de CHF 500 si la disposition A4-luggage ne produit pas son effet.
+    Cette disposition ne s’applique pas si la disposition A5-exclusion produit son effet.
+    Cette disposition ne s’applique pas si la condition G1 est remplie.
+
+it  L’assicuratore copre il furto del bagaglio fino a CHF 500 se la disposizione A4-luggage non produce effetto.
+    Questa disposizione non si applica se la disposizione A5-exclusion produce effetto.
+    Questa disposizione non si applica se la condizione G1 è soddisfatta.
+
+rm  L’assicurader cuvra l’enguladitsch da la bagascha fin a CHF 500, sche la disposiziun A4-luggage n’ha betg effect.
+    Questa disposiziun na vala betg, sche la disposiziun A5-exclusion ha effect.
+    Questa disposiziun na vala betg, sche la cundiziun G1 è ademplida.

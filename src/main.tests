@@ -332,6 +332,20 @@ test "the first example in the staff's guide is drafted in all four languages" w
   })
 }
 
+test "the staff's guide to definitions quotes what its example prints" with scenarios {
+  blocks = staff_guide.split_text("\n\n").list()
+  example = blocks.first_where(block => block.starts_with("    define "))
+    else panic("the guide has no definition")
+  quoted = blocks.first_where(block => block.starts_with("> ")) else panic("it quotes no draft")
+  with_tool(() => {
+    write_file("rules", example)
+    ran = run_command("rules fr it rm de")
+    expect (ran.exit_code, ran.stderr) == (0, "")
+    expect ran.stdout.replace(no_break_space, " ")
+      .ends_with("{quoted.replace("\n> ", "\n    ").replace("> ", "de  ")}\n")
+  })
+}
+
 // Drafts a rule after a translator's edit.
 fn run_edited(language: [u8], before: Str, after: Str, rule: Str) -> CommandResult {
   expect language.contains(before)
@@ -1182,5 +1196,19 @@ test "a name's digits can't run into an amount" with scenarios {
     )
     expect ran.stderr
       == "de: currency `CHF` would read as another amount in `sel übersteigt CHF 5 100.` (for 100)\n"
+  })
+}
+
+test "the translators' guide has the five patterns for definitions in French" with scenarios {
+  example = translators_guide.split_text("\n\n")
+      .first_where(block => block.starts_with("    pattern definition"))
+    else panic("the guide has no such patterns")
+  entries = example.lines().map(line => line.trim_prefix("    ")).join("\n")
+  expect french.contains("\n{entries}\npattern full_stop")
+  with_tool(() => {
+    write_file("rules", "rule B1 locked(key) define paid if not @B1")
+    expect run_command("rules fr").stdout.ends_with(
+      "La condition paid est remplie si et seulement si la disposition B1 ne produit pas son effet.\n"
+    )
   })
 }
