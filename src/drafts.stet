@@ -70,6 +70,8 @@ fn PlannedLine.worded(self, language: Language, definitions: Set<Text>) -> Text 
 }
 
 fn plan_lines(section: Section) -> List<PlannedLine> {
+  claim if section is :rule(rule) and plan_rule(rule) returns plan { result == plan }
+
   // A definition's lines have its name, and then every atom and negation of its condition.
   claim if section is :definition(definition) {
     atoms_in(result) == condition_atoms(definition.condition)
