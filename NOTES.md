@@ -1,8 +1,10 @@
 # Notes
 
 ## Open questions
-- Should a translator be able to join letters or digits to a section's name, as in `{name}0`? That
-  would cite D1 as "D10", which breaks rule 11, so for now it's a gap. Spaces and punctuation are fine.
+- Should an extract print sections that I didn't name? `--only` is meant to cut the page down to the
+  named ones, but a draft without the sections that it cites would break rule 10. And if a named
+  section is withheld for another's gap, leaving that one out would hide the form that it waits for
+  (rule 5). So for now an extract adds the sections that its drafts and notices mention, and no others.
 
 ## Rules that must always hold
 1. Every condition and every negation that I wrote appears in every language, or my file is refused.
@@ -10,7 +12,8 @@
 3. Combining clauses never changes when a rule applies.
 4. No sentence mixes "and" with "or". A negated condition never shares a clause with another
    condition, before it or after it.
-5. A missing word form is reported. No form is guessed, or borrowed from another language.
+5. A missing word form is reported, unless it holds back no section that's printed. No form is guessed,
+   or borrowed from another language.
 6. An adjective is worded with the noun that I put it on, in every language.
 7. A condition with an amount anywhere after its subject is never merged into the clause before it.
 8. A negative never prints like its positive, and no two connectives or lists' headings print alike.
@@ -19,6 +22,8 @@
     through others.
 11. Every reference, with every "not" on it, appears in every language under its exact name.
 12. An exclusion appears in every rule that it names, and in no other.
+13. Every section that I name is in the extract once, drafted or with its notice.
+14. A section that's drafted in an extract reads exactly as it does on the whole page.
 
 ## Other rules
 - Every noun is definite, and a subject is never an amount.
@@ -58,6 +63,12 @@
 - A section that cites a withheld one is withheld too. Unless it has a gap of its own, its notice lists
   the withheld sections that it cites directly, once each, in order of first mention. A report's
   "(for …)" lists only the sections that need that wording themselves.
+- A letter or a digit that touches a section's name, as in `{name}0`, is a gap. Spaces and punctuation
+  are fine.
+- A notice reads in an extract as it does on the whole page. A language's reports come in the order
+  that the printed sections need them.
+- In `--only`, any kind of space around a name is ignored, and accents match however they were typed.
+  The names are checked after all the files, and the refusal gives the first that's at fault.
 - Files are UTF-8. Control characters other than tabs and line ends are refused.
 - A report also names the entry whose row places the argument, if that place asks for nothing of a
   feature that the form depends on, or for a tag that no row of the lacking entry has. Each such place
