@@ -1,10 +1,13 @@
 // Puts together all that a run prints: the drafts, and what the translators have left to do.
-import ./drafts
+import ./drafts { LanguageGap }
 import ./languages { Language }
 import ./layout
 import ./policies { Policy }
 
 pub data Review { page: Text, missing: List<Text> }
+
+// A section as any page has it. `body` is its draft or its notice, and `gaps` are its own.
+data Passage { name: Text, body: Text, gaps: List<LanguageGap> = [] }
 
 pub fn review(policy: Policy, all_languages: [Language], column_width: Int? = none) -> Review {
   // Something is reported just when a section has a gap. The exit code goes by this.
@@ -12,48 +15,58 @@ pub fn review(policy: Policy, all_languages: [Language], column_width: Int? = no
     drafts.draft(section, policy.definitions, all_languages) is :complete(_)
   }
 
+  passages = write_passages(policy, all_languages, column_width)
+  Review { page: page_of(passages), missing: report_gaps(passages, all_languages) }
+}
+
+fn write_passages(policy: Policy, all_languages: [Language], column_width: Int?) -> List<Passage> {
   codes = all_languages.map(language => language.code)
-  var bodies = List<Text>(), has_gap = List<Bool>()
-  var waiting = Map<(Size, Text), Set<Text>>()  // By language and gap.
-  for done, section in policy.sections {
-    invariant waiting.is_empty() == every earlier in policy.sections[..done] {
-      drafts.draft(earlier, policy.definitions, all_languages) is :complete(_)
-    }
-
-    draft = drafts.draft(section, policy.definitions, all_languages)
-    has_gap.push(draft is :withheld(_))
-    body = match draft {
-      :complete(lines) if column_width is some(width) => layout.side_by_side(codes, lines, width)
-      :complete(lines) => layout.stacked(codes, lines)
-      :withheld(found) => {
-        for each in found {
-          waiting.get_or_insert((each.language, each.gap.message()), Set()).add(section.name())
-        }
-
-        lacking = Set.of(found.map(each => each.language)).keys().sorted().map(at => codes[at])
-        "\nNOT DRAFTED: wording is missing in {lacking.join(", ")}.\n"
+  var passages = List<Passage>()
+  for section in policy.sections {
+    name = section.name()
+    passages.push(match drafts.draft(section, policy.definitions, all_languages) {
+      :complete(lines) if column_width is some(width) => Passage {
+        name,
+        body: layout.side_by_side(codes, lines, width),
       }
-    }
-
-    bodies.push(body)
+      :complete(lines) => Passage { name, body: layout.stacked(codes, lines) }
+      :withheld(gaps) => {
+        lacking = Set.of(gaps.map(each => each.language)).keys().sorted().map(at => codes[at])
+        Passage { name, body: "\nNOT DRAFTED: wording is missing in {lacking.join(", ")}.\n", gaps }
+      }
+    })
   }
 
+  has_gap = which_have_gaps(passages)
   is_withheld = policy.withheld(has_gap)
-  var printed = List<Text>()
-  for at, body in take bodies {
-    heading = "== {policy.sections[at].name()} =="
+  for at, edit passage in passages {
     if is_withheld[at] and not has_gap[at] {
       causes = Set.of(policy.cited[at].filter(other => is_withheld[other])).keys()
       names = causes.map(other => policy.sections[other].name())
-      printed.push("{heading}\n\nNOT DRAFTED: it depends on {names.join(", ")}.\n")
-    } else {
-      printed.push("{heading}\n{body}")
+      passage.body = "\nNOT DRAFTED: it depends on {names.join(", ")}.\n"
     }
   }
 
-  missing = waiting.entry_list().sorted_by(entry => entry.key.0).map(entry => {
-    "{codes[entry.key.0]}: {entry.key.1} (for {entry.value.keys().join(", ")})"
-  })
+  passages
+}
 
-  Review { page: printed.join("\n"), missing }
+fn which_have_gaps(passages: [Passage]) -> List<Bool> {
+  passages.map(passage => not passage.gaps.is_empty())
+}
+
+fn page_of(passages: [Passage]) -> Text {
+  passages.map(passage => "== {passage.name} ==\n{passage.body}").join("\n")
+}
+
+fn report_gaps(passages: [Passage], all_languages: [Language]) -> List<Text> {
+  var waiting = Map<(Size, Text), Set<Text>>()  // By language and gap.
+  for passage in passages {
+    for each in passage.gaps {
+      waiting.get_or_insert((each.language, each.gap.message()), Set()).add(passage.name)
+    }
+  }
+
+  waiting.entry_list().sorted_by(entry => entry.key.0).map(entry => {
+    "{all_languages[entry.key.0].code}: {entry.key.1} (for {entry.value.keys().join(", ")})"
+  })
 }
