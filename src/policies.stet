@@ -82,6 +82,28 @@ pub fn Policy.withheld(self, has_gap: [Bool]) -> List<Bool> {
   is_withheld
 }
 
+// The positions of the sections in an extract: the named ones, and all that a printed one mentions.
+// A draft mentions all that it cites, and a notice only the withheld sections that it depends on.
+pub fn Policy.extract(self, names: Set<Text>, has_gap: [Bool]) -> List<Size> {
+  require has_gap.size == @sections.size
+
+  is_withheld = @withheld(has_gap)
+  var is_printed = @sections.map(section => names.has(section.name()))
+  for at in reverse @order {
+    if not is_printed[at] or has_gap[at] { continue }
+    for other in @cited[at] {
+      if not is_withheld[at] or is_withheld[other] { is_printed[other] = true }
+    }
+  }
+
+  var printed = List<Size>()
+  for at in 0..is_printed.size {
+    if is_printed[at] { printed.push(at) }
+  }
+
+  printed
+}
+
 fn check_excludes(definition: Definition, positions: Map<Text, Size>, definitions: Set<Text>) {
   var named = Set<Text>()
   for Reference { name, offset, .. } in definition.excludes {

@@ -46,3 +46,36 @@ test "only a definition has `excludes`, just once, and it may name a rule called
 test "a circle may begin at an exclusion" {
   expect mistake("rule a p(x)\ndefine d if @a\nexcludes a") == "3: a cites itself: a -> d -> a"
 }
+
+fn extracted(named: Str, with_gaps: Str = "") -> Text {
+  policy = rule_file.parse("""
+    define far if p(x)
+    rule a p(x) if @near unless not @b
+    rule b p(x) if @far
+    define near if @far
+    rule c p(x)
+    rule d p(x)
+    define ban if @near excludes c, d
+    """)
+  names = Set.of(named.words().map(name => "{name}"))
+  has_gap = policy.sections.map(section => with_gaps.words().has(section.name()))
+  policy.extract(names, has_gap).map(at => policy.sections[at].name()).join(" ")
+}
+
+test "an extract has all that its drafts cite, once each and in the file's order" {
+  expect extracted(each("a", "near a far")) == "far a b near"
+  expect extracted("b", with_gaps: "a near") == "far b"
+}
+
+test "an extract has a rule's exclusion, but not the sections that cite a named one" {
+  expect extracted("c") == "far near c ban"
+  expect extracted("ban") == "far near ban"
+  expect extracted("far") == "far"
+}
+
+test "a withheld section only brings the sections that its notice names" {
+  expect extracted("a", with_gaps: each("a", "a near")) == "a"
+  expect extracted("a", with_gaps: "near") == "a near"
+  expect extracted("a b", with_gaps: "near") == "far a b near"
+  expect extracted("c", with_gaps: "far") == "far near c ban"
+}
