@@ -1,10 +1,11 @@
-// clauses RULES LANGUAGE... [--columns WIDTH]
+// clauses RULES LANGUAGE... [--columns WIDTH] [--only NAMES]...
 import cli
 import io
 import system
 import unicode
 import ./language_file
 import ./languages { Language }
+import ./policies { Policy }
 import ./reviews { Review }
 import ./rule_file
 
@@ -13,13 +14,14 @@ data Options {
   rules: cli.File,           // the staff's rules
   languages: LanguageFiles,  // a translator's file for each language
   columns: Width?,           // print the languages side by side, wrapped at this width
+  only: List<Text>,          // print just these sections, as in A1,A3, and those that they mention
 }
 
 type Width = Int where it >= 1
 type LanguageFiles = List<cli.File> where it.size > 0, "name at least one language file"
 
 Options is cli.Cli {
-  rules as "RULES", languages as "LANGUAGE", columns as "-c --columns WIDTH"
+  rules as "RULES", languages as "LANGUAGE", columns as "-c --columns WIDTH", only as "--only NAMES"
 }
 
 type BadInput { message: Text }
@@ -41,7 +43,26 @@ fn prepare(options: Options) -> Review {
     fail BadInput { message: "{options.rules.text()}:{e.line}:{e.column}: {e.message}" }
   }
 
-  reviews.review(policy, read_languages(options.languages), options.columns)
+  all_languages = read_languages(options.languages)
+  reviews.review(policy, all_languages, options.columns, read_names(options.only, policy))
+}
+
+// There's a list for each use of `--only`. Accents are composed, as they are in the files.
+fn read_names(lists: [Text], policy: Policy) -> Set<Text>? {
+  if lists.is_empty() { return none }
+  var known = Set<Text>(), names = Set<Text>()
+  for section in policy.sections { known.add(section.name()) }
+  for typed in lists.join(",").split(',') {
+    name = unicode.nfc(unicode.trim(typed))
+    if name.is_empty() { fail BadInput { message: "--only: a name is empty" } }
+    if not known.has(name) {
+      fail BadInput { message: "--only: there's no rule or definition named {name}" }
+    }
+
+    names.add(name)
+  }
+
+  names
 }
 
 fn read_languages(files: [cli.File]) -> List<Language> {

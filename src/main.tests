@@ -1212,3 +1212,196 @@ test "the translators' guide has the five patterns for definitions in French" wi
     )
   })
 }
+
+const four_rules = """
+  rule A1
+    bears_deductible(policyholder, CHF 200)
+  rule A10
+    covers(insurer, damage)
+    if locked(vehicle)
+  rule A2
+    covers_up_to(insurer, damage, CHF 40'000)
+    if (stolen(vehicle) and (locked(vehicle) or located_in(vehicle, garage)))
+    unless not notifies(policyholder, police)
+  rule A3
+    reduces_by(insurer, benefit, 12.5 percent)
+    if not notifies(driver, police)
+  """
+
+test "--only prints the section with just that name" with scenarios {
+  stdout = page("""
+    == A1 ==
+
+    de  Der Versicherungsnehmer trägt einen Selbstbehalt von CHF_200.
+
+    fr  Le preneur d’assurance supporte une franchise de CHF_200.
+
+    it  Lo stipulante assume una franchigia di CHF_200.
+
+    rm  Il prendider d’assicuranza porta ina resalva persunala da CHF_200.
+    """)
+  with_tool(() => {
+    write_file("rules", four_rules)
+    expect run_command("rules de fr it rm --only A1") == CommandResult { stdout }
+  })
+}
+
+test "an extract has each named section once, in the file's order" with scenarios {
+  stdout = page("""
+    == A2 ==
+
+    de  Der Versicherer deckt den Schaden bis zu CHF_40'000, wenn alle folgenden Bedingungen erfüllt sind:
+          1. Das Fahrzeug wurde gestohlen.
+          2. Das Fahrzeug ist abgeschlossen oder ist in der Garage.
+        Diese Bestimmung gilt nicht, wenn der Versicherungsnehmer die Polizei nicht benachrichtigt.
+
+    fr  L’assureur couvre le dommage jusqu’à concurrence de CHF_40'000 si toutes les conditions suivantes sont remplies_:
+          1. Le véhicule a été volé.
+          2. Le véhicule est fermé à clé ou est dans le garage.
+        Cette disposition ne s’applique pas si le preneur d’assurance n’avise pas la police.
+
+    == A3 ==
+
+    de  Der Versicherer kürzt die Leistung um 12,5_%, wenn der Lenker die Polizei nicht benachrichtigt.
+
+    fr  L’assureur réduit de 12,5_% la prestation si le conducteur n’avise pas la police.
+    """)
+  with_tool(() => {
+    write_file("rules", four_rules)
+    expect run_command("rules de fr --only 'A3, A2,A3'") == CommandResult { stdout }
+    expect run_command("--only A3 rules de --only=A2,A3 fr") == CommandResult { stdout }
+  })
+}
+
+test "--only adds up, takes definitions and works with --columns" with scenarios {
+  written = """
+    define paid
+      if pays(policyholder, premium)
+    rule B1
+      covers(insurer, damage)
+      if @paid
+    rule B2
+      covers(insurer, luggage)
+    """
+  stdout = page("""
+    == paid ==
+
+    de                                | it
+    ----------------------------------+------------------------------------
+    Die Bedingung paid ist genau dann | La condizione paid è soddisfatta se
+    erfüllt, wenn der                 | e solo se lo stipulante paga il
+    Versicherungsnehmer die Prämie    | premio.
+    bezahlt.                          |
+
+    == B2 ==
+
+    de                        | it
+    --------------------------+----------------------------------
+    Der Versicherer deckt das | L’assicuratore copre il bagaglio.
+    Reisegepäck.              |
+    """)
+  with_tool(() => {
+    write_file("rules", written)
+    expect run_command("rules de it --only B2 --only paid --columns 36") == CommandResult { stdout }
+  })
+}
+
+test "an extract's reports and exit code go by the sections that are printed" with scenarios {
+  written = """
+    rule C1
+      covers(insurer, boat)
+    rule C2
+      covers(insurer, luggage)
+    rule C3
+      covers(insurer, damage)
+      if locked(boat)
+    """
+  ready = page("""
+    == C2 ==
+
+    de  Der Versicherer deckt das Reisegepäck.
+
+    rm  L’assicurader cuvra la bagascha.
+    """)
+  waiting = page("""
+    == C2 ==
+
+    fr  L’assureur couvre les bagages.
+
+    == C3 ==
+
+    NOT DRAFTED: wording is missing in fr.
+    """)
+  with_tool(() => {
+    write_file("rules", written)
+    expect run_command("rules de rm --only C2") == CommandResult { stdout: ready }
+    expect run_command("rules fr --only C2,C3") == CommandResult {
+      exit_code: 1,
+      stdout: waiting,
+      stderr: "fr: noun `boat` is missing (for C3)\n",
+    }
+  })
+}
+
+test "--only refuses an empty name, and one that no section has" with scenarios {
+  with_tool(() => {
+    write_file("rules", four_rules)
+    for names in ["A1,", ",A1", "A1,,A2", "''", "' '", "A1 --only ''"] {
+      expect run_command("rules de --only {names}") == refusal("--only: a name is empty")
+    }
+
+    for name in ["a2", "A", "A100", "A2 A3", "@A2"] {
+      expect run_command("rules de --only 'A1,{name}'")
+        == refusal("--only: there's no rule or definition named {name}")
+    }
+  })
+}
+
+test "the files are still checked whole for an extract" with scenarios {
+  written = """
+    rule E1
+      covers(insurer, damage)
+    rule E2
+      covers(insurer, luggage)
+      if @G9
+    """
+  with_tool(() => {
+    write_file("rules", written)
+    expect run_command("rules de --only E1")
+      == refusal("rules:5:7: there's no rule or definition named G9")
+    expect run_command("theft de de --only other") == refusal("de: there's already a file for `de`")
+  })
+}
+
+test "--only finds a name however its accents and the spaces around it were typed" with scenarios {
+  with_tool(() => {
+    write_file("rules", "rule Gepa\u{308}ck locked(key) rule -x locked(garage)")
+    for name in ["Gepäck", "Gepa\u{308}ck", "\tGepäck\u{a0}"] {
+      expect run_command("rules de --only '{name}' --only=-x")
+        == CommandResult { stdout: run_command("rules de").stdout }
+    }
+  })
+}
+
+test "an extract shows what holds a named section back, and reports only that" with scenarios {
+  written = """
+    rule other locked(canoe) if stolen(boat)
+    rule named locked(key) if @fine
+    define fine if locked(key)
+    define gap if locked(boat) excludes other, named
+    """
+  stdout = page("""
+    == named ==
+
+    NOT DRAFTED: it depends on gap.
+
+    == gap ==
+
+    NOT DRAFTED: wording is missing in de.
+    """)
+  with_tool(() => {
+    write_file("rules", written)
+    expect run_command("rules de --only named")
+      == CommandResult { exit_code: 1, stdout, stderr: "de: noun `boat` is missing (for gap)\n" }
+  })
+}

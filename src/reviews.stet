@@ -9,13 +9,25 @@ pub data Review { page: Text, missing: List<Text> }
 // A section as any page has it. `body` is its draft or its notice, and `gaps` are its own.
 data Passage { name: Text, body: Text, gaps: List<LanguageGap> = [] }
 
-pub fn review(policy: Policy, all_languages: [Language], column_width: Int? = none) -> Review {
-  // Something is reported just when a section has a gap. The exit code goes by this.
-  claim result.missing.is_empty() == every section in policy.sections {
-    drafts.draft(section, policy.definitions, all_languages) is :complete(_)
+// With `only`, the page is an extract for the sections of those names.
+pub fn review(
+  policy: Policy,
+  all_languages: [Language],
+  column_width: Int? = none,
+  only: Set<Text>? = none,
+) -> Review {
+  // The whole page has a report just when a section has a gap. The exit code goes by this.
+  claim if only is none {
+    result.missing.is_empty() == every section in policy.sections {
+      drafts.draft(section, policy.definitions, all_languages) is :complete(_)
+    }
   }
 
-  passages = write_passages(policy, all_languages, column_width)
+  var passages = write_passages(policy, all_languages, column_width)
+  if only is some(names) {
+    passages = policy.extract(names, which_have_gaps(passages)).map(at => passages[at])
+  }
+
   Review { page: page_of(passages), missing: report_gaps(passages, all_languages) }
 }
 
