@@ -748,6 +748,12 @@ fn Outlined.source(self, name: Str) -> Text {
   text + "\n"
 }
 
+fn policy_source(sections: [Outlined]) -> Text {
+  var source = ""
+  for at, section in sections { source.add(section.source(section_names[at])) }
+  source
+}
+
 fn directly_cited(sections: [Outlined], at: Int) -> List<Int> {
   var cited = copy sections[at].cites
   for other, section in sections {
@@ -792,16 +798,20 @@ fn check_section(sections: [Outlined], at: Int, body: Str, width: Width?) {
   }
 }
 
+fn check_reports(printed: Review, sections: [Outlined], positions: [Int]) {
+  needy = positions.filter(at => sections[at].has_gap).map(at => section_names[at]).join(", ")
+  reports = Reviewer.all.map(each => "{each.name}: noun `canoe` is missing (for {needy})")
+  expect printed.missing == if needy.is_empty() { [] } else { reports }
+}
+
 test "a generated policy is refused, withheld and cited as a slow model says" (
   seed: u64,
   width: Width?,
 ) {
   var rng = random.new(seed)
   sections = random_policy(edit rng)
-  var source = ""
-  for at, section in sections { source.add(section.source(section_names[at])) }
   positions = List.filled_by(sections.size, at => at)
-  parsed = rule_file.parse(source) catch e {
+  parsed = rule_file.parse(policy_source(sections)) catch e {
     names = e.message.cut_text("cites itself: ").1 else panic("nothing else is wrong with it")
     circle = names.split_text(" -> ").filter_map(name => section_names.find(name))
     expect circle.size > 1 and circle.first() == circle.last()
@@ -821,7 +831,33 @@ test "a generated policy is refused, withheld and cited as a slow model says" (
     check_section(sections, at, body.trim_end(), width)
   }
 
-  needy = positions.filter(at => sections[at].has_gap).map(at => section_names[at]).join(", ")
-  reports = Reviewer.all.map(each => "{each.name}: noun `canoe` is missing (for {needy})")
-  expect printed.missing == if needy.is_empty() { [] } else { reports }
+  check_reports(printed, sections, positions)
+}
+
+// The model cuts the whole page by hand, and keeps each section whose name it reads in a kept one.
+test "a generated extract is the whole page, cut down to the named sections and what they mention" (
+  seed: u64,
+  width: Width?,
+) {
+  var rng = random.new(seed)
+  sections = random_policy(edit rng)
+  positions = List.filled_by(sections.size, at => at)
+  if positions.any(at => all_cited(sections, at).has(at)) { return }  // That's refused, as above.
+  parsed = rule_file.parse(policy_source(sections))
+  all_languages = Reviewer.all.map(each => each.language())
+  pieces = "\n{review(parsed, all_languages, width).page}".split_text("\n== ").list()[1..]
+  named = Set.of(List.filled_by(1 + rng.below(3), _ => section_names[rng.below(sections.size)]))
+  var wanted = copy named
+  for _ in sections {
+    for at, piece in pieces {
+      if not wanted.has(section_names[at]) { continue }
+      for word in piece.words() { wanted.add(word.trim_chars(punctuation)) }
+    }
+  }
+
+  kept = positions.filter(at => wanted.has(section_names[at]))
+  printed = review(parsed, all_languages, width, named)
+  expect printed.page == kept.map(at => "== {pieces[at]}").join("\n")
+  expect printed.page.contains("NOT DRAFTED") == not printed.missing.is_empty()
+  check_reports(printed, sections, kept)
 }

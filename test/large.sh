@@ -1,13 +1,13 @@
 #!/bin/sh
 # Runs the built program on many rules, two very long ones, the deepest one, a huge amount,
-# a long chain of references and many exclusions.
+# a long chain of references, many exclusions, and extracts of those.
 set -e
 languages=$(dirname "$0")/../languages
 
-# Drafts the file `rules` in both layouts, and checks how often a text appears.
+# Drafts the file `rules` in both layouts, and checks how often a text appears. $3 has any options.
 expect_count() {
   for layout in "" "--columns 40"; do
-    "$PROGRAM" rules "$languages"/*.lang $layout > drafts
+    "$PROGRAM" rules "$languages"/*.lang $layout $3 > drafts
     found=$(grep -oF -- "$1" drafts | wc -l)
     [ "$found" -eq "$2" ] || { echo "expected $1 $2 times, and found it $found times"; exit 1; }
   done
@@ -39,17 +39,22 @@ expect_count "'987" 400000
 awk 'BEGIN { for (i = 1; i < 10000; i++) print "define D_" i " if @D_" i + 1 " or not @D_" i + 1 }' > chain
 { cat chain; echo 'define D_10000 if locked(key)'; } > rules
 expect_count D_ $((10000 + 4 * (10000 + 2 * 9999)))
+expect_count D_ $((9999 + 4 * (9999 + 2 * 9998))) '--only D_2'
 
-# Drafts the chain with the given last condition, and checks the exit code.
+# Drafts the chain with the given last condition, and checks the exit code. $3 has any options.
 expect_exit() {
   { cat chain; echo "define D_10000 if $1"; } > rules
   code=0
-  "$PROGRAM" rules "$languages"/*.lang > drafts 2> errors || code=$?
+  "$PROGRAM" rules "$languages"/*.lang $3 > drafts 2> errors || code=$?
   [ "$code" -eq "$2" ] || { echo "$1 gave exit code $code"; exit 1; }
 }
 
 expect_exit 'locked(boat)' 1
 [ "$(grep -c '^NOT DRAFTED: it depends on D_[0-9]*\.$' drafts)" -eq 9999 ]
+[ "$(grep -c '(for D_10000)$' errors)" -eq 4 ]
+
+expect_exit 'locked(boat)' 1 '--only D_2'
+[ "$(grep -c '^NOT DRAFTED' drafts)" -eq 9999 ]
 [ "$(grep -c '(for D_10000)$' errors)" -eq 4 ]
 
 expect_exit @D_1 2
@@ -63,3 +68,4 @@ expect_exit @D_1 2
   repeat 'define d%d if stolen(key) excludes last\n' 10000
 } > rules
 expect_count ' everywhere' $((1 + 4 * 10002))
+expect_count '== ' 10001 "--only $(repeat 'r%d,' 10000)r0"
