@@ -87,21 +87,92 @@ pub fn Policy.withheld(self, has_gap: [Bool]) -> List<Bool> {
 pub fn Policy.extract(self, names: Set<Text>, has_gap: [Bool]) -> List<Size> {
   require has_gap.size == @sections.size
 
-  is_withheld = @withheld(has_gap)
-  var is_printed = @sections.map(section => names.has(section.name()))
-  for at in reverse @order {
-    if not is_printed[at] or has_gap[at] { continue }
-    for other in @cited[at] {
-      if not is_withheld[at] or is_withheld[other] { is_printed[other] = true }
+  // Each is there once, in the file's order.
+  claim every at in result { at < @sections.size }
+  claim every next in 1..result.size { result[next - 1] < result[next] }
+
+  // A section is there just if it's named, or is mentioned by one that's there.
+  claim if @withheld(has_gap) returns marks {
+    every at, section in @sections {
+      result.has(at)
+        == (names.has(section.name())
+          or any from in result { mentions(@cited, has_gap, marks, from, at) })
     }
   }
 
-  var printed = List<Size>()
-  for at in 0..is_printed.size {
-    if is_printed[at] { printed.push(at) }
+  // No draft cites a section that the reader hasn't got, or one that's withheld.
+  claim if @withheld(has_gap) returns marks {
+    every at in result {
+      marks[at] or every other in @cited[at] { result.has(other) and not marks[other] }
+    }
+  }
+
+  // Nothing is withheld without a gap in the extract to report.
+  claim if @withheld(has_gap) returns marks {
+    result.any(at => marks[at]) == result.any(at => has_gap[at])
+  }
+
+  is_withheld = @withheld(has_gap)
+  mentioned = List.filled_by(@cited.size, at => {
+    @cited[at].filter(other => not is_withheld[at] or (is_withheld[other] and not has_gap[at]))
+  })
+
+  is_named = @sections.map(section => names.has(section.name()))
+  printed = marked_positions(reached(is_named, mentioned, @order))
+  prove every at in printed {
+    if is_withheld[at] { printed.any(each => has_gap[each]) }
+  } by {
+    leads_to_gap(self, has_gap, is_withheld, printed, at)
   }
 
   printed
+}
+
+// Marks all that any number of links lead to from the starts.
+fn reached(is_start: [Bool], links: [List<Size>], order: [u32]) -> List<Bool> {
+  proved require is_start.size == links.size, is_citation_order(order, links)
+  claim result.size == links.size
+  claim every at in 0..links.size {
+    result[at]
+      == (is_start[at] or any from in 0..links.size { result[from] and links[from].has(at) })
+  }
+
+  var is_reached = copy is_start
+  for left, at in reverse order {
+    invariant every each in 0..links.size {
+      if is_start[each] {
+        is_reached[each]
+      } else {
+        not is_reached[each]
+          or any from in 0..links.size { is_reached[from] and links[from].has(each) }
+      }
+    }
+
+    invariant every from, others in links {
+      not is_reached[from]
+        or (any earlier in 0..left { order[earlier] == from })
+        or every other in others { is_reached[other] }
+    }
+
+    if is_reached[at] {
+      for other in links[at] { is_reached[other] = true }
+    }
+  }
+
+  is_reached
+}
+
+fn marked_positions(marks: [Bool]) -> List<Size> {
+  claim every at in result { at < marks.size }
+  claim every next in 1..result.size { result[next - 1] < result[next] }
+  claim every at, is_marked in marks { result.has(at) == is_marked }
+
+  var positions = List<Size>()
+  for at, is_marked in marks {
+    if is_marked { positions.push(at) }
+  }
+
+  positions
 }
 
 fn check_excludes(definition: Definition, positions: Map<Text, Size>, definitions: Set<Text>) {
@@ -211,6 +282,31 @@ proof fn leads_earlier(policy: Policy, path: [Size]) {
   if path.size > 2 { leads_earlier(policy, path[1..]) }
 }
 
+proof fn leads_to_gap(
+  policy: Policy,
+  has_gap: [Bool],
+  is_withheld: [Bool],
+  printed: [Size],
+  start: Size,
+) {
+  require has_gap.size == policy.cited.size, is_withheld.size == policy.cited.size
+  require every at in printed {
+    at < policy.cited.size
+      and (not is_withheld[at]
+        or has_gap[at]
+        or policy.cited[at].any(other => printed.has(other) and is_withheld[other]))
+  }
+
+  require printed.has(start), is_withheld[start]
+  decreases rank(policy.order, start)
+  claim printed.any(at => has_gap[at])
+
+  if policy.cited[start].first_where(other => printed.has(other) and is_withheld[other])
+      is some(next) {
+    leads_to_gap(policy, has_gap, is_withheld, printed, next)
+  }
+}
+
 // The rest of this file says what a policy is like, for the claims above.
 
 spec fn rank(order: [u32], at: Int) -> Int { order.find_where(each => each == at) else order.size }
@@ -219,6 +315,16 @@ spec fn is_path(path: [Size], cited: [List<Size>]) -> Bool {
   every step in 1..path.size {
     path[step - 1] < cited.size and cited[path[step - 1]].has(path[step])
   }
+}
+
+spec fn mentions(
+  cited: [List<Size>],
+  has_gap: [Bool],
+  is_withheld: [Bool],
+  from: Size,
+  to: Size,
+) -> Bool {
+  cited[from].has(to) and (not is_withheld[from] or (is_withheld[to] and not has_gap[from]))
 }
 
 spec fn lead_to(references: [Reference], targets: [Size], sections: [Section]) -> Bool {

@@ -23,15 +23,32 @@ pub fn review(
     }
   }
 
-  var passages = write_passages(policy, all_languages, column_width)
-  if only is some(names) {
-    passages = policy.extract(names, which_have_gaps(passages)).map(at => passages[at])
+  // An extract has the whole page's own passages, and a report just when one of those has a gap.
+  claim if write_passages(policy, all_languages, column_width) returns whole {
+    if only is some(names) {
+      if cut_down(whole, policy, names) returns kept {
+        result.page == page_of(kept)
+          and result.missing.is_empty() == kept.all(passage => passage.gaps.is_empty())
+      }
+    } else {
+      result.page == page_of(whole)
+    }
   }
 
+  var passages = write_passages(policy, all_languages, column_width)
+  if only is some(names) { passages = cut_down(passages, policy, names) }
   Review { page: page_of(passages), missing: report_gaps(passages, all_languages) }
 }
 
 fn write_passages(policy: Policy, all_languages: [Language], column_width: Int?) -> List<Passage> {
+  // Each section has a passage of its name, which has gaps just if its draft does.
+  claim result.size == policy.sections.size
+  claim every at, section in policy.sections {
+    result[at].name == section.name()
+      and result[at].gaps.is_empty()
+        == (drafts.draft(section, policy.definitions, all_languages) is :complete(_))
+  }
+
   codes = all_languages.map(language => language.code)
   var passages = List<Passage>()
   for section in policy.sections {
@@ -62,6 +79,14 @@ fn write_passages(policy: Policy, all_languages: [Language], column_width: Int?)
   passages
 }
 
+fn cut_down(whole: [Passage], policy: Policy, names: Set<Text>) -> List<Passage> {
+  claim if policy.extract(names, which_have_gaps(whole)) returns chosen {
+    result.size == chosen.size and every place, at in chosen { result[place] == whole[at] }
+  }
+
+  policy.extract(names, which_have_gaps(whole)).map(at => whole[at])
+}
+
 fn which_have_gaps(passages: [Passage]) -> List<Bool> {
   passages.map(passage => not passage.gaps.is_empty())
 }
@@ -71,6 +96,8 @@ fn page_of(passages: [Passage]) -> Text {
 }
 
 fn report_gaps(passages: [Passage], all_languages: [Language]) -> List<Text> {
+  claim result.is_empty() == passages.all(passage => passage.gaps.is_empty())
+
   var waiting = Map<(Size, Text), Set<Text>>()  // By language and gap.
   for passage in passages {
     for each in passage.gaps {
