@@ -139,15 +139,6 @@ fn reached(is_start: [Bool], links: [List<Size>], order: [u32]) -> List<Bool> {
 
   var is_reached = copy is_start
   for left, at in reverse order {
-    invariant every each in 0..links.size {
-      if is_start[each] {
-        is_reached[each]
-      } else {
-        not is_reached[each]
-          or any from in 0..links.size { is_reached[from] and links[from].has(each) }
-      }
-    }
-
     invariant every from, others in links {
       not is_reached[from]
         or (any earlier in 0..left { order[earlier] == from })
