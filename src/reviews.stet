@@ -1,5 +1,5 @@
 // Puts together all that a run prints: the drafts, and what the translators have left to do.
-import ./drafts { LanguageGap }
+import ./drafts
 import ./languages { Language }
 import ./layout
 import ./policies { Policy }
@@ -7,7 +7,8 @@ import ./policies { Policy }
 pub data Review { page: Text, missing: List<Text> }
 
 // A section as any page has it. `body` is its draft or its notice, and `gaps` are its own.
-data Passage { name: Text, body: Text, gaps: List<LanguageGap> = [] }
+data Passage { name: Str, body: Text, gaps: List<GapReport> = [] }
+data GapReport { language: Size, message: Text }
 
 // With `only`, the page is an extract for the sections of those names.
 pub fn review(
@@ -35,8 +36,12 @@ pub fn review(
     }
   }
 
-  var passages = write_passages(policy, all_languages, column_width)
-  if only is some(names) { passages = cut_down(passages, policy, names) }
+  passages = write_passages(policy, all_languages, column_width)
+  if only is some(names) {
+    extract = cut_down(passages, policy, names)
+    return Review { page: page_of(extract), missing: report_gaps(extract, all_languages) }
+  }
+
   Review { page: page_of(passages), missing: report_gaps(passages, all_languages) }
 }
 
@@ -59,7 +64,8 @@ fn write_passages(policy: Policy, all_languages: [Language], column_width: Int?)
         body: layout.side_by_side(codes, lines, width),
       }
       :complete(lines) => Passage { name, body: layout.stacked(codes, lines) }
-      :withheld(gaps) => {
+      :withheld(found) => {
+        gaps = found.map(each => GapReport { language: each.language, message: each.gap.message() })
         lacking = Set.of(gaps.map(each => each.language)).keys().sorted().map(at => codes[at])
         Passage { name, body: "\nNOT DRAFTED: wording is missing in {lacking.join(", ")}.\n", gaps }
       }
@@ -92,7 +98,13 @@ fn which_have_gaps(passages: [Passage]) -> List<Bool> {
 }
 
 fn page_of(passages: [Passage]) -> Text {
-  passages.map(passage => "== {passage.name} ==\n{passage.body}").join("\n")
+  var page = ""
+  for at, passage in passages {
+    if at > 0 { page.add("\n") }
+    page.add("== {passage.name} ==\n{passage.body}")
+  }
+
+  page
 }
 
 fn report_gaps(passages: [Passage], all_languages: [Language]) -> List<Text> {
@@ -101,7 +113,7 @@ fn report_gaps(passages: [Passage], all_languages: [Language]) -> List<Text> {
   var waiting = Map<(Size, Text), Set<Text>>()  // By language and gap.
   for passage in passages {
     for each in passage.gaps {
-      waiting.get_or_insert((each.language, each.gap.message()), Set()).add(passage.name)
+      waiting.get_or_insert((each.language, each.message), Set()).add(passage.name)
     }
   }
 
