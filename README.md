@@ -54,6 +54,40 @@ The files in languages/ hold a small starting vocabulary. **No translator has re
 An adjective is worded with its own noun, but a chain of phrases that have further arguments doesn't
 show its grouping: `of(of(a, b), c)` may read like `of(a, of(b, c))`.
 
+## Printing an extract
+`--only NAMES` cuts the page down to the sections that you name, in the file's order and in either
+layout:
+
+    out/clauses examples/policy.rules languages/de.lang languages/fr.lang --only premium_paid,A1-deductible
+
+prints:
+
+    == A1-deductible ==
+
+    de  Der Versicherungsnehmer trägt einen Selbstbehalt von CHF 200.50.
+
+    fr  Le preneur d’assurance supporte une franchise de CHF 200.50.
+
+    == premium_paid ==
+
+    de  Die Bedingung premium_paid ist genau dann erfüllt, wenn der Versicherungsnehmer die Prämie bezahlt.
+
+    fr  La condition premium_paid est remplie si et seulement si le preneur d’assurance paie la prime.
+
+Separate the names with commas, or repeat the option. Spaces around a name are ignored, and a name
+that's given twice counts once. Each has to match a whole name, capitals included. An empty or unknown
+name is refused with exit code 2, and so is a mistake anywhere in the files. Write `--only=-x` for a
+name that begins with a dash.
+
+**An extract also has each section that it mentions,** so that a reviewer can read it by itself:
+- A draft brings all that it cites, directly or through others, and its exclusions count. So
+  `--only G1` prints `premium_paid` too. It doesn't print the rules that cite G1, or that G1 excludes.
+- A notice such as `NOT DRAFTED: it depends on G1.` brings the sections that it names, so that the
+  missing wording is reported. A section with a gap of its own brings nothing.
+
+Reports, their "(for …)" lists and the exit code go by the sections that are printed. A gap elsewhere
+isn't reported.
+
 ## How it's checked
 Proved, for every input, in the order that a rule passes through the program:
 - Reading a number, and writing it, each keep all its digits and the place of its decimal mark. Which
@@ -80,9 +114,13 @@ Proved, for every input, in the order that a rule passes through the program:
 - Looking up a form in an entry gives only one whose tags fit, and finds one if there is one.
 - A draft has every planned line, with a text for each language, made from that language alone.
   Otherwise the section has a gap, which happens only if some language can't word one of its lines.
-  Something is reported just when a section has a gap.
+  Something is reported just when a printed section has a gap.
 - Given which sections have gaps, a section is marked as withheld just if it has one or cites a
   withheld section. That the page follows those marks is only tested.
+- The sections that are chosen for an extract are just the named ones and all that those mention, once
+  each and in the file's order. One that isn't marked as withheld only cites chosen sections that
+  aren't either. If any is marked, one of them has a gap to report. Each has the same text as on the
+  whole page. Reading the names, and joining the sections into a page, are only tested.
 
 The proofs stop at the words: they don't say that a line's text has all that was planned for it, or
 that the page shows that text. Nor do they rule out a crash.
@@ -108,6 +146,8 @@ phrases, turning a line into words, what a report says, layout and exit codes. I
   unit, even inside phrases. A sentence has to share its subject wherever it may, and nowhere else.
 - Generated policies are compared with a slow model: which have a circle, which sections are withheld,
   what their notices say, and the exact names that each draft cites.
+- Generated extracts are compared with the whole page, cut down by reading the names on it, and their
+  reports with the model's.
 - Generated nouns, with any mix of phrases, have to come out next to their own adjectives.
 - Every unit and currency has to keep the "of" or "in" before it.
 - Rules with words left out, or with a stray keyword, have to be refused or keep every negation.

@@ -9,6 +9,7 @@ const italian: [u8] = embed "../languages/it.lang"
 const romansh: [u8] = embed "../languages/rm.lang"
 const policy: [u8] = embed "../examples/policy.rules"
 const policy_drafts: Str = embed "../examples/policy.txt"
+const readme: Str = embed "../README.md"
 const staff_guide: Str = embed "../docs/RULES.md"
 const translators_guide: Str = embed "../docs/LANGUAGES.md"
 const small_italian: [u8] = embed "../test/data/small.lang"
@@ -1403,5 +1404,22 @@ test "an extract shows what holds a named section back, and reports only that" w
     write_file("rules", written)
     expect run_command("rules de --only named")
       == CommandResult { exit_code: 1, stdout, stderr: "de: noun `boat` is missing (for gap)\n" }
+  })
+}
+
+test "README.md's extracts print what it says" with scenarios {
+  command = readme.lines().first_where(line => line.starts_with("    ") and line.contains("--only"))
+    else panic("README.md has no such example")
+  arguments = command.trim_prefix("    out/clauses examples/").replace("languages/", "")
+  with_tool(() => {
+    ran = run_command(arguments.replace(".rules", "").replace(".lang", ""))
+    expect (ran.exit_code, ran.stderr) == (0, "")
+    quoted = ran.stdout.replace(no_break_space, " ").replace("\n\n", "\n\n    ")
+    expect readme.contains("{command}\n\nprints:\n\n    {quoted}\nSeparate")
+
+    cited = run_command("policy de fr it rm --only G1").stdout
+    expect policy_drafts.contains(cited)
+    expect cited.lines().filter(line => line.starts_with("=="))
+      == ["== G1 ==", "== premium_paid =="]
   })
 }
