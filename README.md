@@ -92,14 +92,15 @@ isn't reported.
 Proved, for every input, in the order that a rule passes through the program:
 - Reading a number, and writing it, each keep all its digits and the place of its decimal mark. Which
   numbers are accepted, and where their thousands are marked, is only tested.
-- Negating a condition keeps its facts and references, adds exactly one negation and gives its opposite. That each
-  `not` in the file is read is only tested.
-- Adding a phrase keeps the noun and its other phrases. In every section that's read, a noun's
-  adjectives are inside its other phrases. That they're then printed beside it is only tested.
+- Negating a condition keeps its facts and references, adds exactly one negation and gives its
+  opposite. That each `not` in the file is read is only tested.
+- Adding a phrase keeps the noun and its other phrases. A noun gets its adjectives first, and then
+  phrases such as "of the driver". That the adjectives are printed beside it is only tested.
 - Each rule gains an exception for each `excludes` that names it, after its own and in the
   definitions' order, and no section changes otherwise. Reading `excludes` is only tested.
 - In a file that's accepted, each reference leads to a section of its name, and following references
-  never leads back to the start. Exclusions count. That only faulty files are refused is only tested.
+  never leads back to the start. Exclusions count. That no two sections share a name, and that only
+  faulty files are refused, is only tested.
 - Arranging a condition into clauses, sentences and lists keeps each fact and reference, in order and
   with its amounts and negation, keeps as many negated groups, and never changes when the condition
   holds.
@@ -110,17 +111,21 @@ Proved, for every input, in the order that a rule passes through the program:
 - The lines that are planned for a rule have its outcome, its `if` and every exception, with all
   their facts, references and negations. A definition's have its name and all of its condition. Each
   exception begins a sentence, and each item is numbered under its own heading.
-- No heading turns a plural into a singular. That the number then reaches each word is only tested.
+- A plural stays plural, even if the translator's heading for the noun says `sg`. That the words around
+  it then agree is only tested.
 - Looking up a form in an entry gives only one whose tags fit, and finds one if there is one.
 - A draft has every planned line, with a text for each language, made from that language alone.
   Otherwise the section has a gap, which happens only if some language can't word one of its lines.
-  Something is reported just when a printed section has a gap.
-- Given which sections have gaps, a section is marked as withheld just if it has one or cites a
-  withheld section. That the page follows those marks is only tested.
-- The sections that are chosen for an extract are just the named ones and all that those mention, once
-  each and in the file's order. One that isn't marked as withheld only cites chosen sections that
-  aren't either. If any is marked, one of them has a gap to report. Each has the same text as on the
-  whole page. Reading the names, and joining the sections into a page, are only tested.
+- There's at least one report if a printed section has a gap, and none otherwise. That every gap is
+  listed, for the right language and sections, is only tested.
+- A section is withheld just if it has a gap or cites a withheld section.
+- An extract has just the named sections and those that they bring, once each and in the file's order.
+  Each has the same text as on the whole page. Reading the names in `--only` is only tested.
+- A draft in an extract only cites sections that are drafted there too. If a section there is withheld,
+  some section there has a gap to report.
+
+The last three prove which sections are chosen, given a list of those that have gaps. Making that list,
+printing a notice in place of each withheld draft, and joining the sections into a page are only tested.
 
 The proofs stop at the words: they don't say that a line's text has all that was planned for it, or
 that the page shows that text. Nor do they rule out a crash.
