@@ -243,7 +243,72 @@ test "a deadline doesn't spread to the condition before it" with scenarios {
   )
 }
 
-test "a fact with no amount may still join one that has one" with scenarios {
+test "an amount doesn't spread to the condition after it" with scenarios {
+  written = """
+    rule parked
+      covers(insurer, damage)
+      unless unoccupied_over(vehicle, 30 day) or located_in(vehicle, garage)
+    """
+  expect_drafts(
+    written,
+    "de fr it rm",
+    """
+      == parked ==
+
+      de  Der Versicherer deckt den Schaden.
+          Diese Bestimmung gilt nicht, wenn das Fahrzeug länger als 30_Tage unbewohnt ist oder das Fahrzeug in der Garage ist.
+
+      fr  L’assureur couvre le dommage.
+          Cette disposition ne s’applique pas si le véhicule est inhabité pendant plus de 30_jours ou si le véhicule est dans le garage.
+
+      it  L’assicuratore copre il danno.
+          Questa disposizione non si applica se il veicolo è disabitato per più di 30_giorni o se il veicolo è nell’autorimessa.
+
+      rm  L’assicurader cuvra il donn.
+          Questa disposiziun na vala betg, sch’il vehichel è nunabità durant dapli che 30_dis u sch’il vehichel è en la garascha.
+      """,
+  )
+}
+
+test "a fact with an amount is an item of its own, and later facts still join" with scenarios {
+  written = """
+    rule NOT-late
+      covers(insurer, damage)
+      if reports_within(driver, theft, 5 day) and notifies(driver, police) and pays(driver, premium)
+        and (unoccupied_over(vehicle, 30 day) or locked(vehicle))
+    rule OR
+      covers(insurer, damage)
+      if pays(driver, of(premium, CHF 500)) and notifies(driver, police)
+      unless locked(of(vehicle, CHF 40'000)) and located_in(of(vehicle, CHF 40'000), garage)
+    """
+  expect_drafts(
+    written,
+    "de fr",
+    """
+      == NOT-late ==
+
+      de  Der Versicherer deckt den Schaden, wenn alle folgenden Bedingungen erfüllt sind:
+            1. Der Lenker meldet den Diebstahl innert 5_Tagen.
+            2. Der Lenker benachrichtigt die Polizei und bezahlt die Prämie.
+            3. Das Fahrzeug ist länger als 30_Tage unbewohnt oder das Fahrzeug ist abgeschlossen.
+
+      fr  L’assureur couvre le dommage si toutes les conditions suivantes sont remplies_:
+            1. Le conducteur annonce le vol dans un délai de 5_jours.
+            2. Le conducteur avise la police et paie la prime.
+            3. Le véhicule est inhabité pendant plus de 30_jours ou le véhicule est fermé à clé.
+
+      == OR ==
+
+      de  Der Versicherer deckt den Schaden, wenn der Lenker die Prämie von CHF_500 bezahlt und der Lenker die Polizei benachrichtigt.
+          Diese Bestimmung gilt nicht, wenn das Fahrzeug von CHF_40'000 abgeschlossen ist und in der Garage ist.
+
+      fr  L’assureur couvre le dommage si le conducteur paie la prime de CHF_500 et si le conducteur avise la police.
+          Cette disposition ne s’applique pas si le véhicule de CHF_40'000 est fermé à clé et est dans le garage.
+      """,
+  )
+}
+
+test "a fact with no amount doesn't join one that has one" with scenarios {
   written = """
     rule first
       covers(insurer, damage)
@@ -258,15 +323,15 @@ test "a fact with no amount may still join one that has one" with scenarios {
     """
       == first ==
 
-      de  Der Versicherer deckt den Schaden, wenn der Versicherungsnehmer den Diebstahl innert 5_Tagen meldet und die Polizei benachrichtigt.
+      de  Der Versicherer deckt den Schaden, wenn der Versicherungsnehmer den Diebstahl innert 5_Tagen meldet und der Versicherungsnehmer die Polizei benachrichtigt.
 
-      fr  L’assureur couvre le dommage si le preneur d’assurance annonce le vol dans un délai de 5_jours et avise la police.
+      fr  L’assureur couvre le dommage si le preneur d’assurance annonce le vol dans un délai de 5_jours et si le preneur d’assurance avise la police.
 
       == middle ==
 
-      de  Der Versicherer deckt den Schaden, wenn der Versicherungsnehmer die Prämie bezahlt oder der Versicherungsnehmer den Diebstahl innert 5_Tagen meldet oder die Polizei benachrichtigt.
+      de  Der Versicherer deckt den Schaden, wenn der Versicherungsnehmer die Prämie bezahlt oder der Versicherungsnehmer den Diebstahl innert 5_Tagen meldet oder der Versicherungsnehmer die Polizei benachrichtigt.
 
-      fr  L’assureur couvre le dommage si le preneur d’assurance paie la prime ou si le preneur d’assurance annonce le vol dans un délai de 5_jours ou avise la police.
+      fr  L’assureur couvre le dommage si le preneur d’assurance paie la prime ou si le preneur d’assurance annonce le vol dans un délai de 5_jours ou si le preneur d’assurance avise la police.
       """,
   )
 }
