@@ -19,8 +19,11 @@ pub type Facts { pub readonly subject: Thing, pub readonly predicates: List<Pred
   // A negated fact is alone, since its "not" could be read as covering a neighbor on either side,
   // as in "does not smoke or drink" and "raucht und trinkt nicht".
   claim every predicate in @predicates { not predicate.is_negated or @predicates.size == 1 }
-  // Only the first has amounts, since in "calls and writes within 5 days" they could cover both.
-  claim every at in 1..@predicates.size { amounts_in(@predicates[at].arguments).size == 0 }
+  // So is a fact with an amount, which could cover both in "calls and writes within 5 days", and in
+  // "länger als 30 Tage unbewohnt ist oder in der Garage ist".
+  claim every predicate in @predicates {
+    amounts_in(predicate.arguments).size == 0 or @predicates.size == 1
+  }
 
 pub fn plan(condition: Condition) -> Outline {
   // No fact or reference is lost, added, changed or moved, and nor is the negation of a group.

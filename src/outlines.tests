@@ -53,14 +53,15 @@ test "the subject is said again for a negated fact, and after it" {
   expect planned("a(X) and not b(X) and c(X)") == "X a and X not b and X c"
 }
 
-test "neighbors share a clause, or a list's item, just when neither is negated" {
+test "neighbors share a clause, or a list's item, just when neither has a `not` or an amount" {
   (keyword, heading) = each(("and", "all_of"), ("or", "any_of"))
   nots = List.filled_by(4, _ => each("", "not "))
-  var written = "{nots[0]}v0(X)", sentence = "X {nots[0]}v0", items = "X {nots[0]}v0"
+  amounts = List.filled_by(nots.size, _ => each("", ", 5 day"))
+  var written = "{nots[0]}v0(X{amounts[0]})", sentence = "X {nots[0]}v0", items = "X {nots[0]}v0"
   for at in 1..nots.size {
     said = "{nots[at]}v{at}"
-    is_shared = nots[at - 1].is_empty() and nots[at].is_empty()
-    written.add(" {keyword} {said}(X)")
+    is_shared = [at - 1, at].all(side => nots[side].is_empty() and amounts[side].is_empty())
+    written.add(" {keyword} {said}(X{amounts[at]})")
     sentence.add(if is_shared { " {keyword} {said}" } else { " {keyword} X {said}" })
     items.add(if is_shared { " {keyword} {said}" } else { "; X {said}" })
   }
@@ -69,14 +70,14 @@ test "neighbors share a clause, or a list's item, just when neither is negated" 
   expect planned("{written} {keyword} (a(X) or b(X))") == "{heading}[{items}; X a or b]"
 }
 
-test "the subject is said again for a fact with an amount anywhere after it" {
+test "the subject is said again for a fact with an amount anywhere after it, and for the next" {
   argument =
     each("5 day", "CHF 5", "Y, 5 day", "P(Y, 5 day)", "P(P(Y, CHF 5), Z)", "P(Y, P(Z, 5 day))")
-  expect planned("a(X) and b(X, {argument}) and c(X)") == "X a and X b and c"
+  expect planned("a(X) and b(X, {argument}) and c(X)") == "X a and X b and X c"
   expect planned("a(X, 1 day) or b(X, {argument})") == "X a or X b"
   expect planned("a(X, 1 day) or not b(X, {argument})") == "X a or X not b"
   expect planned("a(X) and b(X, {argument}) and c(X) and (d(X) or e(X, {argument}))")
-    == "all_of[X a; X b and c; X d or X e]"
+    == "all_of[X a; X b; X c; X d or X e]"
 }
 
 test "other arguments, and an amount in the subject, don't stop a fact from joining" {

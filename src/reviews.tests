@@ -141,7 +141,9 @@ fn Reviewer.read_sentence(self, line: Str) -> Formula {
 
     statement = @read_statement(words, if is_negated { none } else { offered })
     members.push(if is_negated { :negation(:fact(statement)) } else { :fact(statement) })
-    offered = if is_negated { none } else { statement.subject }
+
+    // An amount could too, so only a fact without one offers its subject.
+    offered = if is_negated or statement.said is not :plain(_) { none } else { statement.subject }
   }
 
   if has_or { :either(members) } else { :both(members) }
