@@ -15,7 +15,8 @@
 5. A missing word form is reported, unless it holds back no section that's printed. No form is guessed,
    or borrowed from another language.
 6. An adjective is worded with the noun that I put it on, in every language.
-7. A condition with an amount anywhere after its subject is never merged into the clause before it.
+7. A condition with an amount anywhere after its subject never shares a clause with another
+   condition, before it or after it.
 8. A negative never prints like its positive, and no two connectives or lists' headings print alike.
 9. A heading never overrides a feature that its place asks for, and never makes a plural singular.
 10. A drafted section only cites sections that are drafted on the same page, and never itself, even
@@ -30,9 +31,9 @@
 - Conditions keep their written order, so only neighbors are combined, and only if their subjects
   are written identically. `insured(of(a, b))` counts as identical to `of(insured(a), b)`. An amount
   inside a shared subject doesn't stop combining.
-- The subject is said again for a negated fact, after one, and for a fact with an amount after its
-  subject. Directly under a list's heading, that begins a new item. A later fact with no amount may
-  still join the one with the amount, if neither is negated.
+- The subject is said again for a fact that's negated or has an amount after its subject, and for the
+  fact after it. Directly under a list's heading, it's an item of its own. The facts after it may
+  still join each other.
 - A reference is a clause of its own, so the facts on either side of it don't share a subject.
   Directly under a list's heading, it's an item of its own. It's never expanded.
 - A rule's exclusions come after its own exceptions, in the definitions' order, even if it already

@@ -104,8 +104,8 @@ Proved, for every input, in the order that a rule passes through the program:
 - Arranging a condition into clauses, sentences and lists keeps each fact and reference, in order and
   with its amounts and negation, keeps as many negated groups, and never changes when the condition
   holds.
-- A fact with an amount anywhere after its subject never joins the clause before it, so a deadline
-  isn't merged with an earlier condition.
+- A fact with an amount anywhere after its subject never shares a clause with another fact, before it
+  or after it.
 - A negated fact never shares a clause with another fact, before it or after it. By their types, a
   sentence has one connective, and a reference is a clause of its own.
 - The lines that are planned for a rule have its outcome, its `if` and every exception, with all

@@ -10,19 +10,19 @@ rm  Il prendider d’assicuranza porta ina resalva persunala da CHF 200.50.
 
 == A2-burglary ==
 
-de  Der Versicherer deckt die Schäden, wenn der Versicherungsnehmer den Diebstahl innert 48 Stunden meldet und die Polizei benachrichtigt.
+de  Der Versicherer deckt die Schäden, wenn der Versicherungsnehmer den Diebstahl innert 48 Stunden meldet und der Versicherungsnehmer die Polizei benachrichtigt.
     Diese Bestimmung gilt nicht, wenn der Versicherungsnehmer die Fenster des versicherten Gebäudes offen lässt.
     Diese Bestimmung gilt nicht, wenn das Gebäude länger als 30 Tage unbewohnt ist und das Gebäude nicht abgeschlossen ist.
 
-fr  L’assureur couvre les dommages si le preneur d’assurance annonce le vol dans un délai de 48 heures et avise la police.
+fr  L’assureur couvre les dommages si le preneur d’assurance annonce le vol dans un délai de 48 heures et si le preneur d’assurance avise la police.
     Cette disposition ne s’applique pas si le preneur d’assurance laisse les fenêtres du bâtiment assuré ouvertes.
     Cette disposition ne s’applique pas si le bâtiment est inhabité pendant plus de 30 jours et si le bâtiment n’est pas fermé à clé.
 
-it  L’assicuratore copre i danni se lo stipulante notifica il furto entro 48 ore e avvisa la polizia.
+it  L’assicuratore copre i danni se lo stipulante notifica il furto entro 48 ore e se lo stipulante avvisa la polizia.
     Questa disposizione non si applica se lo stipulante lascia aperte le finestre dello stabile assicurato.
     Questa disposizione non si applica se lo stabile è disabitato per più di 30 giorni e se lo stabile non è chiuso a chiave.
 
-rm  L’assicurader cuvra ils donns, sch’il prendider d’assicuranza annunzia l’enguladitsch entaifer 48 uras ed infurmescha la polizia.
+rm  L’assicurader cuvra ils donns, sch’il prendider d’assicuranza annunzia l’enguladitsch entaifer 48 uras e sch’il prendider d’assicuranza infurmescha la polizia.
     Questa disposiziun na vala betg, sch’il prendider d’assicuranza lascha avertas las fanestras da l’edifizi assicurà.
     Questa disposiziun na vala betg, sche l’edifizi è nunabità durant dapli che 30 dis e sche l’edifizi n’è betg serrà cun la clav.
 

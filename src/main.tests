@@ -336,6 +336,18 @@ test "a fact with no amount doesn't join one that has one" with scenarios {
   )
 }
 
+test "a connective takes its form from the verb that's joined after it" with scenarios {
+  expect_drafts(
+    "rule r locked(key) if pays(driver, premium) and notifies(driver, police)",
+    "rm",
+    """
+      == r ==
+
+      rm  La clav è serrada cun la clav, sch’il manischunz paja la premia ed infurmescha la polizia.
+      """,
+  )
+}
+
 test "under a list's heading, a fact with an amount begins a new item" with scenarios {
   written = """
     rule list

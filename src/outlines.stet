@@ -120,17 +120,18 @@ fn Sentence.combine(edit self, fact: Fact) -> Bool {
   claim @connective == old @connective
   claim @atoms() == if result { (old self).atoms() + [:fact(fact)] } else { (old self).atoms() }
 
-  if @clauses.is_empty() or fact.predicate.is_negated or has_amount(fact.predicate.arguments) {
-    return false
-  }
-
+  if @clauses.is_empty() or stands_alone(fact.predicate) { return false }
   :facts(last) = edit @clauses[@clauses.size - 1] else return false
-  if last.subject != fact.subject or last.predicates[last.predicates.size - 1].is_negated {
+  if last.subject != fact.subject or stands_alone(last.predicates[last.predicates.size - 1]) {
     return false
   }
 
   last.predicates.push(fact.predicate)
   true
+}
+
+fn stands_alone(predicate: Predicate) -> Bool {
+  predicate.is_negated or has_amount(predicate.arguments)
 }
 
 fn has_amount(terms: [Term]) -> Bool {
