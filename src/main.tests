@@ -383,6 +383,18 @@ test "a rule with no name is refused, and its `not` isn't taken for one" with sc
   })
 }
 
+test "a `not` with capitals isn't taken for a name either" with scenarios {
+  with_tool(() => {
+    write_file(
+      "rules",
+      "rule\n  NOT covers(insurer, damage)\n  if causes_intentionally(driver, damage)\n",
+    )
+    expect run_command("rules de") == refusal("rules:2:3: expected the rule's name")
+    write_file("rules", "rule A\n  covers(insurer, damage)\ndefine Not\n  if stolen(key)\n")
+    expect run_command("rules de") == refusal("rules:3:8: expected the definition's name")
+  })
+}
+
 test "a rule's name may begin with a keyword" with scenarios {
   written = """
     rule not-covered
