@@ -553,7 +553,7 @@ fn check_keeps_negations(tokens: [Str], all_languages: [Language]) {
     // An exception is worded with a negation too: "this doesn't apply if".
     expect words_of(drafts_alone)
         .count(word => word == reviewer.not_word.trim() or word == reviewer.no_one)
-      == tokens.count(token => token is "not" | "unless")
+      == tokens.count(token => token is "not" | "NOT" | "unless")
   }
 }
 
@@ -569,7 +569,7 @@ test "no slip in writing a rule loses a negation" {
   expect review(rule_file.parse(tokens.join(" ")), all_languages).missing == []
 
   // Any run of tokens, even an empty one, is left out or replaced by a keyword.
-  slip = each("", "rule", "if", "unless", "and", "or", "not", "plural")
+  slip = each("", "rule", "if", "unless", "and", "or", "not", "NOT", "plural")
   for start in 0..=tokens.size {
     for end in start..=tokens.size {
       check_keeps_negations(tokens[..start] + [slip] + tokens[end..], all_languages)

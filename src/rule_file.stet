@@ -20,6 +20,11 @@ pub fn parse(text: Str) -> Policy {
     every section in result.sections { section_is_ordered(section) }
   }
 
+  // If a name is forgotten, the "not" after it is never taken for one, whatever its capitals.
+  claim if succeeds {
+    every section in result.sections { not spells_not(section.name()) }
+  }
+
   var input = scan.new(text, scan.Comments { line: "#" })
   var parsed = List<Section>(), positions = Map<Text, Size>()
   loop {
@@ -208,6 +213,8 @@ fn eat_keyword(edit input: Scanner, keyword: Str) -> Bool {
 }
 
 pub fn is_name_char(c: Char) -> Bool { unicode.is_letter(c) or c.is_digit() or c == '_' }
+
+spec fn spells_not(name: Str) -> Bool { name.bytes is ['n' | 'N', 'o' | 'O', 't' | 'T'] }
 
 // These say that a section's phrases are in order, with the adjectives innermost.
 

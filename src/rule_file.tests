@@ -73,6 +73,17 @@ test "a keyword can be part of a rule's name, but not all of it" {
   expect parse_rules("rule {name} p(x)")[0].name == name
 }
 
+test "`not` is refused as a name in any capitals, and other names keep theirs" {
+  word = each("n", "N") + each("o", "O") + each("t", "T")
+  expect mistake("rule r p(x)\nrule\n{word} p(x)") == "3: expected the rule's name"
+  expect mistake("define {word} if p(x)") == "1: expected the definition's name"
+  expect mistake("rule r p(x) if @{word}") == "1: expected a section's name"
+  expect mistake("define d if p(x) excludes {word}") == "1: expected a section's name"
+  for name in ["{word}-late", "{word}E", "K{word}", "OR", "And", "IF", "Unless", "RULE", "Plural"] {
+    expect parse_rules("rule {name} p(x) rule r p(x) if @{name}")[0].name == name
+  }
+}
+
 test "a definition has a name and one `if`" {
   expect parse("define 4.1-a_b if a(x)").sections
     == [:definition(Definition { name: "4.1-a_b", condition: fact("a") })]
