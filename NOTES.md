@@ -25,6 +25,7 @@
 12. An exclusion appears in every rule that it names, and in no other.
 13. Every section that I name is in the extract once, drafted or with its notice.
 14. A section that's drafted in an extract reads exactly as it does on the whole page.
+15. A "not" that I wrote, in any capitals, is never taken for a section's name.
 
 ## Other rules
 - Every noun is definite, and a subject is never an amount.
@@ -52,8 +53,9 @@
 - A sentence's first letter is capitalized, unless the sentence begins with a section's name.
 - Rules and definitions are sections, and are printed in the order written, cited or not.
 - Sections' names have to differ, and so do languages' codes. A name can't be just a keyword, which
-  `define` and `excludes` aren't. The refusal gives that keyword's line, which may be below the line
-  of `rule` or `define`. No space comes between `@` and its name.
+  `define` and `excludes` aren't. Only `not` is refused with capitals too, even after `@` or
+  `excludes`. The refusal gives that keyword's line, which may be below the line of `rule` or
+  `define`. No space comes between `@` and its name.
 - A file is refused if it cites an unknown name, if a section cites itself, even through others, or
   if an `excludes` names a definition, an unknown name or one rule twice. The refusal gives the line
   of that name. For a circle, it names each section on it, and gives the line of one of its references.

@@ -92,6 +92,8 @@ isn't reported.
 Proved, for every input, in the order that a rule passes through the program:
 - Reading a number, and writing it, each keep all its digits and the place of its decimal mark. Which
   numbers are accepted, and where their thousands are marked, is only tested.
+- In a file that's accepted, no section is named `not`, in any capitals. That other names are allowed
+  is only tested.
 - Negating a condition keeps its facts and references, adds exactly one negation and gives its
   opposite. That each `not` in the file is read is only tested.
 - Adding a phrase keeps the noun and its other phrases. A noun gets its adjectives first, and then

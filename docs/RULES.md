@@ -10,8 +10,8 @@ breaks and indentation are free, and `#` starts a comment.
 A rule has a name, an outcome, at most one `if`, and then any number of exceptions, each after
 `unless`. The outcome holds when the `if` does and none of the exceptions do.
 
-The name can't be just `rule`, `if`, `unless`, `and`, `or`, `not` or `plural`. Names such as `notice`
-and `not-covered` are fine.
+The name can't be just `rule`, `if`, `unless`, `and`, `or`, `not` or `plural`. Nor can it be `not`
+with any capitals, such as `NOT`. Names such as `notice`, `NOT-late` and `OR` are fine.
 
 The outcome and each condition is a **fact**: a verb, with its subject and its other arguments in
 parentheses. Any fact can have `not` before it.

@@ -52,21 +52,28 @@ pub fn parse(text: Str) -> Policy {
 }
 
 fn parse_section_name(edit input: Scanner, whose: Str) -> Text {
+  claim if succeeds { not spells_not(result) }
+
   start = input.offset()
   name = input.eat_chars_while(c => is_name_char(c) or c is '.' | '-')
-  if name.is_empty() or keywords.has(name) { fail input.error_at(start, "expected {whose} name") }
+  if name.is_empty() or keywords.has(name) or name.equals_no_case_ascii("not") {
+    fail input.error_at(start, "expected {whose} name")
+  }
+
   name
 }
 
 fn parse_section(edit input: Scanner, name: Str, is_rule: Bool) -> Section {
-  claim if succeeds { section_is_ordered(result) }
+  claim if succeeds { section_is_ordered(result) and result.name() == name }
 
   if is_rule { return :rule(parse_rule(edit input, name)) }
   :definition(parse_definition(edit input, name))
 }
 
 fn parse_definition(edit input: Scanner, name: Str) -> Definition {
-  claim if succeeds { condition_is_ordered(result.condition) }
+  claim if succeeds {
+    condition_is_ordered(result.condition) and result.name == name
+  }
 
   if not eat_keyword(edit input, "if") { fail input.error("expected `if`") }
   condition = parse_condition(edit input)
@@ -87,7 +94,7 @@ fn parse_definition(edit input: Scanner, name: Str) -> Definition {
 }
 
 fn parse_rule(edit input: Scanner, name: Str) -> Rule {
-  claim if succeeds { rule_is_ordered(result) }
+  claim if succeeds { rule_is_ordered(result) and result.name == name }
 
   is_negated = eat_keyword(edit input, "not")
   var rule = Rule { name, outcome: parse_fact(edit input), condition: none, exceptions: [] }
