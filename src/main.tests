@@ -544,6 +544,45 @@ test "a heading's `sg` doesn't stand in for a plural" with scenarios {
   })
 }
 
+test "a plural has its own gender, whether the rule or the heading makes it plural" with scenarios {
+  nouns = """
+    noun wall m pl, plural f
+      pl = mura
+    noun finger m, plural f
+      sg = dito
+      pl = dita
+    """
+  written = """
+    rule A
+      covers(insurer, insured(wall))
+    rule B
+      covers(insurer, of(theft, plural wall))
+      if stolen(wall)
+    rule C
+      covers(insurer, insured(finger))
+      unless covers(policyholder, insured(plural finger))
+    """
+  stdout = page("""
+    == A ==
+
+    it  L’assicuratore copre le mura assicurate.
+
+    == B ==
+
+    it  L’assicuratore copre il furto delle mura se le mura sono state rubate.
+
+    == C ==
+
+    it  L’assicuratore copre il dito assicurato.
+        Questa disposizione non si applica se lo stipulante copre le dita assicurate.
+    """)
+  with_tool(() => {
+    write_file("it", concat([italian, nouns]))
+    write_file("rules", written)
+    expect run_command("rules it") == CommandResult { stdout }
+  })
+}
+
 test "a no-break space isn't taken for a word" with scenarios {
   with_tool(() => {
     rule = "covers(insurer, damage) if stolen(key) or locked(garage)"
