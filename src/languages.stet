@@ -90,11 +90,32 @@ pub fn Language.own_features(self, kind: Kind, name: Str, is_plural: Bool) -> Fe
   // Whatever its heading says, a plural never asks for a singular form.
   claim if is_plural { result.get(number_category) == "pl" }
 
+  // Whatever makes it plural, its gender and any other features are then the plural's.
+  claim if @entries.get((kind, name)) is some(heading) {
+    given = if result.get(number_category) == "pl" {
+      heading.plural_features
+    } else {
+      heading.singular_features
+    }
+
+    every category: Text {
+      category == number_category or result.get(category) == given.get(category)
+    }
+  }
+
   number: Features = Map.of_pairs([(number_category, if is_plural { "pl" } else { "sg" })])
   entry = @entries.get((kind, name)) else return number
   var own = merged(number, if is_plural { entry.plural_features } else { entry.singular_features })
   if is_plural { own[number_category] = "pl" }
   own
+}
+
+pub proof fn plural_noun_ignores_rule(language: Language, name: Str) {
+  // A noun that's always plural has the same features whether or not the rule says `plural`.
+  claim if language.entries.get((:noun, name)) is some(heading)
+      and heading.singular_features.get(number_category) == "pl" {
+    language.own_features(:noun, name, false) == language.own_features(:noun, name, true)
+  }
 }
 
 // Whether a place could ask for this feature, and the file still be accepted.

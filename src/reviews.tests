@@ -467,6 +467,16 @@ test "the four languages have every form of every verb" {
     == []
 }
 
+test "a noun that's always plural reads the same in every place, with or without `plural`" {
+  noun = "noun wall {each("m pl, plural f", "f pl, plural m", "pl, plural f", "m pl", "pl")}"
+  language = "{shipped[each(0..4)]}{noun}\n  {each("pl", "sg")} = mura"
+  written = "rule r locked(X) {shipped_facts.map(fact => "unless {fact} or not {fact}").join(" ")}"
+  printed = ["insured(wall)", "insured(plural wall)"].map(
+    thing => drafted(rule_file.parse(written.replace("X", thing)), language)
+  )
+  expect (printed[0].page, printed[0].missing) == (printed[1].page, printed[1].missing)
+}
+
 // A noun and the phrases that are written around it, from the inside out. These words are a
 // translator's own, and the same in every language, so that they can be picked out of any draft.
 data Described { noun: Noun, phrases: Phrases }
