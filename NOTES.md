@@ -26,12 +26,16 @@
 13. Every section that I name is in the extract once, drafted or with its notice.
 14. A section that's drafted in an extract reads exactly as it does on the whole page.
 15. A "not" that I wrote, in any capitals, is never taken for a section's name.
+16. A noun that's always plural reads the same whether or not my rule says `plural`.
 
 ## Other rules
 - Every noun is definite, and a subject is never an amount.
 - Conditions keep their written order, so only neighbors are combined, and only if their subjects
   are written identically. `insured(of(a, b))` counts as identical to `of(insured(a), b)`. An amount
-  inside a shared subject doesn't stop combining.
+  inside a shared subject doesn't stop combining. `wall` and `plural wall` are different subjects even
+  where the noun is always plural, since every language has the same clauses and items.
+- A plural's gender applies whether the rule or the heading makes it plural, to a unit or a currency
+  as to a noun.
 - The subject is said again for a fact that's negated or has an amount after its subject, and for the
   fact after it. Directly under a list's heading, it's an item of its own. The facts after it may
   still join each other.

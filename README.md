@@ -113,8 +113,9 @@ Proved, for every input, in the order that a rule passes through the program:
 - The lines that are planned for a rule have its outcome, its `if` and every exception, with all
   their facts, references and negations. A definition's have its name and all of its condition. Each
   exception begins a sentence, and each item is numbered under its own heading.
-- A plural stays plural, even if the translator's heading for the noun says `sg`. That the words around
-  it then agree is only tested.
+- A plural stays plural, even if the translator's heading for the noun says `sg`, and it has the
+  plural's gender. A noun whose heading says `pl` has the same gender and number with or without
+  `plural` in the rule. Reading the heading, and that the words around the noun agree, are only tested.
 - Looking up a form in an entry gives only one whose tags fit, and finds one if there is one.
 - A draft has every planned line, with a text for each language, made from that language alone.
   Otherwise the section has a gap, which happens only if some language can't word one of its lines.

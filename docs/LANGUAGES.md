@@ -44,9 +44,10 @@ spells it out, such as `de = de CHF_{sum}`. An amount has no article to bring it
 | `pattern …` | a part of a sentence, as below | those that its place asks for |
 
 `noun luggage m pl` is plural whatever the rule says, like "les bagages". `noun finger m, plural f`
-changes its gender in the plural, like "le dita". A plural always needs a `pl` row, even if the
-heading says `sg`. A feature is either set in headings, like gender, or asked of parameters, like
-case. A file that does both with one feature is refused.
+changes its gender in the plural, like "le dita". That holds whatever makes it plural, so `noun wall
+m pl, plural f` is always "le mura". A plural always needs a `pl` row, even if the heading says `sg`.
+A feature is either set in headings, like gender, or asked of parameters, like case. A file that does
+both with one feature is refused.
 
 ## Wording
 - `{what acc}` places a parameter, and asks for some features. Each row has to place each parameter

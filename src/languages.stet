@@ -105,8 +105,12 @@ pub fn Language.own_features(self, kind: Kind, name: Str, is_plural: Bool) -> Fe
 
   number: Features = Map.of_pairs([(number_category, if is_plural { "pl" } else { "sg" })])
   entry = @entries.get((kind, name)) else return number
-  var own = merged(number, if is_plural { entry.plural_features } else { entry.singular_features })
-  if is_plural { own[number_category] = "pl" }
+  if not is_plural and entry.singular_features.get(number_category) != "pl" {
+    return merged(number, entry.singular_features)
+  }
+
+  var own = merged(number, entry.plural_features)
+  own[number_category] = "pl"
   own
 }
 
