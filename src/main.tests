@@ -583,6 +583,50 @@ test "a plural has its own gender, whether the rule or the heading makes it plur
   })
 }
 
+test "a word in a unit's row agrees with the amount" with scenarios {
+  entries = """
+    unit year(count) m = \{count}_\{an @count}
+    word an
+      sg = an
+      pl = ans
+    unit week(count) f = \{count}_\{semaine @count} \{entier @count}
+    word semaine
+      sg = semaine
+      pl = semaines
+    word entier
+      sg m = entier
+      sg f = entière
+      pl m = entiers
+      pl f = entières
+    """
+  written = """
+    rule A
+      unoccupied_over(building, 2 year)
+    rule B
+      unoccupied_over(plural building, 1.5 year)
+    rule C
+      unoccupied_over(building, 3 week)
+    """
+  stdout = page("""
+    == A ==
+
+    fr  Le bâtiment est inhabité pendant plus de 2_ans.
+
+    == B ==
+
+    fr  Les bâtiments sont inhabités pendant plus de 1,5_an.
+
+    == C ==
+
+    fr  Le bâtiment est inhabité pendant plus de 3_semaines entières.
+    """)
+  with_tool(() => {
+    write_file("fr", concat([french, entries]))
+    write_file("rules", written)
+    expect run_command("rules fr") == CommandResult { stdout }
+  })
+}
+
 test "a no-break space isn't taken for a word" with scenarios {
   with_tool(() => {
     rule = "covers(insurer, damage) if stolen(key) or locked(garage)"
