@@ -5,7 +5,11 @@ const small_italian: Str = embed "../test/data/small.lang"
 
 // Returns the fact's sentence, or else its gaps.
 fn worded(fact: Str, more_entries: Str = "", ending: Frame = :full_stop) -> Text {
-  language = language_file.parse(small_italian + more_entries)
+  worded_in(small_italian + more_entries, fact, ending)
+}
+
+fn worded_in(source: Str, fact: Str, ending: Frame = :full_stop) -> Text {
+  language = language_file.parse(source)
   :rule(rule) = rule_file.parse("rule r {fact}").sections[0] else panic("it's a rule")
   sentence = Sentence.of(:fact(rule.outcome))
   word_sentence(language, Set(), :statement, [:sentence(sentence)], ending) catch e {
@@ -36,6 +40,63 @@ test "a word can agree with an amount" {
   verb = "verb counts(who, time)\n positive = conta \{time} \{rotto @time}"
   expect worded("counts(finger, 1 hour)", verb) == "Il dito conta 1\u{a0}ora rotta."
   expect worded("counts(finger, 2 hour)", verb) == "Il dito conta 2\u{a0}ore rotte."
+}
+
+// The word `agreed` prints its own features, once for each parameter of a verb and of a phrase.
+const agreeing = """
+  word agreed
+    sg m = sg-m
+    sg f = sg-f
+    pl m = pl-m
+    pl f = pl-f
+  verb v(who, what)
+    positive = \{agreed @who} \{what plain} \{agreed @what}
+  phrase p(head, other) = \{head} \{agreed @head} \{other plain} \{agreed @other}
+
+  """
+
+fn agreements(sentence: Str) -> List<Text> {
+  sentence.trim_suffix(".").words().filter(word => word.has('-')).map(word => "{word}")
+}
+
+test "`@` gives an amount's number and gender in every row that has it as a parameter" {
+  (setting, digits, number) = each(
+    ("one", "0", "pl"),
+    ("one", "1", "sg"),
+    ("one", "1.5", "pl"),
+    ("one", "2", "pl"),
+    ("below_two", "0", "sg"),
+    ("below_two", "1.5", "sg"),
+    ("below_two", "2", "pl"),
+  )
+  (tags, own) = each(
+    ("m", "{number}-m"),
+    ("f", "{number}-f"),
+    ("m, plural f", if number == "sg" { "sg-m" } else { "pl-f" }),
+    ("m pl, plural f", "pl-f"),
+  )
+  (kind, amount) = each(("unit", "{digits} u"), ("currency", "u {digits}"))
+  source = small_italian.replace("singular one", "singular {setting}")
+    + "{agreeing}{kind} u(n) {tags} = \{n} \{agreed @n}"
+  expect agreements(worded_in(source, "v(p(door, {amount}), {amount})"))
+    == ["sg-f", own, own, "sg-f", own, own]
+}
+
+test "`@` gives a noun's number and gender in every row that has it as a parameter" {
+  (noun, own) =
+    each(("door", "sg-f"), ("finger", "sg-m"), ("plural finger", "pl-f"), ("scissors", "pl-f"))
+  source = small_italian
+    .replace(`{subject plain}`, `{subject plain} {agreed @subject}`)
+    .replace(`{noun}`, `{noun} {agreed @noun}`)
+  expect agreements(worded_in(source + agreeing, "v(p({noun}, {noun}), {noun})"))
+    == List.filled(8, "{own}")
+}
+
+test "what a word in a unit's row really lacks is reported" {
+  row = `= {n}_{rotto @n}`
+  expect worded("costs(door, 2 u)", "unit u(n) m {row}") == "word `rotto` has no form for `pl m`"
+  expect worded("costs(door, 2 u)", "unit u(n) {row}")
+    == "word `rotto` depends on `gender`, which no noun or pattern has given it"
 }
 
 test "what a slot asks for wins over what its row was given" {
