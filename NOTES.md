@@ -36,6 +36,8 @@
   where the noun is always plural, since every language has the same clauses and items.
 - A plural's gender applies whether the rule or the heading makes it plural, to a unit or a currency
   as to a noun.
+- `@` gives an amount's number and its heading's gender in the unit's or the currency's own row, as it
+  does in a verb's or a phrase's. So a `pl` in that heading wins over the `singular` setting.
 - The subject is said again for a fact that's negated or has an amount after its subject, and for the
   fact after it. Directly under a list's heading, it's an item of its own. The facts after it may
   still join each other.

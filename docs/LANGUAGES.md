@@ -54,6 +54,8 @@ both with one feature is refused.
   exactly once, apart from a verb's subject, which its clause places.
 - `{versichert}` places a `word`, which agrees with the row. `{the dat}` overrides one feature, and
   `{ouvert @what}` agrees with that parameter's gender and number in place of the row's features.
+  In a unit's or a currency's row, as in `unit year(count) m = {count}_{an @count}`, those are the
+  heading's gender and the amount's number, by the `singular` setting.
 - `~` removes the space that follows, as in `l’~`. `_` is a no-break space.
 
 A file is refused if one of a verb's negative rows could print like one of its positive rows, with

@@ -423,8 +423,8 @@ fn Writer.remove_next_space(edit self) {
 fn Writer.part_features(self, part: Part) -> Features {
   match part {
     :term(:thing(thing)) | :head(thing) => @thing_features(thing)
-    :term(:amount(amount)) => @amount_features(amount)
-    :sentence(_) | :list_heading(_) | :predicates(_, _) | :digits(_) | :name(_, _) => Map()
+    :term(:amount(amount)) | :digits(amount) => @amount_features(amount)
+    :sentence(_) | :list_heading(_) | :predicates(_, _) | :name(_, _) => Map()
   }
 }
 
