@@ -947,6 +947,39 @@ test "a name keeps its underscores and small letters, even at a sentence's start
   })
 }
 
+test "a sentence that opens with punctuation still gets its capital" with scenarios {
+  exception = `cette disposition ne s’applique pas {condition conditional}`
+  marked = french
+    .replace(exception, "({exception})")
+    .replace(`item(condition) = `, `item(condition) = – `)
+    .replace(`main = la condition {name} est remplie`, `main = «_{name}_» est remplie`)
+  written = """
+    rule A
+      covers(insurer, damage)
+      if not (@paid or locked(garage))
+      unless stolen(key)
+    define paid
+      if pays(policyholder, premium)
+    """
+  stdout = page("""
+    == A ==
+
+    fr  L’assureur couvre le dommage si aucune des conditions suivantes n’est remplie_:
+          1. – «_paid_» est remplie.
+          2. – Le garage est fermé à clé.
+        (Cette disposition ne s’applique pas si la clé a été volée).
+
+    == paid ==
+
+    fr  La condition paid est remplie si et seulement si le preneur d’assurance paie la prime.
+    """)
+  with_tool(() => {
+    write_file("fr", marked)
+    write_file("rules", written)
+    expect run_command("rules fr") == CommandResult { stdout }
+  })
+}
+
 test "a definition is cited by name, from before it and after it" with scenarios {
   written = """
     rule B1
