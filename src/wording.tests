@@ -120,6 +120,47 @@ test "an amount takes no gender from its subject, and no case from its head" {
       + "and phrase `near` places `other` with no `case`"
 }
 
+// Unicode counts `ʼ` as a letter. The last three are an invisible space, a symbol with a modifier,
+// and a bullet that was pasted from a word processor.
+const opening_marks: List<Text> = [
+  "",
+  "(",
+  "– ",
+  "«_",
+  "_",
+  "§",
+  "'",
+  "ʼ",
+  "\u{200b}",
+  "⚠\u{fe0f}",
+  "\u{f0b7}",
+]
+
+test "only a sentence's first letter is capitalized, and not after a digit or a name" {
+  marks = each(opening_marks) + each(opening_marks)
+  (row, expected) = each(
+    (`la (voce) {name} vale`, "La (voce) paid vale"),
+    (`è {name}`, "È paid"),
+    (`La voce {name}`, "La voce paid"),
+    (`2a voce {name}`, "2a voce paid"),
+    (`½ voce {name}`, "½ voce paid"),
+    (`Ⅳ voce {name}`, "Ⅳ voce paid"),
+    (`{name} vale`, "paid vale"),
+  )
+  language = language_file.parse("{small_italian}pattern met(name) = {marks}{row}")
+  expect word_sentence(language, Set(), :met, [:name("paid", :met)], :full_stop)
+    == "{marks.replace("_", no_break_space)}{expected}."
+}
+
+test "every space, punctuation mark and symbol is passed over for the capital" {
+  for code in 0..=0x10ffff {
+    c = Char.of(u32(code)) else continue
+    if c.is_space() or unicode.is_punctuation_or_symbol(c) {
+      expect capitalized("{c}la {c}voce") == "{c}La {c}voce"
+    }
+  }
+}
+
 test "a missing form isn't replaced by one that's there" {
   expect worded("broken(plural door)") == "noun `door` has no form for `pl`"
   expect worded("not costs(door, CHF 5)") == "verb `costs` has no form for `sg negative`"
