@@ -56,7 +56,8 @@
   space after it always separates numbers.
 - A dash, a point or a comma just before a number changes it only at the start of a word, as in
   "(-5)", or after a digit, so "Fr.5" is drafted. Every shape of dash or apostrophe counts alike.
-- A sentence's first letter is capitalized, unless the sentence begins with a section's name.
+- A sentence's first letter is capitalized, past any spaces, punctuation, symbols and invisible
+  characters, unless a digit or a section's name comes before it. Numerals such as "½" count as digits.
 - Rules and definitions are sections, and are printed in the order written, cited or not.
 - Sections' names have to differ, and so do languages' codes. A name can't be just a keyword, which
   `define` and `excludes` aren't. Only `not` is refused with capitals too, even after `@` or

@@ -58,6 +58,9 @@ both with one feature is refused.
   heading's gender and the amount's number, by the `singular` setting.
 - `~` removes the space that follows, as in `l’~`. `_` is a no-break space.
 
+A sentence's first letter gets a capital, even after spaces, punctuation or symbols, as in "– La clé".
+It gets none if a digit or a section's name comes before it.
+
 A file is refused if one of a verb's negative rows could print like one of its positive rows, with
 any forms of their words. Spaces, capitals and what's asked of a parameter don't count as a
 difference. The same goes for any two of `and`, `or` and the four lists' headings. If a negative

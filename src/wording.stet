@@ -1,6 +1,7 @@
 // Words one sentence in one language. It selects the translator's patterns, and passes features
 // between them. It's given no other language, so it has none to borrow from.
 import unicode
+import ./characters { is_apostrophe, is_blank }
 import ./gaps { Fault, Gap, Lack }
 import ./languages {
   Entry, Features, Frame, Kind, Language, Mismatch, Piece, merged, polarity_category,
@@ -106,9 +107,17 @@ fn finished(text: Str, names: [PlacedName]) -> Text {
   printed
 }
 
+// A digit has no capital, so nothing changes if one comes before the first letter.
 fn capitalized(text: Str) -> Text {
-  (first, size) = text.bytes.decode_char(0) else return ""
-  "{unicode.title_char(first)}{text[size..]}"
+  (marks, words) = unicode.split_prefix_where(text, c => not begins_word(c))
+  (first, size) = words.bytes.decode_char(0) else return text
+  "{marks}{unicode.title_char(first)}{words[size..]}"
+}
+
+// Unicode counts some apostrophes and invisible characters as letters.
+fn begins_word(c: Char) -> Bool {
+  if unicode.is_letter(c) { return not is_apostrophe(c) and not is_blank(c) }
+  unicode.category(c) is :decimal_number | :letter_number | :other_number
 }
 
 // A sentence is written from its end to its start, since a form can depend on the word after it.
