@@ -1,10 +1,7 @@
 # Notes
 
 ## Open questions
-- Should an extract print sections that I didn't name? `--only` is meant to cut the page down to the
-  named ones, but a draft without the sections that it cites would break rule 10. And if a named
-  section is withheld for another's gap, leaving that one out would hide the form that it waits for
-  (rule 5). So for now an extract adds the sections that its drafts and notices mention, and no others.
+None.
 
 ## Rules that must always hold
 1. Every condition and every negation that I wrote appears in every language, or my file is refused.
@@ -12,8 +9,9 @@
 3. Combining clauses never changes when a rule applies.
 4. No sentence mixes "and" with "or". A negated condition never shares a clause with another
    condition, before it or after it.
-5. A missing word form is reported, unless it holds back no section that's printed. No form is guessed,
-   or borrowed from another language.
+5. A missing word form is reported, unless it holds back no section that's printed. In an extract, a
+   section's own gap may hide gaps in what it cites until it's filled. No form is guessed, or borrowed
+   from another language.
 6. An adjective is worded with the noun that I put it on, in every language.
 7. A condition with an amount anywhere after its subject never shares a clause with another
    condition, before it or after it.
@@ -75,6 +73,7 @@
   "(for …)" lists only the sections that need that wording themselves.
 - A letter or a digit that touches a section's name, as in `{name}0`, is a gap. Spaces and punctuation
   are fine.
+- An extract adds the sections that its drafts and notices mention, and no others.
 - A notice reads in an extract as it does on the whole page. A language's reports come in the order
   that the printed sections need them.
 - In `--only`, any kind of space around a name is ignored, and accents match however they were typed.

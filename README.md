@@ -54,6 +54,11 @@ The files in languages/ hold a small starting vocabulary. **No translator has re
 An adjective is worded with its own noun, but a chain of phrases that have further arguments doesn't
 show its grouping: `of(of(a, b), c)` may read like `of(a, of(b, c))`.
 
+A word such as "absichtlich" may be read as covering a neighbor in a combined clause, as in "lässt das
+Fenster offen oder verursacht den Schaden absichtlich".
+
+A unit's row that names no number is used for every amount, even if that prints "2 an".
+
 ## Printing an extract
 `--only NAMES` cuts the page down to the sections that you name, in the file's order and in either
 layout:
@@ -83,7 +88,8 @@ name that begins with a dash.
 - A draft brings all that it cites, directly or through others, and its exclusions count. So
   `--only G1` prints `premium_paid` too. It doesn't print the rules that cite G1, or that G1 excludes.
 - A notice such as `NOT DRAFTED: it depends on G1.` brings the sections that it names, so that the
-  missing wording is reported. A section with a gap of its own brings nothing.
+  missing wording is reported. A section with a gap of its own brings nothing, so gaps in what it
+  cites may only show once its own is filled.
 
 Reports, their "(for …)" lists and the exit code go by the sections that are printed. A gap elsewhere
 isn't reported.
@@ -148,7 +154,8 @@ without its negation.
 
 Only tested: the rest of reading the files, what counts as printing alike or as changing a number,
 that clauses are combined where they may be, where a list's items begin, passing features between
-phrases, turning a line into words, what a report says, layout and exit codes. In all four languages:
+phrases, turning a line into words, capitals, what a report says, layout and exit codes. In all four
+languages:
 - Generated rules are read back from both layouts. Their outcomes, conditions, exceptions, references,
   negations, items' numbers and meaning are compared with what was written, and so are amounts in every
   unit, even inside phrases. A sentence has to share its subject wherever it may, and nowhere else.
