@@ -1,7 +1,9 @@
 # Notes
 
 ## Open questions
-None.
+- Should `stolen(luggage) and locked(plural luggage)` share its subject where the noun is always
+  plural? The noun reads the same both times (rule 16), but it's said twice for now. It may be singular
+  in another language, and every language has the same clauses and items.
 
 ## Rules that must always hold
 1. Every condition and every negation that I wrote appears in every language, or my file is refused.
@@ -30,8 +32,7 @@ None.
 - Every noun is definite, and a subject is never an amount.
 - Conditions keep their written order, so only neighbors are combined, and only if their subjects
   are written identically. `insured(of(a, b))` counts as identical to `of(insured(a), b)`. An amount
-  inside a shared subject doesn't stop combining. `wall` and `plural wall` are different subjects even
-  where the noun is always plural, since every language has the same clauses and items.
+  inside a shared subject doesn't stop combining.
 - A plural's gender applies whether the rule or the heading makes it plural, to a unit or a currency
   as to a noun.
 - `@` gives an amount's number and its heading's gender in the unit's or the currency's own row, as it
