@@ -1,6 +1,9 @@
 // What a language lacks, in words that its translator can act on.
 import ./languages { Kind, Mismatch }
 
+// A sentence can't be worded until these are filled.
+pub data Incomplete { gaps: List<Gap> }
+
 // `kind` and `name` say where a lookup failed, and `faults` which other entries may be to blame.
 pub data Gap {
   kind: Kind,

@@ -1,6 +1,6 @@
 // These tests run the real main on a simulated machine.
 import server/scenarios { CommandResult, run_command, write_file }
-import ./wording { no_break_space }
+import ./characters { no_break_space }
 
 const theft: [u8] = embed "../examples/theft.rules"
 const german: [u8] = embed "../languages/de.lang"

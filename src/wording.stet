@@ -1,14 +1,12 @@
 // Words one sentence in one language. It selects the translator's patterns, and passes features
 // between them. It's given no other language, so it has none to borrow from.
-import unicode
-import ./characters { is_apostrophe, is_blank }
-import ./gaps { Fault, Gap, Lack }
+import ./finishing { Fragment }
+import ./gaps { Fault, Gap, Incomplete, Lack }
 import ./languages {
   Entry, Features, Frame, Kind, Language, Mismatch, Piece, merged, polarity_category,
   sound_category,
 }
 import ./lookalikes
-import ./neighbors
 import ./outlines { Clause, Facts, Sentence }
 import ./rules { Amount, Connective, Grouping, Predicate, Reference, Term, Thing }
 
@@ -22,14 +20,8 @@ pub type Part =
   | digits(Amount)     // An amount without its unit.
   | name(Text, Frame)  // A section's name, and the pattern that places it.
 
-pub data Incomplete { gaps: List<Gap> }
-
-pub const no_break_space = "\u{a0}"
-
 // Marks where a gap is, so that nothing agrees with the word beyond it. It's never printed.
 const placeholder = "\u{0}"
-
-const excerpt_margin = 20  // Bytes, which is enough for a translator to recognize the row.
 
 pub fn word_sentence(
   language: Language,
@@ -50,106 +42,15 @@ pub fn word_sentence(
 
   if not writer.gaps.is_empty() { fail Incomplete { gaps: writer.gaps.reversed() } }
 
-  (text, numbers, names) = writer.assembled()
-  check_numbers(text, numbers)
-  check_names(text, names)
-  finished(text, names)
-}
-
-// Any row can end up beside a number, so this has to look at the whole sentence.
-fn check_numbers(text: Str, numbers: [PlacedNumber]) {
-  var found = List<Gap>()
-  for at, number in numbers {
-    before = text[(numbers.get(at - 1)?.end else 0)..number.start]
-    digits = text[number.start..number.end]
-    after = text[number.end..(numbers.get(at + 1)?.start else text.size)]
-    if neighbors.changes_next_number(before)
-        or neighbors.changes_previous_number(after)
-        or (at > 0 and neighbors.joins_numbers(before, digits)) {
-      lack = Lack.separation(excerpt(text, number))
-      found.push(Gap { kind: unit_kind(number.amount), name: number.amount.unit, lack })
-    }
-  }
-
-  if not found.is_empty() { fail Incomplete { gaps: found } }
-}
-
-fn excerpt(text: Str, number: PlacedNumber) -> Text {
-  before = text[..number.start].last_bytes(excerpt_margin)
-  after = text[number.end..].first_bytes(excerpt_margin)
-  "{before}{text[number.start..number.end]}{after}".replace("_", " ")
-}
-
-fn check_names(text: Str, names: [PlacedName]) {
-  var found = List<Gap>()
-  for at, name in names {
-    before = text[(names.get(at - 1)?.start else 0)..name.start]
-    after = text[name.end..(names.get(at + 1)?.end else text.size)]
-    if neighbors.changes_name(before, after) {
-      lack = Lack.joined_name(text[name.start..name.end])
-      found.push(Gap { kind: :pattern, name: name.frame.title, lack })
-    }
-  }
-
-  if not found.is_empty() { fail Incomplete { gaps: found } }
-}
-
-// Sections' names stay as they were written, with their underscores and small letters.
-fn finished(text: Str, names: [PlacedName]) -> Text {
-  opening = text[..(names.first()?.start else text.size)]
-  var printed = capitalized(opening.replace("_", no_break_space))
-  for at, name in names {
-    printed.add(text[name.start..name.end])
-    after = text[name.end..(names.get(at + 1)?.start else text.size)]
-    printed.add(after.replace("_", no_break_space))
-  }
-
-  printed
-}
-
-// A digit has no capital, so nothing changes if one comes before the first letter.
-fn capitalized(text: Str) -> Text {
-  (marks, words) = unicode.split_prefix_where(text, c => not begins_word(c))
-  (first, size) = words.bytes.decode_char(0) else return text
-  "{marks}{unicode.title_char(first)}{words[size..]}"
-}
-
-// Unicode counts some apostrophes and invisible characters as letters.
-fn begins_word(c: Char) -> Bool {
-  if unicode.is_letter(c) { return not is_apostrophe(c) and not is_blank(c) }
-  unicode.category(c) is :decimal_number | :letter_number | :other_number
+  finishing.finish(writer.backward)
 }
 
 // A sentence is written from its end to its start, since a form can depend on the word after it.
 type Writer {
   language: read Language,
   definitions: read Set<Text>,  // Any other name is a rule's.
-  backward: List<Text> = [],
-  amounts: List<(Size, Amount)> = [],  // Each with where its digits are in `backward`.
-  names: List<(Size, Frame)> = [],     // The same for sections' names, each with its pattern.
+  backward: List<Fragment> = [],
   gaps: List<Gap> = [],
-}
-
-// Where an amount's digits are in the sentence.
-type PlacedNumber { amount: read Amount, start: Size, end: Size }
-
-type PlacedName { frame: Frame, start: Size, end: Size }
-
-fn Writer.assembled(self) -> (Text, List<PlacedNumber>, List<PlacedName>) {
-  var text = "", numbers = List<PlacedNumber>(), names = List<PlacedName>()
-  for at, piece in reverse @backward {
-    start = text.size
-    text.add(piece)
-    if @amounts.get(@amounts.size - 1 - numbers.size) is some(next) and next.0 == at {
-      numbers.push(PlacedNumber { amount: next.1, start, end: text.size })
-    }
-
-    if @names.get(@names.size - 1 - names.size) is some(next) and next.0 == at {
-      names.push(PlacedName { frame: next.1, start, end: text.size })
-    }
-  }
-
-  (text, numbers, names)
 }
 
 // `inherited` are the features of the enclosing pattern, and `asked` are those in the part's slot.
@@ -173,7 +74,7 @@ fn Writer.write(edit self, part: Part, inherited: Features, asked: Features) {
     :head(:phrase(name, head, arguments)) =>
       @fill(:phrase, name, features, parts_of(:head(head), arguments))
     :digits(amount) => @write_digits(amount)
-    :name(name, frame) => @write_name(name, frame)
+    :name(name, frame) => @backward.push(Fragment { text: name, verbatim: :name(frame) })
   }
 }
 
@@ -224,9 +125,9 @@ table connective_frame(connective: Connective) -> Frame {
 }
 
 fn Writer.write_connective(edit self, connective: Connective, features: Features) {
-  @backward.push(" ")
+  @write_text(" ")
   @fill_frame(connective_frame(connective), features, [])
-  @backward.push(" ")
+  @write_text(" ")
 }
 
 fn Writer.write_predicate(edit self, subject: Thing, predicate: Predicate, features: Features) {
@@ -257,11 +158,11 @@ fn Writer.preview(self, kind: Kind, name: Str, features: Features, parts: [Part]
   var trial = Writer {
     language: @language,
     definitions: @definitions,
-    backward: [" {@next_word()}"],
+    backward: [Fragment { text: " {@next_word()}" }],
   }
 
   trial.fill(kind, name, features, parts)
-  if trial.gaps.is_empty() { trial.assembled().0 } else { none }
+  if trial.gaps.is_empty() { finishing.unfinished(trial.backward) } else { none }
 }
 
 fn Writer.write_amount(edit self, amount: Amount, asked: Features) {
@@ -271,14 +172,13 @@ fn Writer.write_amount(edit self, amount: Amount, asked: Features) {
 
 fn Writer.write_digits(edit self, amount: Amount) {
   style = if amount.is_money { @language.money_style } else { @language.number_style }
-  @amounts.push((@backward.size, amount))
-  @backward.push(amount.number.written(style))
+  @backward.push(Fragment {
+    text: amount.number.written(style),
+    verbatim: :number(unit_kind(amount), amount.unit),
+  })
 }
 
-fn Writer.write_name(edit self, name: Str, frame: Frame) {
-  @names.push((@backward.size, frame))
-  @backward.push(name)
-}
+fn Writer.write_text(edit self, take text: Text) { @backward.push(Fragment { text }) }
 
 fn unit_kind(amount: Amount) -> Kind {
   if amount.is_money { :currency } else { :unit }
@@ -335,7 +235,7 @@ fn Writer.fill(edit self, kind: Kind, name: Str, features: Features, parts: [Par
 
 fn Writer.write_piece(edit self, piece: Piece, features: Features, parts: [Part]) {
   match piece {
-    :text(text) => @backward.push(text)
+    :text(text) => @write_text(text)
     :glue => @remove_next_space()
     :argument(index, asked) => @write(parts[index], features, asked)
     :word(slot) => {
@@ -395,7 +295,7 @@ fn Writer.skip(edit self, gap: Gap, features: Features, parts: [Part]) {
   // run. Inside a gap that may be secondary, only those with a place at fault are kept.
   for part in reverse parts {
     earlier = @gaps.size
-    @backward.push(placeholder)
+    @write_text(placeholder)
     @write(part, features, Map())
     var found = @gaps.split_off(earlier)
     if gap.may_be_secondary() { found.retain(inner => not inner.faults.is_empty()) }
@@ -409,13 +309,13 @@ fn Writer.skip(edit self, gap: Gap, features: Features, parts: [Part]) {
   }
 
   if not (gap.lack is :sound(word) and word.contains(placeholder)) { @gaps.push(gap) }
-  @backward.push(placeholder)
+  @write_text(placeholder)
 }
 
 fn Writer.next_word(self) -> Text {
   var word = ""
-  for piece in reverse @backward {
-    (start, rest) = (if word.is_empty() { piece.trim_start() } else { piece }).cut(' ')
+  for Fragment { text, .. } in reverse @backward {
+    (start, rest) = (if word.is_empty() { text.trim_start() } else { text }).cut(' ')
     word.add(start)
     if rest is not none or start == placeholder { break }
   }
@@ -423,9 +323,12 @@ fn Writer.next_word(self) -> Text {
   word
 }
 
+// A number or a name is never blank and never begins with a space, so it's put back as it was.
 fn Writer.remove_next_space(edit self) {
-  while @backward.pop() is some(piece) {
-    if not piece.is_blank() { return @backward.push(piece.trim_start()) }
+  while @backward.pop() is some(next) {
+    if not next.text.is_blank() {
+      return @backward.push(Fragment { ..next, text: next.text.trim_start() })
+    }
   }
 }
 

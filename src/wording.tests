@@ -1,3 +1,4 @@
+import ./characters { no_break_space }
 import ./language_file
 import ./rule_file
 
@@ -150,15 +151,6 @@ test "only a sentence's first letter is capitalized, and not after a digit or a 
   language = language_file.parse("{small_italian}pattern met(name) = {marks}{row}")
   expect word_sentence(language, Set(), :met, [:name("paid", :met)], :full_stop)
     == "{marks.replace("_", no_break_space)}{expected}."
-}
-
-test "every space, punctuation mark and symbol is passed over for the capital" {
-  for code in 0..=0x10ffff {
-    c = Char.of(u32(code)) else continue
-    if c.is_space() or unicode.is_punctuation_or_symbol(c) {
-      expect capitalized("{c}la {c}voce") == "{c}La {c}voce"
-    }
-  }
 }
 
 test "a missing form isn't replaced by one that's there" {
