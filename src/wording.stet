@@ -91,15 +91,11 @@ fn Writer.write_clause(edit self, clause: Clause, connective: Connective, featur
 fn Writer.write_reference(edit self, reference: Reference, features: Features) {
   is_definition = @definitions.has(reference.name)
   frame = reference_frame(is_definition, reference.is_negated)
-  plain = reference_frame(is_definition, false)
   parts: List<Part> = [:name(reference.name, frame)]
-
-  // Patterns that place the name differently can still print alike, if it's one of their words.
-  if reference.is_negated
-      and @preview(:pattern, frame.title, features, parts) is some(negative)
-      and @preview(:pattern, plain.title, features, parts) is some(positive)
-      and lookalikes.are_alike(negative, positive) {
-    @gaps.push(Gap { kind: :pattern, name: plain.title, lack: :negation })
+  if reference.is_negated {
+    negative = Lookup { kind: :pattern, name: frame.title, features }
+    positive = Lookup { ..negative, name: reference_frame(is_definition, false).title }
+    @check_negation(negative, positive, parts)
   }
 
   @fill_frame(frame, features, parts)
@@ -132,11 +128,14 @@ fn Writer.write_connective(edit self, connective: Connective, features: Features
 
 fn Writer.write_predicate(edit self, subject: Thing, predicate: Predicate, features: Features) {
   parts = parts_of(:term(:thing(subject)), predicate.arguments)
-  if predicate.is_negated and @would_hide_negation(predicate.verb, features, parts) {
-    @gaps.push(Gap { kind: :verb, name: predicate.verb, lack: :negation })
+  wanted = with_polarity(features, predicate.is_negated)
+  if predicate.is_negated {
+    affirmed = with_polarity(features, false)
+    negative = Lookup { kind: :verb, name: predicate.verb, features: wanted }
+    @check_negation(negative, Lookup { ..negative, features: affirmed }, parts)
   }
 
-  @fill(:verb, predicate.verb, with_polarity(features, predicate.is_negated), parts)
+  @fill(:verb, predicate.verb, wanted, parts)
 }
 
 fn with_polarity(take features: Features, is_negated: Bool) -> Features {
@@ -144,16 +143,21 @@ fn with_polarity(take features: Features, is_negated: Bool) -> Features {
   features
 }
 
-// Rows that differ can still print alike with some arguments, as `{place in}` and `in {place dat}`
-// do with "in der Garage".
-fn Writer.would_hide_negation(self, verb: Str, features: Features, parts: [Part]) -> Bool {
-  @preview(:verb, verb, with_polarity(features, true), parts) is some(negative)
-    and @preview(:verb, verb, with_polarity(features, false), parts) is some(positive)
-    and lookalikes.are_alike(negative, positive)
+// An entry, and the features that choose its row.
+type Lookup { kind: Kind, name: Str, features: read Features }
+
+// Rows that differ can still print alike with some arguments. `{place in}` and `in {place dat}` do
+// with "in der Garage", and two patterns can if the name that they place is one of their own words.
+fn Writer.check_negation(edit self, negative: Lookup, positive: Lookup, parts: [Part]) {
+  if @preview(negative, parts) is some(denied)
+      and @preview(positive, parts) is some(affirmed)
+      and lookalikes.are_alike(denied, affirmed) {
+    @gaps.push(Gap { kind: positive.kind, name: positive.name, lack: :negation })
+  }
 }
 
 // What the entry would print here, or none if a gap leaves that open.
-fn Writer.preview(self, kind: Kind, name: Str, features: Features, parts: [Part]) -> Text? {
+fn Writer.preview(self, lookup: Lookup, parts: [Part]) -> Text? {
   if not @gaps.is_empty() { return none }
   var trial = Writer {
     language: @language,
@@ -161,7 +165,7 @@ fn Writer.preview(self, kind: Kind, name: Str, features: Features, parts: [Part]
     backward: [Fragment { text: " {@next_word()}" }],
   }
 
-  trial.fill(kind, name, features, parts)
+  trial.fill(lookup.kind, lookup.name, lookup.features, parts)
   if trial.gaps.is_empty() { finishing.unfinished(trial.backward) } else { none }
 }
 
