@@ -2,10 +2,11 @@
 import ./gaps { Gap }
 import ./languages { Frame, Language }
 import ./outlines { Outline, Sentence, outline_atoms, outline_negations }
+import ./parts { Part }
 import ./rules {
   Atom, Condition, Rule, Section, condition_atoms, condition_negations, conditions_of,
 }
-import ./wording { Part }
+import ./wording
 
 // A section is drafted in all the languages or in none, so that no draft says less than another.
 pub type Draft = complete(List<Line>) | withheld(List<LanguageGap>)

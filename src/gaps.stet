@@ -5,13 +5,7 @@ import ./languages { Kind, Mismatch }
 pub data Incomplete { gaps: List<Gap> }
 
 // `kind` and `name` say where a lookup failed, and `faults` which other entries may be to blame.
-pub data Gap {
-  kind: Kind,
-  name: Text,
-  lack: Lack,
-  faults: List<Fault> = [],
-  untraced: List<Mismatch> = [],  // These may yet be traced to a place in an enclosing row.
-}
+pub data Gap { kind: Kind, name: Text, lack: Lack, faults: List<Fault> = [] }
 
 // An entry's row places a parameter, and asks for the wrong tag or for none.
 pub data Fault { kind: Kind, name: Text, parameter: Text, mismatch: Mismatch }
@@ -25,9 +19,6 @@ pub type Lack =
   | separation(excerpt: Text)
   | negation
   | joined_name(name: Text)
-
-// Whether another gap could be its cause. A missing noun leaves its article without a gender, say.
-pub fn Gap.may_be_secondary(self) -> Bool { @lack is :feature(_) | :sound(_) }
 
 pub fn Gap.message(self) -> Text {
   problem = match @lack {

@@ -1,24 +1,17 @@
 // Words one sentence in one language. It selects the translator's patterns, and passes features
-// between them. It's given no other language, so it has none to borrow from.
+// between them. It's given no other language, so it has none to borrow from. blame.stet explains
+// any gaps that it meets, and finishing.stet checks the text that it writes.
+import ./blame { Filling, Findings }
 import ./finishing { Fragment }
-import ./gaps { Fault, Gap, Incomplete, Lack }
+import ./gaps { Gap, Incomplete, Lack }
 import ./languages {
   Entry, Features, Frame, Kind, Language, Mismatch, Piece, merged, polarity_category,
   sound_category,
 }
 import ./lookalikes
 import ./outlines { Clause, Facts, Sentence }
+import ./parts { Part }
 import ./rules { Amount, Connective, Grouping, Predicate, Reference, Term, Thing }
-
-// What fills a pattern's parameter.
-pub type Part =
-  | sentence(Sentence)
-  | list_heading(Grouping)
-  | predicates(Connective, Facts)
-  | term(Term)
-  | head(Thing)        // A thing without its article.
-  | digits(Amount)     // An amount without its unit.
-  | name(Text, Frame)  // A section's name, and the pattern that places it.
 
 // Marks where a gap is, so that nothing agrees with the word beyond it. It's never printed.
 const placeholder = "\u{0}"
@@ -35,13 +28,7 @@ pub fn word_sentence(
   var writer = Writer { language, definitions }
   writer.fill_frame(ending, Map(), [])
   writer.fill_frame(frame, Map(), parts)
-  if writer.gaps.any(gap => not gap.may_be_secondary()) {
-    causes = writer.gaps.filter(gap => not gap.may_be_secondary() or not gap.faults.is_empty())
-    fail Incomplete { gaps: causes.reversed() }
-  }
-
-  if not writer.gaps.is_empty() { fail Incomplete { gaps: writer.gaps.reversed() } }
-
+  if not writer.findings.is_empty() { fail Incomplete { gaps: writer.findings.to_report() } }
   finishing.finish(writer.backward)
 }
 
@@ -50,7 +37,7 @@ type Writer {
   language: read Language,
   definitions: read Set<Text>,  // Any other name is a rule's.
   backward: List<Fragment> = [],
-  gaps: List<Gap> = [],
+  findings: Findings = Findings.new(),
 }
 
 // `inherited` are the features of the enclosing pattern, and `asked` are those in the part's slot.
@@ -152,13 +139,13 @@ fn Writer.check_negation(edit self, negative: Lookup, positive: Lookup, parts: [
   if @preview(negative, parts) is some(denied)
       and @preview(positive, parts) is some(affirmed)
       and lookalikes.are_alike(denied, affirmed) {
-    @gaps.push(Gap { kind: positive.kind, name: positive.name, lack: :negation })
+    @findings.add(Gap { kind: positive.kind, name: positive.name, lack: :negation })
   }
 }
 
 // What the entry would print here, or none if a gap leaves that open.
 fn Writer.preview(self, lookup: Lookup, parts: [Part]) -> Text? {
-  if not @gaps.is_empty() { return none }
+  if not @findings.is_empty() { return none }
   var trial = Writer {
     language: @language,
     definitions: @definitions,
@@ -166,7 +153,7 @@ fn Writer.preview(self, lookup: Lookup, parts: [Part]) -> Text? {
   }
 
   trial.fill(lookup.kind, lookup.name, lookup.features, parts)
-  if trial.gaps.is_empty() { finishing.unfinished(trial.backward) } else { none }
+  if trial.findings.is_empty() { finishing.unfinished(trial.backward) } else { none }
 }
 
 fn Writer.write_amount(edit self, amount: Amount, asked: Features) {
@@ -215,25 +202,15 @@ fn Writer.fill(edit self, kind: Kind, name: Str, features: Features, parts: [Par
   }
 
   at = entry.find_row(wanted) else {
-    gap = Gap { kind, name, lack: @lack(entry, wanted), untraced: entry.mismatches(wanted) }
-    return @skip(gap, features, parts)
+    gap = Gap { kind, name, lack: @lack(entry, wanted) }
+    return @skip(gap, features, parts, entry.mismatches(wanted))
   }
 
+  filling = Filling { kind, name, parameters: entry.parameters, parts }
   for piece in reverse entry.rows[at].pieces {
-    earlier = @gaps.size
+    earlier = @findings.count()
     @write_piece(piece, features, parts)
-
-    // Features pass down through the rows, so a mismatch is traced back up the same way.
-    for edit gap in @gaps[earlier..] {
-      for mismatch in replace(edit gap.untraced, []) {
-        if passes_on(piece, parts, mismatch.category) {
-          gap.untraced.push(mismatch)
-        } else if piece is :argument(index, _)
-            and is_up_to_place(@language, parts[index], gap.kind, mismatch) {
-          gap.faults.push(Fault { kind, name, parameter: entry.parameters[index], mismatch })
-        }
-      }
-    }
+    @findings.trace_through(earlier, piece, filling, @language)
   }
 }
 
@@ -249,44 +226,6 @@ fn Writer.write_piece(edit self, piece: Piece, features: Features, parts: [Part]
   }
 }
 
-// Whether the piece takes this feature from whatever placed its row.
-fn passes_on(piece: Piece, parts: [Part], category: Str) -> Bool {
-  match piece {
-    :argument(index, asked) => parts[index].shares_place() and not asked.has(category)
-    :word(slot) => slot.agrees_with is none and not slot.features.has(category)
-    :text(_) | :glue => false
-  }
-}
-
-// Whether it's just a piece of the term or the sentence that an enclosing row has placed.
-fn Part.shares_place(self) -> Bool {
-  match self {
-    :predicates(_, _) | :head(_) | :digits(_) => true
-    :sentence(_) | :list_heading(_) | :term(_) | :name(_, _) => false
-  }
-}
-
-// Whether the part's place chose the tag, or should have. `lacking` is the entry that has no row.
-fn is_up_to_place(language: Language, part: Part, lacking: Kind, mismatch: Mismatch) -> Bool {
-  if not language.may_ask_for(mismatch.category) { return false }
-  if mismatch.tag is not none { return true }
-  match part {
-    // A missing noun's heading might set the feature, unless it's one that's asked for.
-    :term(:thing(thing)) =>
-      language.entries.has((:noun, noun_name(thing))) or language.verbs_ask_for(mismatch.category)
-    :term(:amount(_)) => true
-    // A sentence has no case, so an article in a verb's own row can't get one from there.
-    else => lacking != :word or not language.verbs_ask_for(mismatch.category)
-  }
-}
-
-fn noun_name(thing: Thing) -> Str {
-  match thing {
-    :noun(name, _) => name
-    :phrase(_, head, _) => noun_name(head)
-  }
-}
-
 fn Writer.lack(self, entry: Entry, wanted: Features) -> Lack {
   category = entry.undecided_category(wanted)
     else return :form(wanted.filter((category, _) => entry.depends_on(category)).values())
@@ -294,25 +233,24 @@ fn Writer.lack(self, entry: Entry, wanted: Features) -> Lack {
   if category == sound_category { :sound(@next_word()) } else { :feature(category) }
 }
 
-fn Writer.skip(edit self, gap: Gap, features: Features, parts: [Part]) {
-  // The parts may have gaps too, which the translator would rather hear of now than in the next
-  // run. Inside a gap that may be secondary, only those with a place at fault are kept.
+// Records a gap in place of a row. The row's parts may have gaps too, which the translator would
+// rather hear of now than in the next run.
+fn Writer.skip(
+  edit self,
+  take gap: Gap,
+  features: Features,
+  parts: [Part],
+  take mismatches: List<Mismatch> = [],
+) {
   for part in reverse parts {
-    earlier = @gaps.size
+    earlier = @findings.count()
     @write_text(placeholder)
     @write(part, features, Map())
-    var found = @gaps.split_off(earlier)
-    if gap.may_be_secondary() { found.retain(inner => not inner.faults.is_empty()) }
-
-    // The missing row might ask for what was left open, so no place above is blamed for that.
-    for edit inner in found {
-      inner.untraced.retain(mismatch => part.shares_place() and mismatch.tag is not none)
-    }
-
-    @gaps.append(found)
+    @findings.trace_past(earlier, part, gap)
   }
 
-  if not (gap.lack is :sound(word) and word.contains(placeholder)) { @gaps.push(gap) }
+  is_before_gap = gap.lack is :sound(word) and word.contains(placeholder)
+  if not is_before_gap { @findings.add(gap, mismatches) }
   @write_text(placeholder)
 }
 
