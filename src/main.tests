@@ -1,18 +1,18 @@
 // These tests run the real main on a simulated machine.
-import server/scenarios { CommandResult, run_command, write_file }
+import server/scenarios { CommandResult, read_file, run_command, write_file }
 import ./characters { no_break_space }
 
-const theft: [u8] = embed "../examples/theft.rules"
-const german: [u8] = embed "../languages/de.lang"
-const french: [u8] = embed "../languages/fr.lang"
-const italian: [u8] = embed "../languages/it.lang"
-const romansh: [u8] = embed "../languages/rm.lang"
-const policy: [u8] = embed "../examples/policy.rules"
+const theft: Str = embed "../examples/theft.rules"
+const german: Str = embed "../languages/de.lang"
+const french: Str = embed "../languages/fr.lang"
+const italian: Str = embed "../languages/it.lang"
+const romansh: Str = embed "../languages/rm.lang"
+const policy: Str = embed "../examples/policy.rules"
 const policy_drafts: Str = embed "../examples/policy.txt"
 const readme: Str = embed "../README.md"
 const staff_guide: Str = embed "../docs/RULES.md"
 const translators_guide: Str = embed "../docs/LANGUAGES.md"
-const small_italian: [u8] = embed "../test/data/small.lang"
+const small_italian: Str = embed "../test/data/small.lang"
 
 fn with_tool(scene: fn()) {
   files: List<(Str, [u8])> = [
@@ -27,14 +27,57 @@ fn with_tool(scene: fn()) {
   scenarios.run(main, autostart: false, files: files, scene)
 }
 
-// The expected drafts have `_` for a no-break space.
-fn page(lines: Str) -> Text { lines.replace("_", no_break_space) + "\n" }
+// A translator's change to the file for one language. With no `before`, it adds to the end,
+// or begins a new file.
+data Edit { code: Text, before: Text?, after: Text }
 
-fn expect_drafts(written: Str, codes: Str, expected: Str) {
+fn replacing(code: Str, before: Str, after: Str) -> Edit { Edit { code, before, after } }
+fn adding(code: Str, entries: Str) -> Edit { Edit { code, before: none, after: entries } }
+
+fn Edit.apply(self) {
+  text = read_file(@code) else ""
+  before = @before else return write_file(@code, text + @after)
+  expect text.contains(before)
+  write_file(@code, text.replace(before, @after))
+}
+
+// Saves `written` as the file `rules`, and runs `clauses rules ARGUMENTS` after the edits.
+fn run_on(written: Str, arguments: Str, edits: [Edit] = []) -> CommandResult {
+  var ran = CommandResult {}
   with_tool(() => {
+    for change in edits { change.apply() }
     write_file("rules", written)
-    expect run_command("rules {codes}") == CommandResult { stdout: page(expected) }
+    ran = run_command("rules {arguments}")
   })
+
+  ran
+}
+
+// `expected` has `_` for a no-break space. `reports` are the lines on standard error.
+fn expect_drafts(
+  written: Str,
+  arguments: Str,
+  expected: Str,
+  edits: [Edit] = [],
+  reports: [Str] = [],
+) {
+  expect run_on(written, arguments, edits) == CommandResult {
+    exit_code: if reports.is_empty() { 0 } else { 1 },
+    stdout: expected.replace("_", no_break_space) + "\n",
+    stderr: reports.map(report => "{report}\n").join(""),
+  }
+}
+
+// The edit leaves `rule r {rule}` with just this gap.
+fn expect_gap(rule: Str, change: Edit, gap: Str) {
+  notice = "== r ==\n\nNOT DRAFTED: wording is missing in {change.code}."
+  expect_drafts("rule r {rule}", change.code, notice, [change], ["{change.code}: {gap} (for r)"])
+}
+
+// The edited file is refused at this line, so `rule r {rule}` isn't drafted.
+fn expect_refused_edit(rule: Str, change: Edit, line: Int, message: Str) {
+  expect run_on("rule r {rule}", change.code, [change])
+    == refusal("{change.code}:{line}: {message}")
 }
 
 fn refusal(message: Str) -> CommandResult {
@@ -42,66 +85,57 @@ fn refusal(message: Str) -> CommandResult {
 }
 
 test "a rule is drafted, with a list for its mixed conditions" with scenarios {
-  expected = page("""
+  expected = """
     == theft ==
 
     de  Der Versicherer deckt den Schaden bis zu CHF_40'000, wenn alle folgenden Bedingungen erfüllt sind:
           1. Das versicherte Fahrzeug wurde gestohlen.
           2. Das Fahrzeug ist abgeschlossen oder ist in der Garage.
         Diese Bestimmung gilt nicht, wenn der Versicherungsnehmer den Diebstahl nicht innert 5_Tagen meldet.
-    """)
-  with_tool(() => {
-    expect run_command("theft de") == CommandResult { stdout: expected }
-  })
+    """
+  expect_drafts(theft, "de", expected)
 }
 
 test "the sample policy is drafted in all four languages" with scenarios {
-  with_tool(() => {
-    expect run_command("policy de fr it rm") == CommandResult { stdout: policy_drafts }
-  })
+  expect run_on(policy, "de fr it rm") == CommandResult { stdout: policy_drafts }
 }
 
 test "a form isn't borrowed, even from a language that spells it the same" with scenarios {
-  with_tool(() => {
-    write_file("rm", romansh.replace("sg = polizia", ""))
-    write_file("rules", "rule r notifies(driver, police)")
-    expect run_command("rules it rm") == CommandResult {
-      exit_code: 1,
-      stdout: "== r ==\n\nNOT DRAFTED: wording is missing in rm.\n",
-      stderr: "rm: noun `police` has no forms (for r)\n",
-    }
-  })
+  expect_drafts(
+    "rule r notifies(driver, police)",
+    "it rm",
+    "== r ==\n\nNOT DRAFTED: wording is missing in rm.",
+    [replacing("rm", "sg = polizia", "")],
+    ["rm: noun `police` has no forms (for r)"],
+  )
 }
 
 test "a gap withholds its rule in every language, and is reported once" with scenarios {
-  with_tool(() => {
-    write_file("partial", concat([german, "noun boat n\n  sg nom = Boot\n"]))
-    write_file("full", concat([
-      german.replace("language de", "language at"),
-      "noun boat n\n sg = Boot\n pl = Boote",
-    ]))
-    write_file(
-      "rules",
-      "rule a locked(plural boat) rule b locked(boat) rule c locked(key) unless stolen(plural boat)",
-    )
-    stdout = page("""
-      == a ==
+  written =
+    "rule a locked(plural boat) rule b locked(boat) rule c locked(key) unless stolen(plural boat)"
+  edits = [
+    adding("de", "noun boat n\n  sg nom = Boot\n"),
+    adding("at", german.replace("language de", "language at")),
+    adding("at", "noun boat n\n sg = Boot\n pl = Boote"),
+  ]
+  expected = """
+    == a ==
 
-      NOT DRAFTED: wording is missing in de.
+    NOT DRAFTED: wording is missing in de.
 
-      == b ==
+    == b ==
 
-      at  Das Boot ist abgeschlossen.
+    at  Das Boot ist abgeschlossen.
 
-      de  Das Boot ist abgeschlossen.
+    de  Das Boot ist abgeschlossen.
 
-      == c ==
+    == c ==
 
-      NOT DRAFTED: wording is missing in de.
-      """)
-    stderr = "de: noun `boat` has no form for `nom pl` (for a, c)\n"
-    expect run_command("rules full partial") == CommandResult { exit_code: 1, stdout, stderr }
-  })
+    NOT DRAFTED: wording is missing in de.
+    """
+  expect_drafts(written, "at de", expected, edits, [
+    "de: noun `boat` has no form for `nom pl` (for a, c)",
+  ])
 }
 
 test "a byte-order mark, CR LF and decomposed accents make no difference" with scenarios {
@@ -130,18 +164,16 @@ test "input that can't be used is refused before anything is drafted" with scena
 }
 
 test "--columns prints the languages side by side" with scenarios {
-  with_tool(() => {
-    write_file("rules", "rule r locked(garage)")
-    expect run_command("rules de fr --columns 15").stdout == page("""
-      == r ==
+  expected = """
+    == r ==
 
-      de             | fr
-      ---------------+--------------
-      Die Garage ist | Le garage est
-      abgeschlossen. | fermé à clé.
-      """)
-    expect run_command("rules de fr --columns 0").exit_code == 2
-  })
+    de             | fr
+    ---------------+--------------
+    Die Garage ist | Le garage est
+    abgeschlossen. | fermé à clé.
+    """
+  expect_drafts("rule r locked(garage)", "de fr --columns 15", expected)
+  expect run_on("rule r locked(garage)", "de fr --columns 0").exit_code == 2
 }
 
 test "an adjective around a complement describes the head noun" with scenarios {
@@ -373,26 +405,11 @@ test "under a list's heading, a fact with an amount begins a new item" with scen
   )
 }
 
-test "a rule with no name is refused, and its `not` isn't taken for one" with scenarios {
-  with_tool(() => {
-    write_file(
-      "rules",
-      "rule\n  not covers(insurer, damage)\n  if causes_intentionally(driver, damage)\n",
-    )
-    expect run_command("rules de") == refusal("rules:2:3: expected the rule's name")
-  })
-}
-
-test "a `not` with capitals isn't taken for a name either" with scenarios {
-  with_tool(() => {
-    write_file(
-      "rules",
-      "rule\n  NOT covers(insurer, damage)\n  if causes_intentionally(driver, damage)\n",
-    )
-    expect run_command("rules de") == refusal("rules:2:3: expected the rule's name")
-    write_file("rules", "rule A\n  covers(insurer, damage)\ndefine Not\n  if stolen(key)\n")
-    expect run_command("rules de") == refusal("rules:3:8: expected the definition's name")
-  })
+test "a section with no name is refused, and no `not` is taken for one" with scenarios {
+  rule = "rule\n  {each("not", "NOT")} covers(insurer, damage)\n  if causes_intentionally(driver, damage)\n"
+  expect run_on(rule, "de") == refusal("rules:2:3: expected the rule's name")
+  expect run_on("rule A\n  covers(insurer, damage)\ndefine Not\n  if stolen(key)\n", "de")
+    == refusal("rules:3:8: expected the definition's name")
 }
 
 test "a rule's name may begin with a keyword" with scenarios {
@@ -436,36 +453,37 @@ test "the staff's guide to definitions quotes what its example prints" with scen
   })
 }
 
-// Drafts a rule after a translator's edit.
-fn run_edited(language: [u8], before: Str, after: Str, rule: Str) -> CommandResult {
-  expect language.contains(before)
-  write_file("edited", language.replace(before, after))
-  write_file("rules", "rule r {rule}")
-  run_command("rules edited")
-}
-
 test "a noun's heading can't override its case, or take the `si` from its clause" with scenarios {
-  with_tool(() => {
-    expect run_edited(german, "noun damage m", "noun damage m nom", "covers(insurer, damage)")
-      == refusal("edited:69: a heading can't set `case`, since line 15 asks for it")
-    expect run_edited(french, "noun key f", "noun key f main", "locked(garage) if stolen(key)")
-      == refusal("edited:89: a heading can't set `role`, since line 15 asks for it")
-  })
+  cased = replacing("de", "noun damage m", "noun damage m nom")
+  expect_refused_edit(
+    "covers(insurer, damage)",
+    cased,
+    69,
+    "a heading can't set `case`, since line 15 asks for it",
+  )
+  with_role = replacing("fr", "noun key f", "noun key f main")
+  expect_refused_edit(
+    "locked(garage) if stolen(key)",
+    with_role,
+    89,
+    "a heading can't set `role`, since line 15 asks for it",
+  )
 }
 
 test "a negative row that prints like its positive is refused" with scenarios {
-  with_tool(() => {
-    rule = "covers(insurer, damage) if not stolen({each("key", "plural key")})"
-    expect run_edited(german, `nicht gestohlen {wurde}`, `gestohlen {wurde sg}`, rule)
-      == refusal("edited:225: the positive and the negative have the same wording")
-  })
+  rule = "covers(insurer, damage) if not stolen({each("key", "plural key")})"
+  change = replacing("de", `nicht gestohlen {wurde}`, `gestohlen {wurde sg}`)
+  expect_refused_edit(rule, change, 225, "the positive and the negative have the same wording")
 }
 
 test "a currency's row that adds a digit is refused" with scenarios {
-  with_tool(() => {
-    expect run_edited(german, `CHF_{sum}`, `CHF_{sum}0`, "exceeds(damage, CHF 5)")
-      == refusal("edited:137: the text beside `\{sum}` would change the amount")
-  })
+  change = replacing("de", `CHF_{sum}`, `CHF_{sum}0`)
+  expect_refused_edit(
+    "exceeds(damage, CHF 5)",
+    change,
+    137,
+    "the text beside `\{sum}` would change the amount",
+  )
 }
 
 test "a rule is withheld if any other row would change its amount" with scenarios {
@@ -496,13 +514,11 @@ test "a rule is withheld if any other row would change its amount" with scenario
       "lüssel deckt CHF 5 100 Tagen.",
     ),
   )
-  with_tool(() => {
-    expect run_edited(german, before, after, rule) == CommandResult {
-      exit_code: 1,
-      stdout: "== r ==\n\nNOT DRAFTED: wording is missing in de.\n",
-      stderr: "de: {unit} would read as another amount in `{excerpt}` (for r)\n",
-    }
-  })
+  expect_gap(
+    rule,
+    replacing("de", before, after),
+    "{unit} would read as another amount in `{excerpt}`",
+  )
 }
 
 test "an amount keeps the `of` before it" with scenarios {
@@ -524,24 +540,26 @@ test "an amount keeps the `of` before it" with scenarios {
 }
 
 test "a pattern's heading can't turn a rule around" with scenarios {
-  with_tool(() => {
-    rule = "covers(insurer, damage) if stolen(key)"
-    expect run_edited(german, "rule(outcome, condition)", "rule(condition, outcome)", rule)
-      == refusal("edited:12: the parameters go in this order: `rule(outcome, condition)`")
-  })
+  rule = "covers(insurer, damage) if stolen(key)"
+  change = replacing("de", "rule(outcome, condition)", "rule(condition, outcome)")
+  expect_refused_edit(
+    rule,
+    change,
+    12,
+    "the parameters go in this order: `rule(outcome, condition)`",
+  )
 }
 
 test "a heading's `sg` doesn't stand in for a plural" with scenarios {
-  with_tool(() => {
-    expect run_edited(german, "noun key m", "noun key m sg", "stolen(plural key)")
-      == CommandResult { stdout: "== r ==\n\nde  Die Schlüssel wurden gestohlen.\n" }
-    expect run_edited(german, "noun police f", "noun police f sg", "stolen(plural police)")
-      == CommandResult {
-        exit_code: 1,
-        stdout: "== r ==\n\nNOT DRAFTED: wording is missing in de.\n",
-        stderr: "de: noun `police` has no form for `pl` (for r)\n",
-      }
-  })
+  edits = [replacing("de", "noun key m", "noun key m sg")]
+  expect_drafts(
+    "rule r stolen(plural key)",
+    "de",
+    "== r ==\n\nde  Die Schlüssel wurden gestohlen.",
+    edits,
+  )
+  change = replacing("de", "noun police f", "noun police f sg")
+  expect_gap("stolen(plural police)", change, "noun `police` has no form for `pl`")
 }
 
 test "a plural has its own gender, whether the rule or the heading makes it plural" with scenarios {
@@ -562,7 +580,7 @@ test "a plural has its own gender, whether the rule or the heading makes it plur
       covers(insurer, insured(finger))
       unless covers(policyholder, insured(plural finger))
     """
-  stdout = page("""
+  expected = """
     == A ==
 
     it  L’assicuratore copre le mura assicurate.
@@ -575,12 +593,8 @@ test "a plural has its own gender, whether the rule or the heading makes it plur
 
     it  L’assicuratore copre il dito assicurato.
         Questa disposizione non si applica se lo stipulante copre le dita assicurate.
-    """)
-  with_tool(() => {
-    write_file("it", concat([italian, nouns]))
-    write_file("rules", written)
-    expect run_command("rules it") == CommandResult { stdout }
-  })
+    """
+  expect_drafts(written, "it", expected, [adding("it", nouns)])
 }
 
 test "a word in a unit's row agrees with the amount" with scenarios {
@@ -607,7 +621,7 @@ test "a word in a unit's row agrees with the amount" with scenarios {
     rule C
       unoccupied_over(building, 3 week)
     """
-  stdout = page("""
+  expected = """
     == A ==
 
     fr  Le bâtiment est inhabité pendant plus de 2_ans.
@@ -619,47 +633,41 @@ test "a word in a unit's row agrees with the amount" with scenarios {
     == C ==
 
     fr  Le bâtiment est inhabité pendant plus de 3_semaines entières.
-    """)
-  with_tool(() => {
-    write_file("fr", concat([french, entries]))
-    write_file("rules", written)
-    expect run_command("rules fr") == CommandResult { stdout }
-  })
+    """
+  expect_drafts(written, "fr", expected, [adding("fr", entries)])
 }
 
 test "a no-break space isn't taken for a word" with scenarios {
-  with_tool(() => {
-    rule = "covers(insurer, damage) if stolen(key) or locked(garage)"
-    expect run_edited(german, "= oder", "=\u{a0}", rule)
-      == refusal("edited:18: there's no wording after `=`")
-  })
+  rule = "covers(insurer, damage) if stolen(key) or locked(garage)"
+  expect_refused_edit(
+    rule,
+    replacing("de", "= oder", "=\u{a0}"),
+    18,
+    "there's no wording after `=`",
+  )
 }
 
 test "a typographer's apostrophe or hyphen doesn't get a changed amount through" with scenarios {
   wording = each(`CHF_{sum}‘000`, "CHF_\u{2011}\{sum}", `CHF_(-{sum})`, `CHF_1-{sum}`)
-  with_tool(() => {
-    expect run_edited(german, `CHF_{sum}`, wording, "exceeds(damage, CHF 5)")
-      == refusal("edited:137: the text beside `\{sum}` would change the amount")
-  })
+  change = replacing("de", `CHF_{sum}`, wording)
+  expect_refused_edit(
+    "exceeds(damage, CHF 5)",
+    change,
+    137,
+    "the text beside `\{sum}` would change the amount",
+  )
 }
 
 test "a negative that only spells out its positive's preposition is withheld" with scenarios {
-  with_tool(() => {
-    rule = "covers(insurer, damage) unless not located_in(vehicle, garage)"
-    expect run_edited(german, `nicht {place in}`, `in {place dat}`, rule) == CommandResult {
-      exit_code: 1,
-      stdout: "== r ==\n\nNOT DRAFTED: wording is missing in de.\n",
-      stderr: "de: verb `located_in` has a negative that would read like its positive (for r)\n",
-    }
-  })
+  rule = "covers(insurer, damage) unless not located_in(vehicle, garage)"
+  change = replacing("de", `nicht {place in}`, `in {place dat}`)
+  expect_gap(rule, change, "verb `located_in` has a negative that would read like its positive")
 }
 
 test "a comment can't swallow what an editor shows as the next line" with scenarios {
   line_end = each("\r", "\u{c}", "\u{85}", "\u{2028}", "\u{2029}")
-  with_tool(() => {
-    write_file("rules", "rule r locked(key)  # A comment{line_end}unless stolen(key)")
-    expect run_command("rules de") == refusal("rules:1: this line has a control character")
-  })
+  expect run_on("rule r locked(key)  # A comment{line_end}unless stolen(key)", "de")
+    == refusal("rules:1: this line has a control character")
 }
 
 test "a negation doesn't spread to the condition before it" with scenarios {
@@ -682,7 +690,7 @@ test "a negation doesn't spread to the condition before it" with scenarios {
       reduces_by(insurer, benefit, 10 percent)
       if (exceeds(damage, CHF 500) or (smokes(driver) and not drinks(driver)))
     """
-  stdout = page("""
+  expected = """
     == habits ==
 
     de  Der Versicherer kürzt die Leistung um 10_%, wenn mindestens eine der folgenden Bedingungen erfüllt ist:
@@ -692,13 +700,11 @@ test "a negation doesn't spread to the condition before it" with scenarios {
     fr  L’assureur réduit de 10_% la prestation si au moins une des conditions suivantes est remplie_:
           1. Le dommage dépasse CHF_500.
           2. Le conducteur fume et le conducteur ne boit pas.
-    """)
-  with_tool(() => {
-    write_file("de", concat([german, german_verbs]))
-    write_file("fr", concat([french, french_verbs]))
-    write_file("rules", written)
-    expect run_command("rules de fr") == CommandResult { stdout }
-  })
+    """
+  expect_drafts(written, "de fr", expected, [
+    adding("de", german_verbs),
+    adding("fr", french_verbs),
+  ])
 }
 
 test "a negated fact has its own subject in an item and in an exception" with scenarios {
@@ -800,19 +806,18 @@ test "an amount inside a shared subject doesn't stop combining" with scenarios {
   )
 }
 
-const caseless_french = """
-  verb costs(what, amount)
-    positive = coûte \{amount}
-  phrase worth(head, sum) = \{head} valant \{sum}
-  """
-
 test "a report names each entry that places an amount with no case" with scenarios {
+  entries = """
+    verb costs(what, amount)
+      positive = coûte \{amount}
+    phrase worth(head, sum) = \{head} valant \{sum}
+    """
   written = """
     rule a costs(vehicle, CHF 5)
     rule b exceeds(damage, CHF 5)
     rule c covers(insurer, worth(vehicle, CHF 5))
     """
-  stdout = page("""
+  expected = """
     == a ==
 
     NOT DRAFTED: wording is missing in fr.
@@ -824,41 +829,39 @@ test "a report names each entry that places an amount with no case" with scenari
     == c ==
 
     NOT DRAFTED: wording is missing in fr.
-    """)
+    """
   no_case = "fr: currency `CHF` depends on `case`, which no noun or pattern has given it"
-  stderr = page("""
-    {no_case}, and verb `costs` places `amount` with no `case` (for a)
-    {no_case}, and phrase `worth` places `sum` with no `case` (for c)
-    """)
-  with_tool(() => {
-    write_file("fr", concat([french, caseless_french]))
-    write_file("rules", written)
-    expect run_command("rules fr") == CommandResult { exit_code: 1, stdout, stderr }
-  })
+  reports = [
+    "{no_case}, and verb `costs` places `amount` with no `case` (for a)",
+    "{no_case}, and phrase `worth` places `sum` with no `case` (for c)",
+  ]
+  expect_drafts(written, "fr", expected, [adding("fr", entries)], reports)
 }
 
 test "a report names the verb that asks for a bare noun" with scenarios {
-  with_tool(() => {
-    write_file("rules", "rule c covers_up_to(insurer, damage, premium)")
-    expect run_command("rules de fr") == CommandResult {
-      exit_code: 1,
-      stdout: "== c ==\n\nNOT DRAFTED: wording is missing in fr.\n",
-      stderr: "fr: word `le` has no form for `bare sg f consonant`, "
-        + "and verb `covers_up_to` places `limit` as `bare` (for c)\n",
-    }
-  })
+  report = "fr: word `le` has no form for `bare sg f consonant`, "
+    + "and verb `covers_up_to` places `limit` as `bare` (for c)"
+  expected = "== c ==\n\nNOT DRAFTED: wording is missing in fr."
+  expect_drafts("rule c covers_up_to(insurer, damage, premium)", "de fr", expected, reports: [
+    report,
+  ])
 }
 
 test "no place is blamed for the gender of a language's first, missing noun" with scenarios {
-  with_tool(() => {
-    write_file("de", german.cut_bytes("# Nouns").0)
-    write_file("rules", "rule r stolen(insured(key))")
-    expect run_command("rules de").stderr == page("""
-      de: phrase `insured` is missing (for r)
-      de: noun `key` is missing (for r)
-      de: verb `stolen` is missing (for r)
-      """)
-  })
+  vocabulary = german.cut_text("# Nouns").1 else panic("German has nouns")
+  reports = [
+    "de: phrase `insured` is missing (for r)",
+    "de: noun `key` is missing (for r)",
+    "de: verb `stolen` is missing (for r)",
+  ]
+  expected = "== r ==\n\nNOT DRAFTED: wording is missing in de."
+  expect_drafts(
+    "rule r stolen(insured(key))",
+    "de",
+    expected,
+    [replacing("de", vocabulary, "")],
+    reports,
+  )
 }
 
 test "the translators' guide has a verb with an amount that works in French" with scenarios {
@@ -866,22 +869,16 @@ test "the translators' guide has a verb with an amount that works in French" wit
       .first_where(block => block.starts_with("    verb "))
     else panic("the guide has no verb")
   entries = example.lines().map(line => line.trim_prefix("    ")).join("\n")
-  with_tool(() => {
-    write_file("fr", concat([french, entries]))
-    write_file("rules", "rule r costs(vehicle, CHF 5) if not costs(plural key, 2 percent)")
-    expect run_command("rules fr") == CommandResult {
-      stdout: page("== r ==\n\nfr  Le véhicule coûte CHF_5 si les clés ne coûtent pas 2_%."),
-    }
-  })
+  written = "rule r costs(vehicle, CHF 5) if not costs(plural key, 2 percent)"
+  expected = "== r ==\n\nfr  Le véhicule coûte CHF_5 si les clés ne coûtent pas 2_%."
+  expect_drafts(written, "fr", expected, [adding("fr", entries)])
 }
 
 test "a place that lets its case bring the preposition takes a noun or an amount" with scenarios {
   (limit, words) = each(("damage", "du dommage"), ("CHF 5", "de CHF_5"))
-  with_tool(() => {
-    ran = run_edited(french, `de {limit bare}`, `{limit de}`, "covers_up_to(insurer, key, {limit})")
-    expect ran.stdout
-      == page("== r ==\n\nfr  L’assureur couvre la clé jusqu’à concurrence {words}.")
-  })
+  expected = "== r ==\n\nfr  L’assureur couvre la clé jusqu’à concurrence {words}."
+  edits = [replacing("fr", `de {limit bare}`, `{limit de}`)]
+  expect_drafts("rule r covers_up_to(insurer, key, {limit})", "fr", expected, edits)
 }
 
 test "a definition is drafted where it's written, with a list as for an `if`" with scenarios {
@@ -914,7 +911,7 @@ test "a language with no `definition` still words the rules" with scenarios {
     define excludes
       if locked(vehicle)
     """
-  stdout = page("""
+  expected = """
     == define ==
 
     de  Der Versicherer deckt den Schaden, wenn der Schlüssel gestohlen wurde.
@@ -924,35 +921,28 @@ test "a language with no `definition` still words the rules" with scenarios {
     == excludes ==
 
     NOT DRAFTED: wording is missing in fr.
-    """)
-  with_tool(() => {
-    write_file("fr", french.replace("pattern definition", "# pattern definition"))
-    write_file("rules", written)
-    expect run_command("rules de fr") == CommandResult {
-      exit_code: 1,
-      stdout,
-      stderr: "fr: pattern `definition` is missing (for excludes)\n",
-    }
-  })
+    """
+  edits = [replacing("fr", "pattern definition", "# pattern definition")]
+  expect_drafts(written, "de fr", expected, edits, [
+    "fr: pattern `definition` is missing (for excludes)",
+  ])
 }
 
 test "a name keeps its underscores and small letters, even at a sentence's start" with scenarios {
   name = each("safe_parking", "_a__b_", "éß", "4.1-a")
-  with_tool(() => {
-    write_file("de", german.replace(`die Bedingung {name} ist genau`, `{name}_ist genau`))
-    write_file("rules", "define {name} if locked(key)")
-    expect run_command("rules de").stdout
-      == "== {name} ==\n\nde  {name}"
-        + page("_ist genau dann erfüllt, wenn der Schlüssel abgeschlossen ist.")
-  })
+  edits = [replacing("de", `die Bedingung {name} ist genau`, `{name}_ist genau`)]
+  rest = "ist genau dann erfüllt, wenn der Schlüssel abgeschlossen ist."
+  expect run_on("define {name} if locked(key)", "de", edits)
+    == CommandResult { stdout: "== {name} ==\n\nde  {name}{no_break_space}{rest}\n" }
 }
 
 test "a sentence that opens with punctuation still gets its capital" with scenarios {
   exception = `cette disposition ne s’applique pas {condition conditional}`
-  marked = french
-    .replace(exception, "({exception})")
-    .replace(`item(condition) = `, `item(condition) = – `)
-    .replace(`main = la condition {name} est remplie`, `main = «_{name}_» est remplie`)
+  edits = [
+    replacing("fr", exception, "({exception})"),
+    replacing("fr", `item(condition) = `, `item(condition) = – `),
+    replacing("fr", `main = la condition {name} est remplie`, `main = «_{name}_» est remplie`),
+  ]
   written = """
     rule A
       covers(insurer, damage)
@@ -961,7 +951,7 @@ test "a sentence that opens with punctuation still gets its capital" with scenar
     define paid
       if pays(policyholder, premium)
     """
-  stdout = page("""
+  expected = """
     == A ==
 
     fr  L’assureur couvre le dommage si aucune des conditions suivantes n’est remplie_:
@@ -972,12 +962,8 @@ test "a sentence that opens with punctuation still gets its capital" with scenar
     == paid ==
 
     fr  La condition paid est remplie si et seulement si le preneur d’assurance paie la prime.
-    """)
-  with_tool(() => {
-    write_file("fr", marked)
-    write_file("rules", written)
-    expect run_command("rules fr") == CommandResult { stdout }
-  })
+    """
+  expect_drafts(written, "fr", expected, edits)
 }
 
 test "a definition is cited by name, from before it and after it" with scenarios {
@@ -1133,10 +1119,7 @@ test "a reference is a clause or an item of its own, and keeps each `not`" with 
           1. La condizione safe_parking non è soddisfatta.
 
     """
-  with_tool(() => {
-    write_file("rules", written)
-    expect run_command("rules de it") == CommandResult { stdout }
-  })
+  expect run_on(written, "de it") == CommandResult { stdout }
 }
 
 test "a section that cites a withheld one is withheld, and isn't in its report" with scenarios {
@@ -1147,7 +1130,7 @@ test "a section that cites a withheld one is withheld, and isn't in its report" 
     rule both locked(boat) if @gap
     define fine if locked(key)
     """
-  stdout = page("""
+  expected = """
     == far ==
 
     NOT DRAFTED: it depends on near, gap, both.
@@ -1167,15 +1150,8 @@ test "a section that cites a withheld one is withheld, and isn't in its report" 
     == fine ==
 
     de  Die Bedingung fine ist genau dann erfüllt, wenn der Schlüssel abgeschlossen ist.
-    """)
-  with_tool(() => {
-    write_file("rules", written)
-    expect run_command("rules de") == CommandResult {
-      exit_code: 1,
-      stdout,
-      stderr: "de: noun `boat` is missing (for gap, both)\n",
-    }
-  })
+    """
+  expect_drafts(written, "de", expected, reports: ["de: noun `boat` is missing (for gap, both)"])
 }
 
 test "a missing pattern for references only stops the sections that need it" with scenarios {
@@ -1188,15 +1164,11 @@ test "a missing pattern for references only stops the sections that need it" wit
     rule not_applies locked(key) if not @r
     """
   title = each("met", "not_met", "applies", "not_applies")
-  (above, some(entry)) = french.cut_bytes("pattern {title}(") else panic("French has it")
-  below = entry[(entry.find_bytes("\npattern") else panic("another pattern follows"))..]
-  with_tool(() => {
-    write_file("fr", concat([above, below]))
-    write_file("rules", written)
-    ran = run_command("rules de fr")
-    expect (ran.exit_code, ran.stderr) == (1, "fr: pattern `{title}` is missing (for {title})\n")
-    expect ran.stdout.count("NOT DRAFTED") == 1
-  })
+  entry = french.split_text("\npattern ").first_where(entry => entry.starts_with("{title}("))
+    else panic("French has it")
+  ran = run_on(written, "de fr", [replacing("fr", "\npattern {entry}", "")])
+  expect (ran.exit_code, ran.stderr) == (1, "fr: pattern `{title}` is missing (for {title})\n")
+  expect ran.stdout.count("NOT DRAFTED") == 1
 }
 
 test "exclusions follow a rule's own exceptions, in the definitions' order" with scenarios {
@@ -1291,7 +1263,7 @@ test "an exclusion counts as a reference to a withheld definition" with scenario
       covers(insurer, damage)
       unless @B1
     """
-  stdout = page("""
+  expected = """
     == B1 ==
 
     NOT DRAFTED: it depends on D2, D1.
@@ -1323,16 +1295,13 @@ test "an exclusion counts as a reference to a withheld definition" with scenario
     == B4 ==
 
     NOT DRAFTED: it depends on B1.
-    """)
-  stderr = page("""
-    fr: noun `police` has no form for `pl` (for D1)
-    rm: noun `police` has no form for `pl` (for D1)
-    rm: noun `luggage` has no form for `pl` (for B2)
-    """)
-  with_tool(() => {
-    write_file("rules", written)
-    expect run_command("rules fr rm") == CommandResult { exit_code: 1, stdout, stderr }
-  })
+    """
+  reports = [
+    "fr: noun `police` has no form for `pl` (for D1)",
+    "rm: noun `police` has no form for `pl` (for D1)",
+    "rm: noun `luggage` has no form for `pl` (for B2)",
+  ]
+  expect_drafts(written, "fr rm", expected, reports: reports)
 }
 
 test "an exclusion that closes a circle, or names no rule, is refused" with scenarios {
@@ -1354,55 +1323,41 @@ test "an exclusion that closes a circle, or names no rule, is refused" with scen
     rule B1
       covers(insurer, damage)
     """
-  with_tool(() => {
-    write_file("circle", circle)
-    write_file("unknown", unknown)
-    expect run_command("circle de") == refusal(
-      "circle:9:12: main-cover cites itself: main-cover -> no-double -> extra-cover -> main-cover"
-    )
-    expect run_command("unknown de") == refusal("unknown:3:16: there's no rule named B7")
-  })
+  expect run_on(circle, "de") == refusal(
+    "rules:9:12: main-cover cites itself: main-cover -> no-double -> extra-cover -> main-cover"
+  )
+  expect run_on(unknown, "de") == refusal("rules:3:16: there's no rule named B7")
 }
 
 test "a negated reference that would read like the plain one is withheld" with scenarios {
-  (before, after) = (`die Bestimmung {name} nicht greift`, `{name} die Bestimmung greift`)
-  with_tool(() => {
-    rules = "locked(key) if not @die_Bestimmung rule die_Bestimmung locked(key)"
-    ran = run_edited(german, before, after, rules)
-    expect (ran.exit_code, ran.stderr)
-      == (1, "de: pattern `applies` has a negative that would read like its positive (for r)\n")
-    expect run_edited(german, before, after, rules.replace("die_", "")).exit_code == 0
-  })
+  edits = [replacing("de", `die Bestimmung {name} nicht greift`, `{name} die Bestimmung greift`)]
+  written = "rule r locked(key) if not @die_Bestimmung rule die_Bestimmung locked(key)"
+  ran = run_on(written, "de", edits)
+  expect (ran.exit_code, ran.stderr)
+    == (1, "de: pattern `applies` has a negative that would read like its positive (for r)\n")
+  expect run_on(written.replace("die_", ""), "de", edits).exit_code == 0
 }
 
 test "a section is withheld if a row would turn a name into another" with scenarios {
-  rules = "locked(key) if @D1 rule D1 locked(key)"
-  joined = each(`{name}0`, `A{name}`, `{name}~ a`, "\{name}\u{200b}²", "é\u{ad}\{name}")
-  with_tool(() => {
-    ran = run_edited(german, `{name} greift`, "{joined} greift", rules)
-    expect (ran.exit_code, ran.stderr)
-      == (
-        1,
-        "de: pattern `applies` would have a letter or a digit joined to the name `D1` (for r)\n",
-      )
-    for apart in [`«{name}»`, `Nr._{name}`, `lʼ~ {name}`, `{name}-Klausel`] {
-      expect run_edited(german, `{name} greift`, "{apart} greift", rules).exit_code == 0
-    }
-  })
+  written = "rule r locked(key) if @D1 rule D1 locked(key)"
+  for joined in [`{name}0`, `A{name}`, `{name}~ a`, "\{name}\u{200b}²", "é\u{ad}\{name}"] {
+    ran = run_on(written, "de", [replacing("de", `{name} greift`, "{joined} greift")])
+    expect ran.exit_code == 1
+    expect ran.stderr
+      == "de: pattern `applies` would have a letter or a digit joined to the name `D1` (for r)\n"
+  }
+
+  for apart in [`«{name}»`, `Nr._{name}`, `lʼ~ {name}`, `{name}-Klausel`] {
+    expect run_on(written, "de", [replacing("de", `{name} greift`, "{apart} greift")]).exit_code
+      == 0
+  }
 }
 
 test "a name's digits can't run into an amount" with scenarios {
-  with_tool(() => {
-    before = `die Bedingung {name} ist genau dann erfüllt, wenn {condition subordinate}`
-    ran = run_edited(
-      german,
-      before,
-      `{condition main} {name}`,
-      "locked(key) define 100 if exceeds(key, CHF 5)",
-    )
-    expect ran.stderr
-      == "de: currency `CHF` would read as another amount in `sel übersteigt CHF 5 100.` (for 100)\n"
-  })
+  before = `die Bedingung {name} ist genau dann erfüllt, wenn {condition subordinate}`
+  edits = [replacing("de", before, `{condition main} {name}`)]
+  expect run_on("rule r locked(key) define 100 if exceeds(key, CHF 5)", "de", edits).stderr
+    == "de: currency `CHF` would read as another amount in `sel übersteigt CHF 5 100.` (for 100)\n"
 }
 
 test "the translators' guide has the five patterns for definitions in French" with scenarios {
@@ -1435,7 +1390,7 @@ const four_rules = """
   """
 
 test "--only prints the section with just that name" with scenarios {
-  stdout = page("""
+  expected = """
     == A1 ==
 
     de  Der Versicherungsnehmer trägt einen Selbstbehalt von CHF_200.
@@ -1445,15 +1400,12 @@ test "--only prints the section with just that name" with scenarios {
     it  Lo stipulante assume una franchigia di CHF_200.
 
     rm  Il prendider d’assicuranza porta ina resalva persunala da CHF_200.
-    """)
-  with_tool(() => {
-    write_file("rules", four_rules)
-    expect run_command("rules de fr it rm --only A1") == CommandResult { stdout }
-  })
+    """
+  expect_drafts(four_rules, "de fr it rm --only A1", expected)
 }
 
 test "an extract has each named section once, in the file's order" with scenarios {
-  stdout = page("""
+  expected = """
     == A2 ==
 
     de  Der Versicherer deckt den Schaden bis zu CHF_40'000, wenn alle folgenden Bedingungen erfüllt sind:
@@ -1471,11 +1423,12 @@ test "an extract has each named section once, in the file's order" with scenario
     de  Der Versicherer kürzt die Leistung um 12,5_%, wenn der Lenker die Polizei nicht benachrichtigt.
 
     fr  L’assureur réduit de 12,5_% la prestation si le conducteur n’avise pas la police.
-    """)
+    """
+  expect_drafts(four_rules, "de fr --only 'A3, A2,A3'", expected)
   with_tool(() => {
     write_file("rules", four_rules)
-    expect run_command("rules de fr --only 'A3, A2,A3'") == CommandResult { stdout }
-    expect run_command("--only A3 rules de --only=A2,A3 fr") == CommandResult { stdout }
+    expect run_command("--only A3 rules de --only=A2,A3 fr")
+      == run_command("rules de fr --only 'A3, A2,A3'")
   })
 }
 
@@ -1489,7 +1442,7 @@ test "--only adds up, takes definitions and works with --columns" with scenarios
     rule B2
       covers(insurer, luggage)
     """
-  stdout = page("""
+  expected = """
     == paid ==
 
     de                                | it
@@ -1505,11 +1458,8 @@ test "--only adds up, takes definitions and works with --columns" with scenarios
     --------------------------+----------------------------------
     Der Versicherer deckt das | L’assicuratore copre il bagaglio.
     Reisegepäck.              |
-    """)
-  with_tool(() => {
-    write_file("rules", written)
-    expect run_command("rules de it --only B2 --only paid --columns 36") == CommandResult { stdout }
-  })
+    """
+  expect_drafts(written, "de it --only B2 --only paid --columns 36", expected)
 }
 
 test "an extract's reports and exit code go by the sections that are printed" with scenarios {
@@ -1522,14 +1472,14 @@ test "an extract's reports and exit code go by the sections that are printed" wi
       covers(insurer, damage)
       if locked(boat)
     """
-  ready = page("""
+  ready = """
     == C2 ==
 
     de  Der Versicherer deckt das Reisegepäck.
 
     rm  L’assicurader cuvra la bagascha.
-    """)
-  waiting = page("""
+    """
+  waiting = """
     == C2 ==
 
     fr  L’assureur couvre les bagages.
@@ -1537,30 +1487,22 @@ test "an extract's reports and exit code go by the sections that are printed" wi
     == C3 ==
 
     NOT DRAFTED: wording is missing in fr.
-    """)
-  with_tool(() => {
-    write_file("rules", written)
-    expect run_command("rules de rm --only C2") == CommandResult { stdout: ready }
-    expect run_command("rules fr --only C2,C3") == CommandResult {
-      exit_code: 1,
-      stdout: waiting,
-      stderr: "fr: noun `boat` is missing (for C3)\n",
-    }
-  })
+    """
+  expect_drafts(written, "de rm --only C2", ready)
+  expect_drafts(written, "fr --only C2,C3", waiting, reports: [
+    "fr: noun `boat` is missing (for C3)",
+  ])
 }
 
 test "--only refuses an empty name, and one that no section has" with scenarios {
-  with_tool(() => {
-    write_file("rules", four_rules)
-    for names in ["A1,", ",A1", "A1,,A2", "''", "' '", "A1 --only ''"] {
-      expect run_command("rules de --only {names}") == refusal("--only: a name is empty")
-    }
+  for names in ["A1,", ",A1", "A1,,A2", "''", "' '", "A1 --only ''"] {
+    expect run_on(four_rules, "de --only {names}") == refusal("--only: a name is empty")
+  }
 
-    for name in ["a2", "A", "A100", "A2 A3", "@A2"] {
-      expect run_command("rules de --only 'A1,{name}'")
-        == refusal("--only: there's no rule or definition named {name}")
-    }
-  })
+  for name in ["a2", "A", "A100", "A2 A3", "@A2"] {
+    expect run_on(four_rules, "de --only 'A1,{name}'")
+      == refusal("--only: there's no rule or definition named {name}")
+  }
 }
 
 test "the files are still checked whole for an extract" with scenarios {
@@ -1571,22 +1513,17 @@ test "the files are still checked whole for an extract" with scenarios {
       covers(insurer, luggage)
       if @G9
     """
-  with_tool(() => {
-    write_file("rules", written)
-    expect run_command("rules de --only E1")
-      == refusal("rules:5:7: there's no rule or definition named G9")
-    expect run_command("theft de de --only other") == refusal("de: there's already a file for `de`")
-  })
+  expect run_on(written, "de --only E1")
+    == refusal("rules:5:7: there's no rule or definition named G9")
+  expect run_on(theft, "de de --only other") == refusal("de: there's already a file for `de`")
 }
 
 test "--only finds a name however its accents and the spaces around it were typed" with scenarios {
-  with_tool(() => {
-    write_file("rules", "rule Gepa\u{308}ck locked(key) rule -x locked(garage)")
-    for name in ["Gepäck", "Gepa\u{308}ck", "\tGepäck\u{a0}"] {
-      expect run_command("rules de --only '{name}' --only=-x")
-        == CommandResult { stdout: run_command("rules de").stdout }
-    }
-  })
+  written = "rule Gepa\u{308}ck locked(key) rule -x locked(garage)"
+  for name in ["Gepäck", "Gepa\u{308}ck", "\tGepäck\u{a0}"] {
+    expect run_on(written, "de --only '{name}' --only=-x")
+      == CommandResult { stdout: run_on(written, "de").stdout }
+  }
 }
 
 test "an extract shows what holds a named section back, and reports only that" with scenarios {
@@ -1596,7 +1533,7 @@ test "an extract shows what holds a named section back, and reports only that" w
     define fine if locked(key)
     define gap if locked(boat) excludes other, named
     """
-  stdout = page("""
+  expected = """
     == named ==
 
     NOT DRAFTED: it depends on gap.
@@ -1604,12 +1541,10 @@ test "an extract shows what holds a named section back, and reports only that" w
     == gap ==
 
     NOT DRAFTED: wording is missing in de.
-    """)
-  with_tool(() => {
-    write_file("rules", written)
-    expect run_command("rules de --only named")
-      == CommandResult { exit_code: 1, stdout, stderr: "de: noun `boat` is missing (for gap)\n" }
-  })
+    """
+  expect_drafts(written, "de --only named", expected, reports: [
+    "de: noun `boat` is missing (for gap)",
+  ])
 }
 
 test "README.md's extracts print what it says" with scenarios {
