@@ -69,9 +69,9 @@ prints:
 
     == A1-deductible ==
 
-    de  Der Versicherungsnehmer trägt einen Selbstbehalt von CHF 200.50.
+    de  Der Versicherungsnehmer trägt einen Selbstbehalt von CHF 200.50.
 
-    fr  Le preneur d’assurance supporte une franchise de CHF 200.50.
+    fr  Le preneur d’assurance supporte une franchise de CHF 200.50.
 
     == premium_paid ==
 

@@ -1,23 +1,14 @@
 // These tests run the real main on a simulated machine.
 import server/scenarios { CommandResult, read_file, run_command, write_file }
 import ./characters { no_break_space }
+import ./tests/samples {
+  french, german, italian, policy_drafts, romansh, sample_policy, small_italian, theft,
+}
 
-const theft: Str = embed "../examples/theft.rules"
-const german: Str = embed "../languages/de.lang"
-const french: Str = embed "../languages/fr.lang"
-const italian: Str = embed "../languages/it.lang"
-const romansh: Str = embed "../languages/rm.lang"
-const policy: Str = embed "../examples/policy.rules"
-const policy_drafts: Str = embed "../examples/policy.txt"
-const readme: Str = embed "../README.md"
-const staff_guide: Str = embed "../docs/RULES.md"
-const translators_guide: Str = embed "../docs/LANGUAGES.md"
-const small_italian: Str = embed "../test/data/small.lang"
-
-fn with_tool(scene: fn()) {
+pub fn with_tool(scene: fn()) {
   files: List<(Str, [u8])> = [
     ("theft", theft),
-    ("policy", policy),
+    ("policy", sample_policy),
     ("de", german),
     ("fr", french),
     ("it", italian),
@@ -29,10 +20,10 @@ fn with_tool(scene: fn()) {
 
 // A translator's change to the file for one language. With no `before`, it adds to the end,
 // or begins a new file.
-data Edit { code: Text, before: Text?, after: Text }
+pub type Edit { code: Text, before: Text?, after: Text }
 
-fn replacing(code: Str, before: Str, after: Str) -> Edit { Edit { code, before, after } }
-fn adding(code: Str, entries: Str) -> Edit { Edit { code, before: none, after: entries } }
+pub fn replacing(code: Str, before: Str, after: Str) -> Edit { Edit { code, before, after } }
+pub fn adding(code: Str, entries: Str) -> Edit { Edit { code, before: none, after: entries } }
 
 fn Edit.apply(self) {
   text = read_file(@code) else ""
@@ -42,7 +33,7 @@ fn Edit.apply(self) {
 }
 
 // Saves `written` as the file `rules`, and runs `clauses rules ARGUMENTS` after the edits.
-fn run_on(written: Str, arguments: Str, edits: [Edit] = []) -> CommandResult {
+pub fn run_on(written: Str, arguments: Str, edits: [Edit] = []) -> CommandResult {
   var ran = CommandResult {}
   with_tool(() => {
     for change in edits { change.apply() }
@@ -54,7 +45,7 @@ fn run_on(written: Str, arguments: Str, edits: [Edit] = []) -> CommandResult {
 }
 
 // `expected` has `_` for a no-break space. `reports` are the lines on standard error.
-fn expect_drafts(
+pub fn expect_drafts(
   written: Str,
   arguments: Str,
   expected: Str,
@@ -69,18 +60,18 @@ fn expect_drafts(
 }
 
 // The edit leaves `rule r {rule}` with just this gap.
-fn expect_gap(rule: Str, change: Edit, gap: Str) {
+pub fn expect_gap(rule: Str, change: Edit, gap: Str) {
   notice = "== r ==\n\nNOT DRAFTED: wording is missing in {change.code}."
   expect_drafts("rule r {rule}", change.code, notice, [change], ["{change.code}: {gap} (for r)"])
 }
 
 // The edited file is refused at this line, so `rule r {rule}` isn't drafted.
-fn expect_refused_edit(rule: Str, change: Edit, line: Int, message: Str) {
+pub fn expect_refused_edit(rule: Str, change: Edit, line: Int, message: Str) {
   expect run_on("rule r {rule}", change.code, [change])
     == refusal("{change.code}:{line}: {message}")
 }
 
-fn refusal(message: Str) -> CommandResult {
+pub fn refusal(message: Str) -> CommandResult {
   CommandResult { exit_code: 2, stderr: "clauses: {message}\n" }
 }
 
@@ -97,7 +88,7 @@ test "a rule is drafted, with a list for its mixed conditions" with scenarios {
 }
 
 test "the sample policy is drafted in all four languages" with scenarios {
-  expect run_on(policy, "de fr it rm") == CommandResult { stdout: policy_drafts }
+  expect run_on(sample_policy, "de fr it rm") == CommandResult { stdout: policy_drafts }
 }
 
 test "a form isn't borrowed, even from a language that spells it the same" with scenarios {
@@ -427,30 +418,6 @@ test "a rule's name may begin with a keyword" with scenarios {
       de  Der Versicherer deckt den Schaden nicht, wenn der Lenker den Schaden absichtlich verursacht.
       """,
   )
-}
-
-test "the first example in the staff's guide is drafted in all four languages" with scenarios {
-  example = staff_guide.split_text("\n\n").first_where(block => block.starts_with("    "))
-    else panic("the guide has no example")
-  with_tool(() => {
-    write_file("rules", example)
-    ran = run_command("rules de fr it rm")
-    expect (ran.exit_code, ran.stderr) == (0, "")
-  })
-}
-
-test "the staff's guide to definitions quotes what its example prints" with scenarios {
-  blocks = staff_guide.split_text("\n\n").list()
-  example = blocks.first_where(block => block.starts_with("    define "))
-    else panic("the guide has no definition")
-  quoted = blocks.first_where(block => block.starts_with("> ")) else panic("it quotes no draft")
-  with_tool(() => {
-    write_file("rules", example)
-    ran = run_command("rules fr it rm de")
-    expect (ran.exit_code, ran.stderr) == (0, "")
-    expect ran.stdout.replace(no_break_space, " ")
-      .ends_with("{quoted.replace("\n> ", "\n    ").replace("> ", "de  ")}\n")
-  })
 }
 
 test "a noun's heading can't override its case, or take the `si` from its clause" with scenarios {
@@ -862,16 +829,6 @@ test "no place is blamed for the gender of a language's first, missing noun" wit
     [replacing("de", vocabulary, "")],
     reports,
   )
-}
-
-test "the translators' guide has a verb with an amount that works in French" with scenarios {
-  example = translators_guide.split_text("\n\n")
-      .first_where(block => block.starts_with("    verb "))
-    else panic("the guide has no verb")
-  entries = example.lines().map(line => line.trim_prefix("    ")).join("\n")
-  written = "rule r costs(vehicle, CHF 5) if not costs(plural key, 2 percent)"
-  expected = "== r ==\n\nfr  Le véhicule coûte CHF_5 si les clés ne coûtent pas 2_%."
-  expect_drafts(written, "fr", expected, [adding("fr", entries)])
 }
 
 test "a place that lets its case bring the preposition takes a noun or an amount" with scenarios {
@@ -1360,20 +1317,6 @@ test "a name's digits can't run into an amount" with scenarios {
     == "de: currency `CHF` would read as another amount in `sel übersteigt CHF 5 100.` (for 100)\n"
 }
 
-test "the translators' guide has the five patterns for definitions in French" with scenarios {
-  example = translators_guide.split_text("\n\n")
-      .first_where(block => block.starts_with("    pattern definition"))
-    else panic("the guide has no such patterns")
-  entries = example.lines().map(line => line.trim_prefix("    ")).join("\n")
-  expect french.contains("\n{entries}\npattern full_stop")
-  with_tool(() => {
-    write_file("rules", "rule B1 locked(key) define paid if not @B1")
-    expect run_command("rules fr").stdout.ends_with(
-      "La condition paid est remplie si et seulement si la disposition B1 ne produit pas son effet.\n"
-    )
-  })
-}
-
 const four_rules = """
   rule A1
     bears_deductible(policyholder, CHF 200)
@@ -1545,21 +1488,4 @@ test "an extract shows what holds a named section back, and reports only that" w
   expect_drafts(written, "de --only named", expected, reports: [
     "de: noun `boat` is missing (for gap)",
   ])
-}
-
-test "README.md's extracts print what it says" with scenarios {
-  command = readme.lines().first_where(line => line.starts_with("    ") and line.contains("--only"))
-    else panic("README.md has no such example")
-  arguments = command.trim_prefix("    out/clauses examples/").replace("languages/", "")
-  with_tool(() => {
-    ran = run_command(arguments.replace(".rules", "").replace(".lang", ""))
-    expect (ran.exit_code, ran.stderr) == (0, "")
-    quoted = ran.stdout.replace(no_break_space, " ").replace("\n\n", "\n\n    ")
-    expect readme.contains("{command}\n\nprints:\n\n    {quoted}\nSeparate")
-
-    cited = run_command("policy de fr it rm --only G1").stdout
-    expect policy_drafts.contains(cited)
-    expect cited.lines().filter(line => line.starts_with("=="))
-      == ["== G1 ==", "== premium_paid =="]
-  })
 }

@@ -1,8 +1,7 @@
 import ./characters { no_break_space }
 import ./language_file
 import ./rule_file
-
-const small_italian: Str = embed "../test/data/small.lang"
+import ./tests/samples { small_italian }
 
 // Returns the fact's sentence, or else its gaps.
 fn worded(fact: Str, more_entries: Str = "", ending: Frame = :full_stop) -> Text {
