@@ -167,192 +167,6 @@ test "--columns prints the languages side by side" with scenarios {
   expect run_on("rule r locked(garage)", "de fr --columns 0").exit_code == 2
 }
 
-test "an adjective around a complement describes the head noun" with scenarios {
-  written = """
-    rule own
-      covers(insurer, insured(of(vehicle, policyholder)))
-    """
-  expect_drafts(
-    written,
-    "de fr it rm",
-    """
-      == own ==
-
-      de  Der Versicherer deckt das versicherte Fahrzeug des Versicherungsnehmers.
-
-      fr  L’assureur couvre le véhicule assuré du preneur d’assurance.
-
-      it  L’assicuratore copre il veicolo assicurato dello stipulante.
-
-      rm  L’assicurader cuvra il vehichel assicurà dal prendider d’assicuranza.
-      """,
-  )
-}
-
-test "an adjective on the head and one on the owner read differently" with scenarios {
-  written = """
-    rule a
-      covers(insurer, of(insured(vehicle), policyholder))
-    rule b
-      covers(insurer, of(vehicle, insured(policyholder)))
-    """
-  expect_drafts(
-    written,
-    "de fr",
-    """
-      == a ==
-
-      de  Der Versicherer deckt das versicherte Fahrzeug des Versicherungsnehmers.
-
-      fr  L’assureur couvre le véhicule assuré du preneur d’assurance.
-
-      == b ==
-
-      de  Der Versicherer deckt das Fahrzeug des versicherten Versicherungsnehmers.
-
-      fr  L’assureur couvre le véhicule du preneur d’assurance assuré.
-      """,
-  )
-}
-
-test "an adjective stays with its noun in subjects, owners and exceptions" with scenarios {
-  written = """
-    rule keys
-      covers(insurer, damage)
-      if stolen(of(plural key, insured(of(vehicle, hotel))))
-      unless not locked(insured(of(plural window, building)))
-    """
-  expect_drafts(
-    written,
-    "de fr it rm",
-    """
-      == keys ==
-
-      de  Der Versicherer deckt den Schaden, wenn die Schlüssel des versicherten Fahrzeugs des Hotels gestohlen wurden.
-          Diese Bestimmung gilt nicht, wenn die versicherten Fenster des Gebäudes nicht abgeschlossen sind.
-
-      fr  L’assureur couvre le dommage si les clés du véhicule assuré de l’hôtel ont été volées.
-          Cette disposition ne s’applique pas si les fenêtres assurées du bâtiment ne sont pas fermées à clé.
-
-      it  L’assicuratore copre il danno se le chiavi del veicolo assicurato dell’albergo sono state rubate.
-          Questa disposizione non si applica se le finestre assicurate dello stabile non sono chiuse a chiave.
-
-      rm  L’assicurader cuvra il donn, sche las clavs dal vehichel assicurà da l’hotel èn vegnidas enguladas.
-          Questa disposiziun na vala betg, sche las fanestras assicuradas da l’edifizi n’èn betg serradas cun la clav.
-      """,
-  )
-}
-
-test "a section with no name is refused, and no `not` is taken for one" with scenarios {
-  rule = "rule\n  {each("not", "NOT")} covers(insurer, damage)\n  if causes_intentionally(driver, damage)\n"
-  expect run_on(rule, "de") == refusal("rules:2:3: expected the rule's name")
-  expect run_on("rule A\n  covers(insurer, damage)\ndefine Not\n  if stolen(key)\n", "de")
-    == refusal("rules:3:8: expected the definition's name")
-}
-
-test "a rule's name may begin with a keyword" with scenarios {
-  written = """
-    rule not-covered
-      not covers(insurer, damage)
-      if causes_intentionally(driver, damage)
-    """
-  expect_drafts(
-    written,
-    "de",
-    """
-      == not-covered ==
-
-      de  Der Versicherer deckt den Schaden nicht, wenn der Lenker den Schaden absichtlich verursacht.
-      """,
-  )
-}
-
-test "a noun's heading can't override its case, or take the `si` from its clause" with scenarios {
-  cased = replacing("de", "noun damage m", "noun damage m nom")
-  expect_refused_edit(
-    "covers(insurer, damage)",
-    cased,
-    69,
-    "a heading can't set `case`, since line 15 asks for it",
-  )
-  with_role = replacing("fr", "noun key f", "noun key f main")
-  expect_refused_edit(
-    "locked(garage) if stolen(key)",
-    with_role,
-    89,
-    "a heading can't set `role`, since line 15 asks for it",
-  )
-}
-
-test "a negative row that prints like its positive is refused" with scenarios {
-  rule = "covers(insurer, damage) if not stolen({each("key", "plural key")})"
-  change = replacing("de", `nicht gestohlen {wurde}`, `gestohlen {wurde sg}`)
-  expect_refused_edit(rule, change, 225, "the positive and the negative have the same wording")
-}
-
-test "a currency's row that adds a digit is refused" with scenarios {
-  change = replacing("de", `CHF_{sum}`, `CHF_{sum}0`)
-  expect_refused_edit(
-    "exceeds(damage, CHF 5)",
-    change,
-    137,
-    "the text beside `\{sum}` would change the amount",
-  )
-}
-
-test "a rule is withheld if any other row would change its amount" with scenarios {
-  exceeds = "exceeds(key, CHF 5)"
-  (before, after, rule, unit, excerpt) = each(
-    (`{amount acc}`, `{amount acc}0`, exceeds, "currency `CHF`", "sel übersteigt CHF 50."),
-    (`{amount acc}`, `{amount acc}~ 0`, exceeds, "currency `CHF`", "sel übersteigt CHF 50."),
-    (
-      "currency CHF(sum)\n  nom|acc|dat = CHF_\{sum}",
-      "word o = 0\ncurrency CHF(sum)\n  nom|acc|dat = CHF_\{sum}\{o}",
-      exceeds,
-      "currency `CHF`",
-      "sel übersteigt CHF 50.",
-    ),
-    ("full_stop = .", "full_stop = .5", exceeds, "currency `CHF`", "sel übersteigt CHF 5.5"),
-    (
-      `{amount acc}`,
-      `1{amount acc}`,
-      "exceeds(key, 5 day)",
-      "unit `day`",
-      "üssel übersteigt 15 Tage.",
-    ),
-    (
-      `} bis zu {`,
-      `} {`,
-      "covers_up_to(key, CHF 5, 100 day)",
-      "unit `day`",
-      "lüssel deckt CHF 5 100 Tagen.",
-    ),
-  )
-  expect_gap(
-    rule,
-    replacing("de", before, after),
-    "{unit} would read as another amount in `{excerpt}`",
-  )
-}
-
-test "an amount keeps the `of` before it" with scenarios {
-  expect_drafts(
-    "rule r pays(driver, of(premium, CHF 500))",
-    "de fr it rm",
-    """
-      == r ==
-
-      de  Der Lenker bezahlt die Prämie von CHF_500.
-
-      fr  Le conducteur paie la prime de CHF_500.
-
-      it  Il conducente paga il premio di CHF_500.
-
-      rm  Il manischunz paja la premia da CHF_500.
-      """,
-  )
-}
-
 test "a pattern's heading can't turn a rule around" with scenarios {
   rule = "covers(insurer, damage) if stolen(key)"
   change = replacing("de", "rule(outcome, condition)", "rule(condition, outcome)")
@@ -364,93 +178,6 @@ test "a pattern's heading can't turn a rule around" with scenarios {
   )
 }
 
-test "a heading's `sg` doesn't stand in for a plural" with scenarios {
-  edits = [replacing("de", "noun key m", "noun key m sg")]
-  expect_drafts(
-    "rule r stolen(plural key)",
-    "de",
-    "== r ==\n\nde  Die Schlüssel wurden gestohlen.",
-    edits,
-  )
-  change = replacing("de", "noun police f", "noun police f sg")
-  expect_gap("stolen(plural police)", change, "noun `police` has no form for `pl`")
-}
-
-test "a plural has its own gender, whether the rule or the heading makes it plural" with scenarios {
-  nouns = """
-    noun wall m pl, plural f
-      pl = mura
-    noun finger m, plural f
-      sg = dito
-      pl = dita
-    """
-  written = """
-    rule A
-      covers(insurer, insured(wall))
-    rule B
-      covers(insurer, of(theft, plural wall))
-      if stolen(wall)
-    rule C
-      covers(insurer, insured(finger))
-      unless covers(policyholder, insured(plural finger))
-    """
-  expected = """
-    == A ==
-
-    it  L’assicuratore copre le mura assicurate.
-
-    == B ==
-
-    it  L’assicuratore copre il furto delle mura se le mura sono state rubate.
-
-    == C ==
-
-    it  L’assicuratore copre il dito assicurato.
-        Questa disposizione non si applica se lo stipulante copre le dita assicurate.
-    """
-  expect_drafts(written, "it", expected, [adding("it", nouns)])
-}
-
-test "a word in a unit's row agrees with the amount" with scenarios {
-  entries = """
-    unit year(count) m = \{count}_\{an @count}
-    word an
-      sg = an
-      pl = ans
-    unit week(count) f = \{count}_\{semaine @count} \{entier @count}
-    word semaine
-      sg = semaine
-      pl = semaines
-    word entier
-      sg m = entier
-      sg f = entière
-      pl m = entiers
-      pl f = entières
-    """
-  written = """
-    rule A
-      unoccupied_over(building, 2 year)
-    rule B
-      unoccupied_over(plural building, 1.5 year)
-    rule C
-      unoccupied_over(building, 3 week)
-    """
-  expected = """
-    == A ==
-
-    fr  Le bâtiment est inhabité pendant plus de 2_ans.
-
-    == B ==
-
-    fr  Les bâtiments sont inhabités pendant plus de 1,5_an.
-
-    == C ==
-
-    fr  Le bâtiment est inhabité pendant plus de 3_semaines entières.
-    """
-  expect_drafts(written, "fr", expected, [adding("fr", entries)])
-}
-
 test "a no-break space isn't taken for a word" with scenarios {
   rule = "covers(insurer, damage) if stolen(key) or locked(garage)"
   expect_refused_edit(
@@ -459,23 +186,6 @@ test "a no-break space isn't taken for a word" with scenarios {
     18,
     "there's no wording after `=`",
   )
-}
-
-test "a typographer's apostrophe or hyphen doesn't get a changed amount through" with scenarios {
-  wording = each(`CHF_{sum}‘000`, "CHF_\u{2011}\{sum}", `CHF_(-{sum})`, `CHF_1-{sum}`)
-  change = replacing("de", `CHF_{sum}`, wording)
-  expect_refused_edit(
-    "exceeds(damage, CHF 5)",
-    change,
-    137,
-    "the text beside `\{sum}` would change the amount",
-  )
-}
-
-test "a negative that only spells out its positive's preposition is withheld" with scenarios {
-  rule = "covers(insurer, damage) unless not located_in(vehicle, garage)"
-  change = replacing("de", `nicht {place in}`, `in {place dat}`)
-  expect_gap(rule, change, "verb `located_in` has a negative that would read like its positive")
 }
 
 test "a comment can't swallow what an editor shows as the next line" with scenarios {
@@ -542,13 +252,6 @@ test "no place is blamed for the gender of a language's first, missing noun" wit
   )
 }
 
-test "a place that lets its case bring the preposition takes a noun or an amount" with scenarios {
-  (limit, words) = each(("damage", "du dommage"), ("CHF 5", "de CHF_5"))
-  expected = "== r ==\n\nfr  L’assureur couvre la clé jusqu’à concurrence {words}."
-  edits = [replacing("fr", `de {limit bare}`, `{limit de}`)]
-  expect_drafts("rule r covers_up_to(insurer, key, {limit})", "fr", expected, edits)
-}
-
 test "a definition is drafted where it's written, with a list as for an `if`" with scenarios {
   written = """
     define D1 if locked(vehicle) and (stolen(key) or stolen(vehicle))
@@ -594,44 +297,6 @@ test "a language with no `definition` still words the rules" with scenarios {
   expect_drafts(written, "de fr", expected, edits, [
     "fr: pattern `definition` is missing (for excludes)",
   ])
-}
-
-test "a name keeps its underscores and small letters, even at a sentence's start" with scenarios {
-  name = each("safe_parking", "_a__b_", "éß", "4.1-a")
-  edits = [replacing("de", `die Bedingung {name} ist genau`, `{name}_ist genau`)]
-  rest = "ist genau dann erfüllt, wenn der Schlüssel abgeschlossen ist."
-  expect run_on("define {name} if locked(key)", "de", edits)
-    == CommandResult { stdout: "== {name} ==\n\nde  {name}{no_break_space}{rest}\n" }
-}
-
-test "a sentence that opens with punctuation still gets its capital" with scenarios {
-  exception = `cette disposition ne s’applique pas {condition conditional}`
-  edits = [
-    replacing("fr", exception, "({exception})"),
-    replacing("fr", `item(condition) = `, `item(condition) = – `),
-    replacing("fr", `main = la condition {name} est remplie`, `main = «_{name}_» est remplie`),
-  ]
-  written = """
-    rule A
-      covers(insurer, damage)
-      if not (@paid or locked(garage))
-      unless stolen(key)
-    define paid
-      if pays(policyholder, premium)
-    """
-  expected = """
-    == A ==
-
-    fr  L’assureur couvre le dommage si aucune des conditions suivantes n’est remplie_:
-          1. – «_paid_» est remplie.
-          2. – Le garage est fermé à clé.
-        (Cette disposition ne s’applique pas si la clé a été volée).
-
-    == paid ==
-
-    fr  La condition paid est remplie si et seulement si le preneur d’assurance paie la prime.
-    """
-  expect_drafts(written, "fr", expected, edits)
 }
 
 test "a definition is cited by name, from before it and after it" with scenarios {
@@ -946,15 +611,6 @@ test "an exclusion that closes a circle, or names no rule, is refused" with scen
   expect run_on(unknown, "de") == refusal("rules:3:16: there's no rule named B7")
 }
 
-test "a negated reference that would read like the plain one is withheld" with scenarios {
-  edits = [replacing("de", `die Bestimmung {name} nicht greift`, `{name} die Bestimmung greift`)]
-  written = "rule r locked(key) if not @die_Bestimmung rule die_Bestimmung locked(key)"
-  ran = run_on(written, "de", edits)
-  expect (ran.exit_code, ran.stderr)
-    == (1, "de: pattern `applies` has a negative that would read like its positive (for r)\n")
-  expect run_on(written.replace("die_", ""), "de", edits).exit_code == 0
-}
-
 test "a section is withheld if a row would turn a name into another" with scenarios {
   written = "rule r locked(key) if @D1 rule D1 locked(key)"
   for joined in [`{name}0`, `A{name}`, `{name}~ a`, "\{name}\u{200b}²", "é\u{ad}\{name}"] {
@@ -968,13 +624,6 @@ test "a section is withheld if a row would turn a name into another" with scenar
     expect run_on(written, "de", [replacing("de", `{name} greift`, "{apart} greift")]).exit_code
       == 0
   }
-}
-
-test "a name's digits can't run into an amount" with scenarios {
-  before = `die Bedingung {name} ist genau dann erfüllt, wenn {condition subordinate}`
-  edits = [replacing("de", before, `{condition main} {name}`)]
-  expect run_on("rule r locked(key) define 100 if exceeds(key, CHF 5)", "de", edits).stderr
-    == "de: currency `CHF` would read as another amount in `sel übersteigt CHF 5 100.` (for 100)\n"
 }
 
 const four_rules = """

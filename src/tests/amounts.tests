@@ -1,0 +1,84 @@
+// An amount is printed digit for digit, and nothing beside it changes it.
+import server/scenarios
+import /src/main { expect_drafts, expect_gap, expect_refused_edit, replacing, run_on }
+
+test "an amount keeps the `of` before it" with scenarios {
+  expect_drafts(
+    "rule r pays(driver, of(premium, CHF 500))",
+    "de fr it rm",
+    """
+      == r ==
+
+      de  Der Lenker bezahlt die Prämie von CHF_500.
+
+      fr  Le conducteur paie la prime de CHF_500.
+
+      it  Il conducente paga il premio di CHF_500.
+
+      rm  Il manischunz paja la premia da CHF_500.
+      """,
+  )
+}
+
+test "a currency's row that adds a digit is refused" with scenarios {
+  change = replacing("de", `CHF_{sum}`, `CHF_{sum}0`)
+  expect_refused_edit(
+    "exceeds(damage, CHF 5)",
+    change,
+    137,
+    "the text beside `\{sum}` would change the amount",
+  )
+}
+
+test "a typographer's apostrophe or hyphen doesn't get a changed amount through" with scenarios {
+  wording = each(`CHF_{sum}‘000`, "CHF_\u{2011}\{sum}", `CHF_(-{sum})`, `CHF_1-{sum}`)
+  change = replacing("de", `CHF_{sum}`, wording)
+  expect_refused_edit(
+    "exceeds(damage, CHF 5)",
+    change,
+    137,
+    "the text beside `\{sum}` would change the amount",
+  )
+}
+
+test "a rule is withheld if any other row would change its amount" with scenarios {
+  exceeds = "exceeds(key, CHF 5)"
+  (before, after, rule, unit, excerpt) = each(
+    (`{amount acc}`, `{amount acc}0`, exceeds, "currency `CHF`", "sel übersteigt CHF 50."),
+    (`{amount acc}`, `{amount acc}~ 0`, exceeds, "currency `CHF`", "sel übersteigt CHF 50."),
+    (
+      "currency CHF(sum)\n  nom|acc|dat = CHF_\{sum}",
+      "word o = 0\ncurrency CHF(sum)\n  nom|acc|dat = CHF_\{sum}\{o}",
+      exceeds,
+      "currency `CHF`",
+      "sel übersteigt CHF 50.",
+    ),
+    ("full_stop = .", "full_stop = .5", exceeds, "currency `CHF`", "sel übersteigt CHF 5.5"),
+    (
+      `{amount acc}`,
+      `1{amount acc}`,
+      "exceeds(key, 5 day)",
+      "unit `day`",
+      "üssel übersteigt 15 Tage.",
+    ),
+    (
+      `} bis zu {`,
+      `} {`,
+      "covers_up_to(key, CHF 5, 100 day)",
+      "unit `day`",
+      "lüssel deckt CHF 5 100 Tagen.",
+    ),
+  )
+  expect_gap(
+    rule,
+    replacing("de", before, after),
+    "{unit} would read as another amount in `{excerpt}`",
+  )
+}
+
+test "a name's digits can't run into an amount" with scenarios {
+  before = `die Bedingung {name} ist genau dann erfüllt, wenn {condition subordinate}`
+  edits = [replacing("de", before, `{condition main} {name}`)]
+  expect run_on("rule r locked(key) define 100 if exceeds(key, CHF 5)", "de", edits).stderr
+    == "de: currency `CHF` would read as another amount in `sel übersteigt CHF 5 100.` (for 100)\n"
+}
