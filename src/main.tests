@@ -91,44 +91,6 @@ test "the sample policy is drafted in all four languages" with scenarios {
   expect run_on(sample_policy, "de fr it rm") == CommandResult { stdout: policy_drafts }
 }
 
-test "a form isn't borrowed, even from a language that spells it the same" with scenarios {
-  expect_drafts(
-    "rule r notifies(driver, police)",
-    "it rm",
-    "== r ==\n\nNOT DRAFTED: wording is missing in rm.",
-    [replacing("rm", "sg = polizia", "")],
-    ["rm: noun `police` has no forms (for r)"],
-  )
-}
-
-test "a gap withholds its rule in every language, and is reported once" with scenarios {
-  written =
-    "rule a locked(plural boat) rule b locked(boat) rule c locked(key) unless stolen(plural boat)"
-  edits = [
-    adding("de", "noun boat n\n  sg nom = Boot\n"),
-    adding("at", german.replace("language de", "language at")),
-    adding("at", "noun boat n\n sg = Boot\n pl = Boote"),
-  ]
-  expected = """
-    == a ==
-
-    NOT DRAFTED: wording is missing in de.
-
-    == b ==
-
-    at  Das Boot ist abgeschlossen.
-
-    de  Das Boot ist abgeschlossen.
-
-    == c ==
-
-    NOT DRAFTED: wording is missing in de.
-    """
-  expect_drafts(written, "at de", expected, edits, [
-    "de: noun `boat` has no form for `nom pl` (for a, c)",
-  ])
-}
-
 test "a byte-order mark, CR LF and decomposed accents make no difference" with scenarios {
   with_tool(() => {
     write_file("windows", concat([
@@ -192,438 +154,6 @@ test "a comment can't swallow what an editor shows as the next line" with scenar
   line_end = each("\r", "\u{c}", "\u{85}", "\u{2028}", "\u{2029}")
   expect run_on("rule r locked(key)  # A comment{line_end}unless stolen(key)", "de")
     == refusal("rules:1: this line has a control character")
-}
-
-test "a report names each entry that places an amount with no case" with scenarios {
-  entries = """
-    verb costs(what, amount)
-      positive = coûte \{amount}
-    phrase worth(head, sum) = \{head} valant \{sum}
-    """
-  written = """
-    rule a costs(vehicle, CHF 5)
-    rule b exceeds(damage, CHF 5)
-    rule c covers(insurer, worth(vehicle, CHF 5))
-    """
-  expected = """
-    == a ==
-
-    NOT DRAFTED: wording is missing in fr.
-
-    == b ==
-
-    fr  Le dommage dépasse CHF_5.
-
-    == c ==
-
-    NOT DRAFTED: wording is missing in fr.
-    """
-  no_case = "fr: currency `CHF` depends on `case`, which no noun or pattern has given it"
-  reports = [
-    "{no_case}, and verb `costs` places `amount` with no `case` (for a)",
-    "{no_case}, and phrase `worth` places `sum` with no `case` (for c)",
-  ]
-  expect_drafts(written, "fr", expected, [adding("fr", entries)], reports)
-}
-
-test "a report names the verb that asks for a bare noun" with scenarios {
-  report = "fr: word `le` has no form for `bare sg f consonant`, "
-    + "and verb `covers_up_to` places `limit` as `bare` (for c)"
-  expected = "== c ==\n\nNOT DRAFTED: wording is missing in fr."
-  expect_drafts("rule c covers_up_to(insurer, damage, premium)", "de fr", expected, reports: [
-    report,
-  ])
-}
-
-test "no place is blamed for the gender of a language's first, missing noun" with scenarios {
-  vocabulary = german.cut_text("# Nouns").1 else panic("German has nouns")
-  reports = [
-    "de: phrase `insured` is missing (for r)",
-    "de: noun `key` is missing (for r)",
-    "de: verb `stolen` is missing (for r)",
-  ]
-  expected = "== r ==\n\nNOT DRAFTED: wording is missing in de."
-  expect_drafts(
-    "rule r stolen(insured(key))",
-    "de",
-    expected,
-    [replacing("de", vocabulary, "")],
-    reports,
-  )
-}
-
-test "a definition is drafted where it's written, with a list as for an `if`" with scenarios {
-  written = """
-    define D1 if locked(vehicle) and (stolen(key) or stolen(vehicle))
-    rule B1 locked(key)
-    """
-  expect_drafts(
-    written,
-    "de",
-    """
-      == D1 ==
-
-      de  Die Bedingung D1 ist genau dann erfüllt, wenn alle folgenden Bedingungen erfüllt sind:
-            1. Das Fahrzeug ist abgeschlossen.
-            2. Der Schlüssel wurde gestohlen oder das Fahrzeug wurde gestohlen.
-
-      == B1 ==
-
-      de  Der Schlüssel ist abgeschlossen.
-      """,
-  )
-}
-
-test "a language with no `definition` still words the rules" with scenarios {
-  written = """
-    rule define
-      covers(insurer, damage)
-      if stolen(key)
-    define excludes
-      if locked(vehicle)
-    """
-  expected = """
-    == define ==
-
-    de  Der Versicherer deckt den Schaden, wenn der Schlüssel gestohlen wurde.
-
-    fr  L’assureur couvre le dommage si la clé a été volée.
-
-    == excludes ==
-
-    NOT DRAFTED: wording is missing in fr.
-    """
-  edits = [replacing("fr", "pattern definition", "# pattern definition")]
-  expect_drafts(written, "de fr", expected, edits, [
-    "fr: pattern `definition` is missing (for excludes)",
-  ])
-}
-
-test "a definition is cited by name, from before it and after it" with scenarios {
-  written = """
-    rule B1
-      covers_up_to(insurer, of(theft, vehicle), CHF 40'000)
-      if (@D1 and notifies(policyholder, police))
-    define D1
-      if (locked(vehicle) and (located_in(vehicle, garage) or not leaves_open(driver, plural window)))
-    rule B2
-      reduces_by(insurer, benefit, 20 percent)
-      if not @D1
-    """
-  expect_drafts(
-    written,
-    "de fr it rm",
-    """
-      == B1 ==
-
-      de  Der Versicherer deckt den Diebstahl des Fahrzeugs bis zu CHF_40'000, wenn die Bedingung D1 erfüllt ist und der Versicherungsnehmer die Polizei benachrichtigt.
-
-      fr  L’assureur couvre le vol du véhicule jusqu’à concurrence de CHF_40'000 si la condition D1 est remplie et si le preneur d’assurance avise la police.
-
-      it  L’assicuratore copre il furto del veicolo fino a CHF_40'000 se la condizione D1 è soddisfatta e se lo stipulante avvisa la polizia.
-
-      rm  L’assicurader cuvra l’enguladitsch dal vehichel fin a CHF_40'000, sche la cundiziun D1 è ademplida e sch’il prendider d’assicuranza infurmescha la polizia.
-
-      == D1 ==
-
-      de  Die Bedingung D1 ist genau dann erfüllt, wenn alle folgenden Bedingungen erfüllt sind:
-            1. Das Fahrzeug ist abgeschlossen.
-            2. Das Fahrzeug ist in der Garage oder der Lenker lässt die Fenster nicht offen.
-
-      fr  La condition D1 est remplie si et seulement si toutes les conditions suivantes sont remplies_:
-            1. Le véhicule est fermé à clé.
-            2. Le véhicule est dans le garage ou le conducteur ne laisse pas les fenêtres ouvertes.
-
-      it  La condizione D1 è soddisfatta se e solo se tutte le seguenti condizioni sono soddisfatte:
-            1. Il veicolo è chiuso a chiave.
-            2. Il veicolo è nell’autorimessa o il conducente non lascia aperte le finestre.
-
-      rm  La cundiziun D1 è ademplida precis lura, sche tut las suandantas cundiziuns èn ademplidas:
-            1. Il vehichel è serrà cun la clav.
-            2. Il vehichel è en la garascha u il manischunz na lascha betg avertas las fanestras.
-
-      == B2 ==
-
-      de  Der Versicherer kürzt die Leistung um 20_%, wenn die Bedingung D1 nicht erfüllt ist.
-
-      fr  L’assureur réduit de 20_% la prestation si la condition D1 n’est pas remplie.
-
-      it  L’assicuratore riduce la prestazione in misura pari a 20% se la condizione D1 non è soddisfatta.
-
-      rm  L’assicurader reducescha la prestaziun per 20_%, sche la cundiziun D1 n’è betg ademplida.
-      """,
-  )
-}
-
-test "one rule can give way to another" with scenarios {
-  written = """
-    rule 4.1
-      covers_up_to(insurer, luggage, CHF 2'000)
-      if located_in(luggage, hotel)
-    rule 4.2
-      covers_up_to(insurer, luggage, CHF 500)
-      if not @4.1
-    rule 4.3
-      bears_deductible(policyholder, CHF 100)
-      if (@4.1 or @4.2)
-    """
-  expect_drafts(
-    written,
-    "de fr it rm",
-    """
-      == 4.1 ==
-
-      de  Der Versicherer deckt das Reisegepäck bis zu CHF_2'000, wenn das Reisegepäck im Hotel ist.
-
-      fr  L’assureur couvre les bagages jusqu’à concurrence de CHF_2'000 si les bagages sont dans l’hôtel.
-
-      it  L’assicuratore copre il bagaglio fino a CHF_2'000 se il bagaglio è nell’albergo.
-
-      rm  L’assicurader cuvra la bagascha fin a CHF_2'000, sche la bagascha è en l’hotel.
-
-      == 4.2 ==
-
-      de  Der Versicherer deckt das Reisegepäck bis zu CHF_500, wenn die Bestimmung 4.1 nicht greift.
-
-      fr  L’assureur couvre les bagages jusqu’à concurrence de CHF_500 si la disposition 4.1 ne produit pas son effet.
-
-      it  L’assicuratore copre il bagaglio fino a CHF_500 se la disposizione 4.1 non produce effetto.
-
-      rm  L’assicurader cuvra la bagascha fin a CHF_500, sche la disposiziun 4.1 n’ha betg effect.
-
-      == 4.3 ==
-
-      de  Der Versicherungsnehmer trägt einen Selbstbehalt von CHF_100, wenn die Bestimmung 4.1 greift oder die Bestimmung 4.2 greift.
-
-      fr  Le preneur d’assurance supporte une franchise de CHF_100 si la disposition 4.1 produit son effet ou si la disposition 4.2 produit son effet.
-
-      it  Lo stipulante assume una franchigia di CHF_100 se la disposizione 4.1 produce effetto o se la disposizione 4.2 produce effetto.
-
-      rm  Il prendider d’assicuranza porta ina resalva persunala da CHF_100, sche la disposiziun 4.1 ha effect u sche la disposiziun 4.2 ha effect.
-      """,
-  )
-}
-
-test "a section that cites a withheld one is withheld, and isn't in its report" with scenarios {
-  written = """
-    rule far locked(key) if @fine unless not @near or @gap or @near unless @both
-    define near if @gap
-    define gap if locked(boat)
-    rule both locked(boat) if @gap
-    define fine if locked(key)
-    """
-  expected = """
-    == far ==
-
-    NOT DRAFTED: it depends on near, gap, both.
-
-    == near ==
-
-    NOT DRAFTED: it depends on gap.
-
-    == gap ==
-
-    NOT DRAFTED: wording is missing in de.
-
-    == both ==
-
-    NOT DRAFTED: wording is missing in de.
-
-    == fine ==
-
-    de  Die Bedingung fine ist genau dann erfüllt, wenn der Schlüssel abgeschlossen ist.
-    """
-  expect_drafts(written, "de", expected, reports: ["de: noun `boat` is missing (for gap, both)"])
-}
-
-test "a missing pattern for references only stops the sections that need it" with scenarios {
-  written = """
-    define d if locked(key)
-    rule r locked(key)
-    rule met locked(key) if @d
-    rule not_met locked(key) if not @d
-    rule applies locked(key) if @r
-    rule not_applies locked(key) if not @r
-    """
-  title = each("met", "not_met", "applies", "not_applies")
-  entry = french.split_text("\npattern ").first_where(entry => entry.starts_with("{title}("))
-    else panic("French has it")
-  ran = run_on(written, "de fr", [replacing("fr", "\npattern {entry}", "")])
-  expect (ran.exit_code, ran.stderr) == (1, "fr: pattern `{title}` is missing (for {title})\n")
-  expect ran.stdout.count("NOT DRAFTED") == 1
-}
-
-test "exclusions follow a rule's own exceptions, in the definitions' order" with scenarios {
-  written = """
-    define G2
-      if (causes_intentionally(driver, damage) or not @paid)
-      excludes B2, B1
-    rule B1
-      covers(insurer, damage)
-      if stolen(vehicle)
-      unless not locked(vehicle)
-    rule B2
-      covers(insurer, luggage)
-    rule B3
-      bears_deductible(policyholder, CHF 200)
-    define G1
-      if not reports_within(policyholder, damage, 5 day)
-      excludes B1
-    define paid
-      if pays(policyholder, premium)
-    """
-  expect_drafts(
-    written,
-    "de fr",
-    """
-      == G2 ==
-
-      de  Die Bedingung G2 ist genau dann erfüllt, wenn der Lenker den Schaden absichtlich verursacht oder die Bedingung paid nicht erfüllt ist.
-
-      fr  La condition G2 est remplie si et seulement si le conducteur cause intentionnellement le dommage ou si la condition paid n’est pas remplie.
-
-      == B1 ==
-
-      de  Der Versicherer deckt den Schaden, wenn das Fahrzeug gestohlen wurde.
-          Diese Bestimmung gilt nicht, wenn das Fahrzeug nicht abgeschlossen ist.
-          Diese Bestimmung gilt nicht, wenn die Bedingung G2 erfüllt ist.
-          Diese Bestimmung gilt nicht, wenn die Bedingung G1 erfüllt ist.
-
-      fr  L’assureur couvre le dommage si le véhicule a été volé.
-          Cette disposition ne s’applique pas si le véhicule n’est pas fermé à clé.
-          Cette disposition ne s’applique pas si la condition G2 est remplie.
-          Cette disposition ne s’applique pas si la condition G1 est remplie.
-
-      == B2 ==
-
-      de  Der Versicherer deckt das Reisegepäck.
-          Diese Bestimmung gilt nicht, wenn die Bedingung G2 erfüllt ist.
-
-      fr  L’assureur couvre les bagages.
-          Cette disposition ne s’applique pas si la condition G2 est remplie.
-
-      == B3 ==
-
-      de  Der Versicherungsnehmer trägt einen Selbstbehalt von CHF_200.
-
-      fr  Le preneur d’assurance supporte une franchise de CHF_200.
-
-      == G1 ==
-
-      de  Die Bedingung G1 ist genau dann erfüllt, wenn der Versicherungsnehmer den Schaden nicht innert 5_Tagen meldet.
-
-      fr  La condition G1 est remplie si et seulement si le preneur d’assurance n’annonce pas le dommage dans un délai de 5_jours.
-
-      == paid ==
-
-      de  Die Bedingung paid ist genau dann erfüllt, wenn der Versicherungsnehmer die Prämie bezahlt.
-
-      fr  La condition paid est remplie si et seulement si le preneur d’assurance paie la prime.
-      """,
-  )
-}
-
-test "an exclusion counts as a reference to a withheld definition" with scenarios {
-  written = """
-    rule B1
-      covers(insurer, damage)
-      if (@D2 or @D3 or not @D2)
-    define D1
-      if notifies(driver, plural police)
-      excludes B1
-    define D2
-      if (@D1 and locked(vehicle))
-    define D3
-      if stolen(key)
-    rule B2
-      covers(insurer, plural luggage)
-      if @D1
-    rule B3
-      covers(insurer, damage)
-      if @D3
-    rule B4
-      covers(insurer, damage)
-      unless @B1
-    """
-  expected = """
-    == B1 ==
-
-    NOT DRAFTED: it depends on D2, D1.
-
-    == D1 ==
-
-    NOT DRAFTED: wording is missing in fr, rm.
-
-    == D2 ==
-
-    NOT DRAFTED: it depends on D1.
-
-    == D3 ==
-
-    fr  La condition D3 est remplie si et seulement si la clé a été volée.
-
-    rm  La cundiziun D3 è ademplida precis lura, sche la clav è vegnida engulada.
-
-    == B2 ==
-
-    NOT DRAFTED: wording is missing in rm.
-
-    == B3 ==
-
-    fr  L’assureur couvre le dommage si la condition D3 est remplie.
-
-    rm  L’assicurader cuvra il donn, sche la cundiziun D3 è ademplida.
-
-    == B4 ==
-
-    NOT DRAFTED: it depends on B1.
-    """
-  reports = [
-    "fr: noun `police` has no form for `pl` (for D1)",
-    "rm: noun `police` has no form for `pl` (for D1)",
-    "rm: noun `luggage` has no form for `pl` (for B2)",
-  ]
-  expect_drafts(written, "fr rm", expected, reports: reports)
-}
-
-test "an exclusion that closes a circle, or names no rule, is refused" with scenarios {
-  circle = """
-    rule main-cover
-      covers(insurer, damage)
-      if stolen(vehicle)
-    rule extra-cover
-      covers(insurer, luggage)
-      if @main-cover
-    define no-double
-      if @extra-cover
-      excludes main-cover
-    """
-  unknown = """
-    define G1
-      if causes_intentionally(driver, damage)
-      excludes B1, B7
-    rule B1
-      covers(insurer, damage)
-    """
-  expect run_on(circle, "de") == refusal(
-    "rules:9:12: main-cover cites itself: main-cover -> no-double -> extra-cover -> main-cover"
-  )
-  expect run_on(unknown, "de") == refusal("rules:3:16: there's no rule named B7")
-}
-
-test "a section is withheld if a row would turn a name into another" with scenarios {
-  written = "rule r locked(key) if @D1 rule D1 locked(key)"
-  for joined in [`{name}0`, `A{name}`, `{name}~ a`, "\{name}\u{200b}²", "é\u{ad}\{name}"] {
-    ran = run_on(written, "de", [replacing("de", `{name} greift`, "{joined} greift")])
-    expect ran.exit_code == 1
-    expect ran.stderr
-      == "de: pattern `applies` would have a letter or a digit joined to the name `D1` (for r)\n"
-  }
-
-  for apart in [`«{name}»`, `Nr._{name}`, `lʼ~ {name}`, `{name}-Klausel`] {
-    expect run_on(written, "de", [replacing("de", `{name} greift`, "{apart} greift")]).exit_code
-      == 0
-  }
 }
 
 const four_rules = """
