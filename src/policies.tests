@@ -1,9 +1,4 @@
-import ./rule_file
-
-fn mistake(text: Str) -> Text {
-  _ = rule_file.parse(text) catch e { return "{e.line}: {e.message}" }
-  "no mistake"
-}
+import ./rule_file { mistake }
 
 test "a section can't cite itself, from any place" {
   heading = each("define a if", "rule a p(x) if", "rule a p(x) if p(x) unless p(x) unless")

@@ -9,7 +9,7 @@ fn parse_rules(text: Str) -> List<Rule> {
 
 fn condition(text: Str) -> Condition? { parse_rules("rule r pays(x) if {text}")[0].condition }
 
-fn mistake(text: Str) -> Text {
+pub fn mistake(text: Str) -> Text {
   _ = parse(text) catch e { return "{e.line}: {e.message}" }
   "no mistake"
 }
