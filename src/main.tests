@@ -104,3 +104,44 @@ test "--columns prints the languages side by side" with scenarios {
   expect_drafts("rule r locked(garage)", "de fr --columns 15", expected)
   expect run_on("rule r locked(garage)", "de fr --columns 0").exit_code == 2
 }
+
+test "a word or an amount that's too wide widens its column, even in a nested list" with scenarios {
+  written = """
+    rule wide
+      covers(insurer, damage)
+      if not (exceeds(damage, CHF 1'000'000'000) or not (locked(garage) or not locked(hotel)))
+    """
+  expected = """
+    == wide ==
+
+    de                      | it
+    ------------------------+------------------------
+    Der Versicherer         | L’assicuratore
+    deckt den               | copre il danno
+    Schaden, wenn           | se nessuna delle
+    keine der               | seguenti
+    folgenden               | condizioni è
+    Bedingungen             | soddisfatta:
+    erfüllt ist:            |
+      1. Der Schaden        |   1. Il danno
+         übersteigt         |      supera
+         CHF_1'000'000'000. |      CHF_1'000'000'000.
+      2. Keine der          |   2. Nessuna
+         folgenden          |      delle
+         Bedingungen        |      seguenti
+         ist                |      condizioni
+         erfüllt:           |      è
+                            |      soddisfatta:
+        2.1. Die            |     2.1. L’autorimessa
+             Garage         |          è
+             ist            |          chiusa
+             abgeschlossen. |          a
+                            |          chiave.
+        2.2. Das            |     2.2. L’albergo
+             Hotel          |          non è
+             ist            |          chiuso
+             nicht          |          a
+             abgeschlossen. |          chiave.
+    """
+  expect_drafts(written, "de it --columns 16", expected)
+}

@@ -112,3 +112,31 @@ test "a place that lets its case bring the preposition takes a noun or an amount
   edits = [replacing("fr", `de {limit bare}`, `{limit de}`)]
   expect_drafts("rule r covers_up_to(insurer, key, {limit})", "fr", expected, edits)
 }
+
+test "an article goes by the next word's listed sound, and one that isn't listed is a gap"
+    with scenarios {
+  written = """
+    rule A
+      located_in(driver, hospital)
+    rule B
+      located_in(vehicle, hangar)
+    rule C
+      located_in(luggage, hotel)
+    """
+  expected = """
+    == A ==
+
+    NOT DRAFTED: wording is missing in fr.
+
+    == B ==
+
+    fr  Le véhicule est dans le hangar.
+
+    == C ==
+
+    fr  Les bagages sont dans l’hôtel.
+    """
+  nouns = "noun hospital m\n  sg = hôpital\nnoun hangar m\n  sg = hangar\n"
+  report = "fr: word `le` depends on how `hôpital.` begins, which no `before` line says (for A)"
+  expect_drafts(written, "fr", expected, [adding("fr", nouns)], [report])
+}

@@ -2,6 +2,55 @@
 import server/scenarios
 import /src/main { expect_drafts, expect_gap, expect_refused_edit, replacing, run_on }
 
+test "an amount keeps every digit, in each language's style and with its own singular"
+    with scenarios {
+  written = """
+    rule big
+      exceeds(damage, CHF 12345678901234567890.050)
+    rule half
+      unoccupied_over(building, 1.5 day)
+    rule one
+      reports_within(driver, theft, 1 hour)
+      unless unoccupied_over(building, 1'000.0 day) or exceeds(damage, 0.50 percent)
+    """
+  expected = """
+    == big ==
+
+    de  Der Schaden übersteigt CHF_12'345'678'901'234'567'890.050.
+
+    fr  Le dommage dépasse CHF_12'345'678'901'234'567'890.050.
+
+    it  Il danno supera CHF_12'345'678'901'234'567'890.050.
+
+    rm  Il donn surpassa CHF_12'345'678'901'234'567'890.050.
+
+    == half ==
+
+    de  Das Gebäude ist länger als 1,5_Tage unbewohnt.
+
+    fr  Le bâtiment est inhabité pendant plus de 1,5_jour.
+
+    it  Lo stabile è disabitato per più di 1,5_giorni.
+
+    rm  L’edifizi è nunabità durant dapli che 1,5_dis.
+
+    == one ==
+
+    de  Der Lenker meldet den Diebstahl innert 1_Stunde.
+        Diese Bestimmung gilt nicht, wenn das Gebäude länger als 1_000,0_Tage unbewohnt ist oder der Schaden 0,50_% übersteigt.
+
+    fr  Le conducteur annonce le vol dans un délai de 1_heure.
+        Cette disposition ne s’applique pas si le bâtiment est inhabité pendant plus de 1_000,0_jours ou si le dommage dépasse 0,50_%.
+
+    it  Il conducente notifica il furto entro 1_ora.
+        Questa disposizione non si applica se lo stabile è disabitato per più di 1_000,0_giorni o se il danno supera 0,50%.
+
+    rm  Il manischunz annunzia l’enguladitsch entaifer 1_ura.
+        Questa disposiziun na vala betg, sche l’edifizi è nunabità durant dapli che 1_000,0_dis u sch’il donn surpassa 0,50_%.
+    """
+  expect_drafts(written, "de fr it rm", expected)
+}
+
 test "an amount keeps the `of` before it" with scenarios {
   expect_drafts(
     "rule r pays(driver, of(premium, CHF 500))",

@@ -1,7 +1,7 @@
 // Which facts share a clause or a list's item, as the drafts show it. outlines.tests tries every
 // order of them.
 import server/scenarios { CommandResult }
-import /src/main { adding, expect_drafts, run_on }
+import /src/main { adding, expect_drafts, replacing, run_on }
 
 test "a connective takes its form from the verb that's joined after it" with scenarios {
   expect_drafts(
@@ -102,6 +102,26 @@ test "an amount inside an object stops combining, and one inside the subject doe
         Cette disposition ne s’applique pas si le véhicule de CHF_40'000 est fermé à clé et est dans le garage.
     """
   expect_drafts(written, "de fr", expected)
+}
+
+test "`luggage` and `plural luggage` don't share a subject, even where they read the same"
+    with scenarios {
+  written = """
+    rule A
+      covers(insurer, damage)
+      if stolen(luggage) and locked(plural luggage)
+      unless stolen(luggage) and locked(luggage)
+    """
+  expected = """
+    == A ==
+
+    fr  L’assureur couvre le dommage si les bagages ont été volés et si les bagages sont fermés à clé.
+        (2) cette disposition ne s’applique pas si les bagages ont été volés et sont fermés à clé.
+    """
+
+  // The digit also keeps this exception from getting a capital.
+  edits = [replacing("fr", "exception(condition) = ", "exception(condition) = (2) ")]
+  expect_drafts(written, "fr", expected, edits)
 }
 
 test "a negation doesn't spread to the condition before it" with scenarios {

@@ -144,6 +144,73 @@ test "an extract shows what holds a named section back, and reports only that" w
   ])
 }
 
+test "a rule brings its exclusion and all that it cites, but no section that cites the rule"
+    with scenarios {
+  written = """
+    define paid
+      if pays(policyholder, premium)
+    define G1
+      if causes_intentionally(driver, damage) or not @paid
+      excludes B1, B2
+    rule B1
+      covers_up_to(insurer, luggage, CHF 2'000)
+    rule B2
+      covers(insurer, damage)
+    rule B3
+      bears_deductible(policyholder, CHF 100)
+      if @B1
+    """
+  expected = """
+    == paid ==
+
+    de  Die Bedingung paid ist genau dann erfüllt, wenn der Versicherungsnehmer die Prämie bezahlt.
+
+    fr  La condition paid est remplie si et seulement si le preneur d’assurance paie la prime.
+
+    == G1 ==
+
+    de  Die Bedingung G1 ist genau dann erfüllt, wenn der Lenker den Schaden absichtlich verursacht oder die Bedingung paid nicht erfüllt ist.
+
+    fr  La condition G1 est remplie si et seulement si le conducteur cause intentionnellement le dommage ou si la condition paid n’est pas remplie.
+
+    == B1 ==
+
+    de  Der Versicherer deckt das Reisegepäck bis zu CHF_2'000.
+        Diese Bestimmung gilt nicht, wenn die Bedingung G1 erfüllt ist.
+
+    fr  L’assureur couvre les bagages jusqu’à concurrence de CHF_2'000.
+        Cette disposition ne s’applique pas si la condition G1 est remplie.
+    """
+  expect_drafts(written, "de fr --only B1", expected)
+}
+
+test "a section with a gap of its own brings nothing, so a gap in what it cites waits"
+    with scenarios {
+  written = """
+    rule A
+      covers(insurer, damage)
+      if @fine and @near
+    define fine
+      if locked(vehicle)
+    define near
+      if stolen(boat) and @far
+    define far
+      if stolen(bike)
+    """
+  expected = """
+    == A ==
+
+    NOT DRAFTED: it depends on near.
+
+    == near ==
+
+    NOT DRAFTED: wording is missing in it.
+    """
+  expect_drafts(written, "it --only A", expected, reports: [
+    "it: noun `boat` is missing (for near)",
+  ])
+}
+
 test "--only finds a name however its accents and the spaces around it were typed" with scenarios {
   written = "rule Gepa\u{308}ck locked(key) rule -x locked(garage)"
   for name in ["Gepäck", "Gepa\u{308}ck", "\tGepäck\u{a0}"] {

@@ -141,6 +141,59 @@ test "no place is blamed for the gender of a language's first, missing noun" wit
   )
 }
 
+test "a changed amount, a hidden negation and a joined name each withhold just their rule"
+    with scenarios {
+  written = """
+    rule amount
+      exceeds(damage, CHF 5)
+    rule negation
+      not located_in(vehicle, garage)
+    rule name
+      covers(insurer, damage)
+      if @fine
+    rule fine
+      locked(vehicle)
+    """
+  expected = """
+    == amount ==
+
+    NOT DRAFTED: wording is missing in de.
+
+    == negation ==
+
+    NOT DRAFTED: wording is missing in de.
+
+    == name ==
+
+    NOT DRAFTED: wording is missing in de.
+
+    == fine ==
+
+    de  Das Fahrzeug ist abgeschlossen.
+
+    fr  Le véhicule est fermé à clé.
+    """
+  edits = [
+    replacing(
+      "de",
+      `positive main = {übersteigen} {amount acc}`,
+      `positive main = {übersteigen} {amount acc}0`,
+    ),
+    replacing("de", `{sein} nicht {place in}`, `{sein} in {place dat}`),
+    replacing(
+      "de",
+      `applies(name) = die Bestimmung {name}`,
+      `applies(name) = die Bestimmung {name}a`,
+    ),
+  ]
+  reports = [
+    "de: currency `CHF` would read as another amount in `den übersteigt CHF 50.` (for amount)",
+    "de: verb `located_in` has a negative that would read like its positive (for negation)",
+    "de: pattern `applies` would have a letter or a digit joined to the name `fine` (for name)",
+  ]
+  expect_drafts(written, "de fr", expected, edits, reports)
+}
+
 test "a section that cites a withheld one is withheld, and isn't in its report" with scenarios {
   written = """
     rule far locked(key) if @fine unless not @near or @gap or @near unless @both

@@ -32,6 +32,17 @@ test "a negative row that prints like its positive is refused" with scenarios {
   expect_refused_edit(rule, change, 225, "the positive and the negative have the same wording")
 }
 
+test "a negative that only differs in its spaces and capitals is refused, even if it's unused"
+    with scenarios {
+  change = replacing("de", `{wurde} nicht gestohlen`, `{wurde sg}_Gestohlen`)
+  expect_refused_edit(
+    "covers(insurer, damage)",
+    change,
+    223,
+    "the positive and the negative have the same wording",
+  )
+}
+
 test "a negative that only spells out its positive's preposition is withheld" with scenarios {
   rule = "covers(insurer, damage) unless not located_in(vehicle, garage)"
   change = replacing("de", `nicht {place in}`, `in {place dat}`)
