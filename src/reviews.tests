@@ -5,20 +5,8 @@ import unicode
 import ./language_file
 import ./numbers { Digit }
 import ./rule_file
-
-const shipped: List<Text> = [german, french, italian, romansh]
-const german: Str = embed "../languages/de.lang"
-const french: Str = embed "../languages/fr.lang"
-const italian: Str = embed "../languages/it.lang"
-const romansh: Str = embed "../languages/rm.lang"
-
-table Reviewer | and_word: Str | or_word: Str | not_word: Str | at_least: Str | no_one: Str
-    | premiums: Str | damage: Str {
-  de | " und " | " oder " | " nicht" | "mindestens" | "keine"   | "prämien" | "schaden"
-  fr | " et "  | " ou "   | " pas "  | "au moins"   | "aucune"  | "primes"  | "dommage"
-  it | " e "   | " o "    | "non "   | "almeno"     | "nessuna" | "premi"   | "danno"
-  rm | " e "   | " u "    | " betg " | "almain"     | "nagina"  | "premias" | "donn"
-}
+import ./tests/reviewers { Reviewer, Width, drafted, punctuation, versions_of, words_of }
+import ./tests/samples { german, sample_policy }
 
 // A condition on the damage or the premiums. Some of its facts have an amount, and some have none.
 type Formula =
@@ -37,25 +25,45 @@ type Said = exceeds(Quantity) | covers_hotel(worth: Quantity, limit: Quantity) |
 data Quantity { unit: Unit = :francs, whole: u64, decimals: Decimals = [] }
 type Decimals = List<Digit> where it.size <= 5
 
-// `singular` and `plural` are each reviewer's words for it, in any grammatical case.
-table Unit | source: Str | singular: [Str; 4]                | plural: [Str; 4] {
-  francs   | "CHF N"     | ["chf"; 4]                        | ["chf"; 4]
-  percent  | "N percent" | ["%"; 4]                          | ["%"; 4]
-  hours    | "N hour"    | ["stunde", "heure", "ora", "ura"] | ["stunden", "heures", "ore", "uras"]
-  days     | "N day"     | ["tag", "jour", "giorno", "di"]   | ["tage tagen", "jours", "giorni", "dis"]
+table Unit | source: Str {
+  francs   | "CHF N"
+  percent  | "N percent"
+  hours    | "N hour"
+  days     | "N day"
 }
 
-// `marks` has a piece of the fact's wording for each reviewer.
-table PlainFact | source: Str             | marks: [Str; 4] {
-  stolen        | "stolen(X)"             | ["gestohlen", "volé", "rubat", "engul"]
-  garaged       | "located_in(X, garage)" | ["garage", "garage", "autorimessa", "garascha"]
-  notifies      | "notifies(X, police)"   | ["polizei", "police", "polizia", "polizia"]
+// The reviewer's words for it, in any grammatical case.
+fn Unit.names(self, reviewer: Reviewer, is_singular: Bool) -> Str {
+  match self {
+    :francs => "chf"
+    :percent => "%"
+    :hours => if is_singular { reviewer.words.hour } else { reviewer.words.hours }
+    :days => if is_singular { reviewer.words.day } else { reviewer.words.days }
+  }
 }
 
-// `marks` has each reviewer's words for it.
-table Cited  | source: Str | marks: [Str; 4] {
-  definition | "@safe_1"   | ["bedingung safe_1 ", "condition safe_1 ", "condizione safe_1 ", "cundiziun safe_1 "]
-  rule       | "@4.1"      | ["bestimmung 4.1 ", "disposition 4.1 ", "disposizione 4.1 ", "disposiziun 4.1 "]
+table PlainFact | source: Str {
+  stolen        | "stolen(X)"
+  garaged       | "located_in(X, garage)"
+  notifies      | "notifies(X, police)"
+}
+
+// A piece of its wording.
+fn PlainFact.mark(self, reviewer: Reviewer) -> Str {
+  match self {
+    :stolen => reviewer.words.stolen
+    :garaged => reviewer.words.garage
+    :notifies => reviewer.words.police
+  }
+}
+
+table Cited  | section: Str {
+  definition | "safe_1"
+  rule       | "4.1"
+}
+
+fn Cited.mark(self, reviewer: Reviewer) -> Text {
+  "{if self is :rule { reviewer.words.rule } else { reviewer.words.definition }} {@section} "
 }
 
 const cited_sections = "define safe_1 if locked(key) rule 4.1 locked(key)\n"
@@ -79,7 +87,7 @@ fn Statement.source(self) -> Text {
 fn Formula.source(self) -> Text {
   match self {
     :fact(statement) => statement.source()
-    :citation(cited) => cited.source
+    :citation(cited) => "@{cited.section}"
     :negation(inner) => "not {inner.source()}"
     :both(members) => "({members.map(member => member.source()).join(" and ")})"
     :either(members) => "({members.map(member => member.source()).join(" or ")})"
@@ -121,19 +129,19 @@ fn Reviewer.read(self, lines: [Text], edit next: Int, label: Str = "") -> Formul
     items.push(@read(lines, edit next, "{label}{items.size + 1}."))
   }
 
-  if line.contains(@no_one) { return :negation(:either(items)) }
-  if not line.contains(@at_least) { return :both(items) }
-  if line.contains(@not_word) { :negation(:both(items)) } else { :either(items) }
+  if line.contains(@words.no_one) { return :negation(:either(items)) }
+  if not line.contains(@words.at_least) { return :both(items) }
+  if line.contains(@words.not_word) { :negation(:both(items)) } else { :either(items) }
 }
 
 fn Reviewer.read_sentence(self, line: Str) -> Formula {
-  has_or = line.contains(@or_word)
-  expect not (has_or and line.contains(@and_word))
+  has_or = line.contains(@words.or_word)
+  expect not (has_or and line.contains(@words.and_word))
   var members = List<Formula>(), offered: Subject? = none
-  for words in line.split_text(if has_or { @or_word } else { @and_word }) {
+  for words in line.split_text(if has_or { @words.or_word } else { @words.and_word }) {
     // A "not" could cover any fact that shares its subject, so it neither takes nor offers one.
-    is_negated = " {words}".contains(@not_word)
-    if Cited.all.first_where(cited => words.contains(cited.marks[Int(self)])) is some(cited) {
+    is_negated = " {words}".contains(@words.not_word)
+    if Cited.all.first_where(cited => words.contains(cited.mark(self))) is some(cited) {
       members.push(if is_negated { :negation(:citation(cited)) } else { :citation(cited) })
       offered = none
       continue
@@ -155,12 +163,12 @@ fn Reviewer.read_statement(self, words: Str, offered: Subject?) -> Statement {
     .filter(word => word.bytes.any(byte => byte.is_digit()))
     .map(word => @read_quantity(word))
   var named: Subject? = none
-  if [@premiums, @damage].first_where(noun => words.contains(noun)) is some(noun) {
+  if [@words.premiums, @words.damage].first_where(noun => words.contains(noun)) is some(noun) {
     worth: Quantity? = if words.contains("{noun} valued") { quantities.remove(0) } else { none }
-    named = Subject { is_premiums: noun == @premiums, worth }
+    named = Subject { is_premiums: noun == @words.premiums, worth }
   }
 
-  plain = PlainFact.all.first_where(fact => words.contains(fact.marks[Int(self)]))
+  plain = PlainFact.all.first_where(fact => words.contains(fact.mark(self)))
   said: Said = match quantities {
     [] => :plain(plain else panic("this fact wasn't in the rule"))
     [limit] if plain is none => :exceeds(limit)
@@ -187,18 +195,11 @@ fn Reviewer.read_quantity(self, word: Str) -> Quantity {
 
   is_singular = if self is :fr { whole < 2 } else { whole == 1 and fraction is none }
   name = unicode.trim(if is_money { before } else { after })
-  unit = Unit.all.first_where(each => {
-    (if is_singular { each.singular } else { each.plural })[Int(self)].words().has(name)
-  }) else panic("that isn't a unit, or doesn't agree with its number")
+  unit = Unit.all.first_where(each => each.names(self, is_singular).words().has(name))
+    else panic("that isn't a unit, or doesn't agree with its number")
 
   decimals = (fraction else "").bytes.map(byte => Digit.of(byte) else panic("that isn't a digit"))
   Quantity { unit, whole, decimals }
-}
-
-const punctuation = ascii_set(".,()")
-
-fn Reviewer.language(self) -> Language {
-  language_file.parse(shipped[Int(self)] + own_vocabulary(self))
 }
 
 fn check_reads_back(written: Formula, reviewer: Reviewer, seed: u64) {
@@ -270,16 +271,6 @@ data WholeRule { outcome: Statement, is_denied: Bool, condition: Formula?, excep
 
 type Exceptions = List<Formula> where it.size <= 3
 
-// Each reviewer's words for "if", and for the start of an exception.
-const if_words: List<Text> = [", wenn", " si ", " se ", ", sch"]
-
-const exception_words: List<Text> = [
-  "diese bestimmung gilt nicht",
-  "cette disposition ne s’applique pas",
-  "questa disposizione non si applica",
-  "questa disposiziun na vala betg",
-]
-
 fn WholeRule.source(self) -> Text {
   var text = "{if @is_denied { "not " } else { "" }}{@outcome.source()}"
   if @condition is some(condition) { text.add(" if {condition.source()}") }
@@ -294,19 +285,19 @@ fn Reviewer.read_rule(self, printed: [Text]) -> WholeRule {
   var exceptions = List<Formula>()
   while next < lines.size {
     (words, exception) = @read_provision(edit lines, edit next)
-    expect words == exception_words[Int(self)]
+    expect words == @words.exception
     exceptions.push(exception else panic("this exception has no condition"))
   }
 
   outcome = @read_statement(opening, none)
-  WholeRule { outcome, is_denied: opening.contains(@not_word), condition, exceptions }
+  WholeRule { outcome, is_denied: opening.contains(@words.not_word), condition, exceptions }
 }
 
 // Returns the words before "if", which it removes from the line, and the condition after it.
 fn Reviewer.read_provision(self, edit lines: List<Text>, edit next: Int) -> (Text, Formula?) {
   line = copy lines[next]
   expect indentation(line) == 0
-  (opening, some(rest)) = line.cut_text(if_words[Int(self)]) else {
+  (opening, some(rest)) = line.cut_text(@words.if_word) else {
     expect line.ends_with(".")
     next += 1
     return (line, none)
@@ -315,38 +306,6 @@ fn Reviewer.read_provision(self, edit lines: List<Text>, edit next: Int) -> (Tex
   lines[next] = rest
   (opening, @read(lines, edit next))
 }
-
-// Returns each language's code, followed by its lines.
-fn unstacked(section: Str) -> List<List<Text>> {
-  section.split_text("\n\n").map(block => {
-    var lines: List<Text> = [block[..2]]
-    for line in block.lines() { lines.push(line[4..]) }
-    lines
-  })
-}
-
-// The same for columns. Each sentence has to begin on the same row in all of them.
-fn unwrapped(section: Str) -> List<List<Text>> {
-  rows = section.lines().filter(row => not row.starts_with("--"))
-  var columns = rows[0].split('|').map(code => List.filled(1, "{code.trim()}"))
-  var is_finished = List.filled(columns.size, true)
-  for row in rows[1..] {
-    begins_sentence = not is_finished.has(false)
-    cells = " {row}".split('|').map(cell => "{cell.trim_prefix(" ").trim_end()}")
-    expect cells.size == columns.size
-    for at, cell in cells {
-      expect cell.is_empty() == (is_finished[at] and not begins_sentence)
-      if cell.is_empty() { continue }
-      edit lines = columns[at]
-      if begins_sentence { lines.push(cell) } else { lines[lines.size - 1].add(" {cell.trim()}") }
-      is_finished[at] = cell.ends_with(".") or cell.ends_with(":")
-    }
-  }
-
-  columns
-}
-
-type Width = Int where 1 <= it <= 200
 
 fn check_rules_read_back(written: [WholeRule], reviewers: [Reviewer], width: Width?, seed: u64) {
   var source: Text = cited_sections
@@ -357,12 +316,7 @@ fn check_rules_read_back(written: [WholeRule], reviewers: [Reviewer], width: Wid
   expect sections.size == written.size
   for at, rule in written {
     section = sections[at].strip_prefix("{at} ==\n\n") else panic("this is another rule")
-    versions = if width is none {
-      unstacked(section.trim_end())
-    } else {
-      unwrapped(section.trim_end())
-    }
-
+    versions = versions_of(section.trim_end(), width)
     expect versions.map(lines => lines[0]) == reviewers.map(each => "{each.name}")
     for column, reviewer in reviewers {
       check_is_same_rule(reviewer.read_rule(versions[column][1..]), rule, seed)
@@ -420,16 +374,10 @@ test "every shape of rule reads back, with each unit in each place" {
   check_rules_read_back(written, Reviewer.all, width, 1)
 }
 
-fn drafted(all_rules: Policy, language: Str) -> Review {
-  review(all_rules, [language_file.parse(language)])
-}
-
-const policy: Str = embed "../examples/policy.rules"
-
 test "without any one row, a rule is drafted just as before, or withheld with a report" {
   set_time_limit(120s)
-  language = shipped[each(0..4)]
-  all_rules = rule_file.parse(policy)
+  language = each(Reviewer.all).file
+  all_rules = rule_file.parse(sample_policy)
   before = drafted(all_rules, language).page
   lines = language.lines()
   for at, line in lines {
@@ -463,13 +411,15 @@ test "the four languages have every form of every verb" {
   thing = "insured({each("", "plural ")}{each("building", "damage", "garage", "hotel", "window")})"
   exceptions =
     shipped_facts.map(fact => "unless {fact} or not {fact}").join("\n").replace("X", thing)
-  expect drafted(rule_file.parse("rule r locked(key) {exceptions}"), shipped[each(0..4)]).missing
-    == []
+  expect drafted(
+    rule_file.parse("rule r locked(key) {exceptions}"),
+    each(Reviewer.all).file,
+  ).missing == []
 }
 
 test "a noun that's always plural reads the same in every place, with or without `plural`" {
   noun = "noun wall {each("m pl, plural f", "f pl, plural m", "pl, plural f", "m pl", "pl")}"
-  language = "{shipped[each(0..4)]}{noun}\n  {each("pl", "sg")} = mura"
+  language = "{each(Reviewer.all).file}{noun}\n  {each("pl", "sg")} = mura"
   written = "rule r locked(X) {shipped_facts.map(fact => "unless {fact} or not {fact}").join(" ")}"
   printed = ["insured(wall)", "insured(plural wall)"].map(
     thing => drafted(rule_file.parse(written.replace("X", thing)), language)
@@ -484,17 +434,15 @@ type Noun = boat | tent | piano
 type Phrases = List<Phrase> where it.size <= 4
 type Phrase = big | pink | dusty | beside(Described) | behind(Described) | valued
 
-// The parentheses keep a subject's amount apart from one that begins a German predicate.
+// `valued` is in every reviewer's language.
 fn own_vocabulary(reviewer: Reviewer) -> Text {
   nouns = Noun.all.map(noun => "noun {noun.name} m\n  sg = {noun.name}\n").join("")
-  case = if reviewer is :de { "dat" } else { "plain" }
   nouns + """
     phrase big(head) = big \{head}
     phrase pink(head) = \{head} pink
     phrase dusty(head) = \{head} dusty
-    phrase beside(head, other) = \{head} beside \{other {case}}
-    phrase behind(head, other) = behind \{other {case}} \{head}
-    phrase valued(head, sum) = \{head} valued (\{sum {case}})
+    phrase beside(head, other) = \{head} beside \{other {reviewer.object_case}}
+    phrase behind(head, other) = behind \{other {reviewer.object_case}} \{head}
     """
 }
 
@@ -535,10 +483,6 @@ fn Described.words(self) -> Text {
   "{before}{described}{after}"
 }
 
-fn words_of(text: Str) -> List<Text> {
-  unicode.lower(text).split_in(ascii_set(" \n,.:")).map(word => "{word}")
-}
-
 test "an adjective is worded with its own noun, wherever that stands" (
   thing: Described,
   reviewer: Reviewer,
@@ -546,7 +490,7 @@ test "an adjective is worded with its own noun, wherever that stands" (
   written = "rule r covers(X, X) if stolen(X) and (locked(key) or covers(key, X)) unless locked(X)"
   page = drafted(
     rule_file.parse(written.replace("X", thing.source())),
-    shipped[Int(reviewer)] + own_vocabulary(reviewer),
+    reviewer.source() + own_vocabulary(reviewer),
   ).page
   expect words_of(page).filter(word => own_words.has(word)).join(" ")
     == List.filled(5, thing.words()).join(" ")
@@ -555,20 +499,20 @@ test "an adjective is worded with its own noun, wherever that stands" (
 // Whatever the file says, it's refused, or withheld, or all of its negations are in every draft.
 fn check_keeps_negations(tokens: [Str], all_languages: [Language]) {
   all_rules = rule_file.parse(tokens.join(" ")) catch _ { return }
-  for reviewer in Reviewer.all {
-    printed = review(all_rules, [all_languages[Int(reviewer)]])
+  for at, reviewer in Reviewer.all {
+    printed = review(all_rules, [all_languages[at]])
     if not printed.missing.is_empty() { continue }
     drafts_alone = printed.page.lines().filter(line => not line.starts_with("==")).join("\n")
 
     // An exception is worded with a negation too: "this doesn't apply if".
     expect words_of(drafts_alone)
-        .count(word => word == reviewer.not_word.trim() or word == reviewer.no_one)
+        .count(word => word == reviewer.words.not_word.trim() or word == reviewer.words.no_one)
       == tokens.count(token => token is "not" | "NOT" | "unless")
   }
 }
 
 test "no slip in writing a rule loses a negation" {
-  all_languages = shipped.map(text => language_file.parse(text))
+  all_languages = Reviewer.all.map(reviewer => language_file.parse(reviewer.file))
   tokens = """
     rule a not covers ( insurer , plural damage )
     if not stolen ( insured ( key ) ) and not ( locked ( garage ) or not not locked ( hotel ) )
@@ -608,7 +552,7 @@ fn numbers_in(page: Str) -> List<Text> {
 test "no stray digit beside a slot, in any row, changes an amount" {
   set_time_limit(120s)
   reviewer = each(Reviewer.all)
-  language = shipped[Int(reviewer)] + own_vocabulary(reviewer)
+  language = reviewer.source()
   all_rules = rule_file.parse("""
     rule r covers_up_to(valued(key, CHF 2'000.50), valued(hotel, 3 day), CHF 4)
     if not exceeds(damage, 5.5 percent) and exceeds(damage, CHF 6) and exceeds(key, CHF 60)
@@ -629,7 +573,7 @@ test "no stray digit beside a slot, in any row, changes an amount" {
 }
 
 test "no negative row of the four languages can be a respelling of its positive" {
-  lines = shipped[each(0..4)].lines()
+  lines = each(Reviewer.all).file.lines()
   for at, line in lines {
     if not line.trim_start().starts_with("negative") { continue }
     (before, some(after)) =
@@ -658,19 +602,17 @@ fn all_amounts(language: Language) -> List<Text> {
   found
 }
 
-// Before a noun, these come with the article. `before` is each reviewer's words before an amount.
-table FusedPreposition | source: Str              | before: [Str; 4] {
-  owner                | "stolen(of(premium, X))" | ["Prämie von", "prime de", "premio di", "premia da"]
-  place                | "located_in(damage, X)"  | ["ist in", "est dans", "è in", "è en"]
-}
-
+// Before a noun, these come with the article.
 test "every unit and currency has the prepositions that an article would bring" {
   reviewer = each(Reviewer.all)
-  preposition = each(FusedPreposition.all)
+  (fact, before) = each(
+    ("stolen(of(premium, X))", reviewer.words.premium_of),
+    ("located_in(damage, X)", reviewer.words.is_in),
+  )
   language = reviewer.language()
   for amount in all_amounts(language) {
-    all_rules = rule_file.parse("rule r {preposition.source.replace("X", amount)}")
-    expect review(all_rules, [language]).page.contains(" {preposition.before[Int(reviewer)]} ")
+    all_rules = rule_file.parse("rule r {fact.replace("X", amount)}")
+    expect review(all_rules, [language]).page.contains(" {before} ")
   }
 }
 
@@ -684,7 +626,7 @@ fn rules_for_every_place() -> Policy {
 
 test "whichever place loses its tag, or asks for one with no rows, each report names just it" {
   set_time_limit(120s)
-  lines = shipped[each(0..4)].lines().map(line => {
+  lines = each(Reviewer.all).file.lines().map(line => {
     if line.words().list() is ["feature", name, ..] { "{line.cut('#').0} odd_{name}" } else { line }
   })
 
@@ -801,7 +743,7 @@ fn check_section(sections: [Outlined], at: Int, body: Str, width: Width?) {
     expect body == "NOT DRAFTED: it depends on {causes.join(", ")}."
   } else {
     own: List<Int> = if sections[at].is_rule { [] } else { [at] }
-    versions = if width is none { unstacked(body) } else { unwrapped(body) }
+    versions = versions_of(body, width)
     expect versions.size == Reviewer.all.size
     for lines in versions {
       expect lines.join(" ").words().filter(word => section_names.has(word)).join(" ")
