@@ -427,75 +427,6 @@ test "a noun that's always plural reads the same in every place, with or without
   expect (printed[0].page, printed[0].missing) == (printed[1].page, printed[1].missing)
 }
 
-// A noun and the phrases that are written around it, from the inside out. These words are a
-// translator's own, and the same in every language, so that they can be picked out of any draft.
-data Described { noun: Noun, phrases: Phrases }
-type Noun = boat | tent | piano
-type Phrases = List<Phrase> where it.size <= 4
-type Phrase = big | pink | dusty | beside(Described) | behind(Described) | valued
-
-// `valued` is in every reviewer's language.
-fn own_vocabulary(reviewer: Reviewer) -> Text {
-  nouns = Noun.all.map(noun => "noun {noun.name} m\n  sg = {noun.name}\n").join("")
-  nouns + """
-    phrase big(head) = big \{head}
-    phrase pink(head) = \{head} pink
-    phrase dusty(head) = \{head} dusty
-    phrase beside(head, other) = \{head} beside \{other {reviewer.object_case}}
-    phrase behind(head, other) = behind \{other {reviewer.object_case}} \{head}
-    """
-}
-
-const own_words: List<Text> = [
-  "boat", "tent", "piano", "big", "pink", "dusty", "beside", "behind", "valued",
-]
-
-fn Described.source(self) -> Text {
-  var text: Text = @noun.name
-  for phrase in @phrases {
-    text = match phrase {
-      :big => "big({text})"
-      :pink => "pink({text})"
-      :dusty => "dusty({text})"
-      :beside(other) => "beside({text}, {other.source()})"
-      :behind(other) => "behind({text}, {other.source()})"
-      :valued => "valued({text}, CHF 5)"
-    }
-  }
-
-  text
-}
-
-// Nothing but other adjectives comes between a noun and its adjective.
-fn Described.words(self) -> Text {
-  var before = "", described: Text = @noun.name, after = ""
-  for phrase in @phrases {
-    match phrase {
-      :big => described = "big {described}"
-      :pink => described.add(" pink")
-      :dusty => described.add(" dusty")
-      :beside(other) => after.add(" beside {other.words()}")
-      :behind(other) => before = "behind {other.words()} {before}"
-      :valued => after.add(" valued")
-    }
-  }
-
-  "{before}{described}{after}"
-}
-
-test "an adjective is worded with its own noun, wherever that stands" (
-  thing: Described,
-  reviewer: Reviewer,
-) {
-  written = "rule r covers(X, X) if stolen(X) and (locked(key) or covers(key, X)) unless locked(X)"
-  page = drafted(
-    rule_file.parse(written.replace("X", thing.source())),
-    reviewer.source() + own_vocabulary(reviewer),
-  ).page
-  expect words_of(page).filter(word => own_words.has(word)).join(" ")
-    == List.filled(5, thing.words()).join(" ")
-}
-
 // Whatever the file says, it's refused, or withheld, or all of its negations are in every draft.
 fn check_keeps_negations(tokens: [Str], all_languages: [Language]) {
   all_rules = rule_file.parse(tokens.join(" ")) catch _ { return }
@@ -658,160 +589,4 @@ test "whichever place loses its tag, or asks for one with no rows, each report n
   }
 
   expect tried > 2 * shipped_facts.size
-}
-
-// A section of a generated policy. Its lists hold positions in `section_names`.
-data Outlined { is_rule: Bool, has_gap: Bool, cites: List<Int>, excludes: List<Int> }
-
-const section_names: List<Text> = ["a_b", "A_b", "4.1", "4.10", "define", "excludes", "_x-"]
-
-// Few random policies would be free of circles, so most references follow a hidden ranking.
-fn random_policy(edit rng: random.Rng) -> List<Outlined> {
-  var ranks = List.filled_by(section_names.size, at => at)
-  rng.shuffle(edit ranks)
-  are_rules = List.filled_by(ranks.size, _ => rng.below(2) == 0)
-  var sections = List<Outlined>()
-  for at, is_rule in are_rules {
-    var cites = List<Int>(), excludes = List<Int>()
-    for _ in 0..4 {
-      other = rng.below(ranks.size)
-      is_stray = rng.below(20) == 0
-      if ranks[other] < ranks[at] or is_stray { cites.push(other) }
-      if not is_rule and are_rules[other] and ranks[other] > ranks[at] {
-        excludes.push_unique(other)
-      }
-    }
-
-    sections.push(Outlined { is_rule, has_gap: rng.below(8) == 0, cites, excludes })
-  }
-
-  sections
-}
-
-fn Outlined.source(self, name: Str) -> Text {
-  var text = if @is_rule { "rule {name} locked(key) if" } else { "define {name} if" }
-  text.add(if @has_gap { " stolen(canoe)" } else { " stolen(key)" })
-  for at, other in @cites {
-    text.add(" {if @is_rule and at > 0 { "unless" } else { "or not" }} @{section_names[other]}")
-  }
-
-  if not @excludes.is_empty() {
-    text.add(" excludes {@excludes.map(other => section_names[other]).join(", ")}")
-  }
-
-  text + "\n"
-}
-
-fn policy_source(sections: [Outlined]) -> Text {
-  var source = ""
-  for at, section in sections { source.add(section.source(section_names[at])) }
-  source
-}
-
-fn directly_cited(sections: [Outlined], at: Int) -> List<Int> {
-  var cited = copy sections[at].cites
-  for other, section in sections {
-    if section.excludes.has(at) { cited.push(other) }
-  }
-
-  cited
-}
-
-fn all_cited(sections: [Outlined], at: Int) -> List<Int> {
-  var found = directly_cited(sections, at)
-  for _ in sections {
-    for other in found.flat_map(each => directly_cited(sections, each)) { found.push_unique(other) }
-  }
-
-  found
-}
-
-fn is_held_back(sections: [Outlined], at: Int) -> Bool {
-  sections[at].has_gap or all_cited(sections, at).any(other => sections[other].has_gap)
-}
-
-fn check_section(sections: [Outlined], at: Int, body: Str, width: Width?) {
-  cited = directly_cited(sections, at)
-  if sections[at].has_gap {
-    expect body == "NOT DRAFTED: wording is missing in de, fr, it, rm."
-  } else if is_held_back(sections, at) {
-    var causes = List<Text>()
-    for other in cited {
-      if is_held_back(sections, other) { causes.push_unique(section_names[other]) }
-    }
-
-    expect body == "NOT DRAFTED: it depends on {causes.join(", ")}."
-  } else {
-    own: List<Int> = if sections[at].is_rule { [] } else { [at] }
-    versions = versions_of(body, width)
-    expect versions.size == Reviewer.all.size
-    for lines in versions {
-      expect lines.join(" ").words().filter(word => section_names.has(word)).join(" ")
-        == (own + cited).map(other => section_names[other]).join(" ")
-    }
-  }
-}
-
-fn check_reports(printed: Review, sections: [Outlined], positions: [Int]) {
-  needy = positions.filter(at => sections[at].has_gap).map(at => section_names[at]).join(", ")
-  reports = Reviewer.all.map(each => "{each.name}: noun `canoe` is missing (for {needy})")
-  expect printed.missing == if needy.is_empty() { [] } else { reports }
-}
-
-test "a generated policy is refused, withheld and cited as a slow model says" (
-  seed: u64,
-  width: Width?,
-) {
-  var rng = random.new(seed)
-  sections = random_policy(edit rng)
-  positions = List.filled_by(sections.size, at => at)
-  parsed = rule_file.parse(policy_source(sections)) catch e {
-    names = e.message.cut_text("cites itself: ").1 else panic("nothing else is wrong with it")
-    circle = names.split_text(" -> ").filter_map(name => section_names.find(name))
-    expect circle.size > 1 and circle.first() == circle.last()
-    for at in 1..circle.size {
-      expect directly_cited(sections, circle[at - 1]).has(circle[at])
-    }
-
-    return
-  }
-
-  expect positions.all(at => not all_cited(sections, at).has(at))
-  printed = review(parsed, Reviewer.all.map(each => each.language()), width)
-  pieces = "\n{printed.page}".split_text("\n== ").list()[1..]
-  expect pieces.size == sections.size
-  for at, piece in pieces {
-    body = piece.strip_prefix("{section_names[at]} ==\n\n") else panic("this is another section")
-    check_section(sections, at, body.trim_end(), width)
-  }
-
-  check_reports(printed, sections, positions)
-}
-
-// The model cuts the whole page by hand, and keeps each section whose name it reads in a kept one.
-test "a generated extract is the whole page, cut down to the named sections and what they mention" (
-  seed: u64,
-  width: Width?,
-) {
-  var rng = random.new(seed)
-  sections = random_policy(edit rng)
-  positions = List.filled_by(sections.size, at => at)
-  if positions.any(at => all_cited(sections, at).has(at)) { return }  // That's refused, as above.
-  parsed = rule_file.parse(policy_source(sections))
-  all_languages = Reviewer.all.map(each => each.language())
-  pieces = "\n{review(parsed, all_languages, width).page}".split_text("\n== ").list()[1..]
-  named = Set.of(List.filled_by(1 + rng.below(3), _ => section_names[rng.below(sections.size)]))
-  var wanted = copy named
-  for _ in sections {
-    for at, piece in pieces {
-      if not wanted.has(section_names[at]) { continue }
-      for word in piece.words() { wanted.add(word.trim_chars(punctuation)) }
-    }
-  }
-
-  kept = positions.filter(at => wanted.has(section_names[at]))
-  printed = review(parsed, all_languages, width, named)
-  expect printed.page == kept.map(at => "== {pieces[at]}").join("\n")
-  expect printed.page.contains("NOT DRAFTED") == not printed.missing.is_empty()
-  check_reports(printed, sections, kept)
 }

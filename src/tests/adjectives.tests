@@ -1,6 +1,8 @@
 // An adjective is worded with the noun that it was put on.
 import server/scenarios
 import /src/main { expect_drafts }
+import /src/rule_file
+import ./reviewers { Reviewer, drafted, words_of }
 
 test "an adjective around a complement describes the head noun" with scenarios {
   written = """
@@ -76,4 +78,73 @@ test "an adjective stays with its noun in subjects, owners and exceptions" with 
           Questa disposiziun na vala betg, sche las fanestras assicuradas da l’edifizi n’èn betg serradas cun la clav.
       """,
   )
+}
+
+// A noun and the phrases that are written around it, from the inside out. These words are a
+// translator's own, and the same in every language, so that they can be picked out of any draft.
+data Described { noun: Noun, phrases: Phrases }
+type Noun = boat | tent | piano
+type Phrases = List<Phrase> where it.size <= 4
+type Phrase = big | pink | dusty | beside(Described) | behind(Described) | valued
+
+// `valued` is in every reviewer's language.
+fn own_vocabulary(reviewer: Reviewer) -> Text {
+  nouns = Noun.all.map(noun => "noun {noun.name} m\n  sg = {noun.name}\n").join("")
+  nouns + """
+    phrase big(head) = big \{head}
+    phrase pink(head) = \{head} pink
+    phrase dusty(head) = \{head} dusty
+    phrase beside(head, other) = \{head} beside \{other {reviewer.object_case}}
+    phrase behind(head, other) = behind \{other {reviewer.object_case}} \{head}
+    """
+}
+
+const own_words: List<Text> = [
+  "boat", "tent", "piano", "big", "pink", "dusty", "beside", "behind", "valued",
+]
+
+fn Described.source(self) -> Text {
+  var text: Text = @noun.name
+  for phrase in @phrases {
+    text = match phrase {
+      :big => "big({text})"
+      :pink => "pink({text})"
+      :dusty => "dusty({text})"
+      :beside(other) => "beside({text}, {other.source()})"
+      :behind(other) => "behind({text}, {other.source()})"
+      :valued => "valued({text}, CHF 5)"
+    }
+  }
+
+  text
+}
+
+// Nothing but other adjectives comes between a noun and its adjective.
+fn Described.words(self) -> Text {
+  var before = "", described: Text = @noun.name, after = ""
+  for phrase in @phrases {
+    match phrase {
+      :big => described = "big {described}"
+      :pink => described.add(" pink")
+      :dusty => described.add(" dusty")
+      :beside(other) => after.add(" beside {other.words()}")
+      :behind(other) => before = "behind {other.words()} {before}"
+      :valued => after.add(" valued")
+    }
+  }
+
+  "{before}{described}{after}"
+}
+
+test "an adjective is worded with its own noun, wherever that stands" (
+  thing: Described,
+  reviewer: Reviewer,
+) {
+  written = "rule r covers(X, X) if stolen(X) and (locked(key) or covers(key, X)) unless locked(X)"
+  page = drafted(
+    rule_file.parse(written.replace("X", thing.source())),
+    reviewer.source() + own_vocabulary(reviewer),
+  ).page
+  expect words_of(page).filter(word => own_words.has(word)).join(" ")
+    == List.filled(5, thing.words()).join(" ")
 }
