@@ -1,6 +1,9 @@
 // Words agree in gender, number, case and sound, and a heading overrides none of them.
 import server/scenarios
 import /src/main { adding, expect_drafts, expect_gap, expect_refused_edit, replacing }
+import /src/rule_file
+import ./reviewers { Reviewer, drafted }
+import ./samples { shipped_facts }
 
 test "a noun's heading can't override its case, or take the `si` from its clause" with scenarios {
   cased = replacing("de", "noun damage m", "noun damage m nom")
@@ -139,4 +142,14 @@ test "an article goes by the next word's listed sound, and one that isn't listed
   nouns = "noun hospital m\n  sg = hôpital\nnoun hangar m\n  sg = hangar\n"
   report = "fr: word `le` depends on how `hôpital.` begins, which no `before` line says (for A)"
   expect_drafts(written, "fr", expected, [adding("fr", nouns)], [report])
+}
+
+test "a noun that's always plural reads the same in every place, with or without `plural`" {
+  noun = "noun wall {each("m pl, plural f", "f pl, plural m", "pl, plural f", "m pl", "pl")}"
+  language = "{each(Reviewer.all).file}{noun}\n  {each("pl", "sg")} = mura"
+  written = "rule r locked(X) {shipped_facts.map(fact => "unless {fact} or not {fact}").join(" ")}"
+  printed = ["insured(wall)", "insured(plural wall)"].map(
+    thing => drafted(rule_file.parse(written.replace("X", thing)), language)
+  )
+  expect (printed[0].page, printed[0].missing) == (printed[1].page, printed[1].missing)
 }

@@ -1,6 +1,9 @@
 // An amount is printed digit for digit, and nothing beside it changes it.
 import server/scenarios
 import /src/main { expect_drafts, expect_gap, expect_refused_edit, replacing, run_on }
+import /src/rule_file
+import ./reviewers { drafted }
+import ./samples { german }
 
 test "an amount keeps every digit, in each language's style and with its own singular"
     with scenarios {
@@ -130,4 +133,14 @@ test "a name's digits can't run into an amount" with scenarios {
   edits = [replacing("de", before, `{condition main} {name}`)]
   expect run_on("rule r locked(key) define 100 if exceeds(key, CHF 5)", "de", edits).stderr
     == "de: currency `CHF` would read as another amount in `sel übersteigt CHF 5 100.` (for 100)\n"
+}
+
+test "a subject's amount and a predicate's may be neighbors, unless they'd read as one" {
+  language = german + `phrase valued(head, sum) = {head} valued {sum dat}`
+  rule = "rule r locked(key) unless exceeds(valued(damage, CHF 0), N percent)"
+  expect drafted(rule_file.parse(rule.replace("N", "100")), language).missing == [
+    "de: unit `percent` would read as another amount in `chaden valued CHF 0 100 % übersteigt.` (for r)",
+  ]
+  expect drafted(rule_file.parse(rule.replace("N", "10")), language).page
+    .contains("valued CHF\u{a0}0 10\u{a0}% übersteigt.")
 }

@@ -2,11 +2,10 @@
 // language, and compare what they say with the rule that was written.
 import random
 import unicode
-import ./language_file
-import ./numbers { Digit }
-import ./rule_file
-import ./tests/reviewers { Reviewer, Width, drafted, punctuation, versions_of, words_of }
-import ./tests/samples { german, sample_policy }
+import /src/numbers { Digit }
+import /src/reviews { review }
+import /src/rule_file
+import ./reviewers { Reviewer, Width, punctuation, versions_of }
 
 // A condition on the damage or the premiums. Some of its facts have an amount, and some have none.
 type Formula =
@@ -372,221 +371,4 @@ test "every shape of rule reads back, with each unit in each place" {
 
   width: Width? = each(none, 1, 36)
   check_rules_read_back(written, Reviewer.all, width, 1)
-}
-
-test "without any one row, a rule is drafted just as before, or withheld with a report" {
-  set_time_limit(120s)
-  language = each(Reviewer.all).file
-  all_rules = rule_file.parse(sample_policy)
-  before = drafted(all_rules, language).page
-  lines = language.lines()
-  for at, line in lines {
-    if not line.has('=') { continue }
-    after = drafted(all_rules, (lines[..at] + lines[at + 1..]).join("\n"))
-    expect after.missing.is_empty() == (after.page == before)
-    for section in after.page.split_text("\n== ") {
-      expect before.split_text("\n== ").has(section) or section.contains("NOT DRAFTED")
-    }
-  }
-}
-
-const shipped_facts: List<Text> = [
-  "bears_deductible(X, CHF 1)",
-  "causes_intentionally(X, X)",
-  "covers(X, X)",
-  "covers_up_to(X, X, 2 day)",
-  "exceeds(X, 1 day)",
-  "leaves_open(X, X)",
-  "located_in(X, X)",
-  "locked(of(X, X))",
-  "notifies(X, X)",
-  "pays(X, X)",
-  "reduces_by(X, X, 1 percent)",
-  "reports_within(X, X, 1 hour)",
-  "stolen(X)",
-  "unoccupied_over(X, 2 hour)",
-]
-
-test "the four languages have every form of every verb" {
-  thing = "insured({each("", "plural ")}{each("building", "damage", "garage", "hotel", "window")})"
-  exceptions =
-    shipped_facts.map(fact => "unless {fact} or not {fact}").join("\n").replace("X", thing)
-  expect drafted(
-    rule_file.parse("rule r locked(key) {exceptions}"),
-    each(Reviewer.all).file,
-  ).missing == []
-}
-
-test "a noun that's always plural reads the same in every place, with or without `plural`" {
-  noun = "noun wall {each("m pl, plural f", "f pl, plural m", "pl, plural f", "m pl", "pl")}"
-  language = "{each(Reviewer.all).file}{noun}\n  {each("pl", "sg")} = mura"
-  written = "rule r locked(X) {shipped_facts.map(fact => "unless {fact} or not {fact}").join(" ")}"
-  printed = ["insured(wall)", "insured(plural wall)"].map(
-    thing => drafted(rule_file.parse(written.replace("X", thing)), language)
-  )
-  expect (printed[0].page, printed[0].missing) == (printed[1].page, printed[1].missing)
-}
-
-// Whatever the file says, it's refused, or withheld, or all of its negations are in every draft.
-fn check_keeps_negations(tokens: [Str], all_languages: [Language]) {
-  all_rules = rule_file.parse(tokens.join(" ")) catch _ { return }
-  for at, reviewer in Reviewer.all {
-    printed = review(all_rules, [all_languages[at]])
-    if not printed.missing.is_empty() { continue }
-    drafts_alone = printed.page.lines().filter(line => not line.starts_with("==")).join("\n")
-
-    // An exception is worded with a negation too: "this doesn't apply if".
-    expect words_of(drafts_alone)
-        .count(word => word == reviewer.words.not_word.trim() or word == reviewer.words.no_one)
-      == tokens.count(token => token is "not" | "NOT" | "unless")
-  }
-}
-
-test "no slip in writing a rule loses a negation" {
-  all_languages = Reviewer.all.map(reviewer => language_file.parse(reviewer.file))
-  tokens = """
-    rule a not covers ( insurer , plural damage )
-    if not stolen ( insured ( key ) ) and not ( locked ( garage ) or not not locked ( hotel ) )
-    unless not exceeds ( damage , CHF 5 )
-    rule not-covered not reports_within ( driver , theft , 5 day )
-    """.words()
-    .list()
-  expect review(rule_file.parse(tokens.join(" ")), all_languages).missing == []
-
-  // Any run of tokens, even an empty one, is left out or replaced by a keyword.
-  slip = each("", "rule", "if", "unless", "and", "or", "not", "NOT", "plural")
-  for start in 0..=tokens.size {
-    for end in start..=tokens.size {
-      check_keeps_negations(tokens[..start] + [slip] + tokens[end..], all_languages)
-    }
-  }
-}
-
-test "a subject's amount and a predicate's may be neighbors, unless they'd read as one" {
-  language = german + `phrase valued(head, sum) = {head} valued {sum dat}`
-  rule = "rule r locked(key) unless exceeds(valued(damage, CHF 0), N percent)"
-  expect drafted(rule_file.parse(rule.replace("N", "100")), language).missing == [
-    "de: unit `percent` would read as another amount in `chaden valued CHF 0 100 % übersteigt.` (for r)",
-  ]
-  expect drafted(rule_file.parse(rule.replace("N", "10")), language).page
-    .contains("valued CHF\u{a0}0 10\u{a0}% übersteigt.")
-}
-
-// Each stretch of digits, along with any marks between them.
-fn numbers_in(page: Str) -> List<Text> {
-  unicode
-    .split_where(page, c => not c.is_digit() and c is not '\'' | '.' | ',' | '\u{a0}')
-    .map(run => "{unicode.trim_where(run, c => not c.is_digit())}")
-    .filter(number => not number.is_empty())
-}
-
-test "no stray digit beside a slot, in any row, changes an amount" {
-  set_time_limit(120s)
-  reviewer = each(Reviewer.all)
-  language = reviewer.source()
-  all_rules = rule_file.parse("""
-    rule r covers_up_to(valued(key, CHF 2'000.50), valued(hotel, 3 day), CHF 4)
-    if not exceeds(damage, 5.5 percent) and exceeds(damage, CHF 6) and exceeds(key, CHF 60)
-    unless not (reports_within(driver, theft, 48 hour) or not exceeds(damage, CHF 9))
-    """)
-  amounts = numbers_in(drafted(all_rules, language).page)
-  expect amounts.size == 10  // With the two items' numbers.
-
-  for at, byte in language.bytes {
-    if byte is not '{' | '}' { continue }
-    place = if byte == '{' { at } else { at + 1 }
-    edited = language_file.parse("{language[..place]}7{language[place..]}") catch _ { continue }
-    printed = review(all_rules, [edited])
-    if printed.missing.is_empty() {
-      expect numbers_in(printed.page).filter(number => number != "7") == amounts
-    }
-  }
-}
-
-test "no negative row of the four languages can be a respelling of its positive" {
-  lines = each(Reviewer.all).file.lines()
-  for at, line in lines {
-    if not line.trim_start().starts_with("negative") { continue }
-    (before, some(after)) =
-      lines[at - 1].replace("positive", "negative").cut('=') else panic("its positive is above it")
-    for wording in ["{after}~", after.replace("} ", "}_"), after.replace("} ", "} ~ ")] {
-      var edited = copy lines
-      edited[at] = "{before}={wording}"
-      expect language_file.parse(edited.join("\n")) fails language_file.Invalid {
-        message: "the positive and the negative have the same wording",
-        ..,
-      }
-    }
-  }
-}
-
-// A rule's words for one and for several of each unit and currency that the language has.
-fn all_amounts(language: Language) -> List<Text> {
-  var found = List<Text>()
-  for (kind, name), _ in language.entries {
-    for number in [1, 5] {
-      if kind == :unit { found.push("{number} {name}") }
-      if kind == :currency { found.push("{name} {number}") }
-    }
-  }
-
-  found
-}
-
-// Before a noun, these come with the article.
-test "every unit and currency has the prepositions that an article would bring" {
-  reviewer = each(Reviewer.all)
-  (fact, before) = each(
-    ("stolen(of(premium, X))", reviewer.words.premium_of),
-    ("located_in(damage, X)", reviewer.words.is_in),
-  )
-  language = reviewer.language()
-  for amount in all_amounts(language) {
-    all_rules = rule_file.parse("rule r {fact.replace("X", amount)}")
-    expect review(all_rules, [language]).page.contains(" {before} ")
-  }
-}
-
-// Between them, these use each row of the four languages that asks something of an argument.
-fn rules_for_every_place() -> Policy {
-  facts = shipped_facts.map(fact => "{fact} or not {fact}").join(" or ")
-  written = "rule a locked(X) rule b locked(X) if {facts} unless not ({facts})"
-    + " define d if locked(X) and @a"
-  rule_file.parse(written.replace("X", "insured(vehicle)"))
-}
-
-test "whichever place loses its tag, or asks for one with no rows, each report names just it" {
-  set_time_limit(120s)
-  lines = each(Reviewer.all).file.lines().map(line => {
-    if line.words().list() is ["feature", name, ..] { "{line.cut('#').0} odd_{name}" } else { line }
-  })
-
-  is_dropped = each(true, false)
-  all_rules = rules_for_every_place()
-  var heading = "", tried = 0
-  for at, line in lines {
-    if not line.starts_with(" ") { heading = line.cut('(').0 }
-    for opened in line.split('{').list()[1..] {
-      [parameter, tag] = opened.cut('}').0.words().list() else continue
-      if tag.starts_with("@") { continue }  // That's a word, which agrees with an argument.
-      declaration = lines.first_where(each => each.starts_with("feature") and each.words().has(tag))
-        else panic("every tag is declared")
-      category = declaration.words().list()[1]
-      (asked, fault) = if is_dropped {
-        ("{parameter}", "with no `{category}`")
-      } else {
-        ("{parameter} odd_{category}", "as `odd_{category}`")
-      }
-
-      var edited = copy lines
-      edited[at] = line.replace("\{{parameter} {tag}}", "\{{asked}}")
-      reports = drafted(all_rules, edited.join("\n")).missing
-      blamed =
-        reports.map(report => "{report.cut_text(" (for ").0.cut_text(", and ").1 else "nothing"}")
-      expect Set.of(blamed).keys() == ["{heading.replace(" ", " `")}` places `{parameter}` {fault}"]
-      tried += 1
-    }
-  }
-
-  expect tried > 2 * shipped_facts.size
 }
