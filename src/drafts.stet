@@ -4,7 +4,7 @@ import ./languages { Frame, Language }
 import ./outlines { Outline, Sentence, outline_atoms, outline_negations }
 import ./parts { Part }
 import ./rules {
-  Atom, Condition, Rule, Section, condition_atoms, condition_negations, conditions_of,
+  Atom, Condition, Definition, Rule, Section, condition_atoms, condition_negations, conditions_of,
 }
 import ./wording
 
@@ -72,25 +72,28 @@ fn PlannedLine.worded(self, language: Language, definitions: Set<Text>) -> Text 
 
 fn plan_lines(section: Section) -> List<PlannedLine> {
   claim if section is :rule(rule) and plan_rule(rule) returns plan { result == plan }
-
-  // A definition's lines have its name, and then every atom and negation of its condition.
-  claim if section is :definition(definition) {
-    atoms_in(result) == condition_atoms(definition.condition)
-      and negations_in(result) == condition_negations(definition.condition)
-      and shapes(result) == outline_shapes(outlines.plan(definition.condition), [], :definition, [
-        :name(definition.name, :definition),
-      ])
+  claim if section is :definition(definition) and plan_definition(definition) returns plan {
+    result == plan
   }
 
   match section {
     :rule(rule) => plan_rule(rule)
-    :definition(definition) => {
-      var lines = List<PlannedLine>()
-      outline = outlines.plan(definition.condition)
-      add_lines(edit lines, outline, [], :definition, [:name(definition.name, :definition)])
-      lines
-    }
+    :definition(definition) => plan_definition(definition)
   }
+}
+
+fn plan_definition(definition: Definition) -> List<PlannedLine> {
+  // The lines have its name, and then every atom and negation of its condition.
+  claim atoms_in(result) == condition_atoms(definition.condition)
+  claim negations_in(result) == condition_negations(definition.condition)
+  claim shapes(result) == outline_shapes(outlines.plan(definition.condition), [], :definition, [
+    :name(definition.name, :definition),
+  ])
+
+  var lines = List<PlannedLine>()
+  outline = outlines.plan(definition.condition)
+  add_lines(edit lines, outline, [], :definition, [:name(definition.name, :definition)])
+  lines
 }
 
 fn plan_rule(rule: Rule) -> List<PlannedLine> {

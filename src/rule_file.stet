@@ -4,8 +4,8 @@ import unicode
 import ./numbers { Number }
 import ./policies { Policy }
 import ./rules {
-  Amount, Condition, Definition, Fact, Grouping, Predicate, Reference, Rule, Section, Term, Thing,
-  all_have_adjectives_inside, has_adjectives_inside,
+  Amount, Condition, Definition, Fact, Grouping, Predicate, Reference, Rule, Section, SectionKind,
+  Term, Thing, all_have_adjectives_inside, has_adjectives_inside,
 }
 
 // Reading, planning and wording all recurse, so the stack sets some limit.
@@ -28,20 +28,15 @@ pub fn parse(text: Str) -> Policy {
   var input = scan.new(text, scan.Comments { line: "#" })
   var parsed = List<Section>(), positions = Map<Text, Size>()
   loop {
-    // `define` needn't be reserved, since no other name can stand here.
-    is_rule = eat_keyword(edit input, "rule")
-    if not is_rule and not eat_keyword(edit input, "define") {
-      fail input.error("expected `rule` or `define`")
-    }
-
+    kind = parse_section_kind(edit input)
     _ = input.skip_to_token()
-    name = parse_section_name(edit input, if is_rule { "the rule's" } else { "the definition's" })
+    name = parse_section_name(edit input, "the {kind.name}'s")
     if positions.get(name) is some(at) {
-      fail input.error("there's already a {parsed[at].kind()} named {name}")
+      fail input.error("there's already a {parsed[at].kind().name} named {name}")
     }
 
     positions[name] = parsed.size
-    parsed.push(parse_section(edit input, name, is_rule) catch TooDeep(_) {
+    parsed.push(parse_section(edit input, kind, name) catch TooDeep(_) {
       fail input.error("this is nested more than {max_nesting} levels deep")
     })
 
@@ -49,6 +44,15 @@ pub fn parse(text: Str) -> Policy {
   }
 
   policies.link(parsed) catch e { fail input.error_at(e.offset, e.message) }
+}
+
+// `define` needn't be reserved, since no other name can stand here.
+fn parse_section_kind(edit input: Scanner) -> SectionKind {
+  for kind in SectionKind.all {
+    if eat_keyword(edit input, kind.keyword) { return kind }
+  }
+
+  fail input.error("expected `rule` or `define`")
 }
 
 fn parse_section_name(edit input: Scanner, whose: Str) -> Text {
@@ -63,11 +67,13 @@ fn parse_section_name(edit input: Scanner, whose: Str) -> Text {
   name
 }
 
-fn parse_section(edit input: Scanner, name: Str, is_rule: Bool) -> Section {
+fn parse_section(edit input: Scanner, kind: SectionKind, name: Str) -> Section {
   claim if succeeds { section_is_ordered(result) and result.name() == name }
 
-  if is_rule { return :rule(parse_rule(edit input, name)) }
-  :definition(parse_definition(edit input, name))
+  match kind {
+    :rule => :rule(parse_rule(edit input, name))
+    :definition => :definition(parse_definition(edit input, name))
+  }
 }
 
 fn parse_definition(edit input: Scanner, name: Str) -> Definition {

@@ -3,6 +3,11 @@ import ./numbers { Number }
 
 pub type Section = rule(Rule) | definition(Definition)
 
+pub table SectionKind | keyword: Str {
+  rule                | "rule"
+  definition          | "define"
+}
+
 // A condition that has a name. It's an exception to each rule that it excludes.
 pub data Definition { name: Text, condition: Condition, excludes: List<Reference> = [] }
 
@@ -49,8 +54,11 @@ pub fn Section.name(self) -> Str {
   }
 }
 
-pub fn Section.kind(self) -> Str {
-  if self is :rule(_) { "rule" } else { "definition" }
+pub fn Section.kind(self) -> SectionKind {
+  match self {
+    :rule(_) => :rule
+    :definition(_) => :definition
+  }
 }
 
 // In the order that they're mentioned.
