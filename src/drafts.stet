@@ -17,19 +17,17 @@ pub data LanguageGap { language: Size, gap: Gap }
 
 type PlannedLine { position: List<Int>, frame: Frame, parts: List<Part>, ending: Frame }
 
-// `definitions` are the names that are cited as definitions, and not as rules.
-pub fn draft(section: Section, definitions: Set<Text>, all_languages: [Language]) -> Draft {
+pub fn draft(section: Section, all_languages: [Language]) -> Draft {
   // A complete draft has each planned line, as each language words it from its own file alone.
   claim if result is :complete(lines) and plan_lines(section) returns plan {
-    lines.size == plan.size
-      and every at, line in lines { line.says(plan[at], definitions, all_languages) }
+    lines.size == plan.size and every at, line in lines { line.says(plan[at], all_languages) }
   }
 
   // It's only withheld with a gap to report, from a language that can't word one of its lines.
   claim if result is :withheld(found) { found.size > 0 }
   claim if result is :withheld(found) and plan_lines(section) returns plan {
     every each in found {
-      any planned in plan { each.stops(planned, definitions, all_languages) }
+      any planned in plan { each.stops(planned, all_languages) }
     }
   }
 
@@ -37,10 +35,10 @@ pub fn draft(section: Section, definitions: Set<Text>, all_languages: [Language]
   var lines = List<Line>(), found = List<LanguageGap>()
   for planned in plan {
     invariant if found.is_empty() {
-      every at, line in lines { line.says(plan[at], definitions, all_languages) }
+      every at, line in lines { line.says(plan[at], all_languages) }
     }
 
-    (line, lacking) = word_line(planned, definitions, all_languages)
+    (line, lacking) = word_line(planned, all_languages)
     lines.push(line)
     found.append(lacking)
   }
@@ -48,17 +46,13 @@ pub fn draft(section: Section, definitions: Set<Text>, all_languages: [Language]
   if found.is_empty() { :complete(lines) } else { :withheld(found) }
 }
 
-fn word_line(
-  planned: PlannedLine,
-  definitions: Set<Text>,
-  all_languages: [Language],
-) -> (Line, List<LanguageGap>) {
-  claim if result.1.is_empty() { result.0.says(planned, definitions, all_languages) }
-  claim every each in result.1 { each.stops(planned, definitions, all_languages) }
+fn word_line(planned: PlannedLine, all_languages: [Language]) -> (Line, List<LanguageGap>) {
+  claim if result.1.is_empty() { result.0.says(planned, all_languages) }
+  claim every each in result.1 { each.stops(planned, all_languages) }
 
   var texts = List<Text>(), found = List<LanguageGap>()
   for at, language in all_languages {
-    texts.push(planned.worded(language, definitions)) catch e {
+    texts.push(planned.worded(language)) catch e {
       found.append(e.gaps.map(gap => LanguageGap { language: at, gap }))
     }
   }
@@ -66,8 +60,8 @@ fn word_line(
   (Line { position: planned.position, texts }, found)
 }
 
-fn PlannedLine.worded(self, language: Language, definitions: Set<Text>) -> Text {
-  wording.word_sentence(language, definitions, @frame, @parts, @ending)
+fn PlannedLine.worded(self, language: Language) -> Text {
+  wording.word_sentence(language, @frame, @parts, @ending)
 }
 
 fn plan_lines(section: Section) -> List<PlannedLine> {
@@ -170,37 +164,18 @@ fn add_lines(
 
 // The rest of this file says what lines contain, for the claims above.
 
-spec fn Line.says(
-  self,
-  planned: PlannedLine,
-  definitions: Set<Text>,
-  all_languages: [Language],
-) -> Bool {
+spec fn Line.says(self, planned: PlannedLine, all_languages: [Language]) -> Bool {
   @position == planned.position
     and @texts.size == all_languages.size
-    and every column, text in @texts {
-      planned.is_worded_as(text, all_languages[column], definitions)
-    }
+    and every column, text in @texts { planned.is_worded_as(text, all_languages[column]) }
 }
 
-spec fn PlannedLine.is_worded_as(
-  self,
-  text: Text,
-  language: Language,
-  definitions: Set<Text>,
-) -> Bool {
-  (@worded(language, definitions) returns _)
-    and (if @worded(language, definitions) returns worded { worded == text })
+spec fn PlannedLine.is_worded_as(self, text: Text, language: Language) -> Bool {
+  (@worded(language) returns _) and (if @worded(language) returns worded { worded == text })
 }
 
-spec fn LanguageGap.stops(
-  self,
-  planned: PlannedLine,
-  definitions: Set<Text>,
-  all_languages: [Language],
-) -> Bool {
-  @language < all_languages.size
-    and not (planned.worded(all_languages[@language], definitions) returns _)
+spec fn LanguageGap.stops(self, planned: PlannedLine, all_languages: [Language]) -> Bool {
+  @language < all_languages.size and not (planned.worded(all_languages[@language]) returns _)
 }
 
 spec fn atoms_in(lines: [PlannedLine]) -> [Atom] { lines.flat_map(line => part_atoms(line.parts)) }

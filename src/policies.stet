@@ -1,57 +1,58 @@
 // A file's sections, and how they cite one another. Nothing here recurses along references, so a
 // chain of them can be any length.
 import graph { Graph }
-import ./rules { Condition, Definition, Reference, Section, section_references }
+import ./rules {
+  Condition, Definition, Reference, Section, SectionKind, condition_references, conditions_of,
+  section_references,
+}
 
 // `offset` is where the name at fault is in the file.
 pub data BadReference { offset: Size, message: Text }
 
 pub type Policy {
   pub readonly sections: List<Section>,
-  pub readonly definitions: Set<Text>,   // The names of the sections that aren't rules.
   pub readonly cited: List<List<Size>>,  // For each section, where each of its references leads.
   order: List<u32>,                      // Each section comes after all that it cites.
 }
-  // Each reference leads to a section of its name.
+  // Each reference leads to a section of its name, and has that section's kind.
   claim @cited.size == @sections.size
   claim every at, section in @sections {
     lead_to(section_references(section), @cited[at], @sections)
   }
   claim is_citation_order(@order, @cited)
-  claim every name: Text {
-    @definitions.has(name) == @sections.any(each => each is :definition(_) and each.name() == name)
-  }
+
+// What a name stands for.
+type Target { at: Size, kind: SectionKind }
 
 pub fn link(take sections: List<Section>) -> Policy {
-  // Each rule gains just the exclusions that name it, and nothing else changes.
-  claim if succeeds { have_exclusions(result.sections, old sections) }
+  // Each rule gains just the exclusions that name it, and nothing else changes but references'
+  // kinds.
+  claim if succeeds { are_linked(result.sections, old sections) }
 
-  var positions = Map<Text, Size>(), definitions = Set<Text>()
+  var targets = Map<Text, Target>()
   for at, section in sections {
-    invariant every name, found in positions {
-      found < sections.size and sections[found].name() == name
-    }
+    invariant are_targets(targets, sections)
 
-    positions[section.name()] = at
-    if section is :definition(definition) { definitions.add(definition.name) }
+    targets[section.name()] = Target { at, kind: section.kind() }
   }
 
   for section in sections {
-    if section is :definition(definition) { check_excludes(definition, positions, definitions) }
+    if section is :definition(definition) { check_excludes(definition, targets) }
   }
 
   add_exclusions(edit sections)
+  for edit section in sections { set_kinds(edit section, targets) }
   var cited = List<List<Size>>()
   for section in sections {
-    invariant every at, targets in cited {
-      lead_to(section_references(sections[at]), targets, sections)
+    invariant every at, positions in cited {
+      lead_to(section_references(sections[at]), positions, sections)
     }
 
-    cited.push(resolve(section.references(), positions))
+    cited.push(resolve(section.references(), targets))
   }
 
   order = citation_order(cited) catch e { fail circle_error(e.nodes, sections) }
-  Policy { sections, definitions, cited, order }
+  Policy { sections, cited, order }
 }
 
 // Which sections can't be drafted, given which have gaps of their own.
@@ -166,14 +167,12 @@ fn marked_positions(marks: [Bool]) -> List<Size> {
   positions
 }
 
-fn check_excludes(definition: Definition, positions: Map<Text, Size>, definitions: Set<Text>) {
+fn check_excludes(definition: Definition, targets: Map<Text, Target>) {
   var named = Set<Text>()
   for Reference { name, offset, .. } in definition.excludes {
-    if not positions.has(name) {
-      fail BadReference { offset, message: "there's no rule named {name}" }
-    }
-
-    if definitions.has(name) {
+    target = targets.get(name)
+      else fail BadReference { offset, message: "there's no rule named {name}" }
+    if target.kind == :definition {
       fail BadReference { offset, message: "{name} is a definition, so it can't be excluded" }
     }
 
@@ -212,20 +211,54 @@ fn add_exclusions(edit sections: List<Section>) {
   }
 }
 
-fn resolve(references: [Reference], positions: Map<Text, Size>) -> List<Size> {
+fn set_kinds(edit section: Section, targets: Map<Text, Target>) {
+  claim is_same_section(section, old section, [])
+  claim have_kinds(section_references(section), targets)
+
+  match edit section {
+    :definition(definition) => set_condition_kinds(edit definition.condition, targets)
+    :rule(rule) => {
+      if edit rule.condition is some(condition) { set_condition_kinds(edit condition, targets) }
+      set_all_kinds(edit rule.exceptions, targets)
+    }
+  }
+}
+
+fn set_all_kinds(edit conditions: [Condition], targets: Map<Text, Target>) {
+  claim all_say_the_same(conditions, old conditions)
+  claim every each in conditions { have_kinds(condition_references(each), targets) }
+
+  for edit condition in conditions { set_condition_kinds(edit condition, targets) }
+}
+
+// An unknown name is left for `resolve` to refuse.
+fn set_condition_kinds(edit condition: Condition, targets: Map<Text, Target>) {
+  claim says_the_same(condition, old condition)
+  claim have_kinds(condition_references(condition), targets)
+
+  match edit condition {
+    :atom(:fact(_)) => {}
+    :atom(:reference(reference)) => if targets.get(reference.name) is some(target) {
+      reference.kind = target.kind
+    }
+    :group(_, members) => set_all_kinds(edit members, targets)
+  }
+}
+
+fn resolve(references: [Reference], targets: Map<Text, Target>) -> List<Size> {
   claim if succeeds {
     result.size == references.size
-      and every at, target in result { positions.get(references[at].name) == target }
+      and every at, position in result { targets.get(references[at].name)?.at == position }
   }
 
   var cited = List<Size>()
   for reference in references {
-    at = positions.get(reference.name) else fail BadReference {
+    target = targets.get(reference.name) else fail BadReference {
       offset: reference.offset,
       message: "there's no rule or definition named {reference.name}",
     }
 
-    cited.push(at)
+    cited.push(target.at)
   }
 
   cited
@@ -318,9 +351,19 @@ spec fn mentions(
   cited[from].has(to) and (not is_withheld[from] or (is_withheld[to] and not has_gap[from]))
 }
 
-spec fn lead_to(references: [Reference], targets: [Size], sections: [Section]) -> Bool {
-  targets.size == references.size and every at, target in targets {
-    target < sections.size and sections[target].name() == references[at].name
+spec fn lead_to(references: [Reference], positions: [Size], sections: [Section]) -> Bool {
+  positions.size == references.size and every at, position in positions {
+    position < sections.size
+      and sections[position].name() == references[at].name
+      and sections[position].kind() == references[at].kind
+  }
+}
+
+spec fn are_targets(targets: Map<Text, Target>, sections: [Section]) -> Bool {
+  every name, target in targets {
+    target.at < sections.size
+      and sections[target.at].name() == name
+      and sections[target.at].kind() == target.kind
   }
 }
 
@@ -335,7 +378,54 @@ spec fn is_citation_order(order: [u32], cited: [List<Size>]) -> Bool {
     }
 }
 
-pub spec fn have_exclusions(linked: [Section], written: [Section]) -> Bool {
+spec fn have_kinds(references: [Reference], targets: Map<Text, Target>) -> Bool {
+  every reference in references {
+    if targets.get(reference.name) is some(target) { reference.kind == target.kind }
+  }
+}
+
+pub spec fn are_linked(linked: [Section], written: [Section]) -> Bool {
+  linked.size == written.size and every at, section in written {
+    is_same_section(linked[at], section, exclusions_of(section.name(), written))
+  }
+}
+
+// They say the same, except that a rule has these exceptions after its own.
+pub spec fn is_same_section(linked: Section, written: Section, added: [Condition]) -> Bool {
+  match written {
+    :definition(definition) => linked is :definition(whole)
+      and whole.name == definition.name
+      and whole.excludes == definition.excludes
+      and says_the_same(whole.condition, definition.condition)
+    :rule(rule) => linked is :rule(whole)
+      and whole.name == rule.name
+      and whole.outcome == rule.outcome
+      and (if rule.condition is some(condition) {
+        whole.condition is some(other) and says_the_same(other, condition)
+      } else {
+        whole.condition is none
+      })
+      and all_say_the_same(whole.exceptions, rule.exceptions + added)
+  }
+}
+
+// They're equal, apart from their references' kinds.
+pub spec fn says_the_same(linked: Condition, written: Condition) -> Bool {
+  match written {
+    :atom(:fact(_)) => linked == written
+    :atom(:reference(reference)) => linked is :atom(:reference(other))
+      and other == Reference { ..reference, kind: other.kind }
+    :group(grouping, members) =>
+      linked is :group(other, others) and other == grouping and all_say_the_same(others, members)
+  }
+}
+
+pub spec fn all_say_the_same(linked: [Condition], written: [Condition]) -> Bool {
+  linked.size == written.size
+    and every at, condition in written { says_the_same(linked[at], condition) }
+}
+
+spec fn have_exclusions(linked: [Section], written: [Section]) -> Bool {
   linked.size == written.size and every at, section in written {
     match section {
       :definition(_) => linked[at] == section

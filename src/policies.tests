@@ -42,6 +42,20 @@ test "a circle may begin at an exclusion" {
   expect mistake("rule a p(x)\ndefine d if @a\nexcludes a") == "3: a cites itself: a -> d -> a"
 }
 
+test "a reference has the kind of the section that it cites, wherever it stands" {
+  policy = rule_file.parse("""
+    define d if @early or not (p(x) and not @late)
+    rule early p(x)
+    rule r p(x) if @d and @early unless not not @late unless @early
+    define late if p(x) excludes r
+    """)
+  expect policy.sections
+      .flat_map(section => section.references())
+      .map(reference => "{reference.kind.name} {reference.name}")
+      .join(", ")
+    == "rule early, definition late, definition d, rule early, definition late, rule early, definition late"
+}
+
 fn extracted(named: Str, with_gaps: Str = "") -> Text {
   policy = rule_file.parse("""
     define far if p(x)

@@ -19,9 +19,8 @@ pub fn review(
 ) -> Review {
   // The whole page has a report just when a section has a gap. The exit code goes by this.
   claim if only is none {
-    result.missing.is_empty() == every section in policy.sections {
-      drafts.draft(section, policy.definitions, all_languages) is :complete(_)
-    }
+    result.missing.is_empty()
+      == every section in policy.sections { drafts.draft(section, all_languages) is :complete(_) }
   }
 
   // An extract has the whole page's own passages, and a report just when one of those has a gap.
@@ -50,15 +49,14 @@ fn write_passages(policy: Policy, all_languages: [Language], column_width: Int?)
   claim result.size == policy.sections.size
   claim every at, section in policy.sections {
     result[at].name == section.name()
-      and result[at].gaps.is_empty()
-        == (drafts.draft(section, policy.definitions, all_languages) is :complete(_))
+      and result[at].gaps.is_empty() == (drafts.draft(section, all_languages) is :complete(_))
   }
 
   codes = all_languages.map(language => language.code)
   var passages = List<Passage>()
   for section in policy.sections {
     name = section.name()
-    passages.push(match drafts.draft(section, policy.definitions, all_languages) {
+    passages.push(match drafts.draft(section, all_languages) {
       :complete(lines) if column_width is some(width) => Passage {
         name,
         body: layout.side_by_side(codes, lines, width),

@@ -2,7 +2,7 @@
 import scan { Scanner }
 import unicode
 import ./numbers { Number }
-import ./policies { Policy }
+import ./policies { Policy, exclusions_of, is_same_section, says_the_same }
 import ./rules {
   Amount, Condition, Definition, Fact, Grouping, Predicate, Reference, Rule, Section, SectionKind,
   Term, Thing, all_have_adjectives_inside, has_adjectives_inside,
@@ -43,7 +43,13 @@ pub fn parse(text: Str) -> Policy {
     if input.skip_to_token() is none { break }
   }
 
-  policies.link(parsed) catch e { fail input.error_at(e.offset, e.message) }
+  spec written = parsed
+  policy = policies.link(parsed) catch e { fail input.error_at(e.offset, e.message) }
+  prove every at, section in policy.sections { section_is_ordered(section) } by {
+    linking_keeps_adjectives(section, written[at], exclusions_of(written[at].name(), written))
+  }
+
+  policy
 }
 
 // `define` needn't be reserved, since no other name can stand here.
@@ -226,6 +232,24 @@ fn eat_keyword(edit input: Scanner, keyword: Str) -> Bool {
 }
 
 pub fn is_name_char(c: Char) -> Bool { unicode.is_letter(c) or c.is_digit() or c == '_' }
+
+proof fn linking_keeps_adjectives(linked: Section, written: Section, added: [Condition]) {
+  require is_same_section(linked, written, added), section_is_ordered(written)
+  require every exclusion in added { exclusion is :atom(:reference(_)) }
+  claim section_is_ordered(linked)
+
+  prove every one: Condition, other: Condition {
+    if says_the_same(one, other) and condition_is_ordered(other) { condition_is_ordered(one) }
+  } by {
+    kinds_keep_adjectives(one, other)
+  }
+}
+
+proof fn kinds_keep_adjectives(linked: Condition, written: Condition) {
+  claim if says_the_same(linked, written) and condition_is_ordered(written) {
+    condition_is_ordered(linked)
+  }
+}
 
 spec fn spells_not(name: Str) -> Bool { name.bytes is ['n' | 'N', 'o' | 'O', 't' | 'T'] }
 

@@ -17,8 +17,9 @@ pub data Rule { name: Text, outcome: Fact, condition: Condition?, exceptions: Li
 pub type Condition = atom(Atom) | group(Grouping, List<Condition>)
 pub type Atom = fact(Fact) | reference(Reference)
 
-// Cites a section by its name, which is at `offset` in the file.
-pub data Reference { name: Text, offset: Size, is_negated: Bool = false }
+// Cites a section by its name, which is at `offset` in the file. That section may come later, so
+// its `kind` is only known once `policies.link` has set it.
+pub data Reference { name: Text, offset: Size, is_negated: Bool = false, kind: SectionKind = :rule }
 
 pub table Connective | keyword: Str {
   conjunction        | "and"
@@ -161,7 +162,7 @@ pub spec fn conditions_of(rule: Rule) -> [Condition] {
   if rule.condition is some(condition) { [condition] + rule.exceptions } else { rule.exceptions }
 }
 
-spec fn condition_references(condition: Condition) -> [Reference] {
+pub spec fn condition_references(condition: Condition) -> [Reference] {
   references_among(condition_atoms(condition))
 }
 

@@ -11,21 +11,15 @@ import ./languages {
 import ./lookalikes
 import ./outlines { Clause, Facts, Sentence }
 import ./parts { Part }
-import ./rules { Amount, Connective, Grouping, Predicate, Reference, Term, Thing }
+import ./rules { Amount, Connective, Grouping, Predicate, Reference, SectionKind, Term, Thing }
 
 // Marks where a gap is, so that nothing agrees with the word beyond it. It's never printed.
 const placeholder = "\u{0}"
 
-pub fn word_sentence(
-  language: Language,
-  definitions: Set<Text>,
-  frame: Frame,
-  parts: [Part],
-  ending: Frame,
-) -> Text {
+pub fn word_sentence(language: Language, frame: Frame, parts: [Part], ending: Frame) -> Text {
   claim if fails Incomplete { gaps: found } { found.size > 0 }
 
-  var writer = Writer { language, definitions }
+  var writer = Writer { language }
   writer.fill_frame(ending, Map(), [])
   writer.fill_frame(frame, Map(), parts)
   if not writer.findings.is_empty() { fail Incomplete { gaps: writer.findings.to_report() } }
@@ -35,7 +29,6 @@ pub fn word_sentence(
 // A sentence is written from its end to its start, since a form can depend on the word after it.
 type Writer {
   language: read Language,
-  definitions: read Set<Text>,  // Any other name is a rule's.
   backward: List<Fragment> = [],
   findings: Findings = Findings.new(),
 }
@@ -76,23 +69,22 @@ fn Writer.write_clause(edit self, clause: Clause, connective: Connective, featur
 }
 
 fn Writer.write_reference(edit self, reference: Reference, features: Features) {
-  is_definition = @definitions.has(reference.name)
-  frame = reference_frame(is_definition, reference.is_negated)
+  frame = reference_frame(reference.kind, reference.is_negated)
   parts: List<Part> = [:name(reference.name, frame)]
   if reference.is_negated {
     negative = Lookup { kind: :pattern, name: frame.title, features }
-    positive = Lookup { ..negative, name: reference_frame(is_definition, false).title }
+    positive = Lookup { ..negative, name: reference_frame(reference.kind, false).title }
     @check_negation(negative, positive, parts)
   }
 
   @fill_frame(frame, features, parts)
 }
 
-table reference_frame(is_definition: Bool, is_negated: Bool) -> Frame {
-  true  | false => :met
-  true  | true  => :not_met
-  false | false => :applies
-  false | true  => :not_applies
+table reference_frame(kind: SectionKind, is_negated: Bool) -> Frame {
+  :definition | false => :met
+  :definition | true  => :not_met
+  :rule       | false => :applies
+  :rule       | true  => :not_applies
 }
 
 table heading_frame(grouping: Grouping) -> Frame {
@@ -146,11 +138,7 @@ fn Writer.check_negation(edit self, negative: Lookup, positive: Lookup, parts: [
 // What the entry would print here, or none if a gap leaves that open.
 fn Writer.preview(self, lookup: Lookup, parts: [Part]) -> Text? {
   if not @findings.is_empty() { return none }
-  var trial = Writer {
-    language: @language,
-    definitions: @definitions,
-    backward: [Fragment { text: " {@next_word()}" }],
-  }
+  var trial = Writer { language: @language, backward: [Fragment { text: " {@next_word()}" }] }
 
   trial.fill(lookup.kind, lookup.name, lookup.features, parts)
   if trial.findings.is_empty() { finishing.unfinished(trial.backward) } else { none }

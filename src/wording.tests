@@ -12,7 +12,7 @@ fn worded_in(source: Str, fact: Str, ending: Frame = :full_stop) -> Text {
   language = language_file.parse(source)
   :rule(rule) = rule_file.parse("rule r {fact}").sections[0] else panic("it's a rule")
   sentence = Sentence.of(:fact(rule.outcome))
-  word_sentence(language, Set(), :statement, [:sentence(sentence)], ending) catch e {
+  word_sentence(language, :statement, [:sentence(sentence)], ending) catch e {
     e.gaps.map(gap => gap.message()).join("; ")
   }
 }
@@ -148,7 +148,7 @@ test "only a sentence's first letter is capitalized, and not after a digit or a 
     (`{name} vale`, "paid vale"),
   )
   language = language_file.parse("{small_italian}pattern met(name) = {marks}{row}")
-  expect word_sentence(language, Set(), :met, [:name("paid", :met)], :full_stop)
+  expect word_sentence(language, :met, [:name("paid", :met)], :full_stop)
     == "{marks.replace("_", no_break_space)}{expected}."
 }
 
