@@ -83,8 +83,13 @@ pub fn Policy.withheld(self, has_gap: [Bool]) -> List<Bool> {
   is_withheld
 }
 
+// The sections that a printed one names. A draft names all that it cites. A notice names the
+// withheld ones among those, unless the section has a gap of its own.
+pub fn Policy.mentioned_by(self, at: Size, has_gap: [Bool], is_withheld: [Bool]) -> List<Size> {
+  @cited[at].filter(other => not is_withheld[at] or (is_withheld[other] and not has_gap[at]))
+}
+
 // The positions of the sections in an extract: the named ones, and all that a printed one mentions.
-// A draft mentions all that it cites, and a notice only the withheld sections that it depends on.
 pub fn Policy.extract(self, names: Set<Text>, has_gap: [Bool]) -> List<Size> {
   require has_gap.size == @sections.size
 
@@ -114,10 +119,7 @@ pub fn Policy.extract(self, names: Set<Text>, has_gap: [Bool]) -> List<Size> {
   }
 
   is_withheld = @withheld(has_gap)
-  mentioned = List.filled_by(@cited.size, at => {
-    @cited[at].filter(other => not is_withheld[at] or (is_withheld[other] and not has_gap[at]))
-  })
-
+  mentioned = List.filled_by(@cited.size, at => @mentioned_by(at, has_gap, is_withheld))
   is_named = @sections.map(section => names.has(section.name()))
   printed = marked_positions(reached(is_named, mentioned, @order))
   prove every at in printed {

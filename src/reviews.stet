@@ -1,5 +1,5 @@
 // Puts together all that a run prints: the drafts, and what the translators have left to do.
-import ./drafts
+import ./drafts { Draft, LanguageGap }
 import ./languages { Language }
 import ./layout
 import ./policies { Policy }
@@ -7,7 +7,7 @@ import ./policies { Policy }
 pub data Review { page: Text, missing: List<Text> }
 
 // A section as any page has it. `body` is its draft or its notice, and `gaps` are its own.
-data Passage { name: Str, body: Text, gaps: List<GapReport> = [] }
+data Passage { name: Str, body: Text, gaps: List<GapReport> }
 data GapReport { language: Size, message: Text }
 
 // With `only`, the page is an extract for the sections of those names.
@@ -35,12 +35,8 @@ pub fn review(
     }
   }
 
-  passages = write_passages(policy, all_languages, column_width)
-  if only is some(names) {
-    extract = cut_down(passages, policy, names)
-    return Review { page: page_of(extract), missing: report_gaps(extract, all_languages) }
-  }
-
+  all_passages = write_passages(policy, all_languages, column_width)
+  passages = if only is some(names) { cut_down(all_passages, policy, names) } else { all_passages }
   Review { page: page_of(passages), missing: report_gaps(passages, all_languages) }
 }
 
@@ -52,35 +48,39 @@ fn write_passages(policy: Policy, all_languages: [Language], column_width: Int?)
       and result[at].gaps.is_empty() == (drafts.draft(section, all_languages) is :complete(_))
   }
 
+  all_drafts = policy.sections.map(section => drafts.draft(section, all_languages))
+  has_gap = all_drafts.map(draft => draft is :withheld(_))
+  is_withheld = policy.withheld(has_gap)
   codes = all_languages.map(language => language.code)
   var passages = List<Passage>()
-  for section in policy.sections {
-    name = section.name()
-    passages.push(match drafts.draft(section, all_languages) {
-      :complete(lines) if column_width is some(width) => Passage {
-        name,
-        body: layout.side_by_side(codes, lines, width),
-      }
-      :complete(lines) => Passage { name, body: layout.stacked(codes, lines) }
-      :withheld(found) => {
-        gaps = found.map(each => GapReport { language: each.language, message: each.gap.message() })
-        lacking = Set.of(gaps.map(each => each.language)).keys().sorted().map(at => codes[at])
-        Passage { name, body: "\nNOT DRAFTED: wording is missing in {lacking.join(", ")}.\n", gaps }
-      }
-    })
-  }
-
-  has_gap = which_have_gaps(passages)
-  is_withheld = policy.withheld(has_gap)
-  for at, edit passage in passages {
-    if is_withheld[at] and not has_gap[at] {
-      causes = Set.of(policy.cited[at].filter(other => is_withheld[other])).keys()
-      names = causes.map(other => policy.sections[other].name())
-      passage.body = "\nNOT DRAFTED: it depends on {names.join(", ")}.\n"
+  for at, draft in take all_drafts {
+    body = match draft {
+      :withheld(found) => gap_notice(found, codes)
+      :complete(_) if is_withheld[at] =>
+        dependency_notice(policy.mentioned_by(at, has_gap, is_withheld), policy)
+      :complete(lines) if column_width is some(width) => layout.side_by_side(codes, lines, width)
+      :complete(lines) => layout.stacked(codes, lines)
     }
+
+    passages.push(Passage { name: policy.sections[at].name(), body, gaps: gap_reports(draft) })
   }
 
   passages
+}
+
+fn gap_notice(found: [LanguageGap], codes: [Text]) -> Text {
+  lacking = Set.of(found.map(each => each.language)).keys().sorted().map(at => codes[at])
+  "\nNOT DRAFTED: wording is missing in {lacking.join(", ")}.\n"
+}
+
+fn dependency_notice(causes: [Size], policy: Policy) -> Text {
+  names = Set.of(causes).keys().map(at => policy.sections[at].name())
+  "\nNOT DRAFTED: it depends on {names.join(", ")}.\n"
+}
+
+fn gap_reports(draft: Draft) -> List<GapReport> {
+  :withheld(found) = draft else return []
+  found.map(each => GapReport { language: each.language, message: each.gap.message() })
 }
 
 fn cut_down(whole: [Passage], policy: Policy, names: Set<Text>) -> List<Passage> {

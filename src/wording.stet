@@ -118,7 +118,11 @@ fn Writer.write_predicate(edit self, subject: Thing, predicate: Predicate, featu
 }
 
 fn with_polarity(take features: Features, is_negated: Bool) -> Features {
-  features[polarity_category] = if is_negated { "negative" } else { "positive" }
+  with_tag(features, polarity_category, if is_negated { "negative" } else { "positive" })
+}
+
+fn with_tag(take features: Features, category: Str, tag: Str) -> Features {
+  features[category] = tag
   features
 }
 
@@ -183,12 +187,8 @@ fn Writer.fill(edit self, kind: Kind, name: Str, features: Features, parts: [Par
     return @skip(Gap { kind, name, lack: :parameters(parts.size) }, features, parts)
   }
 
-  var wanted = copy features
-  if entry.depends_on(sound_category)
-      and languages.first_sound(@language.sounds, @next_word()) is some(sound) {
-    wanted[sound_category] = sound
-  }
-
+  sound = if entry.depends_on(sound_category) { @next_sound() } else { none }
+  wanted = if sound is some(tag) { with_tag(features, sound_category, tag) } else { features }
   at = entry.find_row(wanted) else {
     gap = Gap { kind, name, lack: @lack(entry, wanted) }
     return @skip(gap, features, parts, entry.mismatches(wanted))
@@ -241,6 +241,8 @@ fn Writer.skip(
   if not is_before_gap { @findings.add(gap, mismatches) }
   @write_text(placeholder)
 }
+
+fn Writer.next_sound(self) -> Text? { languages.first_sound(@language.sounds, @next_word()) }
 
 fn Writer.next_word(self) -> Text {
   var word = ""
