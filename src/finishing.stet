@@ -1,7 +1,7 @@
 // Joins a sentence's fragments into the text that's printed. Any row can end up beside an amount or
 // a name, so only the whole sentence shows whether each still reads as the rule wrote it.
 import unicode
-import ./characters { is_apostrophe, is_blank, no_break_space }
+import ./characters { decides_capital, no_break_space }
 import ./gaps { Gap, Incomplete, Lack }
 import ./languages { Frame, Kind }
 import ./neighbors
@@ -99,13 +99,7 @@ fn as_printed(text: Str, names: [Span]) -> Text {
 
 // A digit has no capital, so nothing changes if one comes before the first letter.
 fn capitalized(text: Str) -> Text {
-  (marks, words) = unicode.split_prefix_where(text, c => not begins_word(c))
+  (marks, words) = unicode.split_prefix_where(text, c => not decides_capital(c))
   (first, size) = words.bytes.decode_char(0) else return text
   "{marks}{unicode.title_char(first)}{words[size..]}"
-}
-
-// Unicode counts some apostrophes and invisible characters as letters.
-fn begins_word(c: Char) -> Bool {
-  if unicode.is_letter(c) { return not is_apostrophe(c) and not is_blank(c) }
-  unicode.category(c) is :decimal_number | :letter_number | :other_number
 }

@@ -1,6 +1,7 @@
 // Reads a translator's file, and refuses one that could lose a condition, a negation or an amount.
 // docs/LANGUAGES.md describes its format.
 import unicode
+import ./characters { is_name_char }
 import ./languages {
   Entry, Features, Frame, Kind, Language, Row, SingularRule, number_category, polarity_category,
   sound_category,
@@ -8,7 +9,6 @@ import ./languages {
 import ./lookalikes
 import ./neighbors
 import ./numbers { Style }
-import ./rule_file { is_name_char }
 import ./templates { Categories, Mistake }
 
 pub data Invalid { line: Int, message: Text }

@@ -16,6 +16,15 @@ test "two numbers need something between them that one number wouldn't have" {
   expect not joins_numbers(each(", ", " CHF_", "% ", "/"), "100")
 }
 
+test "a letter or a digit changes a name that it touches, even past an invisible letter" {
+  hidden = each("", "\u{3164}")
+  for c in "a7½".chars {
+    expect changes_name("{c}{hidden}", "") and changes_name("", "{hidden}{c}")
+  }
+
+  for c in "Ⅳʼ_-".chars { expect not changes_name("{c}{hidden}", "{hidden}{c}") }
+}
+
 const apostrophes = "'’‘‛ʼʹ`´′＇"
 const dashes = "-‐‑‒–—―−﹣－"
 

@@ -1,6 +1,6 @@
 // Reads the staff's file of rules. docs/RULES.md describes its format.
 import scan { Scanner }
-import unicode
+import ./characters { is_name_char }
 import ./numbers { Number }
 import ./policies { Policy, exclusions_of, is_same_section, says_the_same }
 import ./rules {
@@ -230,8 +230,6 @@ fn eat_keyword(edit input: Scanner, keyword: Str) -> Bool {
   input = ahead
   true
 }
-
-pub fn is_name_char(c: Char) -> Bool { unicode.is_letter(c) or c.is_digit() or c == '_' }
 
 proof fn linking_keeps_adjectives(linked: Section, written: Section, added: [Condition]) {
   require is_same_section(linked, written, added), section_is_ordered(written)
