@@ -1,10 +1,11 @@
 // Turns a section into lines, and words each line in every language.
 import ./gaps { Gap }
 import ./languages { Frame, Language }
-import ./outlines { Outline, Sentence, outline_atoms, outline_negations }
+import ./outlines { Outline, Sentence, outline_atoms, outline_negated_groups }
 import ./parts { Part }
 import ./rules {
-  Atom, Condition, Definition, Rule, Section, condition_atoms, condition_negations, conditions_of,
+  Atom, Condition, Definition, Rule, Section, condition_atoms, condition_negated_groups,
+  conditions_of,
 }
 import ./wording
 
@@ -77,9 +78,9 @@ fn plan_lines(section: Section) -> List<PlannedLine> {
 }
 
 fn plan_definition(definition: Definition) -> List<PlannedLine> {
-  // The lines have its name, and then every atom and negation of its condition.
+  // The lines have its name, and then every atom and negated group of its condition.
   claim atoms_in(result) == condition_atoms(definition.condition)
-  claim negations_in(result) == condition_negations(definition.condition)
+  claim negated_groups_in(result) == condition_negated_groups(definition.condition)
   claim shapes(result) == outline_shapes(outlines.plan(definition.condition), [], :definition, [
     :name(definition.name, :definition),
   ])
@@ -91,10 +92,11 @@ fn plan_definition(definition: Definition) -> List<PlannedLine> {
 }
 
 fn plan_rule(rule: Rule) -> List<PlannedLine> {
-  // The lines have the outcome, and then every atom and negation of the `if` and the exceptions.
+  // The lines have the outcome, and then every atom and negated group of the `if` and the
+  // exceptions.
   claim atoms_in(result)
     == [Atom.fact(rule.outcome)] + conditions_of(rule).flat_map(each => condition_atoms(each))
-  claim negations_in(result) == conditions_of(rule).sum(each => condition_negations(each))
+  claim negated_groups_in(result) == conditions_of(rule).sum(each => condition_negated_groups(each))
 
   // Each exception has a sentence of its own, and each item is numbered under its own heading.
   claim shapes(result)
@@ -138,8 +140,10 @@ fn add_lines(
   take parts: List<Part>,
 ) {
   claim atoms_in(lines) == atoms_in(old lines) + part_atoms(old parts) + outline_atoms(outline)
-  claim negations_in(lines)
-    == negations_in(old lines) + part_negations(old parts) + outline_negations(outline)
+  claim negated_groups_in(lines)
+    == negated_groups_in(old lines)
+      + part_negated_groups(old parts)
+      + outline_negated_groups(outline)
   claim shapes(lines) == shapes(old lines) + outline_shapes(outline, position, frame, old parts)
 
   match outline {
@@ -184,9 +188,11 @@ spec fn part_atoms(parts: [Part]) -> [Atom] {
   parts.flat_map(part => if part is :sentence(sentence) { sentence.atoms() } else { [] })
 }
 
-spec fn negations_in(lines: [PlannedLine]) -> Int { lines.sum(line => part_negations(line.parts)) }
+spec fn negated_groups_in(lines: [PlannedLine]) -> Int {
+  lines.sum(line => part_negated_groups(line.parts))
+}
 
-spec fn part_negations(parts: [Part]) -> Int {
+spec fn part_negated_groups(parts: [Part]) -> Int {
   parts.count(part => part is :list_heading(grouping) and grouping.is_negated)
 }
 

@@ -1,4 +1,4 @@
-// Lays out a rule's drafts for review.
+// Lays out a section's drafts for review.
 import unicode
 import unicode/wrapping
 import ./drafts { Line }

@@ -2,7 +2,7 @@
 // words the same outline, so their drafts line up item for item.
 import ./rules {
   Amount, Atom, Condition, Connective, Fact, Grouping, Predicate, Reference, Term, Thing,
-  condition_atoms, condition_holds, condition_negations,
+  condition_atoms, condition_holds, condition_negated_groups,
 }
 
 pub type Outline = sentence(Sentence) | list(Grouping, List<Outline>)
@@ -28,7 +28,7 @@ pub type Facts { pub readonly subject: Thing, pub readonly predicates: List<Pred
 pub fn plan(condition: Condition) -> Outline {
   // No fact or reference is lost, added, changed or moved, and nor is the negation of a group.
   claim outline_atoms(result) == condition_atoms(condition)
-  claim outline_negations(result) == condition_negations(condition)
+  claim outline_negated_groups(result) == condition_negated_groups(condition)
 
   // Whichever of them are true, the outline holds just when the condition does.
   claim every truths: Set<Atom> {
@@ -88,8 +88,8 @@ fn plan_items(grouping: Grouping, members: [Condition]) -> List<Outline> {
 fn add_fact(edit items: List<Outline>, fact: Fact, connective: Connective, may_combine: Bool) {
   claim items.flat_map(item => outline_atoms(item))
     == (old items).flat_map(item => outline_atoms(item)) + [:fact(fact)]
-  claim items.sum(item => outline_negations(item))
-    == (old items).sum(item => outline_negations(item))
+  claim items.sum(item => outline_negated_groups(item))
+    == (old items).sum(item => outline_negated_groups(item))
   claim every truths: Set<Atom> {
     items_hold(connective, items, truths) == match connective {
       :conjunction => items_hold(connective, old items, truths) and truths.has(:fact(fact))
@@ -182,9 +182,9 @@ pub spec fn outline_atoms(outline: Outline) -> [Atom] {
   }
 }
 
-pub spec fn outline_negations(outline: Outline) -> Int {
+pub spec fn outline_negated_groups(outline: Outline) -> Int {
   :list(grouping, items) = outline else return 0
-  (if grouping.is_negated { 1 } else { 0 }) + items.sum(item => outline_negations(item))
+  (if grouping.is_negated { 1 } else { 0 }) + items.sum(item => outline_negated_groups(item))
 }
 
 spec fn outline_holds(outline: Outline, truths: Set<Atom>) -> Bool {
@@ -206,8 +206,8 @@ spec fn are_same(atoms: [Atom], members: [Condition]) -> Bool {
 
 spec fn says_as_much(items: [Outline], members: [Condition]) -> Bool {
   items.flat_map(item => outline_atoms(item)) == members.flat_map(member => condition_atoms(member))
-    and items.sum(item => outline_negations(item))
-      == members.sum(member => condition_negations(member))
+    and items.sum(item => outline_negated_groups(item))
+      == members.sum(member => condition_negated_groups(member))
 }
 
 spec fn items_hold(connective: Connective, items: [Outline], truths: Set<Atom>) -> Bool {

@@ -17,7 +17,7 @@ const number_bytes = ascii_set("0123456789'.")
 pub fn parse(text: Str) -> Policy {
   // However it was written, each adjective is next to its own noun, everywhere in every section.
   claim if succeeds {
-    every section in result.sections { section_is_ordered(section) }
+    every section in result.sections { section_has_adjectives_inside(section) }
   }
 
   // If a name is forgotten, the "not" after it is never taken for one, whatever its capitals.
@@ -45,7 +45,7 @@ pub fn parse(text: Str) -> Policy {
 
   spec written = parsed
   policy = policies.link(parsed) catch e { fail input.error_at(e.offset, e.message) }
-  prove every at, section in policy.sections { section_is_ordered(section) } by {
+  prove every at, section in policy.sections { section_has_adjectives_inside(section) } by {
     linking_keeps_adjectives(section, written[at], exclusions_of(written[at].name(), written))
   }
 
@@ -74,7 +74,9 @@ fn parse_section_name(edit input: Scanner, whose: Str) -> Text {
 }
 
 fn parse_section(edit input: Scanner, kind: SectionKind, name: Str) -> Section {
-  claim if succeeds { section_is_ordered(result) and result.name() == name }
+  claim if succeeds {
+    section_has_adjectives_inside(result) and result.name() == name
+  }
 
   match kind {
     :rule => :rule(parse_rule(edit input, name))
@@ -84,7 +86,7 @@ fn parse_section(edit input: Scanner, kind: SectionKind, name: Str) -> Section {
 
 fn parse_definition(edit input: Scanner, name: Str) -> Definition {
   claim if succeeds {
-    condition_is_ordered(result.condition) and result.name == name
+    condition_has_adjectives_inside(result.condition) and result.name == name
   }
 
   if not eat_keyword(edit input, "if") { fail input.error("expected `if`") }
@@ -106,7 +108,7 @@ fn parse_definition(edit input: Scanner, name: Str) -> Definition {
 }
 
 fn parse_rule(edit input: Scanner, name: Str) -> Rule {
-  claim if succeeds { rule_is_ordered(result) and result.name == name }
+  claim if succeeds { rule_has_adjectives_inside(result) and result.name == name }
 
   is_negated = eat_keyword(edit input, "not")
   var rule = Rule { name, outcome: parse_fact(edit input), condition: none, exceptions: [] }
@@ -118,7 +120,7 @@ fn parse_rule(edit input: Scanner, name: Str) -> Rule {
 }
 
 fn parse_condition(edit input: Scanner) -> Condition {
-  claim if succeeds { condition_is_ordered(result) }
+  claim if succeeds { condition_has_adjectives_inside(result) }
 
   first = parse_operand(edit input)
   grouping = eat_connective(edit input) else return first
@@ -142,7 +144,7 @@ fn eat_connective(edit input: Scanner) -> Grouping? {
 
 fn parse_operand(edit input: Scanner) -> Condition {
   max_depth max_nesting
-  claim if succeeds { condition_is_ordered(result) }
+  claim if succeeds { condition_has_adjectives_inside(result) }
 
   if eat_keyword(edit input, "not") { return parse_operand(edit input).negated() }
   if input.eat_token("@") { return :atom(:reference(parse_reference(edit input))) }
@@ -232,48 +234,54 @@ fn eat_keyword(edit input: Scanner, keyword: Str) -> Bool {
 }
 
 proof fn linking_keeps_adjectives(linked: Section, written: Section, added: [Condition]) {
-  require is_same_section(linked, written, added), section_is_ordered(written)
+  require is_same_section(linked, written, added), section_has_adjectives_inside(written)
   require every exclusion in added { exclusion is :atom(:reference(_)) }
-  claim section_is_ordered(linked)
+  claim section_has_adjectives_inside(linked)
 
   prove every one: Condition, other: Condition {
-    if says_the_same(one, other) and condition_is_ordered(other) { condition_is_ordered(one) }
+    if says_the_same(one, other) and condition_has_adjectives_inside(other) {
+      condition_has_adjectives_inside(one)
+    }
   } by {
     kinds_keep_adjectives(one, other)
   }
 }
 
 proof fn kinds_keep_adjectives(linked: Condition, written: Condition) {
-  claim if says_the_same(linked, written) and condition_is_ordered(written) {
-    condition_is_ordered(linked)
+  claim if says_the_same(linked, written) and condition_has_adjectives_inside(written) {
+    condition_has_adjectives_inside(linked)
   }
 }
 
 spec fn spells_not(name: Str) -> Bool { name.bytes is ['n' | 'N', 'o' | 'O', 't' | 'T'] }
 
-// These say that a section's phrases are in order, with the adjectives innermost.
+// These say that each adjective is next to its noun, inside any other phrases.
 
-spec fn section_is_ordered(section: Section) -> Bool {
+spec fn section_has_adjectives_inside(section: Section) -> Bool {
   match section {
-    :rule(rule) => rule_is_ordered(rule)
-    :definition(definition) => condition_is_ordered(definition.condition)
+    :rule(rule) => rule_has_adjectives_inside(rule)
+    :definition(definition) => condition_has_adjectives_inside(definition.condition)
   }
 }
 
-spec fn rule_is_ordered(rule: Rule) -> Bool {
-  fact_is_ordered(rule.outcome)
-    and (if rule.condition is some(condition) { condition_is_ordered(condition) } else { true })
-    and rule.exceptions.all(exception => condition_is_ordered(exception))
+spec fn rule_has_adjectives_inside(rule: Rule) -> Bool {
+  fact_has_adjectives_inside(rule.outcome)
+    and (if rule.condition is some(condition) {
+      condition_has_adjectives_inside(condition)
+    } else {
+      true
+    })
+    and rule.exceptions.all(exception => condition_has_adjectives_inside(exception))
 }
 
-spec fn condition_is_ordered(condition: Condition) -> Bool {
+spec fn condition_has_adjectives_inside(condition: Condition) -> Bool {
   match condition {
-    :atom(:fact(fact)) => fact_is_ordered(fact)
+    :atom(:fact(fact)) => fact_has_adjectives_inside(fact)
     :atom(:reference(_)) => true
-    :group(_, members) => members.all(member => condition_is_ordered(member))
+    :group(_, members) => members.all(member => condition_has_adjectives_inside(member))
   }
 }
 
-spec fn fact_is_ordered(fact: Fact) -> Bool {
+spec fn fact_has_adjectives_inside(fact: Fact) -> Bool {
   has_adjectives_inside(fact.subject) and all_have_adjectives_inside(fact.predicate.arguments)
 }

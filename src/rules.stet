@@ -170,9 +170,11 @@ spec fn references_among(atoms: [Atom]) -> [Reference] {
   atoms.flat_map(atom => if atom is :reference(reference) { [reference] } else { [] })
 }
 
-pub spec fn condition_negations(condition: Condition) -> Int {
+// A negated fact or reference carries its own "not", so `condition_atoms` has those.
+pub spec fn condition_negated_groups(condition: Condition) -> Int {
   :group(grouping, members) = condition else return 0
-  (if grouping.is_negated { 1 } else { 0 }) + members.sum(member => condition_negations(member))
+  (if grouping.is_negated { 1 } else { 0 })
+    + members.sum(member => condition_negated_groups(member))
 }
 
 // A negated atom counts as an atom of its own here, so `truths` covers every real situation.
@@ -208,7 +210,7 @@ spec fn decides(truths: Set<Atom>, atoms: [Atom]) -> Bool {
 }
 
 spec fn all_negations(condition: Condition) -> Int {
-  condition_negations(condition) + condition_atoms(condition).count(atom => has_negation(atom))
+  condition_negated_groups(condition) + condition_atoms(condition).count(atom => has_negation(atom))
 }
 
 spec fn head_noun(thing: Thing) -> Thing {

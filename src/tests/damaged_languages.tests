@@ -10,12 +10,12 @@ import ./samples { sample_policy, shipped_facts }
 test "without any one row, a rule is drafted just as before, or withheld with a report" {
   set_time_limit(120s)
   language = each(Reviewer.all).file
-  all_rules = rule_file.parse(sample_policy)
-  before = drafted(all_rules, language).page
+  policy = rule_file.parse(sample_policy)
+  before = drafted(policy, language).page
   lines = language.lines()
   for at, line in lines {
     if not line.has('=') { continue }
-    after = drafted(all_rules, (lines[..at] + lines[at + 1..]).join("\n"))
+    after = drafted(policy, (lines[..at] + lines[at + 1..]).join("\n"))
     expect after.missing.is_empty() == (after.page == before)
     for section in after.page.split_text("\n== ") {
       expect before.split_text("\n== ").has(section) or section.contains("NOT DRAFTED")
@@ -35,19 +35,19 @@ test "no stray digit beside a slot, in any row, changes an amount" {
   set_time_limit(120s)
   reviewer = each(Reviewer.all)
   language = reviewer.source()
-  all_rules = rule_file.parse("""
+  policy = rule_file.parse("""
     rule r covers_up_to(valued(key, CHF 2'000.50), valued(hotel, 3 day), CHF 4)
     if not exceeds(damage, 5.5 percent) and exceeds(damage, CHF 6) and exceeds(key, CHF 60)
     unless not (reports_within(driver, theft, 48 hour) or not exceeds(damage, CHF 9))
     """)
-  amounts = numbers_in(drafted(all_rules, language).page)
+  amounts = numbers_in(drafted(policy, language).page)
   expect amounts.size == 10  // With the two items' numbers.
 
   for at, byte in language.bytes {
     if byte is not '{' | '}' { continue }
     place = if byte == '{' { at } else { at + 1 }
     edited = language_file.parse("{language[..place]}7{language[place..]}") catch _ { continue }
-    printed = review(all_rules, [edited])
+    printed = review(policy, [edited])
     if printed.missing.is_empty() {
       expect numbers_in(printed.page).filter(number => number != "7") == amounts
     }
@@ -86,7 +86,7 @@ test "whichever place loses its tag, or asks for one with no rows, each report n
   })
 
   is_dropped = each(true, false)
-  all_rules = rules_for_every_place()
+  policy = rules_for_every_place()
   var heading = "", tried = 0
   for at, line in lines {
     if not line.starts_with(" ") { heading = line.cut('(').0 }
@@ -104,7 +104,7 @@ test "whichever place loses its tag, or asks for one with no rows, each report n
 
       var edited = copy lines
       edited[at] = line.replace("\{{parameter} {tag}}", "\{{asked}}")
-      reports = drafted(all_rules, edited.join("\n")).missing
+      reports = drafted(policy, edited.join("\n")).missing
       blamed =
         reports.map(report => "{report.cut_text(" (for ").0.cut_text(", and ").1 else "nothing"}")
       expect Set.of(blamed).keys() == ["{heading.replace(" ", " `")}` places `{parameter}` {fault}"]

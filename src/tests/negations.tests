@@ -65,9 +65,9 @@ test "a negated reference that would read like the plain one is withheld" with s
 
 // Whatever the file says, it's refused, or withheld, or all of its negations are in every draft.
 fn check_keeps_negations(tokens: [Str], all_languages: [Language]) {
-  all_rules = rule_file.parse(tokens.join(" ")) catch _ { return }
+  policy = rule_file.parse(tokens.join(" ")) catch _ { return }
   for at, reviewer in Reviewer.all {
-    printed = review(all_rules, [all_languages[at]])
+    printed = review(policy, [all_languages[at]])
     if not printed.missing.is_empty() { continue }
     drafts_alone = printed.page.lines().filter(line => not line.starts_with("==")).join("\n")
 

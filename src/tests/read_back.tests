@@ -202,8 +202,8 @@ fn Reviewer.read_quantity(self, word: Str) -> Quantity {
 }
 
 fn check_reads_back(written: Formula, reviewer: Reviewer, seed: u64) {
-  all_rules = rule_file.parse("{cited_sections}rule r locked(vehicle) if {written.source()}")
-  page = review(all_rules, [reviewer.language()]).page
+  policy = rule_file.parse("{cited_sections}rule r locked(vehicle) if {written.source()}")
+  page = review(policy, [reviewer.language()]).page
   lines = page.lines().map(plainly)
   var next = (lines.find("== r ==") else panic("the rule has a heading")) + 2
   understood = reviewer.read(lines, edit next)

@@ -139,8 +139,8 @@ pub fn Reviewer.source(self) -> Text {
 
 pub fn Reviewer.language(self) -> Language { language_file.parse(@source()) }
 
-pub fn drafted(all_rules: Policy, language: Str) -> Review {
-  review(all_rules, [language_file.parse(language)])
+pub fn drafted(policy: Policy, language: Str) -> Review {
+  review(policy, [language_file.parse(language)])
 }
 
 pub const punctuation = ascii_set(".,()")

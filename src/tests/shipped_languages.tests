@@ -37,7 +37,7 @@ test "every unit and currency has the prepositions that an article would bring" 
   )
   language = reviewer.language()
   for amount in all_amounts(language) {
-    all_rules = rule_file.parse("rule r {fact.replace("X", amount)}")
-    expect review(all_rules, [language]).page.contains(" {before} ")
+    policy = rule_file.parse("rule r {fact.replace("X", amount)}")
+    expect review(policy, [language]).page.contains(" {before} ")
   }
 }
