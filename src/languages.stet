@@ -90,6 +90,12 @@ pub fn Language.own_features(self, kind: Kind, name: Str, is_plural: Bool) -> Fe
   // Whatever its heading says, a plural never asks for a singular form.
   claim if is_plural { result.get(number_category) == "pl" }
 
+  // Nor does an entry whose heading says `pl`. Anything else is singular.
+  claim if not is_plural {
+    headed = @entries.get((kind, name))?.singular_features.get(number_category)
+    result.get(number_category) == if headed == "pl" { "pl" } else { "sg" }
+  }
+
   // Whatever makes it plural, its gender and any other features are then the plural's.
   claim if @entries.get((kind, name)) is some(heading) {
     given = if result.get(number_category) == "pl" {
@@ -103,15 +109,26 @@ pub fn Language.own_features(self, kind: Kind, name: Str, is_plural: Bool) -> Fe
     }
   }
 
-  number: Features = Map.of_pairs([(number_category, if is_plural { "pl" } else { "sg" })])
-  entry = @entries.get((kind, name)) else return number
-  if not is_plural and entry.singular_features.get(number_category) != "pl" {
-    return merged(number, entry.singular_features)
+  entry = @entries.get((kind, name)) else return number_alone(is_plural)
+  takes_plural = is_plural or entry.singular_features.get(number_category) == "pl"
+  in_heading = if takes_plural { entry.plural_features } else { entry.singular_features }
+
+  // The number comes first, since a report lists tags in this order.
+  var own = number_alone(takes_plural)
+  for category, tag in in_heading {
+    invariant every each: Text {
+      each == number_category
+        or own.get(each) == if _rest.has(each) { none } else { in_heading.get(each) }
+    }
+
+    if category != number_category { own[category] = tag }
   }
 
-  var own = merged(number, entry.plural_features)
-  own[number_category] = "pl"
   own
+}
+
+fn number_alone(is_plural: Bool) -> Features {
+  Map.of_pairs([(number_category, if is_plural { "pl" } else { "sg" })])
 }
 
 pub proof fn plural_noun_ignores_rule(language: Language, name: Str) {
