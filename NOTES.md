@@ -63,10 +63,10 @@ There are none.
   once each, in order of first mention.
 - A language's reports come in the order that the printed sections need them. A report's "(for …)"
   lists only the sections that need that wording themselves.
-- Each place that's at fault gets its own report, even if its sentence has other gaps. A slot that only
-  passes a feature on, as `{head}`, `{noun}` and `{predicates}` do, isn't named for it. Nor is a place
-  named for a feature that it can't ask for, which is a built-in one or one that headings set, or for
-  the case of an article in a verb's own row.
+- Each place that's at fault, such as `{limit bare}` in a verb's row, gets its own report, even if its
+  sentence has other gaps. One that only passes a feature on, as `{head}`, `{noun}` and `{predicates}`
+  do, isn't named for it. Nor is a place named for a feature that it can't ask for, which is a built-in
+  one or one that headings set, or for the case of an article in a verb's own row.
 
 ### Input
 - Files are UTF-8. Control characters other than tabs and line ends are refused.

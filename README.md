@@ -1,21 +1,24 @@
 # Coverage rules in four languages
-`clauses` words an insurance rule in German, French, Italian and Romansh. Staff
-[write each rule once](docs/RULES.md), and translators [supply forms and patterns](docs/LANGUAGES.md).
-It makes the words agree, combines clauses that share a subject, and uses a numbered list where a
-sentence would be ambiguous.
+`clauses` is a command that words an insurer's coverage rules in German, French, Italian and Romansh.
+Staff [write each rule once](docs/RULES.md), and translators [supply the words and sentence
+patterns](docs/LANGUAGES.md) of each language. The program makes the words agree, combines clauses that
+share a subject, and uses a numbered list where a sentence would be ambiguous. It prints the drafts
+together, for people to review.
 
-    stet release -o out/clauses
-    out/clauses examples/theft.rules languages/*.lang
-    out/clauses examples/policy.rules languages/*.lang --columns 36
-
-The last prints the languages side by side. The one before it turns this rule:
+## Drafting a rule
+The file examples/theft.rules has this rule:
 
     rule theft
       covers_up_to(insurer, damage, CHF 40'000)
       if stolen(insured(vehicle)) and (locked(vehicle) or located_in(vehicle, garage))
       unless not reports_within(policyholder, theft, 5 day)
 
-into these drafts:
+Build the program, and give it the rules and a file for each language:
+
+    stet release -o out/clauses
+    out/clauses examples/theft.rules languages/*.lang
+
+It prints these drafts:
 
     == theft ==
 
@@ -39,25 +42,24 @@ into these drafts:
           2. Il vehichel è serrà cun la clav u è en la garascha.
         Questa disposiziun na vala betg, sch’il prendider d’assicuranza n’annunzia betg l’enguladitsch entaifer 5 dis.
 
+Add `--columns 36` to print the languages side by side, wrapped at that width.
+
 A shared condition can be [defined once](docs/RULES.md#definitions-and-references), cited by its name
-and made an exception to many rules. A rule can be cited too. Rules and definitions are *sections*.
+and made an exception to many rules, which is called an *exclusion*. A rule can be cited too. Rules and
+definitions are both called *sections*, and examples/policy.rules has some of each.
 
-If a language lacks a form, the sections that need it are withheld in every language, and so are
-those that cite them. The others are still drafted. Standard error lists each gap, as in ``rm: noun
-`key` has no form for `pl` (for A5-exclusion)``. It also names the verb, phrase or pattern that
-places an argument with no tag where one is needed, or with a tag that has no rows. Wording that
-would hide a negation, or make an amount or a name read as another one, is a gap too. The exit code
-is 0 if all was drafted, 1 for gaps, 2 for input that can't be used, and 3 if output was lost.
+## When wording is missing
+The program never guesses a word. A form that a language lacks is a *gap*, and so is wording that would
+hide a negation, or make an amount or a name read as another one. A section with a gap is *withheld* in
+every language, and so is each section that cites a withheld one. A notice stands in its place, and the
+other sections are still drafted.
 
-The files in languages/ hold a small starting vocabulary. **No translator has reviewed them.**
+Standard error has a report for each gap, such as ``rm: noun `key` has no form for `pl` (for
+A5-exclusion)``. A report also names the verb, phrase or pattern at fault, if that asks for no case or
+other feature where a form depends on one, or asks for one that has no forms.
 
-An adjective is worded with its own noun, but a chain of phrases that have further arguments doesn't
-show its grouping: `of(of(a, b), c)` may read like `of(a, of(b, c))`.
-
-A word such as "absichtlich" may be read as covering a neighbor in a combined clause, as in "lässt das
-Fenster offen oder verursacht den Schaden absichtlich".
-
-A unit's row that names no number is used for every amount, even if that prints "2 an".
+The exit code is 0 if all was drafted, 1 if there are gaps, 2 if the input can't be used, and 3 if
+output was lost.
 
 ## Printing an extract
 `--only NAMES` cuts the page down to the sections that you name, in the file's order and in either
@@ -94,85 +96,81 @@ name that begins with a dash.
 Reports, their "(for …)" lists and the exit code go by the sections that are printed. A gap elsewhere
 isn't reported.
 
-## How it's checked
-Proved, for every input, in the order that a rule passes through the program:
-- Reading a number, and writing it, each keep all its digits and the place of its decimal mark. Which
-  numbers are accepted, and where their thousands are marked, is only tested.
-- In a file that's accepted, no section is named `not`, in any capitals. That other names are allowed
-  is only tested.
-- Negating a condition keeps its facts and references, adds exactly one negation and gives its
-  opposite. That each `not` in the file is read is only tested.
-- Adding a phrase keeps the noun and its other phrases. A noun gets its adjectives first, and then
-  phrases such as "of the driver". That the adjectives are printed beside it is only tested.
-- Each rule gains an exception for each `excludes` that names it, after its own and in the
-  definitions' order, and no section changes otherwise. Reading `excludes` is only tested.
-- In a file that's accepted, each reference leads to a section of its name, and following references
-  never leads back to the start. Exclusions count. That no two sections share a name, and that only
-  faulty files are refused, is only tested.
-- Arranging a condition into clauses, sentences and lists keeps each fact and reference, in order and
-  with its amounts and negation, keeps as many negated groups, and never changes when the condition
-  holds.
-- A fact with an amount anywhere after its subject never shares a clause with another fact, before it
-  or after it.
-- A negated fact never shares a clause with another fact, before it or after it. By their types, a
-  sentence has one connective, and a reference is a clause of its own.
-- The lines that are planned for a rule have its outcome, its `if` and every exception, with all
-  their facts, references and negations. A definition's have its name and all of its condition. Each
-  exception begins a sentence, and each item is numbered under its own heading.
-- A plural stays plural, even if the translator's heading for the noun says `sg`, and it has the
-  plural's gender. A noun whose heading says `pl` has the same gender and number with or without
-  `plural` in the rule. Reading the heading, and that the words around the noun agree, are only tested.
-- Looking up a form in an entry gives only one whose tags fit, and finds one if there is one.
-- A draft has every planned line, with a text for each language, made from that language alone.
-  Otherwise the section has a gap, which happens only if some language can't word one of its lines.
-- There's at least one report if a printed section has a gap, and none otherwise. That every gap is
-  listed, for the right language and sections, is only tested.
-- A section is withheld just if it has a gap or cites a withheld section.
-- An extract has just the named sections and those that they bring, once each and in the file's order.
-  Each has the same text as on the whole page. Reading the names in `--only` is only tested.
-- A draft in an extract only cites sections that are drafted there too. If a section there is withheld,
-  some section there has a gap to report.
+## Limits
+**No translator has reviewed the files in languages/.** They hold a small starting vocabulary.
 
-The last three prove which sections are chosen, given a list of those that have gaps. Making that list,
-printing a notice in place of each withheld draft, and joining the sections into a page are only tested.
+Even with good language files, a draft can mislead:
+- A chain of phrases doesn't show its grouping, so `of(of(a, b), c)` may read like `of(a, of(b, c))`.
+- A word such as "absichtlich" may be read as covering its neighbor in a combined clause, as in "lässt
+  das Fenster offen oder verursacht den Schaden absichtlich".
+- A section's name can read as something else. In German, `@nicht` gives "wenn die Bedingung nicht
+  erfüllt ist". In columns, the name `2.` can wrap to the start of a row, like an item's number.
+- A file of rules that was cut off just before an `unless` is still valid, so it's drafted without
+  that exception.
 
-The proofs stop at the words: they don't say that a line's text has all that was planned for it, or
-that the page shows that text. Nor do they rule out a crash.
+Nothing checks that a translator's words mean what they should. Each of these slips gives a wrong draft,
+and no report:
+- A negative differs from its positive without negating it, an exception has no word for "unless", or a
+  noun has an "and" in it.
+- A currency adds "million", or wording prints CHF 5 as "CHF - 5" or "CHF 5/2", or the name 4 as "4.1".
+- A new unit has no form for "of", which gives "le dommage 2 semaines". Or it has one form for singular
+  and plural, which gives "2 an".
+- An adjective's phrase picks its form by a sound, which gives "le nouvel garage". That sound is of the
+  word after the whole phrase.
+- A word has a `#` in it, which always starts a comment, so "Formular #3" prints as "Formular".
 
-Checked whenever a language is read:
-- Each row places each condition and amount exactly once, no two rows of an entry fit the same
-  features, and no heading sets a feature that's asked of a parameter. It's proved that no file gets
-  past these three checks.
-- No negative row's own words could print like those of its verb's positive rows, and no two of
-  "and", "or" and the lists' headings could print alike. Nor could a reference and its negation.
-- No row is blank, and no pattern has the guide's names for its parameters out of order.
-- No unit or currency has text beside its number that would change it.
+Two reports are hard to act on. A noun with no gender is reported by the words that agree with it, and
+not by its own name. A word whose first sound isn't listed can be reported twice, as `hôpital` and as
+`hôpital.`, each time for only some of the sections that wait for it.
 
-Checked in every sentence: no digit runs into an amount's number, no bare sign or point is before
-it, no letter or digit touches a section's name, and no negated fact or reference reads as it would
-without its negation.
+## What's proved
+The compiler proves these for every input:
+- **Numbers.** Reading a number and writing it each keep all its digits and its decimal mark's place.
+- **Negations.** Negating a condition adds exactly one "not", loses nothing and gives its opposite. No
+  section can be named `not`, in any capitals.
+- **Adjectives.** A noun keeps all its phrases, and gets its adjectives before phrases such as "of the
+  driver".
+- **References.** Each reference leads to a section of its name, and knows whether that's a rule or a
+  definition. No section cites itself, even through others. An exclusion is added to just the rules
+  that it names, after their own exceptions and in the definitions' order.
+- **Clauses and lists.** Arranging a condition keeps its facts and references in order, with their
+  amounts, loses no negation, and never changes when the condition holds. One connective joins all of a
+  sentence's conditions. A reference, a negated fact and a fact with an amount after its subject each
+  have a clause to themselves.
+- **Sentences.** The sentences that are chosen for a section hold all of it, such as a rule's outcome,
+  its `if` and every exception. Each exception begins a sentence, and each item is numbered under its
+  own heading. A draft has all those sentences in every language, each made from that language alone.
+  Otherwise the section has a gap, in a language that can't word one of them.
+- **Forms.** A form is only chosen for the features that its translator gave it, and is found if it's
+  there. A noun is plural just if the rule or the translator says so, and then has its plural's gender.
+- **Language files.** Each file is checked as it's read. None gets through whose wording drops or repeats
+  a condition or an amount, in which two forms of an entry fit the same features, or in which a noun
+  fixes a feature, such as a case, that a verb or a pattern asks for.
+- **Withholding.** A section is withheld just if it has a gap or cites a withheld section. There's a
+  report if a printed section has a gap, and none otherwise.
+- **Extracts.** An extract has just the named sections and those that they bring, once each, in the
+  file's order and with the whole page's text. Its drafts only cite sections that are drafted in it,
+  and if it has a withheld section, it has a gap to report.
 
-Only tested: the rest of reading the files, what counts as printing alike or as changing a number,
-that clauses are combined where they may be, where a list's items begin, passing features between
-phrases, turning a line into words, capitals, what a report says, layout and exit codes. In all four
-languages:
-- Generated rules are read back from both layouts. Their outcomes, conditions, exceptions, references,
-  negations, items' numbers and meaning are compared with what was written, and so are amounts in every
-  unit, even inside phrases. A sentence has to share its subject wherever it may, and nowhere else.
-- Generated policies are compared with a slow model: which have a circle, which sections are withheld,
-  what their notices say, and the exact names that each draft cites.
-- Generated extracts are compared with the whole page, cut down by reading the names on it, and their
-  reports with the model's.
-- Generated nouns, with any mix of phrases, have to come out next to their own adjectives.
-- Every unit and currency has to keep the "of" or "in" before it.
-- Rules with words left out, or with a stray keyword, have to be refused or keep every negation.
-- Each row of the language is removed in turn, which has to give a report or an unchanged draft.
-- Each slot that asks for a tag loses it in turn, or gets one with no rows. Every report then has to
-  name that place, and no other.
-- A digit is put beside each slot in turn, and mustn't change a sample rule's amounts. Each negative
-  row is replaced by respellings of its positive, which have to be refused.
+The proofs stop at the words. They don't say that a sentence's text has all that was chosen for it, or
+that the page shows that text, and they don't rule out a crash. Those about withholding and extracts
+prove which sections are chosen, given a list of those that have gaps.
 
-Nothing checks that a translator's words mean what they should. A negative row that differs from the
-positive without negating it is accepted. So is an exception's pattern with no word for "unless", a
-noun with an "and" in it, a new unit with no row for "of", and a currency that adds "million".
-A row may also print CHF 5 as "CHF - 5" or "CHF 5/2", and the name 4 as "4.1".
+## What's only tested
+Everything else is only tested. That includes:
+- Reading the files and the command line, such as that each `not` and `excludes` is read, that names
+  differ, and that only faulty input is refused.
+- That clauses are combined wherever they may be, and where a list's items begin.
+- Turning a sentence into words, with their agreement, the adjectives' places, the marks at thousands
+  and the capitals.
+- The checks that run whenever a language is read. They refuse blank wording, parameters out of order,
+  a unit that changes its number, a negative that could print like its positive, and connectives or
+  lists' headings that could print alike.
+- The checks that run on every sentence. They withhold one in which a digit, a sign or a point changes
+  an amount, a letter or a digit touches a section's name, or a negation doesn't show.
+- Listing the gaps, what reports and notices say, the layout of the page and the exit codes.
+
+The tests are in src/tests/ by topic, and beside each module. Besides examples, they read generated
+rules back from their drafts in all four languages, compare generated policies and extracts with a slow
+model, and damage each form in the language files in turn. To run the proofs and the tests, use
+`stet prove` and `stet test --scripts`.
