@@ -4,8 +4,7 @@ import ./languages { Frame, Language }
 import ./outlines { Outline, Sentence, outline_atoms, outline_negated_groups }
 import ./parts { Part }
 import ./rules {
-  Atom, Condition, Definition, Rule, Section, condition_atoms, condition_negated_groups,
-  conditions_of,
+  Atom, Definition, Rule, Section, condition_atoms, condition_negated_groups, conditions_of,
 }
 import ./wording
 

@@ -3,7 +3,7 @@
 import unicode
 import ./characters { is_name_char }
 import ./languages {
-  Entry, Features, Frame, Kind, Language, Row, SingularRule, number_category, polarity_category,
+  Entry, Frame, Kind, Language, Row, SingularRule, number_category, polarity_category,
   sound_category,
 }
 import ./lookalikes

@@ -2,8 +2,7 @@
 // chain of them can be any length.
 import graph { Graph }
 import ./rules {
-  Condition, Definition, Reference, Section, SectionKind, condition_references, conditions_of,
-  section_references,
+  Condition, Definition, Reference, Section, SectionKind, condition_references, section_references,
 }
 
 // `offset` is where the name at fault is in the file.

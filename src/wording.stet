@@ -9,7 +9,7 @@ import ./languages {
   sound_category,
 }
 import ./lookalikes
-import ./outlines { Clause, Facts, Sentence }
+import ./outlines { Clause }
 import ./parts { Part }
 import ./rules { Amount, Connective, Grouping, Predicate, Reference, SectionKind, Term, Thing }
 

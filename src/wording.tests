@@ -1,5 +1,6 @@
 import ./characters { no_break_space }
 import ./language_file
+import ./outlines { Sentence }
 import ./rule_file
 import ./tests/samples { small_italian }
 
