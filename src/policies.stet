@@ -356,7 +356,7 @@ spec fn lead_to(references: [Reference], positions: [Size], sections: [Section])
   positions.size == references.size and every at, position in positions {
     position < sections.size
       and sections[position].name() == references[at].name
-      and sections[position].kind() == references[at].kind
+      and (sections[position] is :definition(_)) == (references[at].kind == :definition)
   }
 }
 
